@@ -1,0 +1,41 @@
+fn slip_at(minute: Int) -> Slip {
+  Slip { id: minute, chaplain_id: 1, called_at: Minute(minute) }
+}
+
+fn claim_called_at(minute: Int) -> Claim {
+  called_at = Minute(minute)
+  Claim {
+    id: minute,
+    chaplain_id: 1,
+    called_at,
+    arrived_at: called_at + 20,
+    left_at: called_at + 50,
+    miles: 0,
+  }
+}
+
+// The chaplain is on call from minute 100 until minute 500.
+fn verdicts(claimed: [Int], logged: [Int]) -> List<Verdict> {
+  shift = Span { starts_at: 100, ends_at: 500 }
+  match_claims(claimed.map(at => claim_called_at(at)), logged.map(at => slip_at(at)), [shift])
+}
+
+test "a slip supports a claim that's up to 15 minutes off, either way" {
+  expect verdicts([each(185, 200, 215)], [200]) == [:supported(slip_at(200))]
+  expect verdicts([each(184, 216)], [200]) == [:no_call_slip]
+}
+
+test "a slip supports only one claim" {
+  expect verdicts([200, 201], [200]) == [:supported(slip_at(200)), :no_call_slip]
+}
+
+test "each claim gets its nearest slip" {
+  expect verdicts([214, 228, 200], [200, 214, 228])
+    == [:supported(slip_at(214)), :supported(slip_at(228)), :supported(slip_at(200))]
+}
+
+test "the slip's time, and not the claim's, says whether the chaplain was on call" {
+  expect verdicts([95], [100]) == [:supported(slip_at(100))]
+  expect verdicts([505], [499]) == [:supported(slip_at(499))]
+  expect verdicts([495], [500]) == [:not_on_call(slip_at(500))]
+}
