@@ -1,0 +1,126 @@
+// Decides which of one chaplain's calls form one paid visit, and so share one minimum.
+import json { Json }
+import ./matching { Claim, Miles, Slip }
+import ./minutes { Minute, Span }
+
+pub type MinimumMinutes = Int where 0 <= it <= 1440
+
+// A supported claim, with the minimum that was in force when the chaplain arrived.
+pub data Call { entry: Claim, slip: Slip, minimum_minutes: MinimumMinutes }
+
+pub data PaidCall {
+  entry: Claim,
+  slip: Slip,
+  visit_id: Int,             // The id of the visit's first claim.
+  minimum_ends_at: Minute?,  // Only a visit's first call has a minimum, which runs from arrival.
+  paid_miles: Miles,
+}
+
+pub PaidCall is Json {
+  entry as "claim"
+  writes_null = true
+}
+
+pub spec fn PaidCall.is_on_site(self, minute: Minute) -> Bool {
+  @entry.arrived_at <= minute < @entry.left_at
+}
+
+pub spec fn PaidCall.is_in_minimum(self, minute: Minute) -> Bool {
+  @minimum_ends_at is some(ends_at) and @entry.arrived_at <= minute < ends_at
+}
+
+pub spec fn PaidCall.pays_for(self, minute: Minute) -> Bool {
+  @is_on_site(minute) or @is_in_minimum(minute)
+}
+
+// The minutes that earn callout pay. Those of one visit's calls may overlap.
+pub fn PaidCall.paid_span(self) -> Span {
+  claim every minute: Minute {
+    (result.starts_at <= minute < result.ends_at) == @pays_for(minute)
+  }
+
+  ends_at = if @minimum_ends_at is some(end) { max(end, @entry.left_at) } else { @entry.left_at }
+  Span { starts_at: @entry.arrived_at, ends_at }
+}
+
+// Whether the chaplain was still in from this call when they began on the next.
+fn PaidCall.is_still_in_for(self, next: Call) -> Bool { next.entry.arrived_at <= @entry.left_at }
+
+// Whether `next` belongs to the same visit as this call, which the chaplain arrived for first.
+fn PaidCall.runs_into(self, next: Call) -> Bool {
+  paid = @paid_span()
+  paid.has(next.slip.called_at) or next.entry.arrived_at < paid.ends_at or @is_still_in_for(next)
+}
+
+// Whether `paid` is right for `call`, given the calls that the chaplain arrived for before it.
+spec fn is_right(paid: PaidCall, call: Call, earlier: [PaidCall]) -> Bool {
+  arrived_at = call.entry.arrived_at
+  had_left = every other in earlier { other.entry.left_at < arrived_at }
+  is_separate = had_left and every other in earlier {
+    not other.pays_for(call.slip.called_at)
+      and if other.minimum_ends_at is some(end) { end <= arrived_at } else { true }
+  }
+
+  paid.entry == call.entry
+    and paid.slip == call.slip
+    and paid.paid_miles == (if had_left { call.entry.miles } else { 0 })
+    and match paid.minimum_ends_at {
+      some(end) => is_separate and Int(end - arrived_at) == call.minimum_minutes
+      none => not is_separate
+    }
+}
+
+fn pay_call(earlier: [PaidCall], call: Call) -> PaidCall {
+  claim is_right(result, call, earlier)
+
+  entry = call.entry
+  joined = earlier.last_where(other => other.runs_into(call))
+  PaidCall {
+    entry,
+    slip: call.slip,
+    visit_id: joined?.visit_id else entry.id,
+    minimum_ends_at: if joined is none {
+      entry.arrived_at + Minute(call.minimum_minutes)
+    } else {
+      none
+    },
+    paid_miles: if earlier.any(other => other.is_still_in_for(call)) { 0 } else { entry.miles },
+  }
+}
+
+// Returns `earlier`, which has been paid already, followed by what each of `calls` earns. Both are
+// in order of arrival.
+pub fn pay_calls(earlier: [PaidCall], calls: [Call]) -> List<PaidCall> {
+  claim result.size == earlier.size + calls.size and result[..earlier.size] == earlier
+  claim every j in earlier.size..result.size {
+    is_right(result[j], calls[j - earlier.size], result[..j])
+  }
+
+  // A second call within an already paid minimum period never starts another minimum.
+  claim every j in earlier.size..result.size {
+    every i in 0..j {
+      if result[i].is_in_minimum(result[j].slip.called_at) { result[j].minimum_ends_at is none }
+    }
+  }
+
+  // No minute is in two minimum periods.
+  claim every j in earlier.size..result.size {
+    every i in 0..j {
+      every minute: Minute {
+        not (result[i].is_in_minimum(minute) and result[j].is_in_minimum(minute))
+      }
+    }
+  }
+
+  var paid = copy earlier
+  for done, call in calls {
+    invariant paid.size == earlier.size + done and paid[..earlier.size] == earlier
+    invariant every j in earlier.size..paid.size {
+      is_right(paid[j], calls[j - earlier.size], paid[..j])
+    }
+
+    paid.push(pay_call(paid, call))
+  }
+
+  paid
+}
