@@ -3,7 +3,8 @@ import json { Json }
 import sql { Row }
 import ./minutes { Minute, Span, covers }
 
-pub type Miles = Decimal(1) where 0 <= it <= 10_000
+pub type TotalMiles = Decimal(1)
+pub type Miles = TotalMiles where 0 <= it <= 10_000
 
 // What a chaplain submits. There is deliberately nowhere to say who was visited.
 pub data Claim is Json, Row {

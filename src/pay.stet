@@ -1,13 +1,13 @@
 // Turns one chaplain's shifts and calls into paid minutes, and those into money.
 import json { Json }
 import sql { Row }
+import ./matching { TotalMiles }
 import ./minutes { Minute, Span, covers }
 import ./visits { MinimumMinutes, PaidCall }
 
 pub type Money = Decimal(2)
 pub type HourlyRate = Money where 0 <= it <= 1_000_000
 pub type MileageRate = Decimal(3) where 0 <= it <= 100_000
-pub type TotalMiles = Decimal(1)
 
 pub data Terms is Json, Row {
   standby_per_hour: HourlyRate,
