@@ -40,6 +40,7 @@ pub fn sign_in(request: http.SignInRequest, admin_token: keys.Key) -> auth.SignI
 }
 
 // ## Tables
+// Anyone who is signed in may read the rows of a function that takes no caller.
 
 pub type Editable<T> = sql.Writable<T, sql.Everyone>
 
@@ -55,5 +56,22 @@ pub Accounts is row_ids.Table {
   fn column() -> row_ids.Column { Accounts.whole().ids_in("id") }
 }
 
-pub fn accounts(_: SignedIn<Text>) -> sql.Rows<Accounts> { Accounts.rows().read_only() }
+pub fn accounts() -> sql.Rows<Accounts> { Accounts.rows().read_only() }
 pub fn accounts_to_edit(_: Coordinator) -> Editable<Accounts> { Accounts.rows() }
+
+pub type Rotas {}
+Rotas is tables.Shared { name = "rota" }
+
+pub Rotas is row_ids.Table {
+  Key = Int
+  fn column() -> row_ids.Column { Rotas.whole().ids_in("id") }
+}
+
+pub fn rotas() -> sql.Rows<Rotas> { Rotas.rows().read_only() }
+pub fn rotas_to_edit(_: Coordinator) -> Editable<Rotas> { Rotas.rows() }
+
+pub type RotaMembers {}
+RotaMembers is tables.Shared { name = "rota_member" }
+
+pub fn rota_members() -> sql.Rows<RotaMembers> { RotaMembers.rows().read_only() }
+pub fn rota_members_to_edit(_: Coordinator) -> Editable<RotaMembers> { RotaMembers.rows() }

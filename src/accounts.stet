@@ -1,4 +1,5 @@
 // A coordinator adds accounts, and hands out their tokens.
+import error
 import json { Json }
 import sql { Row }
 import server/auth
@@ -19,13 +20,13 @@ pub fn add_routes(edit router: http.Router<Text>) {
   router.change("DELETE /accounts/:id/token", revoke_token)
 }
 
-type Name = Text where 1 <= it.char_count() <= 100
+pub type Name = Text where 1 <= it.char_count() <= 100
 
 data NewAccount is Json { name: Name, role: Role }
 data Account is Json, Row { id: Id<Accounts>, name: Text, role: Role }
 
-fn list_accounts(user: SignedIn<Text>, paging: owned.Wanted<200>) -> Page<Account> {
-  db.page<Account>(access.accounts(user), "id", paging.page())
+fn list_accounts(_: SignedIn<Text>, paging: owned.Wanted<200>) -> Page<Account> {
+  db.page<Account>(access.accounts(), "id", paging.page())
 }
 
 fn add_account(coordinator: Coordinator, edit tx: Tx, new: NewAccount) -> Created<Account> {
@@ -46,4 +47,10 @@ fn replace_token(coordinator: Coordinator, edit tx: Tx, id: Int) -> http.Respons
 fn revoke_token(coordinator: Coordinator, edit tx: Tx, id: Int) {
   accounts = access.accounts_to_edit(coordinator)
   tx.must_change("update {accounts} set token_hash = null where id = {id}")
+}
+
+pub fn check_is_chaplain(edit tx: Tx, id: Int) {
+  if tx.find<Account>(access.accounts(), id)?.role != some(Role.chaplain) {
+    fail error.bad_request("Account {id} isn't a chaplain's.", code: "not_a_chaplain")
+  }
 }

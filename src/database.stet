@@ -21,5 +21,15 @@ pub Migrations is db.Schema {
         insert into account (name, role) values ('admin', 'coordinator')
         """,
     ),
+    db.step(
+      "create_rota",
+      """
+        create table rota (id bigserial primary key, name text not null unique);
+        create table rota_member (
+          rota_id bigint not null references rota,
+          chaplain_id bigint not null references account,
+          primary key (rota_id, chaplain_id))
+        """,
+    ),
   ]
 }

@@ -24,3 +24,12 @@ pub fn add_person(name: Str, role: Str = "chaplain") -> Person {
   id = admin().post("/accounts", body).int_at("id")
   Person { id, client: with_token(name, admin().post("/accounts/{id}/token", "").text_at("token")) }
 }
+
+pub fn add_rota(name: Str, members: [Int]) -> Int {
+  id = admin().post("/rotas", json.object().put("name", name).finish()).int_at("id")
+  for member in members {
+    expect admin().put("/rotas/{id}/chaplains/{member}", "").status() == 204
+  }
+
+  id
+}
