@@ -39,6 +39,10 @@ pub fn sign_in(request: http.SignInRequest, admin_token: keys.Key) -> auth.SignI
   })
 }
 
+fn id_of(user: SignedIn<Text>) -> Int {
+  user.id.to_int() else panic("sign_in gives an account's id")
+}
+
 // ## Tables
 // Anyone who is signed in may read the rows of a function that takes no caller.
 
@@ -75,3 +79,21 @@ RotaMembers is tables.Shared { name = "rota_member" }
 
 pub fn rota_members() -> sql.Rows<RotaMembers> { RotaMembers.rows().read_only() }
 pub fn rota_members_to_edit(_: Coordinator) -> Editable<RotaMembers> { RotaMembers.rows() }
+
+pub type Shifts {}
+
+Shifts is tables.Shared {
+  name = "shift"
+  fixed = ["rota_id", "starts_at"]
+}
+
+// A cancelled shift is kept for the record, and counts for nothing.
+fn live_shifts() -> Editable<Shifts> { Shifts.rows().where("not is_cancelled") }
+
+pub fn shifts() -> sql.Rows<Shifts> { live_shifts().read_only() }
+pub fn shifts_to_edit(_: Coordinator) -> Editable<Shifts> { live_shifts() }
+
+pub fn shifts_to_split(user: SignedIn<Text>) -> Editable<Shifts> {
+  if user.role == Int(Role.coordinator) { return live_shifts() }
+  live_shifts().restrict_to("chaplain_id = {id_of(user)}")
+}

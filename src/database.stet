@@ -31,5 +31,24 @@ pub Migrations is db.Schema {
           primary key (rota_id, chaplain_id))
         """,
     ),
+    // Comparing rota_id as a range of one lets the constraint work without an extension.
+    db.step(
+      "create_shift",
+      """
+        create table shift (
+          id bigserial primary key,
+          rota_id bigint not null references rota,
+          chaplain_id bigint not null references account,
+          starts_at timestamptz not null,
+          ends_at timestamptz not null,
+          is_cancelled boolean not null default false,
+          check (starts_at < ends_at),
+          constraint one_chaplain_at_a_time exclude using gist (
+            int8range(rota_id, rota_id, '[]') with &&, tstzrange(starts_at, ends_at) with &&
+          ) where (not is_cancelled));
+        create index shift_by_start on shift (starts_at, id);
+        create index shift_by_end on shift (ends_at)
+        """,
+    ),
   ]
 }

@@ -12,11 +12,13 @@ import server/http
 import ./access { Role }
 import ./accounts
 import ./database
+import ./roster
 import ./rotas
 
 fn add_routes(edit router: http.Router<Text>) {
   accounts.add_routes(edit router)
   rotas.add_routes(edit router)
+  roster.add_routes(edit router)
   router.health("/healthz", () => true)
 }
 

@@ -1,7 +1,8 @@
+import tasks
 import server/db { Schema }
 import server/scenarios { anonymous }
 import server/test_db
-import ./office { add_person, add_rota, admin }
+import ./office { Office, add_person, add_rota, admin, at, post_shift, split }
 
 with scenarios
 with Keys, KeyChecks = office.test_keys()
@@ -38,5 +39,51 @@ test "a coordinator keeps each rota's list of chaplains" {
     expect ann.client.delete("/rotas/{rota}/chaplains/{bo.id}").status() == 403
     expect admin().delete("/rotas/{rota}/chaplains/{ann.id}").status() == 204
     expect desk.client.get("/rotas").json_at("items.0.chaplain_ids") == "[{bo.id}]"
+  })
+}
+
+// ## The roster
+
+test "a rota has one of its own chaplains on call at a time" {
+  with_server(() => {
+    Office { ann, bo, desk, rota } = Office()
+    first = post_shift(rota, ann, "02-01 17:00", "02-02 09:00").int_at("id")
+    expect post_shift(rota, bo, "02-02 08:59", "02-02 17:00").text_at("code") == "shifts_overlap"
+    expect post_shift(rota, bo, "02-02 09:00", "02-02 17:00").status() == 201
+    expect post_shift(rota, desk, "02-03 09:00", "02-03 17:00").text_at("code") == "not_on_rota"
+    expect post_shift(rota, bo, "02-03 09:00", "02-03 09:00").status() == 400
+    expect post_shift(add_rota("Sikh", [ann.id]), ann, "02-01 17:00", "02-02 09:00").status() == 201
+
+    expect ann.client.delete("/shifts/{first}").status() == 403
+    expect admin().delete("/shifts/{first}").status() == 204
+    expect post_shift(rota, bo, "02-01 17:00", "02-02 09:00").status() == 201
+    expect desk.client.get("/shifts?rota_id={rota}").int_at("items.size") == 2
+    expect desk.client.get("/shifts?chaplain_id={ann.id}").int_at("items.size") == 1
+    expect desk.client.get("/shifts?from={at("02-02 09:00")}").int_at("items.size") == 1
+    expect desk.client.get("/shifts?to={at("02-02 09:00")}").int_at("items.size") == 2
+  })
+}
+
+test "of two overlapping shifts that are added at once, only one is kept" {
+  with_server(() => {
+    Office { ann, bo, rota, .. } = Office()
+    statuses =
+      tasks.map([ann, bo], who => post_shift(rota, who, "02-01 17:00", "02-02 09:00").status())
+    expect statuses.sorted() == [201, 409]
+  })
+}
+
+test "a chaplain splits their own shift, and nobody else's" {
+  with_server(() => {
+    Office { ann, bo, rota, .. } = Office()
+    shift = post_shift(rota, ann, "02-01 17:00", "02-02 09:00").int_at("id")
+    expect split(bo.client, shift, "02-01 22:00").status() == 404
+    expect split(ann.client, shift, "02-02 09:00").status() == 400
+
+    halves = split(ann.client, shift, "02-01 22:00")
+    expect halves.text_at("first.ends_at") == at("02-01 22:00")
+    expect halves.text_at("second.starts_at") == at("02-01 22:00")
+    expect halves.text_at("second.ends_at") == at("02-02 09:00")
+    expect split(admin(), shift, "02-01 20:00").int_at("second.chaplain_id") == ann.id
   })
 }

@@ -2,7 +2,7 @@
 // with a clock that starts on Monday 2027-03-01 just after 09:00 UTC.
 import json
 import keys { FakeKeys }
-import server/scenarios { TestClient, as_user }
+import server/scenarios { Reply, TestClient, as_user }
 
 const admin_token: Str = "the admin's token for tests"
 
@@ -32,4 +32,29 @@ pub fn add_rota(name: Str, members: [Int]) -> Int {
   }
 
   id
+}
+
+// Scenes write a time in 2027 as "02-01 09:00", in UTC.
+pub fn at(time: Str) -> Text { "2027-{time.replace(" ", "T")}:00.000Z" }
+
+// Ann and Bo are chaplains on one rota, and the desk is the switchboard.
+pub data Office { ann: Person, bo: Person, desk: Person, rota: Int }
+
+pub fn Office.new() -> Office {
+  (ann, bo, desk) = (add_person("ann"), add_person("bo"), add_person("desk", "switchboard"))
+  rota = add_rota("Any faith", [ann.id, bo.id])
+  Office { ann, bo, desk, rota }
+}
+
+pub fn post_shift(rota: Int, chaplain: Person, starts: Str, ends: Str) -> Reply {
+  body = json.object().put("rota_id", rota).put("chaplain_id", chaplain.id)
+  admin().post("/shifts", body.put("starts_at", at(starts)).put("ends_at", at(ends)).finish())
+}
+
+pub fn Office.add_shift(self, chaplain: Person, starts: Str, ends: Str) -> Int {
+  post_shift(@rota, chaplain, starts, ends).int_at("id")
+}
+
+pub fn split(client: TestClient, shift: Int, time: Str) -> Reply {
+  client.post("/shifts/{shift}/split", json.object().put("at", at(time)).finish())
 }

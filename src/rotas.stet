@@ -53,3 +53,9 @@ fn remove_member(coordinator: Coordinator, edit tx: Tx, id: Int, chaplain_id: In
   members = access.rota_members_to_edit(coordinator)
   tx.must_change("delete from {members} where rota_id = {id} and chaplain_id = {chaplain_id}")
 }
+
+pub fn check_is_member(edit tx: Tx, rota_id: Int, chaplain_id: Int) {
+  _ = tx.one<Int>(
+    "select 1 from {access.rota_members()} where rota_id = {rota_id} and chaplain_id = {chaplain_id}"
+  ) else fail error.conflict("Chaplain {chaplain_id} isn't on rota {rota_id}.", code: "not_on_rota")
+}

@@ -1,0 +1,76 @@
+// The duty roster: which chaplain is on call for each rota, and when.
+import error
+import json { Json }
+import sql { Row }
+import server/db { Page, Tx }
+import server/http { Created, SignedIn }
+import server/owned
+import server/row
+import server/verbs { Verbs }
+import ./access { Coordinator }
+import ./minutes { Minute }
+import ./rotas
+
+pub fn add_routes(edit router: http.Router<Text>) {
+  router.read("GET /shifts", list_shifts)
+  router.change("POST /shifts", add_shift)
+  router.change("DELETE /shifts/:id", cancel_shift)
+  router.change("POST /shifts/:id/split", split_shift)
+}
+
+pub data Shift is Json, Row {
+  id: Int,
+  rota_id: Int,
+  chaplain_id: Int,
+  starts_at: Minute,
+  ends_at: Minute,
+}
+
+data NewShift is Json { rota_id: Int, chaplain_id: Int, starts_at: Minute, ends_at: Minute }
+
+data Filter is http.Query { rota_id: Int?, chaplain_id: Int?, from: Moment?, to: Moment? }
+
+fn list_shifts(_: SignedIn<Text>, filter: Filter, paging: owned.Wanted<200>) -> Page<Shift> {
+  var rows = access.shifts()
+  if filter.rota_id is some(id) { rows = rows.where("rota_id = {id}") }
+  if filter.chaplain_id is some(id) { rows = rows.where("chaplain_id = {id}") }
+  if filter.from is some(from) { rows = rows.where("ends_at > {from}") }
+  if filter.to is some(to) { rows = rows.where("starts_at < {to}") }
+  db.page<Shift>(rows, "starts_at, id", paging.page())
+}
+
+fn add_shift(coordinator: Coordinator, edit tx: Tx, new: NewShift) -> Created<Shift> {
+  error.check(new.starts_at < new.ends_at, "A shift has to end after it starts.")
+  rotas.check_is_member(edit tx, new.rota_id, new.chaplain_id)
+  added = tx.execute_one<Shift>("""
+    insert into {access.shifts_to_edit(coordinator)} (rota_id, chaplain_id, starts_at, ends_at)
+    values ({new.rota_id}, {new.chaplain_id}, {new.starts_at}, {new.ends_at})
+    on conflict do nothing returning *
+    """)
+  Created(
+    added else fail error.conflict("The rota has a shift at that time.", code: "shifts_overlap")
+  )
+}
+
+fn cancel_shift(coordinator: Coordinator, edit tx: Tx, id: Int) {
+  shifts = access.shifts_to_edit(coordinator)
+  tx.must_change("update {shifts} set is_cancelled = true where id = {id}")
+}
+
+data Split is Json { at: Minute }
+data Halves is Json { first: Shift, second: Shift }
+
+// Splitting changes nobody's hours. It lets one part of a shift be swapped or cancelled.
+fn split_shift(user: SignedIn<Text>, edit tx: Tx, id: Int, split: Split) -> Halves {
+  shifts = access.shifts_to_split(user)
+  whole = error.found(tx.find<Shift>(shifts, id))
+  error.check(whole.starts_at < split.at < whole.ends_at, "That time isn't inside the shift.")
+
+  first = Shift { ..whole, ends_at: split.at }
+  tx.save(shifts, whole, first)
+  second = row.required(tx.execute_one<Shift>("""
+    insert into {shifts} (rota_id, chaplain_id, starts_at, ends_at)
+    values ({whole.rota_id}, {whole.chaplain_id}, {split.at}, {whole.ends_at}) returning *
+    """))
+  Halves { first, second }
+}
