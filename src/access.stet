@@ -1,6 +1,7 @@
 // Who is calling, and which rows they may reach. A statement takes each table from one of these
 // functions, so a handler can't reach rows that its caller may not.
 
+import error
 import json { Json }
 import keys
 import sql { Row }
@@ -8,6 +9,7 @@ import server/auth
 import server/http { SignedIn, Staff }
 import server/row_ids
 import server/tables
+import server/verbs
 
 // ## Callers
 
@@ -39,12 +41,26 @@ pub fn sign_in(request: http.SignInRequest, admin_token: keys.Key) -> auth.SignI
   })
 }
 
-fn id_of(user: SignedIn<Text>) -> Int {
+pub check Chaplain { pub user: SignedIn<Text> }
+
+pub Chaplain is verbs.Caller<Text> {
+  checks = ["chaplain"]
+
+  fn admit(take by: SignedIn<Text>, _given: (), edit _tx: verbs.NoDatabase) -> Chaplain {
+    if by.role != Int(Role.chaplain) { fail error.forbidden("Only a chaplain can do that.") }
+    Chaplain { user: by }
+  }
+}
+
+fn is_coordinator(user: SignedIn<Text>) -> Bool { user.role == Int(Role.coordinator) }
+
+pub fn id_of(user: SignedIn<Text>) -> Int {
   user.id.to_int() else panic("sign_in gives an account's id")
 }
 
 // ## Tables
-// Anyone who is signed in may read the rows of a function that takes no caller.
+// Anyone who is signed in may read the rows of a function that takes no caller, unless package.stet
+// keeps that function for one module.
 
 pub type Editable<T> = sql.Writable<T, sql.Everyone>
 
@@ -94,6 +110,23 @@ pub fn shifts() -> sql.Rows<Shifts> { live_shifts().read_only() }
 pub fn shifts_to_edit(_: Coordinator) -> Editable<Shifts> { live_shifts() }
 
 pub fn shifts_to_split(user: SignedIn<Text>) -> Editable<Shifts> {
-  if user.role == Int(Role.coordinator) { return live_shifts() }
+  if is_coordinator(user) { return live_shifts() }
   live_shifts().restrict_to("chaplain_id = {id_of(user)}")
 }
+
+// The database refuses to change a shift's chaplain without a swap that both have accepted.
+pub fn shifts_to_hand_over() -> Editable<Shifts> { live_shifts() }
+
+pub type Swaps {}
+
+Swaps is tables.Shared {
+  name = "swap"
+  fixed = ["shift_id", "return_shift_id", "from_chaplain_id", "to_chaplain_id"]
+}
+
+pub fn swaps_of(user: SignedIn<Text>) -> Editable<Swaps> {
+  if is_coordinator(user) { return Swaps.rows() }
+  Swaps.rows().restrict_to("{id_of(user)} in (from_chaplain_id, to_chaplain_id)")
+}
+
+pub fn swaps_to_lapse() -> Editable<Swaps> { Swaps.rows().where("status = 'pending'") }

@@ -1,5 +1,6 @@
 // The tables, and the rules that the database keeps for every route.
 import server/db
+import server/db_rules
 import server/idempotency_sql
 
 pub type Migrations {}
@@ -48,6 +49,37 @@ pub Migrations is db.Schema {
           ) where (not is_cancelled));
         create index shift_by_start on shift (starts_at, id);
         create index shift_by_end on shift (ends_at)
+        """,
+    ),
+    db.step(
+      "create_swap",
+      """
+        create table swap (
+          id bigserial primary key,
+          shift_id bigint not null references shift,
+          return_shift_id bigint references shift,
+          from_chaplain_id bigint not null references account,
+          to_chaplain_id bigint not null references account,
+          from_accepted_at timestamptz,
+          to_accepted_at timestamptz,
+          status text not null default 'pending'
+            check (status in ('pending', 'agreed', 'declined', 'lapsed')),
+          check (from_chaplain_id <> to_chaplain_id),
+          constraint agreed_by_both check (
+            (status = 'agreed') = (from_accepted_at is not null and to_accepted_at is not null)));
+        create index swap_by_shift on swap (shift_id);
+        create index swap_by_return_shift on swap (return_shift_id)
+        """,
+    ),
+    db_rules.on_update(
+      "shift_moves_by_agreed_swap",
+      "shift",
+      """
+        new.chaplain_id = old.chaplain_id
+        or exists (select 1 from swap where shift_id = new.id and status = 'agreed'
+          and from_chaplain_id = old.chaplain_id and to_chaplain_id = new.chaplain_id)
+        or exists (select 1 from swap where return_shift_id = new.id and status = 'agreed'
+          and to_chaplain_id = old.chaplain_id and from_chaplain_id = new.chaplain_id)
         """,
     ),
   ]

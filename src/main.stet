@@ -14,11 +14,13 @@ import ./accounts
 import ./database
 import ./roster
 import ./rotas
+import ./swaps
 
 fn add_routes(edit router: http.Router<Text>) {
   accounts.add_routes(edit router)
   rotas.add_routes(edit router)
   roster.add_routes(edit router)
+  swaps.add_routes(edit router)
   router.health("/healthz", () => true)
 }
 

@@ -1,8 +1,9 @@
+import sql
 import tasks
 import server/db { Schema }
 import server/scenarios { anonymous }
 import server/test_db
-import ./office { Office, add_person, add_rota, admin, at, post_shift, split }
+import ./office { Office, add_person, add_rota, admin, at, holders, post_shift, propose, split }
 
 with scenarios
 with Keys, KeyChecks = office.test_keys()
@@ -85,5 +86,93 @@ test "a chaplain splits their own shift, and nobody else's" {
     expect halves.text_at("second.starts_at") == at("02-01 22:00")
     expect halves.text_at("second.ends_at") == at("02-02 09:00")
     expect split(admin(), shift, "02-01 20:00").int_at("second.chaplain_id") == ann.id
+  })
+}
+
+// ## Swaps
+
+test "shifts change hands only when both chaplains have accepted" {
+  with_server(() => {
+    team = Office()
+    (ann, bo, cy) = (team.ann, team.bo, add_person("cy"))
+    monday = team.add_shift(ann, "02-01 17:00", "02-02 09:00")
+    tuesday = team.add_shift(bo, "02-02 17:00", "02-03 09:00")
+    swap = propose(admin(), monday, bo, in_return: tuesday).int_at("id")
+    expect admin().post("/swaps/{swap}/accept", "").status() == 403
+    expect cy.accept(swap).status() == 404 and cy.client.get("/swaps").int_at("items.size") == 0
+    expect bo.accept(swap).text_at("status") == "pending"
+    expect bo.accept(swap).text_at("status") == "pending"
+    expect holders() == [ann.id, bo.id]
+
+    expect ann.accept(swap).text_at("status") == "agreed"
+    expect holders() == [bo.id, ann.id]
+    expect ann.client.post("/swaps/{swap}/decline", "").text_at("code") == "not_pending"
+  })
+}
+
+test "a swap is between two chaplains on the rota, and proposed by one of them or a coordinator" {
+  with_server(() => {
+    team = Office()
+    (ann, bo, cy) = (team.ann, team.bo, add_person("cy"))
+    shift = team.add_shift(ann, "02-01 17:00", "02-02 09:00")
+    expect propose(ann.client, shift, ann).status() == 400
+    expect propose(ann.client, shift, bo, in_return: shift).status() == 400
+    expect propose(ann.client, shift, cy).text_at("code") == "not_on_rota"
+    expect propose(each(cy, team.desk).client, shift, bo).status() == 403
+
+    swap = propose(bo.client, shift, bo).int_at("id")
+    expect admin().delete("/rotas/{team.rota}/chaplains/{bo.id}").status() == 204
+    expect ann.accept(swap).text_at("code") == "not_on_rota" and holders() == [ann.id]
+  })
+}
+
+type Setback = declined | split | cancelled
+
+test "a swap can't be accepted once it's declined, or its shift has changed" {
+  with_server(() => {
+    team = Office()
+    shift = team.add_shift(team.ann, "02-01 17:00", "02-02 09:00")
+    swap = propose(team.ann.client, shift, team.bo).int_at("id")
+    _ = match each(Setback.all) {
+      :declined => team.ann.client.post("/swaps/{swap}/decline", "")
+      :split => split(admin(), shift, "02-01 22:00")
+      :cancelled => admin().delete("/shifts/{shift}")
+    }
+
+    expect team.bo.accept(swap).text_at("code") == "not_pending" and not holders().has(team.bo.id)
+  })
+}
+
+test "a shift that's offered to two chaplains goes to one, even if they accept at once" {
+  with_server(() => {
+    (team, cy) = (Office(), add_person("cy"))
+    _ = admin().put("/rotas/{team.rota}/chaplains/{cy.id}", "")
+    shift = team.add_shift(team.ann, "02-01 17:00", "02-02 09:00")
+    takers = [team.bo, cy]
+    offers = takers.map(taker => propose(team.ann.client, shift, taker).int_at("id"))
+    statuses = tasks.map_index(2, i => takers[i].accept(offers[i]).status())
+    expect statuses.sorted() == [200, 409]
+    expect holders() == [takers[if statuses[0] == 200 { 0 } else { 1 }].id]
+    expect admin().get("/swaps?status=lapsed").int_at("items.size") == 1
+  })
+}
+
+// Sends a statement past the routes, as a faulty new route might, and says whether it was refused.
+fn is_refused(statement: Sql) -> Bool {
+  with db.Pool = db.new_pool(), db.Db = test_db.of_scene() {
+    db.transaction(tx => tx.execute(db.unchecked(statement))) catch _ { return true }
+  }
+
+  false
+}
+
+test "the database itself refuses to move a shift that one chaplain hasn't accepted" {
+  with_server(() => {
+    team = Office()
+    _ = propose(team.ann.client, team.add_shift(team.ann, "02-01 17:00", "02-02 09:00"), team.bo)
+    expect is_refused("update shift set chaplain_id = {team.bo.id}")
+    expect is_refused("update swap set status = 'agreed'")
+    expect not is_refused("update swap set status = 'agreed', to_accepted_at = now()")
+    expect not is_refused("update shift set chaplain_id = {team.bo.id}")
   })
 }

@@ -58,3 +58,17 @@ pub fn Office.add_shift(self, chaplain: Person, starts: Str, ends: Str) -> Int {
 pub fn split(client: TestClient, shift: Int, time: Str) -> Reply {
   client.post("/shifts/{shift}/split", json.object().put("at", at(time)).finish())
 }
+
+pub fn propose(client: TestClient, shift: Int, taker: Person, in_return: Int? = none) -> Reply {
+  var body = json.object().put("shift_id", shift).put("to_chaplain_id", taker.id)
+  if in_return is some(id) { body = body.put("return_shift_id", id) }
+  client.post("/swaps", body.finish())
+}
+
+pub fn Person.accept(self, swap: Int) -> Reply { @client.post("/swaps/{swap}/accept", "") }
+
+// Who holds each shift, earliest first.
+pub fn holders() -> List<Int> {
+  shifts = admin().get("/shifts")
+  List.filled_by(shifts.int_at("items.size"), i => shifts.int_at("items.{i}.chaplain_id"))
+}

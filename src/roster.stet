@@ -10,6 +10,7 @@ import server/verbs { Verbs }
 import ./access { Coordinator }
 import ./minutes { Minute }
 import ./rotas
+import ./swaps
 
 pub fn add_routes(edit router: http.Router<Text>) {
   router.read("GET /shifts", list_shifts)
@@ -55,6 +56,7 @@ fn add_shift(coordinator: Coordinator, edit tx: Tx, new: NewShift) -> Created<Sh
 fn cancel_shift(coordinator: Coordinator, edit tx: Tx, id: Int) {
   shifts = access.shifts_to_edit(coordinator)
   tx.must_change("update {shifts} set is_cancelled = true where id = {id}")
+  swaps.lapse_for_shift(edit tx, id)
 }
 
 data Split is Json { at: Minute }
@@ -68,6 +70,7 @@ fn split_shift(user: SignedIn<Text>, edit tx: Tx, id: Int, split: Split) -> Halv
 
   first = Shift { ..whole, ends_at: split.at }
   tx.save(shifts, whole, first)
+  swaps.lapse_for_shift(edit tx, id)
   second = row.required(tx.execute_one<Shift>("""
     insert into {shifts} (rota_id, chaplain_id, starts_at, ends_at)
     values ({whole.rota_id}, {whole.chaplain_id}, {split.at}, {whole.ends_at}) returning *

@@ -1,0 +1,141 @@
+// A swap hands a shift to another chaplain, perhaps in return for one of theirs. The roster, and so
+// the standby pay, only changes when both have accepted.
+import error
+import json { Json }
+import sql { Row }
+import server/db { Page, Tx }
+import server/http { Created, SignedIn }
+import server/owned
+import server/row
+import server/verbs { Verbs }
+import ./access { Chaplain }
+import ./rotas
+
+pub fn add_routes(edit router: http.Router<Text>) {
+  router.read("GET /swaps", list_swaps)
+  router.change("POST /swaps", propose)
+  router.change("POST /swaps/:id/accept", accept)
+  router.change("POST /swaps/:id/decline", decline)
+}
+
+type Status = pending | agreed | declined | lapsed
+Status is Row
+
+data Swap is Row {
+  id: Int,
+  shift_id: Int,
+  return_shift_id: Int?,
+  from_chaplain_id: Int,
+  to_chaplain_id: Int,
+  from_accepted_at: Moment?,
+  to_accepted_at: Moment?,
+  status: Status,
+}
+
+Swap is Json { writes_null = true }
+
+fn Swap.is_accepted_by_both(self) -> Bool {
+  @from_accepted_at is not none and @to_accepted_at is not none
+}
+
+fn Swap.accepted_by(self, chaplain_id: Int, now: Moment) -> Swap {
+  require @status is :pending
+
+  // A chaplain accepts for themselves, and never for the other.
+  claim (result.from_accepted_at is not none)
+    == (@from_accepted_at is not none or chaplain_id == @from_chaplain_id)
+  claim (result.to_accepted_at is not none)
+    == (@to_accepted_at is not none or chaplain_id == @to_chaplain_id)
+  claim (result.status is :agreed)
+    == (result.from_accepted_at is not none and result.to_accepted_at is not none)
+
+  var next = self
+  if chaplain_id == @from_chaplain_id { next.from_accepted_at = @from_accepted_at else now }
+  if chaplain_id == @to_chaplain_id { next.to_accepted_at = @to_accepted_at else now }
+  if next.is_accepted_by_both() { next.status = :agreed }
+  next
+}
+
+data Filter is http.Query { status: Status? }
+
+fn list_swaps(user: SignedIn<Text>, filter: Filter, paging: owned.Wanted<200>) -> Page<Swap> {
+  var rows = access.swaps_of(user).read_only()
+  if filter.status is some(status) { rows = rows.where("status = {status}") }
+  db.page<Swap>(rows, "id", paging.page())
+}
+
+data NewSwap is Json { shift_id: Int, to_chaplain_id: Int, return_shift_id: Int? = none }
+data Holding is Row { id: Int, rota_id: Int, chaplain_id: Int }
+
+// Returns who holds a shift, and fails unless `taker_id` is another chaplain on its rota.
+fn holder_for(edit tx: Tx, shift_id: Int, taker_id: Int) -> Int {
+  shift = error.found(tx.find<Holding>(access.shifts(), shift_id))
+  error.check(shift.chaplain_id != taker_id, "Chaplain {taker_id} holds shift {shift_id} already.")
+  rotas.check_is_member(edit tx, shift.rota_id, taker_id)
+  shift.chaplain_id
+}
+
+// A chaplain who proposes a swap accepts it by doing so. A coordinator's proposal waits for both.
+fn propose(user: SignedIn<Text>, edit tx: Tx, new: NewSwap) -> Created<Swap> {
+  from_id = holder_for(edit tx, new.shift_id, new.to_chaplain_id)
+  if new.return_shift_id is some(id) and holder_for(edit tx, id, from_id) != new.to_chaplain_id {
+    fail error.bad_request("Chaplain {new.to_chaplain_id} doesn't hold shift {id}.")
+  }
+
+  proposed = row.required(tx.execute_one<Swap>("""
+    insert into {access.swaps_of(user)} (shift_id, return_shift_id, from_chaplain_id, to_chaplain_id)
+    values ({new.shift_id}, {new.return_shift_id}, {from_id}, {new.to_chaplain_id}) returning *
+    """))
+  Created(record_acceptance(edit tx, user, proposed))
+}
+
+fn accept(chaplain: Chaplain, edit tx: Tx, id: Int) -> Swap {
+  record_acceptance(edit tx, chaplain.user, pending_swap(edit tx, chaplain.user, id))
+}
+
+// Either chaplain can call a swap off until both have accepted, and so can a coordinator.
+fn decline(user: SignedIn<Text>, edit tx: Tx, id: Int) -> Swap {
+  swap = pending_swap(edit tx, user, id)
+  declined = Swap { ..swap, status: :declined }
+  tx.save(access.swaps_of(user), swap, declined)
+  declined
+}
+
+fn pending_swap(edit tx: Tx, user: SignedIn<Text>, id: Int) -> Swap {
+  swap = error.found(tx.find<Swap>(access.swaps_of(user), id))
+  if swap.status is not :pending {
+    fail error.conflict("That swap is no longer pending.", code: "not_pending")
+  }
+
+  swap
+}
+
+fn record_acceptance(edit tx: Tx, user: SignedIn<Text>, before: Swap) -> Swap {
+  after = before.accepted_by(access.id_of(user), Clock.now())
+  tx.save(access.swaps_of(user), before, after)
+  if after.status is :agreed { exchange_shifts(edit tx, after) }
+  after
+}
+
+fn exchange_shifts(edit tx: Tx, swap: Swap) {
+  proved require swap.from_accepted_at is not none and swap.to_accepted_at is not none
+
+  hand_over(edit tx, swap.shift_id, swap.to_chaplain_id)
+  if swap.return_shift_id is some(id) { hand_over(edit tx, id, swap.from_chaplain_id) }
+}
+
+fn hand_over(edit tx: Tx, shift_id: Int, taker_id: Int) {
+  _ = holder_for(edit tx, shift_id, taker_id)  // They may have left the rota since the proposal.
+  tx.must_change(
+    "update {access.shifts_to_hand_over()} set chaplain_id = {taker_id} where id = {shift_id}"
+  )
+  lapse_for_shift(edit tx, shift_id)
+}
+
+// Call this whenever a shift changes, since it's then no longer what a chaplain agreed to.
+pub fn lapse_for_shift(edit tx: Tx, shift_id: Int) {
+  tx.execute("""
+    update {access.swaps_to_lapse()} set status = 'lapsed'
+    where shift_id = {shift_id} or return_shift_id = {shift_id}
+    """)
+}
