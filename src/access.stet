@@ -20,6 +20,9 @@ pub Role is Row
 
 pub type Coordinator = Staff<Text>
 
+// The switchboard, or a coordinator who stands in for it.
+pub type Switchboard = verbs.HasRole<Text, 1>
+
 // The first migration adds this account, which is a coordinator's.
 const admin_id: Str = "1"
 
@@ -130,3 +133,30 @@ pub fn swaps_of(user: SignedIn<Text>) -> Editable<Swaps> {
 }
 
 pub fn swaps_to_lapse() -> Editable<Swaps> { Swaps.rows().where("status = 'pending'") }
+
+pub type Slips {}
+
+Slips is tables.Shared {
+  name = "slip"
+  fixed = ["chaplain_id", "called_at"]
+}
+
+// A chaplain sees the calls that were made to them, and the other roles see every call.
+pub fn slips_of(user: SignedIn<Text>) -> sql.Rows<Slips> {
+  if user.role != Int(Role.chaplain) { return Slips.rows().read_only() }
+  Slips.rows().where("chaplain_id = {id_of(user)}").read_only()
+}
+
+pub fn slips_to_edit(_: Switchboard) -> Editable<Slips> { Slips.rows() }
+
+pub type Claims {}
+
+Claims is tables.Shared {
+  name = "claim"
+  fixed = ["chaplain_id", "called_at", "arrived_at", "left_at", "miles"]
+}
+
+pub fn claims_of(user: SignedIn<Text>) -> Editable<Claims> {
+  if is_coordinator(user) { return Claims.rows() }
+  Claims.rows().restrict_to("chaplain_id = {id_of(user)}")
+}

@@ -82,5 +82,27 @@ pub Migrations is db.Schema {
           and to_chaplain_id = old.chaplain_id and from_chaplain_id = new.chaplain_id)
         """,
     ),
+    db.step(
+      "create_slip_and_claim",
+      """
+        create table slip (
+          id bigserial primary key,
+          chaplain_id bigint not null references account,
+          called_at timestamptz not null,
+          constraint logged_once unique (chaplain_id, called_at));
+        create index slip_by_time on slip (called_at, id);
+        create table claim (
+          id bigserial primary key,
+          chaplain_id bigint not null references account,
+          called_at timestamptz not null,
+          arrived_at timestamptz not null,
+          left_at timestamptz not null,
+          miles numeric(6, 1) not null check (miles >= 0),
+          check (called_at <= arrived_at and arrived_at < left_at),
+          constraint claimed_once unique (chaplain_id, called_at));
+        create index claim_by_time on claim (called_at, id);
+        create index claim_by_arrival on claim (arrived_at)
+        """,
+    ),
   ]
 }

@@ -11,6 +11,7 @@ import server/db { Db }
 import server/http
 import ./access { Role }
 import ./accounts
+import ./calls
 import ./database
 import ./roster
 import ./rotas
@@ -21,6 +22,7 @@ fn add_routes(edit router: http.Router<Text>) {
   rotas.add_routes(edit router)
   roster.add_routes(edit router)
   swaps.add_routes(edit router)
+  calls.add_routes(edit router)
   router.health("/healthz", () => true)
 }
 

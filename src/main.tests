@@ -1,7 +1,8 @@
+import json
 import sql
 import tasks
 import server/db { Schema }
-import server/scenarios { anonymous }
+import server/scenarios { anonymous, checkpoint }
 import server/test_db
 import ./office { Office, add_person, add_rota, admin, at, holders, post_shift, propose, split }
 
@@ -174,5 +175,77 @@ test "the database itself refuses to move a shift that one chaplain hasn't accep
     expect is_refused("update swap set status = 'agreed'")
     expect not is_refused("update swap set status = 'agreed', to_accepted_at = now()")
     expect not is_refused("update shift set chaplain_id = {team.bo.id}")
+  })
+}
+
+// ## Slips and claims
+
+test "the switchboard logs each call once, and a chaplain sees only their own" {
+  with_server(() => {
+    Office { ann, bo, desk, .. } = Office()
+    slip = desk.ring(ann, "02-01 23:00").int_at("id")
+    expect desk.ring(ann, "02-01 23:00").text_at("code") == "already_logged"
+    expect desk.ring(ann, "03-01 09:30").text_at("code") == "in_the_future"
+    expect desk.ring(desk, "02-01 23:00").text_at("code") == "not_a_chaplain"
+    expect ann.ring(ann, "02-02 23:00").status() == 403
+    expect ann.client.get("/slips").int_at("items.size") == 1
+    expect bo.client.get("/slips?chaplain_id={ann.id}").int_at("items.size") == 0
+    expect ann.client.delete("/slips/{slip}").status() == 403
+    expect desk.client.delete("/slips/{slip}").status() == 204
+  })
+}
+
+test "a claim is seen and withdrawn only by its chaplain or a coordinator" {
+  with_server(() => {
+    Office { ann, bo, desk, .. } = Office()
+    id = ann.submit("02-01 23:00", "02-01 23:20", "02-01 23:50").int_at("id")
+    expect desk.submit("02-01 23:00", "02-01 23:20", "02-01 23:50").status() == 403
+    for other in [bo, desk] {
+      expect other.client.get("/claims").int_at("items.size") == 0
+      expect other.client.delete("/claims/{id}").status() == 404
+    }
+
+    expect admin().get("/claims?from={at("02-01 23:00")}").int_at("items.size") == 1
+    expect admin().get("/claims?to={at("02-01 23:00")}").int_at("items.size") == 0
+    expect each(ann.client, admin()).delete("/claims/{id}").status() == 204
+  })
+}
+
+test "a claim's times are in order, in the past and within 48 hours" {
+  with_server(() => {
+    ann = add_person("ann")
+    expect ann.submit("02-01 23:21", "02-01 23:20", "02-01 23:50").status() == 400
+    expect ann.submit("02-01 23:00", "02-01 23:20", "02-01 23:20").status() == 400
+    expect ann.submit("03-01 08:00", "03-01 08:20", "03-01 09:30").status() == 400
+    expect ann.submit("02-01 23:00", "02-01 23:00", "02-03 23:01").status() == 400
+    expect ann.submit("02-01 23:00", "02-01 23:00", "02-03 23:00").status() == 201
+    expect ann.submit("02-01 23:00", "02-01 23:20", "02-01 23:50").status() == 409
+  })
+}
+
+test "a claim that says who was visited is refused, and the name isn't kept" {
+  with_server(() => {
+    since = checkpoint()
+    times = json.object().put("called_at", at("02-01 23:00")).put("arrived_at", at("02-01 23:20"))
+    body = times.put("left_at", at("02-01 23:50")).put("miles", 3).put("patient", "Mrs Hale")
+    reply = add_person("ann").client.post("/claims", body.finish())
+    expect reply.status() == 400
+      and not reply.contains("Hale")
+      and since.places_reached("Hale").is_empty()
+    expect admin().get("/claims").int_at("items.size") == 0
+  })
+}
+
+test "a retry gets the first claim, even if a reply is lost" {
+  with_server(() => {
+    signed_in = add_person("ann")
+    ann = office.Person {
+      ..copy signed_in,
+      client: signed_in.client.with_header("idempotency-key", "k"),
+    }
+
+    _ = simulate(only: [:lost_reply], () => ann.submit("02-01 23:00", "02-01 23:20", "02-01 23:50"))
+    expect ann.submit("02-01 23:00", "02-01 23:20", "02-01 23:50").status() == 201
+    expect admin().get("/claims").int_at("items.size") == 1
   })
 }

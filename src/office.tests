@@ -72,3 +72,14 @@ pub fn holders() -> List<Int> {
   shifts = admin().get("/shifts")
   List.filled_by(shifts.int_at("items.size"), i => shifts.int_at("items.{i}.chaplain_id"))
 }
+
+pub fn Person.ring(self, chaplain: Person, time: Str) -> Reply {
+  body = json.object().put("chaplain_id", chaplain.id).put("called_at", at(time))
+  @client.post("/slips", body.finish())
+}
+
+// Claims 10 miles.
+pub fn Person.submit(self, called: Str, arrived: Str, left: Str) -> Reply {
+  times = json.object().put("called_at", at(called)).put("arrived_at", at(arrived))
+  @client.post("/claims", times.put("left_at", at(left)).put("miles", 10).finish())
+}

@@ -1,0 +1,94 @@
+// The two records of a call: the switchboard's slip, and the chaplain's claim. Neither has a field
+// for text, and a body with any other field is refused, so nobody who was visited can be named.
+import error
+import json { Json }
+import sql
+import server/db { Page, Tx }
+import server/http { Created, SignedIn }
+import server/owned
+import server/verbs { Verbs }
+import ./access { Chaplain, Switchboard }
+import ./accounts
+import ./matching { Claim, Miles, Slip }
+import ./minutes { Minute }
+
+pub fn add_routes(edit router: http.Router<Text>) {
+  router.read("GET /slips", list_slips)
+  router.change("POST /slips", add_slip)
+  router.change("DELETE /slips/:id", delete_slip)
+  router.read("GET /claims", list_claims)
+  router.change("POST /claims", add_claim)
+  router.change("DELETE /claims/:id", withdraw_claim)
+}
+
+// `from` and `to` go by the time of the call.
+data Filter is http.Query { chaplain_id: Int?, from: Moment?, to: Moment? }
+
+fn Filter.narrow<T: sql.Named>(self, take all: sql.Rows<T>) -> sql.Rows<T> {
+  var rows = all
+  if @chaplain_id is some(id) { rows = rows.where("chaplain_id = {id}") }
+  if @from is some(from) { rows = rows.where("called_at >= {from}") }
+  if @to is some(to) { rows = rows.where("called_at < {to}") }
+  rows
+}
+
+fn check_is_past(minute: Minute) {
+  error.check(minute.moment() <= Clock.now(), "That time is still to come.", code: "in_the_future")
+}
+
+// ## Slips
+
+data NewSlip is Json { chaplain_id: Int, called_at: Minute }
+
+fn list_slips(user: SignedIn<Text>, filter: Filter, paging: owned.Wanted<200>) -> Page<Slip> {
+  db.page<Slip>(filter.narrow(access.slips_of(user)), "called_at, id", paging.page())
+}
+
+fn add_slip(desk: Switchboard, edit tx: Tx, new: NewSlip) -> Created<Slip> {
+  check_is_past(new.called_at)
+  accounts.check_is_chaplain(edit tx, new.chaplain_id)
+  added = tx.execute_one<Slip>("""
+    insert into {access.slips_to_edit(desk)} (chaplain_id, called_at)
+    values ({new.chaplain_id}, {new.called_at}) on conflict do nothing returning *
+    """)
+  Created(added else fail error.conflict("That call is logged already.", code: "already_logged"))
+}
+
+fn delete_slip(desk: Switchboard, edit tx: Tx, id: Int) {
+  tx.must_change("delete from {access.slips_to_edit(desk)} where id = {id}")
+}
+
+// ## Claims
+
+// From the call to the departure. This catches a mistyped date, and says how far past a month's
+// ends its calls can reach.
+pub const longest_claim: Minute = 48 * 60
+
+data NewClaim is Json { called_at: Minute, arrived_at: Minute, left_at: Minute, miles: Miles }
+
+fn list_claims(user: SignedIn<Text>, filter: Filter, paging: owned.Wanted<200>) -> Page<Claim> {
+  db.page<Claim>(filter.narrow(access.claims_of(user).read_only()), "called_at, id", paging.page())
+}
+
+// A claim is kept even if nothing supports it yet, since its slip or its swap may come later.
+fn add_claim(chaplain: Chaplain, edit tx: Tx, new: NewClaim) -> Created<Claim> {
+  error.check(
+    new.called_at <= new.arrived_at < new.left_at,
+    "The times have to be in order: the call, the arrival and then the departure.",
+  )
+  error.check(new.left_at - new.called_at <= longest_claim, "A claim can't span over 48 hours.")
+  check_is_past(new.left_at)
+
+  chaplain_id = access.id_of(chaplain.user)
+  added = tx.execute_one<Claim>("""
+    insert into {access.claims_of(chaplain.user)}
+      (chaplain_id, called_at, arrived_at, left_at, miles)
+    values ({chaplain_id}, {new.called_at}, {new.arrived_at}, {new.left_at}, {new.miles})
+    on conflict do nothing returning *
+    """)
+  Created(added else fail error.conflict("That call is claimed already.", code: "already_claimed"))
+}
+
+fn withdraw_claim(user: SignedIn<Text>, edit tx: Tx, id: Int) {
+  tx.must_change("delete from {access.claims_of(user)} where id = {id}")
+}
