@@ -160,3 +160,9 @@ pub fn claims_of(user: SignedIn<Text>) -> Editable<Claims> {
   if is_coordinator(user) { return Claims.rows() }
   Claims.rows().restrict_to("chaplain_id = {id_of(user)}")
 }
+
+pub type TermsByMonth {}
+TermsByMonth is tables.Shared { name = "terms" }
+
+pub fn terms() -> sql.Rows<TermsByMonth> { TermsByMonth.rows().read_only() }
+pub fn terms_to_edit(_: Coordinator) -> Editable<TermsByMonth> { TermsByMonth.rows() }

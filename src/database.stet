@@ -104,5 +104,16 @@ pub Migrations is db.Schema {
         create index claim_by_arrival on claim (arrived_at)
         """,
     ),
+    db.step(
+      "create_terms",
+      """
+        create table terms (
+          month text primary key,
+          standby_per_hour numeric(9, 2) not null,
+          callout_per_hour numeric(9, 2) not null,
+          per_mile numeric(9, 3) not null,
+          minimum_minutes integer not null)
+        """,
+    ),
   ]
 }

@@ -13,6 +13,7 @@ import ./access { Role }
 import ./accounts
 import ./calls
 import ./database
+import ./rates
 import ./roster
 import ./rotas
 import ./swaps
@@ -23,6 +24,7 @@ fn add_routes(edit router: http.Router<Text>) {
   roster.add_routes(edit router)
   swaps.add_routes(edit router)
   calls.add_routes(edit router)
+  rates.add_routes(edit router)
   router.health("/healthz", () => true)
 }
 

@@ -4,7 +4,9 @@ import tasks
 import server/db { Schema }
 import server/scenarios { anonymous, checkpoint }
 import server/test_db
-import ./office { Office, add_person, add_rota, admin, at, holders, post_shift, propose, split }
+import ./office {
+  Office, add_person, add_rota, admin, at, holders, post_shift, propose, split, usual_terms,
+}
 
 with scenarios
 with Keys, KeyChecks = office.test_keys()
@@ -247,5 +249,21 @@ test "a retry gets the first claim, even if a reply is lost" {
     _ = simulate(only: [:lost_reply], () => ann.submit("02-01 23:00", "02-01 23:20", "02-01 23:50"))
     expect ann.submit("02-01 23:00", "02-01 23:20", "02-01 23:50").status() == 201
     expect admin().get("/claims").int_at("items.size") == 1
+  })
+}
+
+// ## Terms
+
+test "a coordinator sets and corrects a month's terms, and anyone signed in reads them" {
+  with_server(() => {
+    ann = add_person("ann")
+    expect ann.client.put("/terms/2027-01", usual_terms).status() == 403
+    expect admin().put("/terms/2027-13", usual_terms).status() == 404
+    expect admin().put("/terms/2027-01", usual_terms.replace("3.00", each("-3", "3.001"))).status()
+      == 400
+    expect admin().put("/terms/2027-01", usual_terms.replace("120", "60")).status() == 204
+    expect admin().put("/terms/2027-01", usual_terms).status() == 204
+    expect ann.client.get("/terms").json_at("items")
+      == "[\{\"month\":\"2027-01\",\"terms\":{usual_terms}}]"
   })
 }

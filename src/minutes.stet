@@ -1,6 +1,7 @@
 // Time as the office counts it, in whole minutes.
 import json { Json }
 import sql { Row }
+import time { YearMonth }
 
 // Minutes since 1970 began in UTC. JSON and SQL see it as a timestamp.
 pub type Minute = distinct Int
@@ -20,6 +21,9 @@ pub fn Minute.moment(self) -> Moment { Moment.from_seconds(Int(self) * 60) }
 
 // Returns the minute that `moment` falls in.
 pub fn minute_of(moment: Moment) -> Minute { Minute(moment.micros().floor_div(60_000_000)) }
+
+// Every such month's bounds are Minutes, in any time zone.
+pub type Month = YearMonth where 1971 <= it.year <= 9998
 
 // A span includes the minute at its start, and not the one at its end.
 pub data Span is Json, Row { starts_at: Minute, ends_at: Minute }

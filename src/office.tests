@@ -83,3 +83,7 @@ pub fn Person.submit(self, called: Str, arrived: Str, left: Str) -> Reply {
   times = json.object().put("called_at", at(called)).put("arrived_at", at(arrived))
   @client.post("/claims", times.put("left_at", at(left)).put("miles", 10).finish())
 }
+
+// Standby earns 0.05 a minute, and a callout 0.50.
+pub const usual_terms: Str =
+  `{"standby_per_hour":3.00,"callout_per_hour":30.00,"per_mile":0.450,"minimum_minutes":120}`
