@@ -82,6 +82,12 @@ pub Accounts is row_ids.Table {
 pub fn accounts() -> sql.Rows<Accounts> { Accounts.rows().read_only() }
 pub fn accounts_to_edit(_: Coordinator) -> Editable<Accounts> { Accounts.rows() }
 
+// The chaplains whose pay a user may see.
+pub fn payees_of(user: SignedIn<Text>) -> sql.Rows<Accounts> {
+  chaplains = accounts().where("role = 'chaplain'")
+  if is_coordinator(user) { chaplains } else { chaplains.where("id = {id_of(user)}") }
+}
+
 pub type Rotas {}
 Rotas is tables.Shared { name = "rota" }
 

@@ -6,6 +6,7 @@ import cores
 import keys
 import settings
 import system
+import tzdata
 import server/config
 import server/db { Db }
 import server/http
@@ -13,6 +14,7 @@ import ./access { Role }
 import ./accounts
 import ./calls
 import ./database
+import ./months
 import ./rates
 import ./roster
 import ./rotas
@@ -25,6 +27,7 @@ fn add_routes(edit router: http.Router<Text>) {
   swaps.add_routes(edit router)
   calls.add_routes(edit router)
   rates.add_routes(edit router)
+  months.add_routes(edit router)
   router.health("/healthz", () => true)
 }
 
@@ -38,6 +41,9 @@ fn main() {
     fail config.invalid("ADMIN_TOKEN", "it's under 16 bytes, so it could be guessed")
   }
 
+  office_zone = tzdata.load(Env.get("TIME_ZONE") else "UTC")
+    else fail config.invalid("TIME_ZONE", "it isn't the name of a zone, such as Europe/London")
+
   http_config = http.Config { max_body: 65_536, staff_role: Int(Role.coordinator) }
 
   // Check the settings first, since a migration can't be undone.
@@ -49,7 +55,7 @@ fn main() {
   opened.migrate<database.Migrations>()
 
   cores.each(config.core_count(port), _ => {
-    with Db = opened {
+    with Db = opened, settings.Given = settings.give(office_zone) {
       http.serve(
         host,
         port,

@@ -43,6 +43,7 @@ pub data Office { ann: Person, bo: Person, desk: Person, rota: Int }
 pub fn Office.new() -> Office {
   (ann, bo, desk) = (add_person("ann"), add_person("bo"), add_person("desk", "switchboard"))
   rota = add_rota("Any faith", [ann.id, bo.id])
+  expect admin().put("/terms/2027-01", usual_terms).status() == 204
   Office { ann, bo, desk, rota }
 }
 
@@ -87,3 +88,19 @@ pub fn Person.submit(self, called: Str, arrived: Str, left: Str) -> Reply {
 // Standby earns 0.05 a minute, and a callout 0.50.
 pub const usual_terms: Str =
   `{"standby_per_hour":3.00,"callout_per_hour":30.00,"per_mile":0.450,"minimum_minutes":120}`
+
+// The switchboard logs a call, and the chaplain claims for it. Returns the claim's id.
+pub fn Office.call_out(self, chaplain: Person, called: Str, arrived: Str, left: Str) -> Int {
+  expect @desk.ring(chaplain, called).status() == 201
+  chaplain.submit(called, arrived, left).int_at("id")
+}
+
+pub fn Person.statement(self, month: Str) -> Reply {
+  @client.get("/months/{month}/statements/{@id}")
+}
+
+// The minutes that earn standby pay, and those that earn callout pay.
+pub fn Person.paid_minutes(self, month: Str) -> (Int, Int) {
+  statement = @statement(month)
+  (statement.int_at("pay.standby_minutes"), statement.int_at("pay.callout_minutes"))
+}

@@ -8,7 +8,7 @@ import server/owned
 import server/row
 import server/verbs { Verbs }
 import ./access { Coordinator }
-import ./minutes { Minute }
+import ./minutes { Minute, Span }
 import ./rotas
 import ./swaps
 
@@ -26,6 +26,8 @@ pub data Shift is Json, Row {
   starts_at: Minute,
   ends_at: Minute,
 }
+
+pub fn Shift.span(self) -> Span { Span { starts_at: @starts_at, ends_at: @ends_at } }
 
 data NewShift is Json { rota_id: Int, chaplain_id: Int, starts_at: Minute, ends_at: Minute }
 

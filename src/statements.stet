@@ -37,7 +37,7 @@ pub data Records {
 
 pub data DatedTerms { starts_at: Minute, terms: Terms }
 
-fn terms_at(history: [DatedTerms], minute: Minute) -> Terms {
+pub fn terms_at(history: [DatedTerms], minute: Minute) -> Terms {
   dated = history.filter(dated => dated.starts_at <= minute).max_by(dated => dated.starts_at)
     else panic("the caller gives terms for the month and for every claim")
   dated.terms
