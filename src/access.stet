@@ -172,3 +172,21 @@ TermsByMonth is tables.Shared { name = "terms" }
 
 pub fn terms() -> sql.Rows<TermsByMonth> { TermsByMonth.rows().read_only() }
 pub fn terms_to_edit(_: Coordinator) -> Editable<TermsByMonth> { TermsByMonth.rows() }
+
+pub type ClosedMonths {}
+ClosedMonths is tables.Shared { name = "closed_month" }
+
+pub fn closed_months() -> sql.Rows<ClosedMonths> { ClosedMonths.rows().read_only() }
+pub fn closed_months_to_edit(_: Coordinator) -> Editable<ClosedMonths> { ClosedMonths.rows() }
+
+pub type ClosedStatements {}
+ClosedStatements is tables.Shared { name = "closed_statement" }
+
+pub fn closed_statements_of(user: SignedIn<Text>) -> sql.Rows<ClosedStatements> {
+  rows = ClosedStatements.rows().read_only()
+  if is_coordinator(user) { rows } else { rows.where("chaplain_id = {id_of(user)}") }
+}
+
+pub fn closed_statements_to_edit(_: Coordinator) -> Editable<ClosedStatements> {
+  ClosedStatements.rows()
+}

@@ -115,5 +115,24 @@ pub Migrations is db.Schema {
           minimum_minutes integer not null)
         """,
     ),
+    db.step(
+      "create_closed_month",
+      """
+        create table closed_month (
+          month text primary key,
+          ends_at timestamptz not null,
+          closed_by bigint not null references account,
+          overview jsonb not null);
+        create table closed_statement (
+          month text not null references closed_month,
+          chaplain_id bigint not null references account,
+          statement jsonb not null,
+          primary key (month, chaplain_id))
+        """,
+    ),
+    db_rules.on_update("closed_month_is_final", "closed_month", "false"),
+    db_rules.on_delete("closed_month_is_kept", "closed_month", "false"),
+    db_rules.on_update("closed_statement_is_final", "closed_statement", "false"),
+    db_rules.on_delete("closed_statement_is_kept", "closed_statement", "false"),
   ]
 }

@@ -2,10 +2,10 @@ import json
 import sql
 import tasks
 import server/db { Schema }
-import server/scenarios { anonymous, checkpoint }
+import server/scenarios { anonymous, checkpoint, kill, start }
 import server/test_db
 import ./office {
-  Office, add_person, add_rota, admin, at, holders, post_shift, propose, split, usual_terms,
+  Office, add_person, add_rota, admin, at, close, holders, post_shift, propose, split, usual_terms,
 }
 
 with scenarios
@@ -348,5 +348,83 @@ test "months follow the office's clocks, even when those change" {
     _ = team.add_shift(team.ann, "02-01 00:00", "05-01 00:00")
     expect admin().get("/months/2027-03").text_at("period.ends_at") == at("03-31 23:00")
     expect team.ann.paid_minutes("2027-03") == (31 * 24 * 60 - 60, 0)
+  })
+}
+
+// ## Closing a month
+
+test "a coordinator closes each month once, in order, after it has ended" {
+  with_server(() => {
+    team = Office()
+    _ = team.add_shift(team.ann, "01-31 17:00", "02-01 09:00")
+    expect team.ann.client.post("/months/2027-01/close", "").status() == 403
+    expect close("2027-02").text_at("code") == "earlier_month_open"
+    expect close("2027-01").json_at("total") == "21.00"
+    expect close("2027-01").text_at("code") == "already_closed"
+    expect close("2027-02").json_at("total") == "27.00"
+    expect close("2027-03").text_at("code") == "not_over"
+    expect admin().get("/months/2026-12").status() == 404
+    expect is_refused(
+      each("delete from closed_statement", "update closed_month set overview = '1'")
+    )
+  })
+}
+
+test "a month with nothing in it can't be skipped once one has closed" {
+  with_server(() => {
+    expect admin().put("/terms/2026-12", usual_terms).status() == 204
+    expect close("2026-12").status() == 200
+    expect close("2027-02").text_at("code") == "earlier_month_open"
+  })
+}
+
+test "a closed month's report is what it was when it closed" {
+  with_server(() => {
+    team = Office()
+    _ = team.add_shift(team.ann, "02-01 17:00", "02-02 09:00")
+    _ = team.call_out(team.ann, "02-01 23:00", "02-01 23:20", "02-01 23:50")
+    _ = team.call_out(team.bo, "02-01 23:00", "02-01 23:20", "02-01 23:50")
+    (statement, report) = (team.ann.statement("2027-02"), close("2027-02"))
+    _ = add_rota("Sikh", [add_person("cy").id])
+    kill()
+    start([])
+    expect admin().get("/months/2027-02").body == report.body
+    expect team.ann.statement("2027-02").body == statement.body
+    expect team.bo.client.get("/months/2027-02/statements/{team.ann.id}").status() == 404
+  })
+}
+
+test "a minimum that began in a closed month isn't started again, or paid as standby" {
+  with_server(() => {
+    team = Office()
+    _ = team.add_shift(team.ann, "01-31 17:00", "02-01 09:00")
+    first = team.call_out(team.ann, "01-31 23:00", "01-31 23:30", "01-31 23:50")
+    expect close("2027-01").status() == 200
+    _ = team.call_out(team.ann, "02-01 01:00", "02-01 01:20", "02-01 01:40")
+    expect team.ann.paid_minutes("2027-01") == (390, 30)
+    expect team.ann.paid_minutes("2027-02") == (440, 100)
+    expect team.ann.statement("2027-02").int_at("paid_calls.0.visit_id") == first
+  })
+}
+
+test "a call from a closed month supports a claim that arrived in the next" {
+  with_server(() => {
+    team = Office()
+    _ = team.add_shift(team.ann, "01-30 09:00", "01-31 09:00")
+    _ = team.call_out(team.ann, "01-31 08:00", "02-01 06:00", "02-01 06:30")
+    expect close("2027-01").int_at("unclaimed_calls.size") == 0
+    expect team.ann.paid_minutes("2027-02") == (0, 120)
+  })
+}
+
+test "no minute is lost or paid twice if the office's time zone is changed" {
+  with_server(() => {
+    team = Office()
+    _ = team.add_shift(team.ann, "01-31 12:00", "02-01 12:00")
+    expect close("2027-01").status() == 200
+    kill()
+    start([each("TIME_ZONE=America/New_York", "TIME_ZONE=Asia/Tokyo")])
+    expect team.ann.paid_minutes("2027-01") == (720, 0)
+      and team.ann.paid_minutes("2027-02") == (720, 0)
   })
 }

@@ -1,15 +1,17 @@
-// A month's report for the coordinator, and each chaplain's statement.
+// A month's report for the coordinator, and each chaplain's statement. While a month is open,
+// they're worked out for each request. Closing it saves them, and they're only read from then on.
 import error
 import format
 import json { Json }
 import server/db { Tx }
 import server/http { SignedIn }
+import server/row
 import server/verbs { Verbs }
 import ./access { Coordinator }
 import ./matching { Slip }
 import ./minutes { Month, Span }
 import ./pay { Money, Pay, Terms }
-import ./reports { Uncovered }
+import ./reports { OpenMonth, Uncovered }
 import ./statements { Statement, UnsupportedClaim }
 
 pub fn add_routes(edit router: http.Router<Text>) {
@@ -17,10 +19,23 @@ pub fn add_routes(edit router: http.Router<Text>) {
   router.with(http.Options { cpu: 10s }, group => {
     group.query("GET /months/:month", show_report)
     group.query("GET /months/:month/statements/:chaplain_id", show_statement)
+    group.change("POST /months/:month/close", close)
   })
 }
 
-data Overview is Json { month: Month, period: Span, terms: Terms, uncovered: List<Uncovered> }
+data Overview {
+  month: Month,
+  period: Span,
+  closed_at: Moment?,
+  terms: Terms,
+  uncovered: List<Uncovered>,
+}
+
+Overview is Json {
+  is_saved = true
+  writes_null = true
+}
+
 data Payment is Json { chaplain_id: Int, pay: Pay }
 
 data Report is Json {
@@ -41,19 +56,82 @@ fn Report.new(take overview: Overview, statements: [Statement]) -> Report {
   }
 }
 
-fn work_out(edit tx: Tx, coordinator: Coordinator, month: Month) -> (Overview, List<Statement>) {
-  open = reports.open_month(edit tx, month)
+fn chaplain_ids(edit tx: Tx, user: SignedIn<Text>) -> List<Int> {
+  tx.all<Int>("select id from {access.payees_of(user)} order by id")
+}
+
+fn closed_overview(edit tx: Tx, month: Month) -> Overview? {
+  saved = tx.one<json.AsText<Overview>>(
+    "select overview from {access.closed_months()} where month = {month}"
+  )
+  saved?.value
+}
+
+fn open_overview(edit tx: Tx, month: Month, open: OpenMonth) -> Overview {
   uncovered = reports.find_uncovered(edit tx, open.span)
-  overview = Overview { month, period: open.span, terms: open.terms(), uncovered }
-  (overview, reports.draw_up_statements(edit tx, http.caller_of_staff(coordinator), open))
+  Overview { month, period: open.span, closed_at: none, terms: open.terms(), uncovered }
 }
 
 fn show_report(coordinator: Coordinator, edit tx: Tx, month: Month) -> Report {
-  (overview, statements) = work_out(edit tx, coordinator, month)
-  Report(overview, statements)
+  user = http.caller_of_staff(coordinator)
+  ids = chaplain_ids(edit tx, user)
+  if closed_overview(edit tx, month) is some(overview) {
+    return Report(overview, reports.closed_statements(edit tx, user, month, ids))
+  }
+
+  open = reports.open_month(edit tx, month)
+  Report(open_overview(edit tx, month, open), reports.draw_up_statements(edit tx, user, open, ids))
 }
 
 fn show_statement(user: SignedIn<Text>, edit tx: Tx, month: Month, chaplain_id: Int) -> Statement {
-  statements = reports.draw_up_statements(edit tx, user, reports.open_month(edit tx, month))
-  error.found(statements.filter(own => own.chaplain_id == chaplain_id).first())
+  if not chaplain_ids(edit tx, user).has(chaplain_id) { fail error.not_found() }
+  statements = if closed_overview(edit tx, month) is none {
+    reports.draw_up_statements(edit tx, user, reports.open_month(edit tx, month), [chaplain_id])
+  } else {
+    reports.closed_statements(edit tx, user, month, [chaplain_id])
+  }
+
+  error.found(statements.first())
+}
+
+fn close(coordinator: Coordinator, edit tx: Tx, month: Month) -> Report {
+  if closed_overview(edit tx, month) is not none {
+    fail error.conflict("That month is closed already.", code: "already_closed")
+  }
+
+  (user, now) = (http.caller_of_staff(coordinator), Clock.now())
+  open = reports.open_month(edit tx, month)
+  if now < open.span.ends_at.moment() {
+    fail error.conflict("That month isn't over.", code: "not_over")
+  }
+
+  if would_skip_a_month(edit tx, user, open) {
+    fail error.conflict("An earlier month has to be closed first.", code: "earlier_month_open")
+  }
+
+  overview = Overview { ..open_overview(edit tx, month, open), closed_at: now }
+  statements = reports.draw_up_statements(edit tx, user, open, chaplain_ids(edit tx, user))
+  tx.execute("""
+    insert into {access.closed_months_to_edit(coordinator)} (month, ends_at, closed_by, overview)
+    values ({month}, {open.span.ends_at}, {access.id_of(user)}, {json.AsText(overview)})
+    """)
+  for statement in statements {
+    tx.execute("""
+      insert into {access.closed_statements_to_edit(coordinator)} (month, chaplain_id, statement)
+      values ({month}, {statement.chaplain_id}, {json.AsText(statement)})
+      """)
+  }
+
+  Report(overview, statements)
+}
+
+// Months close in order, and nothing may be on record from before the first.
+fn would_skip_a_month(edit tx: Tx, user: SignedIn<Text>, open: OpenMonth) -> Bool {
+  start = open.span.starts_at
+  if open.closed is some(last) { return last.ends_at != start }
+  row.required(tx.one<Bool>("""
+    select exists (select 1 from {access.shifts()} where starts_at < {start})
+      or exists (select 1 from {access.slips_of(user)} where called_at < {start})
+      or exists (select 1 from {access.claims_of(user)} where arrived_at < {start})
+    """))
 }

@@ -104,3 +104,5 @@ pub fn Person.paid_minutes(self, month: Str) -> (Int, Int) {
   statement = @statement(month)
   (statement.int_at("pay.standby_minutes"), statement.int_at("pay.callout_minutes"))
 }
+
+pub fn close(month: Str) -> Reply { admin().post("/months/{month}/close", "") }

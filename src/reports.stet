@@ -2,7 +2,8 @@
 import error
 import json { Json }
 import settings
-import time
+import sql { Row }
+import time { YearMonth }
 import zone { Zone }
 import server/db { Tx }
 import server/http { SignedIn }
@@ -15,49 +16,84 @@ import ./rates { TermsFrom }
 import ./roster { Shift }
 import ./statements { DatedTerms, Records, Statement }
 
+pub data LastClosed is Row { month: Month, ends_at: Minute }
+
+pub fn last_closed(edit tx: Tx) -> LastClosed? {
+  tx.one<LastClosed>(
+    "select month, ends_at from {access.closed_months()} order by month desc limit 1"
+  )
+}
+
+// Months begin at midnight in the office's time zone. But the first open one begins where the last
+// closed one ended, so that no minute is lost or paid twice if the zone is changed.
+fn start_of(month: YearMonth, closed: LastClosed?) -> Minute {
+  if closed is some(last) and month == month_after(last.month) { return last.ends_at }
+  minutes.minute_of(settings.Given<Zone>.get().start_of_day(month.first_day()))
+}
+
+pub fn month_after(month: Month) -> YearMonth {
+  month.plus_months(1) else panic("a Month is before the year 9999")
+}
+
 // A month that isn't closed, with what's needed to work it out.
 pub data OpenMonth {
   span: Span,
   history: List<DatedTerms>,
+  closed: LastClosed?,
   open_since: Minute,  // Claims from here on can lead into the month, so they're all read.
 }
 
 pub fn OpenMonth.terms(self) -> Terms { statements.terms_at(@history, @span.starts_at) }
 
-// Months begin at midnight in the office's time zone.
-fn midnight_starting(month: time.YearMonth) -> Minute {
-  minutes.minute_of(settings.Given<Zone>.get().start_of_day(month.first_day()))
-}
-
-pub fn month_after(month: Month) -> time.YearMonth {
-  month.plus_months(1) else panic("a Month is before the year 9999")
-}
-
 pub fn open_month(edit tx: Tx, month: Month) -> OpenMonth {
-  history = tx.all<TermsFrom>("select * from {access.terms()} order by month")
-    .map(row => DatedTerms { starts_at: midnight_starting(row.month), terms: row.terms })
-  span = Span {
-    starts_at: midnight_starting(month),
-    ends_at: midnight_starting(month_after(month)),
+  closed = last_closed(edit tx)
+  if closed is some(last) and month <= last.month {
+    fail error.not_found("That month is from before the first that was closed.")
   }
 
+  history = tx.all<TermsFrom>("select * from {access.terms()} order by month")
+    .map(row => DatedTerms { starts_at: start_of(row.month, closed), terms: row.terms })
+  span = Span { starts_at: start_of(month, closed), ends_at: start_of(month_after(month), closed) }
   if history.is_empty() or history[0].starts_at > span.starts_at {
     fail error.conflict("No terms are in force in that month.", code: "no_terms")
   }
 
-  OpenMonth { span, open_since: history[0].starts_at, history }
+  OpenMonth { span, closed, open_since: closed?.ends_at else history[0].starts_at, history }
 }
 
-// Returns a statement for each chaplain whose pay the user may see.
-pub fn draw_up_statements(edit tx: Tx, user: SignedIn<Text>, month: OpenMonth) -> List<Statement> {
-  ids = tx.all<Int>("select id from {access.payees_of(user)} order by id")
+pub fn closed_statements(
+  edit tx: Tx,
+  user: SignedIn<Text>,
+  month: Month,
+  ids: [Int],
+) -> List<Statement> {
+  tx.all<json.AsText<Statement>>("""
+    select statement from {access.closed_statements_of(user)}
+    where month = {month} and chaplain_id = any({ids}) order by chaplain_id
+    """)
+    .map(saved => saved.value)
+}
+
+// Returns a statement for each of these chaplains, whose pay the user has to be allowed to see.
+pub fn draw_up_statements(
+  edit tx: Tx,
+  user: SignedIn<Text>,
+  month: OpenMonth,
+  ids: [Int],
+) -> List<Statement> {
   var records = Map.of(ids, id => (id, Records {}))
+  if month.closed is some(last) {
+    for statement in closed_statements(edit tx, user, last.month, ids) {
+      records[statement.chaplain_id].last_closed = statement
+    }
+  }
 
   // A call in the month's last hours may be answered by a claim from the next.
   reach = calls.longest_claim + matching.tolerance
   (since, until) = (month.open_since, month.span.ends_at + reach)
   for entry in tx.all<Claim>("""
-    select * from {access.claims_of(user)} where arrived_at >= {since} and arrived_at < {until}
+    select * from {access.claims_of(user)}
+    where chaplain_id = any({ids}) and arrived_at >= {since} and arrived_at < {until}
     """) {
     records[entry.chaplain_id].claims.push(entry)
   }

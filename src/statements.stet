@@ -18,13 +18,15 @@ pub UnsupportedClaim is Json {
   writes_null = true
 }
 
-pub data Statement is Json {
+pub data Statement {
   chaplain_id: Int,
   pay: Pay,
   paid_calls: List<PaidCall>,
   unsupported_claims: List<UnsupportedClaim>,
   unclaimed_calls: List<Slip>,
 }
+
+pub Statement is Json { is_saved = true }
 
 // What's on record for a chaplain, in any order. It has every claim since the last closed month,
 // and none from before.
