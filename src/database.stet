@@ -3,6 +3,8 @@ import server/db
 import server/db_rules
 import server/idempotency_sql
 
+const month_is_closed: Literal = "That would change a month that has been closed."
+
 pub type Migrations {}
 
 // At startup the server runs any of these that it hasn't run before. To change a table, add a step
@@ -134,5 +136,68 @@ pub Migrations is db.Schema {
     db_rules.on_delete("closed_month_is_kept", "closed_month", "false"),
     db_rules.on_update("closed_statement_is_final", "closed_statement", "false"),
     db_rules.on_delete("closed_statement_is_kept", "closed_statement", "false"),
+    // What a closed month was worked out from can't be added to, changed or removed.
+    db_rules.on_insert(
+      "new_claim_in_open_month",
+      "claim",
+      "not exists (select 1 from closed_month where ends_at > new.arrived_at)",
+      message: month_is_closed,
+    ),
+    db_rules.on_delete(
+      "closed_claim_is_kept",
+      "claim",
+      "not exists (select 1 from closed_month where ends_at > old.arrived_at)",
+      message: month_is_closed,
+    ),
+    db_rules.on_insert(
+      "new_slip_in_open_month",
+      "slip",
+      "not exists (select 1 from closed_month where ends_at > new.called_at)",
+      message: month_is_closed,
+    ),
+    db_rules.on_delete(
+      "closed_slip_is_kept",
+      "slip",
+      "not exists (select 1 from closed_month where ends_at > old.called_at)",
+      message: month_is_closed,
+    ),
+    db_rules.on_insert(
+      "new_terms_in_open_month",
+      "terms",
+      "not exists (select 1 from closed_month where month >= new.month)",
+      message: month_is_closed,
+    ),
+    db_rules.on_delete(
+      "closed_terms_are_kept",
+      "terms",
+      "not exists (select 1 from closed_month where month >= old.month)",
+      message: month_is_closed,
+    ),
+    db_rules.on_insert(
+      "new_shift_in_open_month",
+      "shift",
+      "not exists (select 1 from closed_month where ends_at > new.starts_at)",
+      message: month_is_closed,
+    ),
+    // A shift that runs on past a closed month can still be split, to free the rest of it.
+    db_rules.on_update(
+      "closed_shift_is_final",
+      "shift",
+      """
+        not exists (select 1 from closed_month where ends_at > old.starts_at and (
+          ends_at > new.ends_at or ends_at > old.ends_at
+          or new.chaplain_id <> old.chaplain_id or new.is_cancelled <> old.is_cancelled))
+        """,
+      message: month_is_closed,
+    ),
+    db_rules.on_insert(
+      "new_swap_in_open_month",
+      "swap",
+      """
+        not exists (select 1 from shift join closed_month on closed_month.ends_at > shift.starts_at
+          where shift.id = new.shift_id or shift.id = new.return_shift_id)
+        """,
+      message: month_is_closed,
+    ),
   ]
 }

@@ -2,7 +2,7 @@ import json
 import sql
 import tasks
 import server/db { Schema }
-import server/scenarios { anonymous, checkpoint, kill, start }
+import server/scenarios { anonymous, becomes_true, checkpoint, kill, start, wait }
 import server/test_db
 import ./office {
   Office, add_person, add_rota, admin, at, close, holders, post_shift, propose, split, usual_terms,
@@ -426,5 +426,89 @@ test "no minute is lost or paid twice if the office's time zone is changed" {
     start([each("TIME_ZONE=America/New_York", "TIME_ZONE=Asia/Tokyo")])
     expect team.ann.paid_minutes("2027-01") == (720, 0)
       and team.ann.paid_minutes("2027-02") == (720, 0)
+  })
+}
+
+test "nothing in a closed month can be added, changed or removed" {
+  with_server(() => {
+    team = Office()
+    (ann, bo) = (team.ann, team.bo)
+    shift = team.add_shift(ann, "01-30 17:00", "01-31 09:00")
+    slip = team.desk.ring(ann, "01-30 23:00").int_at("id")
+    id = ann.submit("01-30 23:00", "01-30 23:20", "01-30 23:50").int_at("id")
+    swap = propose(ann.client, shift, bo).int_at("id")
+    expect close("2027-01").status() == 200
+
+    for reply in [
+      ann.submit("01-31 23:50", "01-31 23:59", "02-01 00:30"),
+      ann.client.delete("/claims/{id}"),
+      team.desk.ring(ann, "01-31 23:59"),
+      team.desk.client.delete("/slips/{slip}"),
+      post_shift(team.rota, bo, "01-31 23:59", "02-01 09:00"),
+      admin().delete("/shifts/{shift}"),
+      split(admin(), shift, "01-30 22:00"),
+      propose(ann.client, shift, bo),
+      admin().put("/terms/2027-01", usual_terms),
+      admin().put("/terms/2026-12", usual_terms),
+    ] {
+      expect reply.status() == 409 and reply.contains("has been closed")
+    }
+
+    expect bo.accept(swap).text_at("code") == "not_pending"
+    expect team.desk.ring(ann, "02-01 00:00").status() == 201
+    expect ann.submit("02-01 00:00", "02-01 00:00", "02-01 00:30").status() == 201
+    expect admin().put("/terms/2027-02", usual_terms).status() == 204
+  })
+}
+
+test "the rest of a shift that began in a closed month can be split off and swapped" {
+  with_server(() => {
+    team = Office()
+    shift = team.add_shift(team.ann, "01-31 17:00", "02-01 09:00")
+    expect close("2027-01").status() == 200
+    expect split(team.ann.client, shift, "01-31 23:59").status() == 409
+    rest = split(team.ann.client, shift, "02-01 00:00").int_at("second.id")
+    expect team.bo.accept(propose(team.ann.client, rest, team.bo).int_at("id")).status() == 200
+    expect team.ann.paid_minutes("2027-02") == (0, 0)
+      and team.bo.paid_minutes("2027-02") == (540, 0)
+  })
+}
+
+test "a claim or an acceptance that races the close is either counted or refused" {
+  with_server(() => {
+    team = Office()
+    (ann, bo) = (team.ann, team.bo)
+    _ = team.add_shift(ann, "02-01 17:00", "02-02 09:00")
+    swap = propose(ann.client, team.add_shift(ann, "02-03 17:00", "02-03 18:00"), bo).int_at("id")
+    _ = team.desk.ring(ann, "02-01 23:00")
+
+    // How long the close has been going when the others are sent.
+    lead = each(0ms, 50ms, 100ms, 150ms, 200ms)
+    statuses = tasks.map_index(3, i => {
+      if i == 0 { return close("2027-02").status() }
+      wait(lead)
+      if i == 1 {
+        ann.submit("02-01 23:00", "02-01 23:20", "02-01 23:50").status()
+      } else {
+        bo.accept(swap).status()
+      }
+    })
+
+    (closed, claimed, accepted) = (statuses[0], statuses[1], statuses[2])
+    expect closed == 200 and claimed is 201 | 409 and accepted is 200 | 409
+    expect ann.paid_minutes("2027-02").1 == if claimed == 201 { 120 } else { 0 }
+    expect bo.paid_minutes("2027-02").0 == if accepted == 200 { 60 } else { 0 }
+  })
+}
+
+test "whatever fails, a month is closed whole or not at all" {
+  set_time_limit(5m)
+  with_server(() => {
+    team = Office()
+    _ = team.add_shift(team.ann, "02-01 17:00", "02-02 09:00")
+    _ = simulate(() => close("2027-02"))
+    expect becomes_true(5m, () => close("2027-02").end is :status(409))
+    expect team.ann.paid_minutes("2027-02") == (960, 0)
+      and team.bo.paid_minutes("2027-02") == (0, 0)
   })
 }

@@ -13,6 +13,7 @@ import ./minutes { Month, Span }
 import ./pay { Money, Pay, Terms }
 import ./reports { OpenMonth, Uncovered }
 import ./statements { Statement, UnsupportedClaim }
+import ./swaps
 
 pub fn add_routes(edit router: http.Router<Text>) {
   // These match every claim that's still open, which can take longer than the usual limit.
@@ -122,6 +123,7 @@ fn close(coordinator: Coordinator, edit tx: Tx, month: Month) -> Report {
       """)
   }
 
+  swaps.lapse_before(edit tx, open.span.ends_at)
   Report(overview, statements)
 }
 

@@ -9,6 +9,7 @@ import server/owned
 import server/row
 import server/verbs { Verbs }
 import ./access { Chaplain }
+import ./minutes { Minute }
 import ./rotas
 
 pub fn add_routes(edit router: http.Router<Text>) {
@@ -137,5 +138,14 @@ pub fn lapse_for_shift(edit tx: Tx, shift_id: Int) {
   tx.execute("""
     update {access.swaps_to_lapse()} set status = 'lapsed'
     where shift_id = {shift_id} or return_shift_id = {shift_id}
+    """)
+}
+
+// Call this when a month closes, since the shifts that began by then can't change hands any more.
+pub fn lapse_before(edit tx: Tx, closed_until: Minute) {
+  tx.execute("""
+    update {access.swaps_to_lapse()} set status = 'lapsed' where exists (
+      select 1 from {access.shifts()}
+      where shift.id in (swap.shift_id, swap.return_shift_id) and shift.starts_at < {closed_until})
     """)
 }
