@@ -6,6 +6,7 @@ import sql
 import server/db { Page, Tx }
 import server/http { Created, SignedIn }
 import server/owned
+import server/row
 import server/verbs { Verbs }
 import ./access { Chaplain, Switchboard }
 import ./accounts
@@ -80,6 +81,7 @@ fn add_claim(chaplain: Chaplain, edit tx: Tx, new: NewClaim) -> Created<Claim> {
   check_is_past(new.left_at)
 
   chaplain_id = access.id_of(chaplain.user)
+  check_quota(edit tx, chaplain)
   added = tx.execute_one<Claim>("""
     insert into {access.claims_of(chaplain.user)}
       (chaplain_id, called_at, arrived_at, left_at, miles)
@@ -87,6 +89,22 @@ fn add_claim(chaplain: Chaplain, edit tx: Tx, new: NewClaim) -> Created<Claim> {
     on conflict do nothing returning *
     """)
   Created(added else fail error.conflict("That call is claimed already.", code: "already_claimed"))
+}
+
+// Each report matches all of a chaplain's open claims, so this bounds what one chaplain can cost.
+const max_open_claims = 5_000
+
+fn check_quota(edit tx: Tx, chaplain: Chaplain) {
+  open_claims = row.required(tx.one<Int>("""
+    select count(*) from {access.claims_of(chaplain.user)}
+    where arrived_at >= (select coalesce(max(ends_at), '-infinity') from {access.closed_months()})
+    """))
+  if open_claims >= max_open_claims {
+    fail error.conflict(
+      "Too many claims are waiting for a month to close.",
+      code: "too_many_claims",
+    )
+  }
 }
 
 fn withdraw_claim(user: SignedIn<Text>, edit tx: Tx, id: Int) {

@@ -1,6 +1,7 @@
 import json
 import sql
 import tasks
+import server/access_test { Customer }
 import server/db { Schema }
 import server/scenarios { anonymous, becomes_true, checkpoint, kill, start, wait }
 import server/test_db
@@ -511,4 +512,71 @@ test "whatever fails, a month is closed whole or not at all" {
     expect team.ann.paid_minutes("2027-02") == (960, 0)
       and team.bo.paid_minutes("2027-02") == (0, 0)
   })
+}
+
+test "a chaplain can have 5,000 claims open, and closing a month makes room" {
+  with_server(() => {
+    team = Office()
+    expect not is_refused("""
+      insert into claim (chaplain_id, called_at, arrived_at, left_at, miles)
+      select {team.ann.id}, at, at, at + interval '1 minute', 0
+      from generate_series(1, 4999) n, lateral (select '2027-01-01Z'::timestamptz + n * interval '1 minute' as at) call
+      """)
+    expect team.ann.submit("02-01 23:00", "02-01 23:20", "02-01 23:50").status() == 201
+    expect team.ann.submit("02-02 23:00", "02-02 23:20", "02-02 23:50").text_at("code")
+      == "too_many_claims"
+    expect close("2027-01").status() == 200
+    expect team.ann.submit("02-02 23:00", "02-02 23:20", "02-02 23:50").status() == 201
+  })
+}
+
+// ## Who can reach what
+
+// Each chaplain has a rota of their own, with a colleague to swap with.
+fn set_up_chaplain(name: Str) -> Customer {
+  (chaplain, colleague) = (add_person(name), add_person("colleague"))
+  rota = add_rota(name, [chaplain.id, colleague.id])
+  _ = admin().put("/terms/2027-01", usual_terms)
+  for day in ["02-01", "02-02", "02-03"] {
+    shift = post_shift(rota, chaplain, "{day} 09:00", "{day} 23:00").int_at("id")
+    _ = admin().post(
+      "/slips",
+      json.object().put("chaplain_id", chaplain.id).put("called_at", at("{day} 10:00")).finish(),
+    )
+    _ = chaplain.submit("{day} 10:00", "{day} 10:20", "{day} 10:50")
+    if day == "02-03" { _ = split(chaplain.client, shift, "{day} 12:00") }
+    _ = propose(colleague.client, shift, colleague)
+  }
+
+  given = post_shift(rota, chaplain, "02-04 09:00", "02-04 23:00").int_at("id")
+  taken = post_shift(rota, colleague, "02-05 09:00", "02-05 23:00").int_at("id")
+  _ = propose(chaplain.client, given, colleague, in_return: taken)
+  _ = chaplain.statement("2027-02")
+  Customer {
+    people: [chaplain.client],
+    staff: [admin()],
+    staff_only: [
+      "POST /accounts/*",
+      "DELETE /accounts/*",
+      "POST PUT DELETE /rotas/*",
+      "POST /shifts",
+      "DELETE /shifts/:id",
+      "POST DELETE /slips/*",
+      "PUT /terms/*",
+      "GET /months/:month",
+    ],
+  }
+}
+
+// This finds each route by itself, and fails if one chaplain can see or change another's data.
+test "each route keeps chaplains apart" {
+  set_time_limit(5m)
+  access_test.run(with_server, set_up_chaplain, [
+    :shared("GET /accounts"),
+    :shared("GET /rotas"),
+    :shared("GET /shifts"),
+    :shared("GET /terms"),
+    // It works once for the whole office, so has its own scenes.
+    :untested("POST /months/:month/close"),
+  ])
 }
