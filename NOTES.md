@@ -22,3 +22,29 @@ SPEC.md is a brief, so these were decided here. Each changes what somebody is pa
    call slip never supports two claims.
 6. Once a month is closed, its figures never change.
 7. Nothing about anyone visited is stored, and a chaplain sees only their own claims and pay.
+
+## Other rules
+- Each claim takes the free slip nearest to its `called_at`, within 15 minutes. Claims choose in
+  order of arrival, and the earlier slip wins a tie. The slip's time says who was on call.
+- A slip that no claim took is an unclaimed call, even if it came during a visit. So a chaplain claims
+  for each call, and those claims may overlap.
+- An unsupported claim earns nothing, and leaves the standby pay as it was.
+- The minimum is a period at the callout rate. It runs from arrival, with the length in force then.
+- A call joins a visit if it came during that visit's paid time, or if the chaplain arrived for it
+  during that time or just as they finished the last. A call just as the paid time ends is a new visit.
+- Mileage is paid for each supported claim, unless the chaplain hadn't left since the last.
+- A chaplain who is on two rotas at once earns standby once.
+- A claim and its miles belong to the month of arrival. Each minute is paid in the month that it
+  falls in, at that month's rate. Each of a month's three amounts is rounded once, with a half going up.
+- An open month's figures include the standby that's rostered for the rest of it.
+- Slips and claims can't be in the future, and a chaplain has one of each for any minute of call. To
+  correct one, delete it and send it again.
+- A claim spans at most 48 hours, from call to departure. A chaplain can have 5,000 in open months.
+- A chaplain who proposes a swap has accepted it. A coordinator can't accept for anyone, though they
+  do hand out the tokens. A shift that's over can still be swapped until its month closes.
+- A coordinator changes the roster without a swap by cancelling a shift and adding another.
+- A pending swap lapses if one of its shifts is swapped, split or cancelled, or began in a month that
+  closes. Cancelling one shift of an agreed swap doesn't return the other.
+- Months close in order, once they've ended, starting no later than the first with any record.
+- A shift that began in a closed month can only be split, at or after that month's end.
+- A chaplain who is taken off a rota keeps the shifts that they hold.
