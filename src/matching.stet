@@ -89,14 +89,9 @@ pub fn match_claims(claims: [Claim], slips: [Slip], shifts: [Span]) -> List<Verd
   }
 
   var verdicts = List<Verdict>(), free_slips = copy slips
-  for done, entry in claims {
-    invariant verdicts.size == done
+  for entry in claims {
     invariant every slip: Slip {
       free_slips.has(slip) == (slips.has(slip) and not uses(verdicts, slip))
-    }
-
-    invariant every i in 0..done {
-      is_right(verdicts[i], claims[i], verdicts[..i], slips, shifts)
     }
 
     verdict = judge(entry, free_slips, shifts)

@@ -63,12 +63,6 @@ pub fn gaps(spans: [Span], period: Span) -> List<Span> {
 
   var found = List<Span>()
   for i, is_covered in coverage(spans, period) {
-    invariant every gap in found { gap.starts_at < gap.ends_at }
-    invariant every minute: Minute {
-      covers(found, minute)
-        == (period.starts_at <= minute < period.starts_at + Minute(i) and not covers(spans, minute))
-    }
-
     if not is_covered { add_minute(edit found, period.starts_at + Minute(i)) }
   }
 

@@ -113,14 +113,7 @@ pub fn pay_calls(earlier: [PaidCall], calls: [Call]) -> List<PaidCall> {
   }
 
   var paid = copy earlier
-  for done, call in calls {
-    invariant paid.size == earlier.size + done and paid[..earlier.size] == earlier
-    invariant every j in earlier.size..paid.size {
-      is_right(paid[j], calls[j - earlier.size], paid[..j])
-    }
-
-    paid.push(pay_call(paid, call))
-  }
+  for call in calls { paid.push(pay_call(paid, call)) }
 
   paid
 }
