@@ -199,5 +199,34 @@ pub Migrations is db.Schema {
         """,
       message: month_is_closed,
     ),
+    // A swap moves a shift once, since the shift can only come back by a later one. A shift's swaps
+    // are agreed in the order of their ids, because agreeing one lapses those that are pending.
+    db_rules.on_update(
+      "shift_moves_by_its_latest_swap",
+      "shift",
+      """
+        new.chaplain_id = old.chaplain_id
+        or exists (select 1 from swap where status = 'agreed'
+          and (shift_id = new.id
+              and from_chaplain_id = old.chaplain_id and to_chaplain_id = new.chaplain_id
+            or return_shift_id = new.id
+              and to_chaplain_id = old.chaplain_id and from_chaplain_id = new.chaplain_id)
+          and not exists (select 1 from swap later where later.id > swap.id
+            and later.status = 'agreed'
+            and (later.shift_id = new.id or later.return_shift_id = new.id)))
+        """,
+    ),
+    db_rules.drop("shift_moves_by_agreed_swap"),
+    db_rules.on_update(
+      "swap_is_what_was_accepted",
+      "swap",
+      """
+        old.status = 'pending'
+        and (new.id, new.shift_id, new.return_shift_id, new.from_chaplain_id, new.to_chaplain_id)
+          is not distinct from
+          (old.id, old.shift_id, old.return_shift_id, old.from_chaplain_id, old.to_chaplain_id)
+        """,
+    ),
+    db_rules.on_delete("agreed_swap_is_kept", "swap", "old.status <> 'agreed'"),
   ]
 }

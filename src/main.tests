@@ -164,7 +164,11 @@ test "a shift that's offered to two chaplains goes to one, even if they accept a
 // Sends a statement past the routes, as a faulty new route might, and says whether it was refused.
 fn is_refused(statement: Sql) -> Bool {
   with db.Pool = db.new_pool(), db.Db = test_db.of_scene() {
-    db.transaction(tx => tx.execute(db.unchecked(statement))) catch _ { return true }
+    db.transaction(tx => tx.execute(db.unchecked(statement))) catch e {
+      // These codes are for a broken rule or constraint, so a mistyped statement doesn't count.
+      expect e.code.starts_with("23")
+      return true
+    }
   }
 
   false
@@ -178,6 +182,50 @@ test "the database itself refuses to move a shift that one chaplain hasn't accep
     expect is_refused("update swap set status = 'agreed'")
     expect not is_refused("update swap set status = 'agreed', to_accepted_at = now()")
     expect not is_refused("update shift set chaplain_id = {team.bo.id}")
+  })
+}
+
+test "the database itself refuses to move a shift on the strength of an earlier swap" {
+  with_server(() => {
+    team = Office()
+    (ann, bo) = (team.ann, team.bo)
+    monday = team.add_shift(ann, "02-01 17:00", "02-02 09:00")
+    tuesday = team.add_shift(bo, "02-02 17:00", "02-03 09:00")
+    expect bo.accept(propose(ann.client, monday, bo, in_return: tuesday).int_at("id")).status()
+      == 200
+    expect is_refused("update shift set chaplain_id = {ann.id} where id = {monday}")
+    expect is_refused("update shift set chaplain_id = {bo.id} where id = {tuesday}")
+
+    (given, taken) = each((monday, tuesday), (tuesday, monday))
+    (giver, taker) = if given == monday { (bo, ann) } else { (ann, bo) }
+    back = propose(giver.client, given, taker, in_return: taken).int_at("id")
+    expect taker.accept(back).status() == 200 and holders() == [ann.id, bo.id]
+    expect is_refused("update shift set chaplain_id = {bo.id} where id = {monday}")
+    expect is_refused("update shift set chaplain_id = {ann.id} where id = {tuesday}")
+
+    // Nor can the swap back be undone, to make the first one the latest again.
+    expect is_refused("delete from swap where id = {back}")
+    expect is_refused(
+      "update swap set status = 'declined', to_accepted_at = null where id = {back}"
+    )
+
+    expect bo.accept(propose(ann.client, monday, bo).int_at("id")).status() == 200
+    expect holders() == [bo.id, bo.id]
+  })
+}
+
+test "the database itself refuses to change what a chaplain accepted, or to revive a swap" {
+  with_server(() => {
+    (team, cy) = (Office(), add_person("cy"))
+    monday = team.add_shift(team.ann, "02-01 17:00", "02-02 09:00")
+    tuesday = team.add_shift(team.ann, "02-02 17:00", "02-03 09:00")
+    swap = propose(team.ann.client, monday, team.bo).int_at("id")
+    expect is_refused("update swap set shift_id = {tuesday}")
+    expect is_refused("update swap set return_shift_id = {tuesday}")
+    expect is_refused("update swap set from_chaplain_id = {cy.id}")
+    expect is_refused("update swap set to_chaplain_id = {cy.id}")
+    expect team.ann.client.post("/swaps/{swap}/decline", "").status() == 200
+    expect is_refused("update swap set status = 'pending'")
   })
 }
 
