@@ -5,6 +5,13 @@ import server/idempotency_sql
 
 const month_is_closed: Literal = "That would change a month that has been closed."
 
+// Steps that have run use this, so it can't be edited.
+const slip_is_unpaid: Literal = """
+  not exists (select 1 from closed_statement where chaplain_id = old.chaplain_id
+    and jsonb_path_exists(
+      statement, '$.paid_calls[*].slip ? (@.id == $id)', jsonb_build_object('id', old.id)))
+  """
+
 pub type Migrations {}
 
 // At startup the server runs any of these that it hasn't run before. To change a table, add a step
@@ -228,5 +235,58 @@ pub Migrations is db.Schema {
         """,
     ),
     db_rules.on_delete("agreed_swap_is_kept", "swap", "old.status <> 'agreed'"),
+    // A month is closed with all of its statements, so there's no room for another. One that closed
+    // before this step has a null, which equals no count.
+    db.step("add_statement_count", "alter table closed_month add column statement_count integer"),
+    db_rules.on_insert(
+      "month_closes_whole",
+      "closed_month",
+      "new.statement_count = (select count(*) from closed_statement where month = new.month)",
+    ),
+    db_rules.on_insert(
+      "statement_is_saved_at_the_close",
+      "closed_statement",
+      """
+        (select statement_count from closed_month where month = new.month)
+          = (select count(*) from closed_statement where month = new.month)
+        """,
+    ),
+    // An update can't edit a closed month's record, or move another into that month.
+    db_rules.on_update(
+      "closed_terms_are_final",
+      "terms",
+      "not exists (select 1 from closed_month where month >= least(old.month, new.month))",
+      message: month_is_closed,
+    ),
+    db_rules.on_update(
+      "closed_claim_is_final",
+      "claim",
+      "not exists (select 1 from closed_month where ends_at > least(old.arrived_at, new.arrived_at))",
+      message: month_is_closed,
+    ),
+    db_rules.on_update(
+      "closed_slip_is_final",
+      "slip",
+      "not exists (select 1 from closed_month where ends_at > least(old.called_at, new.called_at))",
+      message: month_is_closed,
+    ),
+    db_rules.on_update(
+      "closed_shift_stays_put",
+      "shift",
+      """
+        (new.rota_id, new.starts_at) = (old.rota_id, old.starts_at)
+        or not exists (select 1 from closed_month where ends_at > least(old.starts_at, new.starts_at))
+        """,
+      message: month_is_closed,
+    ),
+    db_rules.on_delete(
+      "closed_shift_is_kept",
+      "shift",
+      "not exists (select 1 from closed_month where ends_at > old.starts_at)",
+      message: month_is_closed,
+    ),
+    // A claim in a month's last minutes can take a slip from the next month's first.
+    db_rules.on_update("paid_slip_is_final", "slip", slip_is_unpaid, message: month_is_closed),
+    db_rules.on_delete("paid_slip_is_kept", "slip", slip_is_unpaid, message: month_is_closed),
   ]
 }

@@ -6,7 +6,8 @@ import server/db { Schema }
 import server/scenarios { anonymous, becomes_true, checkpoint, kill, start, wait }
 import server/test_db
 import ./office {
-  Office, add_person, add_rota, admin, at, close, holders, post_shift, propose, split, usual_terms,
+  Office, add_person, add_rota, admin, at, close, holders, midnight, post_shift, propose, split,
+  usual_terms,
 }
 
 with scenarios
@@ -507,6 +508,95 @@ test "nothing in a closed month can be added, changed or removed" {
     expect team.desk.ring(ann, "02-01 00:00").status() == 201
     expect ann.submit("02-01 00:00", "02-01 00:00", "02-01 00:30").status() == 201
     expect admin().put("/terms/2027-02", usual_terms).status() == 204
+  })
+}
+
+test "the database itself refuses any change to a closed month, or to its records" {
+  with_server(() => {
+    team = Office()
+    for day in ["01-30", "02-10"] {
+      _ = team.add_shift(team.ann, "{day} 09:00", "{day} 17:00")
+      _ = team.call_out(team.ann, "{day} 10:00", "{day} 10:20", "{day} 10:50")
+    }
+
+    expect admin().put("/terms/2027-02", usual_terms).status() == 204
+    report = close("2027-01")
+    cy = add_person("cy")
+    expect is_refused(
+      "insert into closed_statement select month, {cy.id}, statement from closed_statement limit 1"
+    )
+    expect is_refused("update closed_statement set statement = '1'")
+    expect is_refused("""
+      insert into closed_month (month, ends_at, closed_by, overview, statement_count)
+      values ('2027-02', '2027-03-01Z', 1, '1', 2)
+      """)
+    expect is_refused("update terms set callout_per_hour = 99 where month = '2027-01'")
+    expect is_refused("update claim set miles = 99 where arrived_at < '2027-02-01Z'")
+    expect is_refused("update slip set chaplain_id = {cy.id} where called_at < '2027-02-01Z'")
+    expect is_refused("delete from shift where starts_at < '2027-02-01Z'")
+
+    // Nor can a record be moved out of it, or into it.
+    expect is_refused("update terms set month = '2027-03' where month = '2027-01'")
+    expect is_refused("update terms set month = '2026-12' where month = '2027-02'")
+    for (from, to) in [("01-30", "02-11"), ("02-10", "01-31")] {
+      (day, moved) = (midnight(from), midnight(to))
+      expect is_refused("""
+        update claim set called_at = {moved}, arrived_at = {moved}, left_at = {moved}::timestamptz + {1h}
+        where arrived_at between {day} and {day + 24h}
+        """)
+      expect is_refused(
+        "update slip set called_at = {moved} where called_at between {day} and {day + 24h}"
+      )
+      expect is_refused("""
+        update shift set starts_at = {moved}, ends_at = {moved}::timestamptz + {1h}
+        where starts_at between {day} and {day + 24h}
+        """)
+    }
+
+    expect admin().get("/months/2027-01").body == report.body
+  })
+}
+
+const steps_in_first_release = 23
+
+test "a month that an earlier release closed can't be given another statement" {
+  test_db.run(
+    main,
+    database.Migrations.steps[..steps_in_first_release],
+    inserts: ["insert into closed_month values ('2027-01', '2027-02-01Z', 1, '1')"],
+    () => {
+      expect is_refused("insert into closed_statement values ('2027-01', 1, '1')")
+      expect admin().put("/terms/2027-02", usual_terms).status() == 204
+      expect add_person("ann").id == close("2027-02").int_at("payments.0.chaplain_id")
+    },
+  )
+}
+
+test "a closed month still pays someone who is no longer a chaplain" {
+  with_server(() => {
+    team = Office()
+    _ = team.add_shift(team.ann, "02-01 17:00", "02-02 09:00")
+    (statement, report) = (team.ann.statement("2027-02"), close("2027-02"))
+    expect not is_refused("update account set role = 'switchboard' where id = {team.ann.id}")
+    expect admin().get("/months/2027-02").body == report.body
+    expect team.ann.statement("2027-02").body == statement.body
+  })
+}
+
+// Otherwise it could be logged again a minute later, and claimed for a second time.
+test "a slip that a closed month paid for is kept, even if it's from the next month" {
+  with_server(() => {
+    team = Office()
+    _ = team.add_shift(team.ann, "01-31 17:00", "02-01 09:00")
+    paid = team.desk.ring(team.ann, "02-01 00:05").int_at("id")
+    spare = team.desk.ring(team.ann, "02-01 00:06").int_at("id")
+    _ = team.ann.submit("01-31 23:50", "01-31 23:55", "02-01 00:10")
+    expect close("2027-01").int_at("payments.0.pay.callout_minutes") == 5
+
+    reply = team.desk.client.delete("/slips/{paid}")
+    expect reply.status() == 409 and reply.contains("has been closed")
+    expect is_refused("update slip set called_at = called_at + {5m} where id = {paid}")
+    expect team.desk.client.delete("/slips/{spare}").status() == 204
   })
 }
 

@@ -75,24 +75,22 @@ fn open_overview(edit tx: Tx, month: Month, open: OpenMonth) -> Overview {
 
 fn show_report(coordinator: Coordinator, edit tx: Tx, month: Month) -> Report {
   user = http.caller_of_staff(coordinator)
-  ids = chaplain_ids(edit tx, user)
   if closed_overview(edit tx, month) is some(overview) {
-    return Report(overview, reports.closed_statements(edit tx, user, month, ids))
+    return Report(overview, reports.closed_statements(edit tx, user, month))
   }
 
-  open = reports.open_month(edit tx, month)
+  (open, ids) = (reports.open_month(edit tx, month), chaplain_ids(edit tx, user))
   Report(open_overview(edit tx, month, open), reports.draw_up_statements(edit tx, user, open, ids))
 }
 
 fn show_statement(user: SignedIn<Text>, edit tx: Tx, month: Month, chaplain_id: Int) -> Statement {
-  if not chaplain_ids(edit tx, user).has(chaplain_id) { fail error.not_found() }
-  statements = if closed_overview(edit tx, month) is none {
-    reports.draw_up_statements(edit tx, user, reports.open_month(edit tx, month), [chaplain_id])
-  } else {
-    reports.closed_statements(edit tx, user, month, [chaplain_id])
+  if closed_overview(edit tx, month) is not none {
+    return error.found(reports.closed_statements(edit tx, user, month, [chaplain_id]).first())
   }
 
-  error.found(statements.first())
+  if not chaplain_ids(edit tx, user).has(chaplain_id) { fail error.not_found() }
+  open = reports.open_month(edit tx, month)
+  error.found(reports.draw_up_statements(edit tx, user, open, [chaplain_id]).first())
 }
 
 fn close(coordinator: Coordinator, edit tx: Tx, month: Month) -> Report {
@@ -113,8 +111,10 @@ fn close(coordinator: Coordinator, edit tx: Tx, month: Month) -> Report {
   overview = Overview { ..open_overview(edit tx, month, open), closed_at: now }
   statements = reports.draw_up_statements(edit tx, user, open, chaplain_ids(edit tx, user))
   tx.execute("""
-    insert into {access.closed_months_to_edit(coordinator)} (month, ends_at, closed_by, overview)
-    values ({month}, {open.span.ends_at}, {access.id_of(user)}, {json.AsText(overview)})
+    insert into {access.closed_months_to_edit(coordinator)}
+      (month, ends_at, closed_by, overview, statement_count)
+    values
+      ({month}, {open.span.ends_at}, {access.id_of(user)}, {json.AsText(overview)}, {statements.size})
     """)
   for statement in statements {
     tx.execute("""

@@ -2,6 +2,7 @@
 // with a clock that starts on Monday 2027-03-01 just after 09:00 UTC.
 import json
 import keys { FakeKeys }
+import time
 import server/scenarios { Reply, TestClient, as_user }
 
 const admin_token: Str = "the admin's token for tests"
@@ -36,6 +37,10 @@ pub fn add_rota(name: Str, members: [Int]) -> Int {
 
 // Scenes write a time in 2027 as "02-01 09:00", in UTC.
 pub fn at(time: Str) -> Text { "2027-{time.replace(" ", "T")}:00.000Z" }
+
+pub fn midnight(day: Str) -> Moment {
+  time.parse(at("{day} 00:00")) else panic("a day is written as 02-01")
+}
 
 // Ann and Bo are chaplains on one rota, and the desk is the switchboard.
 pub data Office { ann: Person, bo: Person, desk: Person, rota: Int }

@@ -61,16 +61,17 @@ pub fn open_month(edit tx: Tx, month: Month) -> OpenMonth {
   OpenMonth { span, closed, open_since: closed?.ends_at else history[0].starts_at, history }
 }
 
+// Returns all that the user may see, or only some chaplains'. It doesn't ask who is a chaplain now,
+// since that could change what a closed month shows.
 pub fn closed_statements(
   edit tx: Tx,
   user: SignedIn<Text>,
   month: Month,
-  ids: [Int],
+  only: [Int]? = none,
 ) -> List<Statement> {
-  tx.all<json.AsText<Statement>>("""
-    select statement from {access.closed_statements_of(user)}
-    where month = {month} and chaplain_id = any({ids}) order by chaplain_id
-    """)
+  var rows = access.closed_statements_of(user).where("month = {month}")
+  if only is some(ids) { rows = rows.where("chaplain_id = any({ids})") }
+  tx.all<json.AsText<Statement>>("select statement from {rows} order by chaplain_id")
     .map(saved => saved.value)
 }
 
