@@ -407,7 +407,10 @@ test "a coordinator closes each month once, in order, after it has ended" {
   with_server(() => {
     team = Office()
     _ = team.add_shift(team.ann, "01-31 17:00", "02-01 09:00")
-    expect team.ann.client.post("/months/2027-01/close", "").status() == 403
+    for client in [team.ann.client, team.desk.client] {
+      expect client.post("/months/2027-01/close", "").status() == 403
+    }
+
     expect close("2027-02").text_at("code") == "earlier_month_open"
     expect close("2027-01").json_at("total") == "21.00"
     expect close("2027-01").text_at("code") == "already_closed"
@@ -674,7 +677,13 @@ test "a chaplain can have 5,000 claims open, and closing a month makes room" {
 fn set_up_chaplain(name: Str) -> Customer {
   (chaplain, colleague) = (add_person(name), add_person("colleague"))
   rota = add_rota(name, [chaplain.id, colleague.id])
-  _ = admin().put("/terms/2027-01", usual_terms)
+  _ = admin().put("/terms/2027-02", usual_terms)
+
+  // A month only closes once, so each chaplain's set-up has its own.
+  month = if name == access_test.names[0] { "2026-12" } else { "2027-01" }
+  expect admin().put("/terms/{month}", usual_terms).status() == 204
+  expect close(month).status() == 200
+
   for day in ["02-01", "02-02", "02-03"] {
     shift = post_shift(rota, chaplain, "{day} 09:00", "{day} 23:00").int_at("id")
     _ = admin().post(
@@ -686,10 +695,16 @@ fn set_up_chaplain(name: Str) -> Customer {
     _ = propose(colleague.client, shift, colleague)
   }
 
+  _ = colleague.submit("02-05 10:00", "02-05 10:20", "02-05 10:50")
   given = post_shift(rota, chaplain, "02-04 09:00", "02-04 23:00").int_at("id")
   taken = post_shift(rota, colleague, "02-05 09:00", "02-05 23:00").int_at("id")
   _ = propose(chaplain.client, given, colleague, in_return: taken)
   _ = chaplain.statement("2027-02")
+  for list in ["accounts", "shifts", "swaps", "slips", "claims", "terms"] {
+    next = chaplain.client.get("/{list}?limit=1").text_at("next")
+    expect chaplain.client.get("/{list}?after={next}").status() == 200
+  }
+
   Customer {
     people: [chaplain.client],
     staff: [admin()],
@@ -702,6 +717,13 @@ fn set_up_chaplain(name: Str) -> Customer {
       "POST DELETE /slips/*",
       "PUT /terms/*",
       "GET /months/:month",
+      "POST /months/:month/close",
+    ],
+    never_changes: [
+      ([chaplain.client], "select * from closed_statement"),
+      ([chaplain.client], "select * from terms"),
+      ([chaplain.client], "select * from slip"),
+      ([chaplain.client], "select * from claim where chaplain_id <> {chaplain.id}"),
     ],
   }
 }
@@ -709,12 +731,15 @@ fn set_up_chaplain(name: Str) -> Customer {
 // This finds each route by itself, and fails if one chaplain can see or change another's data.
 test "each route keeps chaplains apart" {
   set_time_limit(5m)
-  access_test.run(with_server, set_up_chaplain, [
-    :shared("GET /accounts"),
-    :shared("GET /rotas"),
-    :shared("GET /shifts"),
-    :shared("GET /terms"),
-    // It works once for the whole office, so has its own scenes.
-    :untested("POST /months/:month/close"),
-  ])
+  access_test.run(
+    with_server,
+    set_up_chaplain,
+    [
+      :shared("GET /accounts"),
+      :shared("GET /rotas"),
+      :shared("GET /shifts"),
+      :shared("GET /terms"),
+    ],
+    read_rows: test_db.rows,
+  )
 }
