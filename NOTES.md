@@ -39,6 +39,8 @@ SPEC.md is a brief, so these were decided here. Each changes what somebody is pa
 - An open month's figures include the standby that's rostered for the rest of it.
 - Slips and claims can't be in the future, and a chaplain has one of each for any minute of call. To
   correct one, delete it and send it again.
+- A slip that a closed month paid for can't be deleted, even if it's from the next month's first minutes.
+- Slips and claims have random ids, so that a chaplain can't count other people's.
 - A claim spans at most 48 hours, from call to departure. A chaplain can have 5,000 in open months.
 - A chaplain who proposes a swap has accepted it. A coordinator can't accept for anyone, though they
   do hand out the tokens. A shift that's over can still be swapped until its month closes.

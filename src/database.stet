@@ -288,5 +288,21 @@ pub Migrations is db.Schema {
     // A claim in a month's last minutes can take a slip from the next month's first.
     db_rules.on_update("paid_slip_is_final", "slip", slip_is_unpaid, message: month_is_closed),
     db_rules.on_delete("paid_slip_is_kept", "slip", slip_is_unpaid, message: month_is_closed),
+    // The gaps between serial ids would tell a chaplain when the others were called and claimed.
+    // These have 52 bits, so that JavaScript can read them.
+    db.step(
+      "random_claim_ids",
+      """
+        alter table claim alter column id
+          set default ('x' || left(md5(gen_random_uuid()::text), 13))::bit(52)::bigint
+        """,
+    ),
+    db.step(
+      "random_slip_ids",
+      """
+        alter table slip alter column id
+          set default ('x' || left(md5(gen_random_uuid()::text), 13))::bit(52)::bigint
+        """,
+    ),
   ]
 }

@@ -5,6 +5,7 @@ import server/access_test { Customer }
 import server/db { Schema }
 import server/scenarios { anonymous, becomes_true, checkpoint, kill, start, wait }
 import server/test_db
+import server/two_worlds
 import ./office {
   Office, add_person, add_rota, admin, at, close, holders, midnight, post_shift, propose, split,
   usual_terms,
@@ -285,6 +286,16 @@ test "a claim that says who was visited is refused, and the name isn't kept" {
       and not reply.contains("Hale")
       and since.places_reached("Hale").is_empty()
     expect admin().get("/claims").int_at("items.size") == 0
+  })
+}
+
+test "a slip or a claim has no column that could say who was visited" {
+  with_server(() => {
+    types = test_db.rows("""
+      select distinct data_type::text from information_schema.columns
+      where table_name in ('slip', 'claim') order by 1
+      """)
+    expect types.map(row => row[0] else "") == ["bigint", "numeric", "timestamp with time zone"]
   })
 }
 
@@ -742,4 +753,62 @@ test "each route keeps chaplains apart" {
     ],
     read_rows: test_db.rows,
   )
+}
+
+// These compare everything that an outsider is sent, with and without the secret. So they'd notice
+// a leak through a count, an id, an order or a refusal.
+test "nobody else can tell that a chaplain has claimed, or what they're paid" {
+  set_time_limit(5m)
+  is_closed = each(false, true)
+  two_worlds.run(with_server, worlds => {
+    team = Office()
+    (ann, bo) = (team.ann, team.bo)
+    shift = team.add_shift(ann, "01-31 17:00", "02-01 09:00")
+    slip = team.desk.ring(ann, "01-31 23:00").int_at("id")
+    hidden = worlds.secretly(
+      owner: ann.client,
+      outsiders: [bo.client, team.desk.client],
+      () => ann.submit("01-31 23:00", "01-31 23:20", "01-31 23:50"),
+    )
+
+    _ = team.call_out(bo, "01-31 23:00", "01-31 23:20", "01-31 23:50")
+    _ = team.desk.client.delete("/slips/{slip}")
+    _ = team.desk.ring(ann, "01-31 23:00")
+    for outsider in [bo, team.desk] {
+      _ = outsider.client.delete("/claims/{hidden.int_at("id")}")
+      _ = split(outsider.client, shift, "01-31 23:30")
+    }
+
+    if is_closed { expect close("2027-01").status() == 200 }
+    for month in ["2027-01", "2027-02"] {
+      worlds.also_get([
+        "/months/{month}",
+        "/months/{month}/statements/{ann.id}",
+        "/months/{month}/statements/{bo.id}",
+      ])
+    }
+
+    worlds.also_get(["/claims?limit=1", "/claims?chaplain_id={ann.id}"])
+  })
+}
+
+test "a chaplain can't tell that another was called" {
+  set_time_limit(5m)
+  two_worlds.run(with_server, worlds => {
+    Office { ann, bo, desk, rota } = Office()
+    shift = post_shift(rota, ann, "02-01 17:00", "02-02 09:00").int_at("id")
+    _ = worlds.secretly(
+      owner: ann.client,
+      outsiders: [bo.client],
+      () => desk.ring(ann, "02-01 23:00"),
+    )
+    _ = desk.ring(bo, "02-01 23:00")
+    _ = bo.submit("02-01 23:00", "02-01 23:20", "02-01 23:50")
+    _ = split(bo.client, shift, "02-01 23:30")
+    worlds.also_get([
+      "/slips?limit=1",
+      "/slips?chaplain_id={ann.id}",
+      "/months/2027-02/statements/{bo.id}",
+    ])
+  })
 }
