@@ -1,0 +1,150 @@
+// A plain model of one chaplain's pay, written from NOTES.md. It marks single minutes, and shares
+// no code with the service. There are two months, which meet at the minute `turn`.
+import ./statements { Statement }
+
+pub data Entry { id: Int, called: Int, arrived: Int, left: Int, miles: Int }
+pub data Judged { entry: Entry, slip: Int?, is_supported: Bool }
+
+pub data Books {
+  turn: Int,
+  shifts: List<(Int, Int)> = [],
+  slips: List<Int> = [],
+  entries: List<Entry> = [],
+  closed: List<Judged> = [],  // The first month's claims, as they stood when it closed.
+}
+
+pub data Paid { id: Int, slip: Int, visit_id: Int, minimum_end: Int? }
+
+pub data Summary {
+  standby_minutes: Int = 0,
+  callout_minutes: Int = 0,
+  miles: Int = 0,
+  pennies: Int = 0,
+  paid: List<Paid> = [],
+  unsupported: List<(Int, Int?)> = [],  // Each claim's id, and the slip that it took.
+  unclaimed: List<Int> = [],
+}
+
+// These are the terms that the model pays by, before the turn and from then on.
+pub const first_terms: Str =
+  `{"standby_per_hour":3,"callout_per_hour":30,"per_mile":0.5,"minimum_minutes":60}`
+
+pub const second_terms: Str =
+  `{"standby_per_hour":6,"callout_per_hour":60,"per_mile":1,"minimum_minutes":90}`
+
+fn Books.on_call(self) -> Set<Int> {
+  var on_call = Set<Int>()
+  for (from, to) in @shifts {
+    for minute in from..to { on_call.add(minute) }
+  }
+
+  on_call
+}
+
+// Each claim looks outward from its own time for a free slip, trying the earlier side first.
+fn Books.judge(self) -> List<Judged> {
+  on_call = @on_call()
+  var judged = copy @closed
+  for entry in @entries.sorted_by(entry => (entry.arrived, entry.called)) {
+    if judged.any(other => other.entry == entry) { continue }
+    var slip: Int? = none
+    for away in 0..=15 {
+      for minute in [entry.called - away, entry.called + away] {
+        is_free = @slips.has(minute) and not judged.any(other => other.slip == some(minute))
+        if slip is none and is_free { slip = minute }
+      }
+    }
+
+    judged.push(Judged { entry, slip, is_supported: slip is some(minute) and on_call.has(minute) })
+  }
+
+  judged
+}
+
+pub fn Books.close_first_month(edit self) {
+  @closed = @judge().filter(judged => judged.entry.arrived < @turn)
+}
+
+pub fn Books.summary(self, from: Int, to: Int) -> Summary {
+  judged = @judge()
+  var summary = Summary {}, visit_ids = List<Int>()
+
+  // For each minute, the latest call that pays for it, and the latest that had the chaplain in.
+  var paid_by = Map<Int, Int>(), in_for = Map<Int, Int>()
+  for Judged { entry, slip, is_supported } in judged {
+    (now, is_in_month) = (entry.arrived, from <= entry.arrived < to)
+    if not is_supported {
+      if is_in_month { summary.unsupported.push((entry.id, slip)) }
+      continue
+    }
+
+    rung = slip else panic("a supported claim has a slip")
+    joined = max(paid_by.get(rung) else -1, max(paid_by.get(now) else -1, in_for.get(now) else -1))
+    visit_id = if joined < 0 { entry.id } else { visit_ids[joined] }
+    minimum_end = if joined < 0 {
+      some(now + (if now < @turn { 60 } else { 90 }))
+    } else {
+      none
+    }
+
+    if is_in_month {
+      summary.paid.push(Paid { id: entry.id, slip: rung, visit_id, minimum_end })
+      if not in_for.has(now) { summary.miles += entry.miles }
+    }
+
+    for minute in now..(minimum_end else now) { paid_by[minute] = visit_ids.size }
+    for minute in now..entry.left { paid_by[minute] = visit_ids.size }
+    for minute in now..=entry.left { in_for[minute] = visit_ids.size }
+    visit_ids.push(visit_id)
+  }
+
+  summary.callout_minutes = paid_by.keys().count(minute => from <= minute < to)
+  summary.standby_minutes =
+    @on_call().count(minute => from <= minute < to and not paid_by.has(minute))
+  summary.pennies = (if from < @turn { 1 } else { 2 })
+    * (5 * summary.standby_minutes + 50 * summary.callout_minutes + 50 * summary.miles)
+  summary.unclaimed = @slips.sorted()
+    .filter(slip => from <= slip < to and not judged.any(other => other.slip == some(slip)))
+  summary
+}
+
+// Puts a real statement in the model's terms.
+pub fn summary_of(statement: Statement) -> Summary {
+  Summary {
+    standby_minutes: statement.pay.standby_minutes,
+    callout_minutes: statement.pay.callout_minutes,
+    miles: statement.pay.miles.units / 10,
+    pennies: statement.pay.total.units,
+    paid: statement.paid_calls.map(call => Paid {
+      id: call.entry.id,
+      slip: Int(call.slip.called_at),
+      visit_id: call.visit_id,
+      minimum_end: call.minimum_ends_at.map(end => Int(end)),
+    }),
+    unsupported: statement.unsupported_claims.map(
+      refused => (refused.entry.id, refused.slip.map(slip => Int(slip.called_at)))
+    ),
+    unclaimed: statement.unclaimed_calls.map(slip => Int(slip.called_at)),
+  }
+}
+
+// ## Calls to generate
+
+// Times are in steps of five minutes from the turn, so that they often tie, compete for a slip, or
+// fall on opposite sides of it.
+pub type Step = Int where -60 <= it < 60
+pub type Error = Int where -4 <= it <= 4
+pub type Length = Int where 0 <= it <= 19
+pub type Paperwork = both | slip_only | claim_only
+pub data Event { called: Step, error: Error, wait: Length, stay: Length, paperwork: Paperwork }
+
+pub fn Event.slip(self, turn: Int) -> Int? {
+  if @paperwork is :claim_only { none } else { turn + 5 * (@called + @error) }
+}
+
+pub fn Event.entry(self, turn: Int) -> Entry? {
+  if @paperwork is :slip_only { return none }
+  called = turn + 5 * @called
+  arrived = called + 5 * @wait
+  Entry { id: called, called, arrived, left: arrived + 5 * (@stay + 1), miles: 1 + @wait }
+}
