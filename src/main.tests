@@ -6,9 +6,10 @@ import server/db { Schema }
 import server/scenarios { anonymous, becomes_true, checkpoint, kill, start, wait }
 import server/test_db
 import server/two_worlds
+import ./replay
 import ./office {
-  Office, add_person, add_rota, admin, at, close, holders, midnight, post_shift, propose, split,
-  usual_terms,
+  Office, Person, add_person, add_rota, admin, at, close, holders, midnight, post_shift, propose,
+  split, usual_terms,
 }
 
 with scenarios
@@ -302,10 +303,7 @@ test "a slip or a claim has no column that could say who was visited" {
 test "a retry gets the first claim, even if a reply is lost" {
   with_server(() => {
     signed_in = add_person("ann")
-    ann = office.Person {
-      ..copy signed_in,
-      client: signed_in.client.with_header("idempotency-key", "k"),
-    }
+    ann = Person { ..copy signed_in, client: signed_in.client.with_header("idempotency-key", "k") }
 
     _ = simulate(only: [:lost_reply], () => ann.submit("02-01 23:00", "02-01 23:20", "02-01 23:50"))
     expect ann.submit("02-01 23:00", "02-01 23:20", "02-01 23:50").status() == 201
@@ -680,6 +678,31 @@ test "a chaplain can have 5,000 claims open, and closing a month makes room" {
     expect close("2027-01").status() == 200
     expect team.ann.submit("02-02 23:00", "02-02 23:20", "02-02 23:50").status() == 201
   })
+}
+
+test "records are loaded from as far either side of a month as a claim can reach" {
+  with_server(() => {
+    team = Office()
+    (ann, bo) = (team.ann, team.bo)
+
+    // Each claim spans the full 48 hours, and is 15 minutes from its slip. Ann's slip is as early
+    // as February's can be, and Bo's arrival is as late as one for January's call can be.
+    _ = team.add_shift(ann, "01-29 23:46", "01-29 23:47")
+    _ = team.desk.ring(ann, "01-29 23:46")
+    _ = ann.submit("01-30 00:01", "02-01 00:00", "02-01 00:01")
+    _ = team.desk.ring(bo, "01-31 23:59")
+    _ = bo.submit("02-01 00:14", "02-03 00:13", "02-03 00:14")
+    expect close("2027-01").int_at("unclaimed_calls.size") == 0
+    expect ann.paid_minutes("2027-02") == (0, 120)
+  })
+}
+
+test "the server pays what the model does, before and after a month closes" (
+  before: replay.Actions,
+  after: replay.Actions,
+) {
+  set_time_limit(5m)
+  with_server(() => replay.expect_agreement(before, after))
 }
 
 // ## Who can reach what

@@ -138,6 +138,11 @@ pub type Length = Int where 0 <= it <= 19
 pub type Paperwork = both | slip_only | claim_only
 pub data Event { called: Step, error: Error, wait: Length, stay: Length, paperwork: Paperwork }
 
+// Moves the call into the hour around the turn.
+pub fn Event.near_the_turn(self) -> Event {
+  Event { ..self, called: (@called + 6).floor_mod(13) - 6 }
+}
+
 pub fn Event.slip(self, turn: Int) -> Int? {
   if @paperwork is :claim_only { none } else { turn + 5 * (@called + @error) }
 }

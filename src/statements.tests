@@ -79,7 +79,7 @@ test "statements agree with the model, whether or not the month before is closed
   books.shifts = shifts.map(((from, to)) => (300 + 5 * from, 300 + 5 * to))
   if is_always_on_call { books.shifts.push((-20, 620)) }
   for drawn in events {
-    event = if is_crowded { Event { ..drawn, called: drawn.called % 7 } } else { drawn }
+    event = if is_crowded { drawn.near_the_turn() } else { drawn }
     if event.slip(300) is some(slip) { books.slips.push_unique(slip) }
 
     // The database keeps one claim for each minute of call.

@@ -1,0 +1,150 @@
+// Takes the server and the model through the same actions, around the end of January.
+import json
+import time
+import ./minutes { Minute }
+import ./model { Books, Event, Step }
+import ./office { Office, Person, add_rota, admin, close, midnight, propose }
+import ./pay
+import ./statements { Statement }
+
+pub type Who = ann | bo
+pub type Few = Int where 0 <= it <= 7
+
+pub type Change =
+  | add_shift(Step, Step)
+  | give_away_shift(Few, Bool)  // The Bool says whether the other chaplain accepts.
+  | withdraw_claim(Few)
+  | delete_slip(Few)
+
+// Every action has a call, since few would meet another if they were drawn as rarely as changes.
+pub data Action { who: Who, call: Event, change: Change? }
+pub type Actions = List<Action> where 3 <= it.size <= 10
+
+// Sends requests to the server, and keeps each chaplain's books in step with them.
+type Replay { team: Office, people: List<Person>, books: List<Books>, is_closed: Bool = false }
+
+fn minute_at(day: Str) -> Int { Int(minutes.minute_of(midnight(day))) }
+fn stamp(minute: Int) -> Text { time.format(Minute(minute).moment()) }
+
+fn Replay.is_open(self, minute: Int) -> Bool { not @is_closed or minute >= @books[0].turn }
+
+fn Replay.ring(edit self, who: Int, minute: Int) {
+  body = json.object().put("chaplain_id", @people[who].id).put("called_at", stamp(minute))
+  is_valid = @is_open(minute) and not @books[who].slips.has(minute)
+  expect @team.desk.client.post("/slips", body.finish()).status()
+    == if is_valid { 201 } else { 409 }
+  if is_valid { @books[who].slips.push(minute) }
+}
+
+fn Replay.submit(edit self, who: Int, entry: model.Entry) {
+  body = json.object()
+    .put("called_at", stamp(entry.called))
+    .put("arrived_at", stamp(entry.arrived))
+    .put("left_at", stamp(entry.left))
+    .put("miles", entry.miles)
+  reply = @people[who].client.post("/claims", body.finish())
+  is_valid =
+    @is_open(entry.arrived) and @books[who].entries.all(other => other.called != entry.called)
+  expect reply.status() == if is_valid { 201 } else { 409 }
+  if is_valid {
+    @books[who].entries.push(model.Entry { ..entry, id: reply.int_at("id") })
+  }
+}
+
+// Each shift has a rota to itself, so that shifts may overlap.
+fn Replay.add_shift(edit self, who: Int, from: Int, to: Int) {
+  rota =
+    add_rota("Rota {admin().get("/rotas").int_at("items.size")}", @people.map(person => person.id))
+  body = json.object()
+    .put("rota_id", rota)
+    .put("chaplain_id", @people[who].id)
+    .put("starts_at", stamp(from))
+    .put("ends_at", stamp(to))
+  expect admin().post("/shifts", body.finish()).status() == if @is_open(from) { 201 } else { 409 }
+  if @is_open(from) { @books[who].shifts.push((from, to)) }
+}
+
+fn Replay.give_away_shift(edit self, who: Int, pick: Int, is_accepted: Bool) {
+  (giver, taker) = (@people[who], @people[1 - who])
+  if @books[who].shifts.is_empty() { return }
+  shift = giver.client.get("/shifts?chaplain_id={giver.id}")
+  item = "items.{pick % @books[who].shifts.size}"
+  span = json.decode<minutes.Span>(shift.json_at(item))
+  (from, to) = (Int(span.starts_at), Int(span.ends_at))
+
+  swap = propose(giver.client, shift.int_at("{item}.id"), taker)
+  expect swap.status() == if @is_open(from) { 201 } else { 409 }
+  if not @is_open(from) or not is_accepted { return }
+  expect taker.accept(swap.int_at("id")).status() == 200
+  @books[who].shifts.remove(@books[who].shifts.find((from, to)) else panic("they held that shift"))
+  @books[1 - who].shifts.push((from, to))
+}
+
+fn Replay.withdraw_claim(edit self, who: Int, pick: Int) {
+  if @books[who].entries.is_empty() { return }
+  entry = @books[who].entries[pick % @books[who].entries.size]
+  status = @people[who].client.delete("/claims/{entry.id}").status()
+  expect status == if @is_open(entry.arrived) { 204 } else { 409 }
+  if status == 204 { @books[who].entries.retain(other => other != entry) }
+}
+
+fn Replay.delete_slip(edit self, who: Int, pick: Int) {
+  if @books[who].slips.is_empty() { return }
+  minute = @books[who].slips[pick % @books[who].slips.size]
+  id = @people[who].client.get("/slips?from={stamp(minute)}").int_at("items.0.id")
+  is_paid = @books[who].closed.any(judged => judged.is_supported and judged.slip == some(minute))
+  status = @team.desk.client.delete("/slips/{id}").status()
+  expect status == if @is_open(minute) and not is_paid { 204 } else { 409 }
+  if status == 204 { @books[who].slips.retain(other => other != minute) }
+}
+
+fn Replay.expect_month(self, month: Str, from: Int, to: Int) {
+  var pennies = 0
+  for who, person in @people {
+    expected = @books[who].summary(from, to)
+    expect model.summary_of(json.decode<Statement>(person.statement(month).body)) == expected
+    pennies += expected.pennies
+  }
+
+  expect admin().get("/months/{month}").json_at("total") == pay.Money.units(pennies).text()
+}
+
+fn Replay.act(edit self, action: Action) {
+  (who, turn) = (Int(action.who), @books[0].turn)
+  call = action.call.near_the_turn()
+  if call.slip(turn) is some(minute) { @ring(who, minute) }
+  if call.entry(turn) is some(entry) { @submit(who, entry) }
+  change = action.change else return
+  match change {
+    :add_shift(a, b) => @add_shift(who, turn + 5 * min(a, b), turn + 5 * (max(a, b) + 1))
+    :give_away_shift(pick, is_accepted) => @give_away_shift(who, pick, is_accepted)
+    :withdraw_claim(pick) => @withdraw_claim(who, pick)
+    :delete_slip(pick) => @delete_slip(who, pick)
+  }
+}
+
+// January is closed between the two lists of actions, and February at the end.
+pub fn expect_agreement(before: [Action], after: [Action]) {
+  team = Office()
+  expect admin().put("/terms/2027-01", model.first_terms).status() == 204
+  expect admin().put("/terms/2027-02", model.second_terms).status() == 204
+  (start, turn, end) = (minute_at("01-01"), minute_at("02-01"), minute_at("03-01"))
+  var replay = Replay { team, people: [team.ann, team.bo], books: [Books { turn }, Books { turn }] }
+  replay.add_shift(0, turn - 20, turn + 120)
+  replay.add_shift(1, turn - 120, turn)
+
+  for action in before { replay.act(action) }
+  replay.expect_month("2027-01", start, turn)
+  replay.expect_month("2027-02", turn, end)
+
+  january = close("2027-01")
+  replay.expect_month("2027-01", start, turn)
+  replay.is_closed = true
+  for edit books in replay.books { books.close_first_month() }
+
+  for action in after { replay.act(action) }
+  replay.expect_month("2027-02", turn, end)
+  expect close("2027-02").status() == 200
+  replay.expect_month("2027-02", turn, end)
+  expect admin().get("/months/2027-01").body == january.body
+}
