@@ -35,12 +35,26 @@ fn distance(a: Minute, b: Minute) -> Minute { max(a, b) - min(a, b) }
 
 spec fn is_near(slip: Slip, entry: Claim) -> Bool { -15 <= slip.called_at - entry.called_at <= 15 }
 
+// Whether `slip` is nearer than `other` to the claim's time, or is as near and no later.
+pub spec fn is_preferred(slip: Slip, other: Slip, entry: Claim) -> Bool {
+  away = (Int(slip.called_at) - Int(entry.called_at)).abs()
+  other_away = (Int(other.called_at) - Int(entry.called_at)).abs()
+  away < other_away or (away == other_away and slip.called_at <= other.called_at)
+}
+
+pub spec fn is_in_order(slips: [Slip]) -> Bool {
+  every j in 0..slips.size {
+    every i in 0..j { slips[i].called_at <= slips[j].called_at }
+  }
+}
+
 spec fn uses(verdicts: [Verdict], slip: Slip) -> Bool {
   any verdict in verdicts { verdict.slip() == some(slip) }
 }
 
 // Judges a claim by the free slip that's nearest to the time it gives for the call.
 fn judge(entry: Claim, free_slips: [Slip], shifts: [Span]) -> Verdict {
+  proved require is_in_order(free_slips)
   claim match result {
     :supported(slip) => covers(shifts, slip.called_at)
     :not_on_call(slip) => not covers(shifts, slip.called_at)
@@ -48,6 +62,9 @@ fn judge(entry: Claim, free_slips: [Slip], shifts: [Span]) -> Verdict {
   }
 
   claim if result.slip() is some(slip) { free_slips.has(slip) and is_near(slip, entry) }
+  claim if result.slip() is some(slip) {
+    every other in free_slips { is_preferred(slip, other, entry) }
+  }
 
   slip =
     free_slips.min_by(slip => distance(slip.called_at, entry.called_at)) else return :no_call_slip
@@ -65,9 +82,9 @@ spec fn is_right(
 ) -> Bool {
   match verdict {
     :supported(slip) =>
-      is_free_match(slip, entry, earlier, slips) and covers(shifts, slip.called_at)
+      is_best_match(slip, entry, earlier, slips) and covers(shifts, slip.called_at)
     :not_on_call(slip) =>
-      is_free_match(slip, entry, earlier, slips) and not covers(shifts, slip.called_at)
+      is_best_match(slip, entry, earlier, slips) and not covers(shifts, slip.called_at)
     :no_call_slip => every slip in slips { not is_free_match(slip, entry, earlier, slips) }
   }
 }
@@ -76,8 +93,14 @@ spec fn is_free_match(slip: Slip, entry: Claim, earlier: [Verdict], slips: [Slip
   slips.has(slip) and is_near(slip, entry) and not uses(earlier, slip)
 }
 
+spec fn is_best_match(slip: Slip, entry: Claim, earlier: [Verdict], slips: [Slip]) -> Bool {
+  is_free_match(slip, entry, earlier, slips)
+    and every other in slips { uses(earlier, other) or is_preferred(slip, other, entry) }
+}
+
 // Returns a verdict for each claim. If two could use the same slip, the first in the list gets it.
 pub fn match_claims(claims: [Claim], slips: [Slip], shifts: [Span]) -> List<Verdict> {
+  proved require is_in_order(slips)
   claim result.size == claims.size
   claim every i in 0..claims.size { is_right(result[i], claims[i], result[..i], slips, shifts) }
 
@@ -90,6 +113,7 @@ pub fn match_claims(claims: [Claim], slips: [Slip], shifts: [Span]) -> List<Verd
 
   var verdicts = List<Verdict>(), free_slips = copy slips
   for entry in claims {
+    invariant is_in_order(free_slips)
     invariant every slip: Slip {
       free_slips.has(slip) == (slips.has(slip) and not uses(verdicts, slip))
     }

@@ -52,6 +52,22 @@ fn PaidCall.runs_into(self, next: Call) -> Bool {
   paid.has(next.slip.called_at) or next.entry.arrived_at < paid.ends_at or @is_still_in_for(next)
 }
 
+// Whether a call came during this one's paid time, or the chaplain arrived for it before that ended
+// or just as they finished.
+pub spec fn PaidCall.takes_in(self, entry: Claim, slip: Slip) -> Bool {
+  @pays_for(slip.called_at)
+    or entry.arrived_at <= @entry.left_at
+    or (@minimum_ends_at is some(end) and entry.arrived_at < end)
+}
+
+// Whether `paid` is in the visit of the last earlier call that takes it in, or else starts its own.
+spec fn is_in_right_visit(paid: PaidCall, earlier: [PaidCall]) -> Bool {
+  match earlier.find_last_where(other => other.takes_in(paid.entry, paid.slip)) {
+    some(i) => paid.visit_id == earlier[i].visit_id
+    none => paid.visit_id == paid.entry.id
+  }
+}
+
 // Whether `paid` is right for `call`, given the calls that the chaplain arrived for before it.
 spec fn is_right(paid: PaidCall, call: Call, earlier: [PaidCall]) -> Bool {
   arrived_at = call.entry.arrived_at
@@ -64,6 +80,7 @@ spec fn is_right(paid: PaidCall, call: Call, earlier: [PaidCall]) -> Bool {
   paid.entry == call.entry
     and paid.slip == call.slip
     and paid.paid_miles == (if had_left { call.entry.miles } else { 0 })
+    and is_in_right_visit(paid, earlier)
     and match paid.minimum_ends_at {
       some(end) => is_separate and Int(end - arrived_at) == call.minimum_minutes
       none => not is_separate
@@ -109,6 +126,14 @@ pub fn pay_calls(earlier: [PaidCall], calls: [Call]) -> List<PaidCall> {
       every minute: Minute {
         not (result[i].is_in_minimum(minute) and result[j].is_in_minimum(minute))
       }
+    }
+  }
+
+  // Each call is in a visit that was given a minimum, or in one from `earlier`.
+  claim every j in earlier.size..result.size {
+    any i in 0..=j {
+      result[i].visit_id == result[j].visit_id
+        and (i < earlier.size or result[i].minimum_ends_at is not none)
     }
   }
 
