@@ -33,7 +33,9 @@ pub fn Verdict.slip(self) -> Slip? {
 
 fn distance(a: Minute, b: Minute) -> Minute { max(a, b) - min(a, b) }
 
-spec fn is_near(slip: Slip, entry: Claim) -> Bool { -15 <= slip.called_at - entry.called_at <= 15 }
+pub spec fn is_near(slip: Slip, entry: Claim) -> Bool {
+  -15 <= slip.called_at - entry.called_at <= 15
+}
 
 // Whether `slip` is nearer than `other` to the claim's time, or is as near and no later.
 pub spec fn is_preferred(slip: Slip, other: Slip, entry: Claim) -> Bool {

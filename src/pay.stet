@@ -18,7 +18,7 @@ pub data Terms is Json, Row {
 
 pub data PaidTime { standby_minutes: Size, callout_minutes: Size }
 
-spec fn is_callout(calls: [PaidCall], minute: Minute) -> Bool {
+pub spec fn is_callout(calls: [PaidCall], minute: Minute) -> Bool {
   any call in calls { call.is_on_site(minute) or call.is_in_minimum(minute) }
 }
 
@@ -62,16 +62,20 @@ spec fn rounds(amount: Money, exact: Int, divisor: Int) -> Bool {
   -divisor < 2 * (amount.units * divisor - exact) <= divisor
 }
 
+pub spec fn is_priced(pay: Pay, terms: Terms) -> Bool {
+  rounds(pay.standby, terms.standby_per_hour.units * pay.standby_minutes, 60)
+    and rounds(pay.callout, terms.callout_per_hour.units * pay.callout_minutes, 60)
+    and rounds(pay.mileage, terms.per_mile.units * pay.miles.units, 100)
+    and pay.total == pay.standby + pay.callout + pay.mileage
+}
+
 // Each of the three amounts is rounded once, for the whole month.
 pub fn price(time: PaidTime, miles: TotalMiles, terms: Terms) -> Pay {
   require miles >= 0
   claim result.standby_minutes == time.standby_minutes
     and result.callout_minutes == time.callout_minutes
     and result.miles == miles
-  claim rounds(result.standby, terms.standby_per_hour.units * time.standby_minutes, 60)
-  claim rounds(result.callout, terms.callout_per_hour.units * time.callout_minutes, 60)
-  claim rounds(result.mileage, terms.per_mile.units * miles.units, 100)
-  claim result.total == result.standby + result.callout + result.mileage
+  claim is_priced(result, terms)
 
   standby = by_the_hour(terms.standby_per_hour, time.standby_minutes)
   callout = by_the_hour(terms.callout_per_hour, time.callout_minutes)

@@ -4,9 +4,9 @@
 // that it falls in. So a visit can run on into the next month, whose statement starts from this
 // one.
 import json { Json }
-import ./matching { Claim, Slip }
-import ./minutes { Minute, Span }
-import ./pay { Pay, Terms }
+import ./matching { Claim, Slip, Verdict, is_near }
+import ./minutes { Minute, Span, covers }
+import ./pay { Pay, Terms, is_callout }
 import ./visits { Call, PaidCall }
 
 pub type Reason = no_call_slip | not_on_call
@@ -40,6 +40,13 @@ pub data Records {
 pub data DatedTerms { starts_at: Minute, terms: Terms }
 
 pub fn terms_at(history: [DatedTerms], minute: Minute) -> Terms {
+  // They're the last to have come into force by then.
+  claim any dated in history {
+    dated.terms == result and dated.starts_at <= minute and every other in history {
+      other.starts_at <= dated.starts_at or other.starts_at > minute
+    }
+  }
+
   dated = history.filter(dated => dated.starts_at <= minute).max_by(dated => dated.starts_at)
     else panic("the caller gives terms for the month and for every claim")
   dated.terms
@@ -51,25 +58,70 @@ fn Statement.has_used(self, slip: Slip) -> Bool {
     or @unsupported_claims.any(refused => refused.slip?.called_at == some(slip.called_at))
 }
 
-pub fn draw_up(
-  chaplain_id: Int,
-  month: Span,
-  history: [DatedTerms],
-  records: Records,
-) -> Statement {
-  require month.starts_at <= month.ends_at
+spec fn Statement.names(self, called_at: Minute) -> Bool {
+  (any call in @paid_calls { call.slip.called_at == called_at })
+    or any refused in @unsupported_claims {
+      refused.slip is some(slip) and slip.called_at == called_at
+    }
+}
 
-  var slips = records.slips.sorted_by(slip => slip.called_at), carried = List<PaidCall>()
-  if records.last_closed is some(closed) {
-    slips.retain(slip => not closed.has_used(slip))
-    carried = closed.paid_calls
+// Whether the switchboard logged this call, and no claim in the closed month took it.
+spec fn Records.offers(self, slip: Slip) -> Bool {
+  @slips.has(slip) and not (@last_closed is some(closed) and closed.names(slip.called_at))
+}
+
+fn Records.free_slips(self) -> List<Slip> {
+  claim matching.is_in_order(result)
+  claim every slip: Slip { result.has(slip) == @offers(slip) }
+
+  var slips = @slips.sorted_by(slip => slip.called_at)
+  if @last_closed is some(closed) { slips.retain(slip => not closed.has_used(slip)) }
+  slips
+}
+
+// The calls that the closed month paid for, which may run on past its end.
+spec fn Records.carried(self) -> [PaidCall] {
+  if @last_closed is some(closed) { closed.paid_calls } else { [] }
+}
+
+spec fn Records.supports(self, entry: Claim, slip: Slip) -> Bool {
+  @claims.has(entry) and @offers(slip) and is_near(slip, entry) and covers(@shifts, slip.called_at)
+}
+
+// What became of the claims up to a month's end, in order of arrival.
+data Matches {
+  calls: List<Call>,
+  unsupported_claims: List<UnsupportedClaim>,
+  unclaimed_calls: List<Slip>,
+}
+
+fn match_records(month: Span, history: [DatedTerms], records: Records) -> Matches {
+  claim every call in result.calls {
+    records.supports(call.entry, call.slip)
+      and call.entry.arrived_at < month.ends_at
+      and call.minimum_minutes == terms_at(history, call.entry.arrived_at).minimum_minutes
   }
 
+  claim every j in 0..result.calls.size {
+    every i in 0..j {
+      result.calls[i].slip != result.calls[j].slip
+        and result.calls[i].entry.arrived_at <= result.calls[j].entry.arrived_at
+    }
+  }
+
+  slips = records.free_slips()
   claims = records.claims.sorted_by(entry => (entry.arrived_at, entry.called_at))
   verdicts = matching.match_claims(claims, slips, records.shifts)
 
   var calls = List<Call>(), unsupported_claims = List<UnsupportedClaim>()
   for i, entry in claims {
+    invariant every call in calls {
+      any k in 0..i {
+        claims[k] == call.entry and verdicts[k] == :supported(call.slip)
+      }
+    }
+
+    if entry.arrived_at >= month.ends_at { continue }
     match verdicts[i] {
       :supported(slip) => {
         minimum_minutes = terms_at(history, entry.arrived_at).minimum_minutes
@@ -82,16 +134,102 @@ pub fn draw_up(
     }
   }
 
-  all_paid = visits.pay_calls(carried, calls)
-  paid_calls = all_paid.filter(call => month.has(call.entry.arrived_at))
+  claimed = Set.of(verdicts.filter_map(verdict => verdict.slip()))
+  Matches {
+    calls,
+    unsupported_claims,
+    unclaimed_calls: slips.filter(slip => not claimed.has(slip)),
+  }
+}
+
+// Whether no claim is waiting in an earlier month, as is always so when a month is closed.
+spec fn Records.lead_into(self, month: Span) -> Bool {
+  every entry in @claims { entry.arrived_at >= month.starts_at }
+}
+
+// Whether `later` starts no minimum if it came during `first`'s, and none that overlaps it.
+spec fn has_no_second_minimum(first: PaidCall, later: PaidCall) -> Bool {
+  (if first.is_in_minimum(later.slip.called_at) { later.minimum_ends_at is none } else { true })
+    and every minute: Minute {
+      not (first.is_in_minimum(minute) and later.is_in_minimum(minute))
+    }
+}
+
+pub fn draw_up(
+  chaplain_id: Int,
+  month: Span,
+  history: [DatedTerms],
+  records: Records,
+) -> Statement {
+  require month.starts_at <= month.ends_at
+  spec start = month.starts_at
+  spec all = range_list(0, month.minutes())
+  spec calls = result.paid_calls
+  spec with_carried = records.carried() + result.paid_calls
+
+  // Each paid claim has a slip of its own, for a call that came while the chaplain was on call.
+  claim every call in calls {
+    records.supports(call.entry, call.slip) and month.has(call.entry.arrived_at)
+  }
+
+  claim every j in 0..calls.size {
+    every i in 0..j { calls[i].slip != calls[j].slip }
+  }
+
+  // A call within a minimum never starts another, even if a closed month began the first.
+  claim every later in calls {
+    every first in records.carried() { has_no_second_minimum(first, later) }
+  }
+
+  claim every j in 0..calls.size {
+    every i in 0..j {
+      calls[i].entry.arrived_at <= calls[j].entry.arrived_at
+        and has_no_second_minimum(calls[i], calls[j])
+    }
+  }
+
+  // Each call joins a visit, or else gets the whole minimum that was in force on arrival.
+  claim if records.lead_into(month) {
+    every j, call in calls {
+      minimum_minutes = terms_at(history, call.entry.arrived_at).minimum_minutes
+      earlier = records.carried() + calls[..j]
+      visits.is_right(call, Call { entry: call.entry, slip: call.slip, minimum_minutes }, earlier)
+    }
+  }
+
+  // Each minute on site or in a minimum earns callout pay once, and each other minute on call earns
+  // standby once.
+  claim if records.lead_into(month) {
+    result.pay.callout_minutes == all.count(i => is_callout(with_carried, start + Minute(i)))
+  }
+
+  claim if records.lead_into(month) {
+    result.pay.standby_minutes == all.count(
+      i => covers(records.shifts, start + Minute(i))
+        and not is_callout(with_carried, start + Minute(i))
+    )
+  }
+
+  claim result.chaplain_id == chaplain_id
+  claim result.pay.miles == calls.sum(call => call.paid_miles)
+  claim pay.is_priced(result.pay, terms_at(history, start))
+
+  matches = match_records(month, history, records)
+  carried = records.last_closed?.paid_calls else []
+  all_paid = visits.pay_calls(carried, matches.calls)
+  from_earlier_months =
+    matches.calls.partition_point(call => call.entry.arrived_at < month.starts_at)
+  paid_calls = all_paid[carried.size + from_earlier_months..]
+  prove if records.lead_into(month) { all_paid == records.carried() + paid_calls }
   time = pay.paid_time(month, records.shifts, all_paid)
   miles = paid_calls.sum(call => call.paid_miles)
-  claimed = Set.of(verdicts.filter_map(verdict => verdict.slip()?.id))
   Statement {
     chaplain_id,
     pay: pay.price(time, miles, terms_at(history, month.starts_at)),
     paid_calls,
-    unsupported_claims: unsupported_claims.filter(refused => month.has(refused.entry.arrived_at)),
-    unclaimed_calls: slips.filter(slip => month.has(slip.called_at) and not claimed.has(slip.id)),
+    unsupported_claims: matches.unsupported_claims.filter(
+      refused => month.has(refused.entry.arrived_at)
+    ),
+    unclaimed_calls: matches.unclaimed_calls.filter(slip => month.has(slip.called_at)),
   }
 }

@@ -69,7 +69,7 @@ spec fn is_in_right_visit(paid: PaidCall, earlier: [PaidCall]) -> Bool {
 }
 
 // Whether `paid` is right for `call`, given the calls that the chaplain arrived for before it.
-spec fn is_right(paid: PaidCall, call: Call, earlier: [PaidCall]) -> Bool {
+pub spec fn is_right(paid: PaidCall, call: Call, earlier: [PaidCall]) -> Bool {
   arrived_at = call.entry.arrived_at
   had_left = every other in earlier { other.entry.left_at < arrived_at }
   is_separate = had_left and every other in earlier {
