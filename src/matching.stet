@@ -50,7 +50,7 @@ pub spec fn is_in_order(slips: [Slip]) -> Bool {
   }
 }
 
-spec fn uses(verdicts: [Verdict], slip: Slip) -> Bool {
+pub spec fn uses(verdicts: [Verdict], slip: Slip) -> Bool {
   any verdict in verdicts { verdict.slip() == some(slip) }
 }
 

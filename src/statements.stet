@@ -52,6 +52,8 @@ pub fn terms_at(history: [DatedTerms], minute: Minute) -> Terms {
   dated.terms
 }
 
+// ## Matching a chaplain's records
+
 // Slips are known here by their time, since one could be deleted and logged again under a new id.
 fn Statement.has_used(self, slip: Slip) -> Bool {
   @paid_calls.any(call => call.slip.called_at == slip.called_at)
@@ -88,7 +90,29 @@ spec fn Records.supports(self, entry: Claim, slip: Slip) -> Bool {
   @claims.has(entry) and @offers(slip) and is_near(slip, entry) and covers(@shifts, slip.called_at)
 }
 
-// What became of the claims up to a month's end, in order of arrival.
+// Whether the reason that's given is true.
+spec fn Records.turns_down(self, refused: UnsupportedClaim) -> Bool {
+  @claims.has(refused.entry) and match refused.slip {
+    some(slip) => refused.reason is :not_on_call
+      and @offers(slip)
+      and is_near(slip, refused.entry)
+      and not covers(@shifts, slip.called_at)
+    none => refused.reason is :no_call_slip
+  }
+}
+
+spec fn lists(calls: [Call], unsupported: [UnsupportedClaim], entry: Claim) -> Bool {
+  (any call in calls { call.entry == entry })
+    or any refused in unsupported { refused.entry == entry }
+}
+
+spec fn takes(calls: [Call], unsupported: [UnsupportedClaim], slip: Slip) -> Bool {
+  (any call in calls { call.slip == slip })
+    or any refused in unsupported { refused.slip == some(slip) }
+}
+
+// What became of the claims up to a month's end, in order of arrival. Later claims are matched too,
+// since a slip that one of them takes isn't unclaimed.
 data Matches {
   calls: List<Call>,
   unsupported_claims: List<UnsupportedClaim>,
@@ -109,6 +133,37 @@ fn match_records(month: Span, history: [DatedTerms], records: Records) -> Matche
     }
   }
 
+  claim every refused in result.unsupported_claims {
+    records.turns_down(refused) and refused.entry.arrived_at < month.ends_at
+  }
+
+  claim every entry in records.claims {
+    entry.arrived_at >= month.ends_at or lists(result.calls, result.unsupported_claims, entry)
+  }
+
+  claim result.calls.size + result.unsupported_claims.size
+    == records.claims.count(entry => entry.arrived_at < month.ends_at)
+
+  claim every refused in result.unsupported_claims {
+    every slip in records.slips {
+      if refused.slip is none and records.offers(slip) and is_near(slip, refused.entry) {
+        takes(result.calls, result.unsupported_claims, slip)
+      }
+    }
+  }
+
+  claim every slip in result.unclaimed_calls {
+    records.offers(slip) and not takes(result.calls, result.unsupported_claims, slip)
+  }
+
+  claim every slip in records.slips {
+    if records.offers(slip) and not result.unclaimed_calls.has(slip) {
+      takes(result.calls, result.unsupported_claims, slip) or any entry in records.claims {
+        entry.arrived_at >= month.ends_at and is_near(slip, entry)
+      }
+    }
+  }
+
   slips = records.free_slips()
   claims = records.claims.sorted_by(entry => (entry.arrived_at, entry.called_at))
   verdicts = matching.match_claims(claims, slips, records.shifts)
@@ -120,6 +175,29 @@ fn match_records(month: Span, history: [DatedTerms], records: Records) -> Matche
         claims[k] == call.entry and verdicts[k] == :supported(call.slip)
       }
     }
+
+    invariant every refused in unsupported_claims {
+      any k in 0..i {
+        claims[k] == refused.entry
+          and claims[k].arrived_at < month.ends_at
+          and verdicts[k].slip() == refused.slip
+          and verdicts[k] is not :supported(_)
+      } and (refused.reason is :no_call_slip) == (refused.slip is none)
+    }
+
+    invariant every k in 0..i {
+      if claims[k].arrived_at < month.ends_at {
+        lists(calls, unsupported_claims, claims[k])
+          and (if verdicts[k].slip() is some(slip) {
+            takes(calls, unsupported_claims, slip)
+          } else {
+            true
+          })
+      }
+    }
+
+    invariant calls.size + unsupported_claims.size
+      == claims[..i].count(other => other.arrived_at < month.ends_at)
 
     if entry.arrived_at >= month.ends_at { continue }
     match verdicts[i] {
@@ -134,13 +212,25 @@ fn match_records(month: Span, history: [DatedTerms], records: Records) -> Matche
     }
   }
 
-  claimed = Set.of(verdicts.filter_map(verdict => verdict.slip()))
-  Matches {
-    calls,
-    unsupported_claims,
-    unclaimed_calls: slips.filter(slip => not claimed.has(slip)),
+  prove every k in 0..claims.size {
+    if verdicts[k].slip() is some(slip) {
+      records.claims.has(claims[k]) and is_near(slip, claims[k])
+    }
   }
+
+  Matches { calls, unsupported_claims, unclaimed_calls: left_over(slips, verdicts) }
 }
+
+fn left_over(slips: [Slip], verdicts: [Verdict]) -> List<Slip> {
+  claim every slip: Slip {
+    result.has(slip) == (slips.has(slip) and not matching.uses(verdicts, slip))
+  }
+
+  claimed = Set.of(verdicts.filter_map(verdict => verdict.slip()))
+  slips.filter(slip => not claimed.has(slip))
+}
+
+// ## The statement
 
 // Whether no claim is waiting in an earlier month, as is always so when a month is closed.
 spec fn Records.lead_into(self, month: Span) -> Bool {
@@ -210,6 +300,52 @@ pub fn draw_up(
     )
   }
 
+  // No claim is lost or listed twice, and none is turned down without cause.
+  claim every entry in records.claims {
+    if month.has(entry.arrived_at) {
+      (any call in calls { call.entry == entry })
+        or any refused in result.unsupported_claims { refused.entry == entry }
+    }
+  }
+
+  claim if records.lead_into(month) {
+    calls.size + result.unsupported_claims.size
+      == records.claims.count(entry => entry.arrived_at < month.ends_at)
+  }
+
+  claim every refused in result.unsupported_claims {
+    records.turns_down(refused) and month.has(refused.entry.arrived_at)
+  }
+
+  claim if records.lead_into(month) {
+    every refused in result.unsupported_claims {
+      every slip in records.slips {
+        if refused.slip is none and records.offers(slip) and is_near(slip, refused.entry) {
+          result.names(slip.called_at)
+        }
+      }
+    }
+  }
+
+  // The unclaimed calls are the month's slips that no claim took.
+  claim every slip in result.unclaimed_calls {
+    records.offers(slip)
+      and month.has(slip.called_at)
+      and (every call in calls { call.slip != slip })
+  }
+
+  claim if records.lead_into(month) {
+    every slip in records.slips {
+      if records.offers(slip)
+          and month.has(slip.called_at)
+          and not result.unclaimed_calls.has(slip) {
+        result.names(slip.called_at) or any entry in records.claims {
+          entry.arrived_at >= month.ends_at and is_near(slip, entry)
+        }
+      }
+    }
+  }
+
   claim result.chaplain_id == chaplain_id
   claim result.pay.miles == calls.sum(call => call.paid_miles)
   claim pay.is_priced(result.pay, terms_at(history, start))
@@ -221,15 +357,30 @@ pub fn draw_up(
     matches.calls.partition_point(call => call.entry.arrived_at < month.starts_at)
   paid_calls = all_paid[carried.size + from_earlier_months..]
   prove if records.lead_into(month) { all_paid == records.carried() + paid_calls }
+  prove every k in from_earlier_months..matches.calls.size {
+    paid_calls[k - from_earlier_months].entry == matches.calls[k].entry
+      and paid_calls[k - from_earlier_months].slip == matches.calls[k].slip
+  }
+
+  prove every call in matches.calls {
+    if call.entry.arrived_at >= month.starts_at {
+      any paid in paid_calls { paid.entry == call.entry and paid.slip == call.slip }
+    }
+  }
+
   time = pay.paid_time(month, records.shifts, all_paid)
   miles = paid_calls.sum(call => call.paid_miles)
+  unsupported_claims =
+    matches.unsupported_claims.filter(refused => month.has(refused.entry.arrived_at))
+  prove if records.lead_into(month) { unsupported_claims == matches.unsupported_claims } by {
+    filter_all(matches.unsupported_claims, refused => month.has(refused.entry.arrived_at))
+  }
+
   Statement {
     chaplain_id,
     pay: pay.price(time, miles, terms_at(history, month.starts_at)),
     paid_calls,
-    unsupported_claims: matches.unsupported_claims.filter(
-      refused => month.has(refused.entry.arrived_at)
-    ),
+    unsupported_claims,
     unclaimed_calls: matches.unclaimed_calls.filter(slip => month.has(slip.called_at)),
   }
 }
