@@ -384,3 +384,67 @@ pub fn draw_up(
     unclaimed_calls: matches.unclaimed_calls.filter(slip => month.has(slip.called_at)),
   }
 }
+
+// Closing a month loses nothing and repeats nothing. Between them, its statement and the next pay
+// once for each minute of either's calls, whatever records or terms change after the close. Nothing
+// calls this: it's only proved.
+pub fn months_join_up(
+  chaplain_id: Int,
+  month: Span,
+  history: [DatedTerms],
+  records: Records,
+  next_month: Span,
+  next_history: [DatedTerms],
+  later_records: Records,
+) -> ProofOnly<Bool> {
+  proved require month.ends_at == next_month.starts_at
+  proved require records.lead_into(month) and later_records.lead_into(next_month)
+
+  // A claim spans at most 48 hours, so no call runs on through the whole of a month.
+  proved require every call in records.carried() {
+    every minute: Minute { minute < month.ends_at or not call.pays_for(minute) }
+  }
+
+  claim result
+
+  first = draw_up(chaplain_id, month, history, records)
+  next_records = Records { ..copy later_records, last_closed: copy first }
+  second = draw_up(chaplain_id, next_month, next_history, next_records)
+
+  spec calls = records.carried() + first.paid_calls + second.paid_calls
+  prove next_records.carried() == first.paid_calls and next_records.lead_into(next_month)
+  prove every call in second.paid_calls { call.entry.arrived_at >= month.ends_at }
+  prove every minute: Minute {
+    if minute < month.ends_at {
+      is_callout(calls, minute) == is_callout(records.carried() + first.paid_calls, minute)
+    }
+  }
+
+  prove every minute: Minute {
+    if minute >= month.ends_at {
+      is_callout(calls, minute) == is_callout(next_records.carried() + second.paid_calls, minute)
+    }
+  }
+
+  proof count_same(
+    range_list(0, month.minutes()),
+    i => is_callout(calls, month.starts_at + Minute(i)),
+    i => is_callout(records.carried() + first.paid_calls, month.starts_at + Minute(i)),
+  )
+  proof count_same(
+    range_list(0, next_month.minutes()),
+    i => is_callout(calls, next_month.starts_at + Minute(i)),
+    i => is_callout(next_records.carried() + second.paid_calls, next_month.starts_at + Minute(i)),
+  )
+  proof_only(
+    first.pay.callout_minutes
+        == range_list(0, month.minutes()).count(i => is_callout(calls, month.starts_at + Minute(i)))
+      and second.pay.callout_minutes == range_list(0, next_month.minutes())
+        .count(i => is_callout(calls, next_month.starts_at + Minute(i)))
+      and every earlier in first.paid_calls {
+        every later in second.paid_calls {
+          earlier.slip.called_at != later.slip.called_at and has_no_second_minimum(earlier, later)
+        }
+      }
+  )
+}
