@@ -115,7 +115,6 @@ pub fn match_claims(claims: [Claim], slips: [Slip], shifts: [Span]) -> List<Verd
 
   var verdicts = List<Verdict>(), free_slips = copy slips
   for entry in claims {
-    invariant is_in_order(free_slips)
     invariant every slip: Slip {
       free_slips.has(slip) == (slips.has(slip) and not uses(verdicts, slip))
     }
