@@ -32,6 +32,7 @@ SPEC.md is a brief, so these were decided here. Each changes what somebody is pa
 - The minimum is a period at the callout rate. It runs from arrival, with the length in force then.
 - A call joins a visit if it came during that visit's paid time, or if the chaplain arrived for it
   during that time or just as they finished the last. A call just as the paid time ends is a new visit.
+- A call that could join two visits joins the one that the chaplain last arrived for.
 - Mileage is paid for each supported claim, unless the chaplain hadn't left since the last.
 - A chaplain who is on two rotas at once earns standby once.
 - A claim and its miles belong to the month of arrival. Each minute is paid in the month that it
@@ -39,7 +40,8 @@ SPEC.md is a brief, so these were decided here. Each changes what somebody is pa
 - An open month's figures include the standby that's rostered for the rest of it.
 - Slips and claims can't be in the future, and a chaplain has one of each for any minute of call. To
   correct one, delete it and send it again.
-- A slip that a closed month paid for can't be deleted, even if it's from the next month's first minutes.
+- A slip that a closed month paid for can't be deleted, even if it's from the next month's first
+  minutes. That refusal tells the switchboard that the call was claimed.
 - Slips and claims have random ids, so that a chaplain can't count other people's.
 - A claim spans at most 48 hours, from call to departure. A chaplain can have 5,000 in open months.
 - A chaplain who proposes a swap has accepted it. A coordinator can't accept for anyone, though they

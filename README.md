@@ -56,24 +56,52 @@ minutes. Lists take `limit` and `after`. A write can be retried safely under an 
 | `GET /months/:month/statements/:chaplain_id` | That chaplain, coordinator | Their pay, call by call |
 
 ## How sure it is
-**Proved,** of the function that makes each decision, for any records that it's given:
-- A claim is supported only by a slip within 15 minutes of it, for a call that came while the
-  chaplain was on call. No slip supports two claims. A claim is turned down only if no such slip is
-  free, or if the slip that it was matched to came while they were off duty (src/matching.stet).
-- A second call within an earlier call's minimum never starts another, and no two minimums overlap.
-  A call that's separate from all earlier ones gets the full minimum (src/visits.stet).
+### Proved
+These hold for any records that the function is given, whenever it returns. Loading the right
+records from the database is only tested.
+
+**Of every statement** (`draw_up`, in src/statements.stet):
+- Each paid claim has a slip within 15 minutes of it, for a call that came while the chaplain was on
+  call. No other paid claim has that slip, and the last closed month didn't use it.
+- A call within an earlier call's minimum never starts another, and no two minimums overlap. That
+  goes for the month's own calls, and those of the last closed month.
+- Each of the month's claims is either paid or listed as unsupported. If the reason is that the
+  chaplain was off duty, they were.
+- Each amount is the month's rate times the minutes or miles, to the nearest penny.
+
+**Also, if no claim is waiting in an earlier open month,** as when a month is closed. For a preview of
+a month after that, these are only tested:
 - Every minute on site or in a minimum earns callout pay, every other minute on call earns standby,
-  and no minute earns both or is counted twice. Each amount is its rate times the minutes or miles,
-  to the nearest penny (src/pay.stet).
+  and no minute earns both or is counted twice. That includes a visit that began in the closed month.
+- Each call either joins the visit that NOTES.md says, or gets the whole minimum that was in force on
+  arrival. Its miles are paid unless the chaplain hadn't left.
+- A claim is turned down for having no slip only if other claims took every slip near it.
+- Each of the month's slips is used by a claim, or listed as unclaimed, or near a later month's claim.
+- A month's statement and the next one together pay once for each minute of their calls in those two
+  months, and share no slip (`months_join_up`). That assumes that no call outlasts a whole month.
+
+**Of single steps:**
+- A claim takes the nearest free slip, and the earlier on a tie (src/matching.stet). That claims
+  choose in order of arrival is only tested.
 - A rota's gaps are exactly the minutes that none of its shifts cover (src/minutes.stet).
 - A chaplain's acceptance counts only for themselves, and the step that exchanges a swap's shifts is
-  only reached with both acceptances (src/swaps.stet).
+  only reached with both acceptances (src/swaps.stet). That it's given the real caller is only tested.
 
-**Checked by the database on every write:** a shift changes hands only by a swap that both have
-accepted, and a rota's shifts don't overlap. A closed month's saved figures can't be edited or
-deleted. No shift in it can be added, cancelled or swapped, and no slip, claim or terms added or deleted.
+### Checked by the database on every write
+- A shift changes hands only by its latest agreed swap, so a swap can't be used twice. A swap is
+  agreed only with both acceptances. Its shifts and chaplains can't be edited, and nor can its
+  outcome. The database can't tell who recorded an acceptance.
+- A rota's shifts don't overlap.
+- A month is closed together with all of its statements. Afterward none can be added, edited or deleted.
+- A closed month's terms, claims and slips can't be added to, edited or deleted, and nor can a slip
+  that it paid for. Nor can a shift that began in it, apart from where it ends after that month.
 
-**Only tested:** loading the right records and passing them from one of those steps to the next,
-carrying a visit or a used slip past a closed month, choosing the nearest slip, listing unclaimed
-calls, time zones, who may see what, and that a claim can't name anyone. Statements are compared
-with a minute-by-minute model, and the server is tested with races, lost replies and crashes.
+### Only tested
+- Loading records, saving a statement and reading it back, and adding up a month's report. The server
+  is compared with a minute-by-minute model (src/model.tests), before and after a month closes.
+- That months close in order, time zones, and the limits on a claim.
+- Races, lost replies and crashes.
+- That a slip or a claim can't name anyone.
+- Who may see and change what, on every route. Scenes are also played with and without a claim or a
+  call, and what other chaplains are sent has to be the same. They don't compare how long replies take.
+  The roster and the terms aren't private, so a colleague's rostered standby can be worked out.
