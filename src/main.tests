@@ -479,6 +479,35 @@ test "a call from a closed month supports a claim that arrived in the next" {
   })
 }
 
+test "a closed month's call is unclaimed in the next, if its claim there lets go of it" {
+  with_server(() => {
+    team = Office()
+    _ = team.add_shift(team.ann, "01-31 17:00", "02-01 09:00")
+    _ = team.desk.ring(team.ann, "01-31 20:00")
+    slip = team.desk.ring(team.ann, "01-31 23:55").int_at("id")
+    id = team.ann.submit("02-01 00:05", "02-01 00:20", "02-01 01:00").int_at("id")
+    january = close("2027-01")
+    expect january.int_at("unclaimed_calls.size") == 1
+      and january.text_at("unclaimed_calls.0.called_at") == at("01-31 20:00")
+
+    is_withdrawn = each(true, false)
+    if is_withdrawn {
+      expect team.ann.client.delete("/claims/{id}").status() == 204
+    } else {
+      expect team.desk.ring(team.ann, "02-01 00:05").status() == 201  // This slip is nearer.
+    }
+
+    expect admin().get("/months/2027-03").int_at("unclaimed_calls.size") == 0
+    for report in [admin().get("/months/2027-02"), close("2027-02")] {
+      expect report.int_at("unclaimed_calls.size") == 1
+        and report.int_at("unclaimed_calls.0.id") == slip
+    }
+
+    expect admin().get("/months/2027-03").int_at("unclaimed_calls.size") == 0
+    expect admin().get("/months/2027-01").body == january.body
+  })
+}
+
 test "no minute is lost or paid twice if the office's time zone is changed" {
   with_server(() => {
     team = Office()
