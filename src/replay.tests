@@ -109,6 +109,24 @@ fn Replay.expect_month(self, month: Str, from: Int, to: Int) {
   expect admin().get("/months/{month}").json_at("total") == pay.Money.units(pennies).text()
 }
 
+// This doesn't ask the model where a call belongs, so it can't share the model's mistakes.
+fn Replay.expect_every_call_shown(self) {
+  for who, person in @people {
+    var claimed = List<Int>(), unclaimed = List<Int>()
+    for month in ["2027-01", "2027-02"] {
+      summary = model.summary_of(json.decode<Statement>(person.statement(month).body))
+      claimed.append(summary.paid.map(call => call.slip))
+      claimed.append(summary.unsupported.filter_map(((_, slip)) => slip))
+      unclaimed.extend(summary.unclaimed)
+    }
+
+    for slip in @books[who].slips {
+      expect claimed.has(slip) or unclaimed.has(slip)
+      expect unclaimed.count(other => other == slip) <= 1
+    }
+  }
+}
+
 fn Replay.act(edit self, action: Action) {
   (who, turn) = (Int(action.who), @books[0].turn)
   call = action.call.near_the_turn()
@@ -147,4 +165,5 @@ pub fn expect_agreement(before: [Action], after: [Action]) {
   expect close("2027-02").status() == 200
   replay.expect_month("2027-02", turn, end)
   expect admin().get("/months/2027-01").body == january.body
+  replay.expect_every_call_shown()
 }

@@ -448,3 +448,40 @@ pub fn months_join_up(
       }
   )
 }
+
+// Whether the statement shows this call: with a claim, or as unclaimed.
+spec fn Statement.shows(self, slip: Slip) -> Bool {
+  @names(slip.called_at) or @unclaimed_calls.has(slip)
+}
+
+// Closing a month hides no call from the coordinator, whatever becomes of the claims afterward.
+// Nothing calls this either.
+pub fn no_call_is_lost(
+  slip: Slip,
+  month: Span,
+  history: [DatedTerms],
+  records: Records,
+  next_month: Span,
+  next_history: [DatedTerms],
+  later_records: Records,
+) -> ProofOnly<Bool> {
+  proved require month.ends_at == next_month.starts_at
+  proved require records.lead_into(month) and later_records.lead_into(next_month)
+  proved require month.has(slip.called_at)
+  proved require records.slips.has(slip) and later_records.slips.has(slip)
+
+  // A claim spans at most 48 hours, so none is for a call from two months before.
+  proved require every entry in later_records.claims {
+    entry.arrived_at < next_month.ends_at or not is_near(slip, entry)
+  }
+
+  claim result
+
+  first = draw_up(slip.chaplain_id, month, history, records)
+  next_records = Records { ..copy later_records, last_closed: copy first }
+  second = draw_up(slip.chaplain_id, next_month, next_history, next_records)
+  proof_only(
+    (first.shows(slip) or second.shows(slip))
+      and not (first.unclaimed_calls.has(slip) and second.unclaimed_calls.has(slip))
+  )
+}
