@@ -28,6 +28,8 @@ SPEC.md is a brief, so these were decided here. Each changes what somebody is pa
   order of arrival, and the earlier slip wins a tie. The slip's time says who was on call.
 - A slip that no claim took is an unclaimed call, even if it came during a visit. So a chaplain claims
   for each call, and those claims may overlap.
+- If a month closes while the next month's claim has one of its slips, and that claim is then withdrawn
+  or takes another, the call is listed as unclaimed in the next month.
 - An unsupported claim earns nothing, and leaves the standby pay as it was.
 - The minimum is a period at the callout rate. It runs from arrival, with the length in force then.
 - A call joins a visit if it came during that visit's paid time, or if the chaplain arrived for it

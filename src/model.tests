@@ -11,6 +11,7 @@ pub data Books {
   slips: List<Int> = [],
   entries: List<Entry> = [],
   closed: List<Judged> = [],  // The first month's claims, as they stood when it closed.
+  held: List<Int> = [],       // Its slips that the second month's claims had then.
 }
 
 pub data Paid { id: Int, slip: Int, visit_id: Int, minimum_end: Int? }
@@ -62,7 +63,12 @@ fn Books.judge(self) -> List<Judged> {
 }
 
 pub fn Books.close_first_month(edit self) {
-  @closed = @judge().filter(judged => judged.entry.arrived < @turn)
+  all = @judge()
+  @closed = all.filter(judged => judged.entry.arrived < @turn)
+  @held = all
+    .filter(judged => judged.entry.arrived >= @turn)
+    .filter_map(judged => judged.slip)
+    .filter(slip => slip < @turn)
 }
 
 pub fn Books.summary(self, from: Int, to: Int) -> Summary {
@@ -104,7 +110,8 @@ pub fn Books.summary(self, from: Int, to: Int) -> Summary {
   summary.pennies = (if from < @turn { 1 } else { 2 })
     * (5 * summary.standby_minutes + 50 * summary.callout_minutes + 50 * summary.miles)
   summary.unclaimed = @slips.sorted()
-    .filter(slip => from <= slip < to and not judged.any(other => other.slip == some(slip)))
+    .filter(slip => from <= (if @held.has(slip) { @turn } else { slip }) < to)
+    .filter(slip => not judged.any(other => other.slip == some(slip)))
   summary
 }
 

@@ -14,7 +14,7 @@ import ./minutes { Minute, Month, Span }
 import ./pay { Terms }
 import ./rates { TermsFrom }
 import ./roster { Shift }
-import ./statements { DatedTerms, Records, Statement }
+import ./statements { Closed, DatedTerms, Records, Statement }
 
 pub data LastClosed is Row { month: Month, ends_at: Minute }
 
@@ -85,7 +85,7 @@ pub fn draw_up_statements(
   var records = Map.of(ids, id => (id, Records {}))
   if month.closed is some(last) {
     for statement in closed_statements(edit tx, user, last.month, ids) {
-      records[statement.chaplain_id].last_closed = statement
+      records[statement.chaplain_id].last_closed = Closed { ends_at: last.ends_at, statement }
     }
   }
 

@@ -28,13 +28,15 @@ pub data Statement {
 
 pub Statement is Json { is_saved = true }
 
+pub data Closed { ends_at: Minute, statement: Statement }
+
 // What's on record for a chaplain, in any order. It has every claim since the last closed month,
-// and none from before.
+// and none from before. It has no slip from before that month began.
 pub data Records {
   shifts: List<Span> = [],
   slips: List<Slip> = [],
   claims: List<Claim> = [],
-  last_closed: Statement? = none,
+  last_closed: Closed? = none,
 }
 
 pub data DatedTerms { starts_at: Minute, terms: Terms }
@@ -69,7 +71,7 @@ spec fn Statement.names(self, called_at: Minute) -> Bool {
 
 // Whether the switchboard logged this call, and no claim in the closed month took it.
 spec fn Records.offers(self, slip: Slip) -> Bool {
-  @slips.has(slip) and not (@last_closed is some(closed) and closed.names(slip.called_at))
+  @slips.has(slip) and not (@last_closed is some(closed) and closed.statement.names(slip.called_at))
 }
 
 fn Records.free_slips(self) -> List<Slip> {
@@ -77,13 +79,13 @@ fn Records.free_slips(self) -> List<Slip> {
   claim every slip: Slip { result.has(slip) == @offers(slip) }
 
   var slips = @slips.sorted_by(slip => slip.called_at)
-  if @last_closed is some(closed) { slips.retain(slip => not closed.has_used(slip)) }
+  if @last_closed is some(closed) { slips.retain(slip => not closed.statement.has_used(slip)) }
   slips
 }
 
 // The calls that the closed month paid for, which may run on past its end.
 spec fn Records.carried(self) -> [PaidCall] {
-  if @last_closed is some(closed) { closed.paid_calls } else { [] }
+  if @last_closed is some(closed) { closed.statement.paid_calls } else { [] }
 }
 
 spec fn Records.supports(self, entry: Claim, slip: Slip) -> Bool {
@@ -237,6 +239,15 @@ spec fn Records.lead_into(self, month: Span) -> Bool {
   every entry in @claims { entry.arrived_at >= month.starts_at }
 }
 
+// Whether the month before this one closed without listing a call of its own as unclaimed. A claim
+// in this month may have had the slip then, and since been withdrawn or taken another.
+fn Records.passes_on(self, slip: Slip, month: Span) -> Bool {
+  @last_closed is some(closed)
+    and closed.ends_at == month.starts_at
+    and slip.called_at < closed.ends_at
+    and not closed.statement.unclaimed_calls.has(slip)
+}
+
 // Whether `later` starts no minimum if it came during `first`'s, and none that overlaps it.
 spec fn has_no_second_minimum(first: PaidCall, later: PaidCall) -> Bool {
   (if first.is_in_minimum(later.slip.called_at) { later.minimum_ends_at is none } else { true })
@@ -327,17 +338,17 @@ pub fn draw_up(
     }
   }
 
-  // The unclaimed calls are the month's slips that no claim took.
+  // The unclaimed calls are the slips that no claim took, of the month's own and those passed on.
   claim every slip in result.unclaimed_calls {
     records.offers(slip)
-      and month.has(slip.called_at)
+      and (month.has(slip.called_at) or records.passes_on(slip, month))
       and (every call in calls { call.slip != slip })
   }
 
   claim if records.lead_into(month) {
     every slip in records.slips {
       if records.offers(slip)
-          and month.has(slip.called_at)
+          and (month.has(slip.called_at) or records.passes_on(slip, month))
           and not result.unclaimed_calls.has(slip) {
         result.names(slip.called_at) or any entry in records.claims {
           entry.arrived_at >= month.ends_at and is_near(slip, entry)
@@ -351,7 +362,7 @@ pub fn draw_up(
   claim pay.is_priced(result.pay, terms_at(history, start))
 
   matches = match_records(month, history, records)
-  carried = records.last_closed?.paid_calls else []
+  carried = records.last_closed?.statement.paid_calls else []
   all_paid = visits.pay_calls(carried, matches.calls)
   from_earlier_months =
     matches.calls.partition_point(call => call.entry.arrived_at < month.starts_at)
@@ -381,7 +392,9 @@ pub fn draw_up(
     pay: pay.price(time, miles, terms_at(history, month.starts_at)),
     paid_calls,
     unsupported_claims,
-    unclaimed_calls: matches.unclaimed_calls.filter(slip => month.has(slip.called_at)),
+    unclaimed_calls: matches.unclaimed_calls.filter(
+      slip => month.has(slip.called_at) or records.passes_on(slip, month)
+    ),
   }
 }
 
@@ -408,7 +421,8 @@ pub fn months_join_up(
   claim result
 
   first = draw_up(chaplain_id, month, history, records)
-  next_records = Records { ..copy later_records, last_closed: copy first }
+  closed = Closed { ends_at: month.ends_at, statement: copy first }
+  next_records = Records { ..copy later_records, last_closed: closed }
   second = draw_up(chaplain_id, next_month, next_history, next_records)
 
   spec calls = records.carried() + first.paid_calls + second.paid_calls
@@ -478,7 +492,8 @@ pub fn no_call_is_lost(
   claim result
 
   first = draw_up(slip.chaplain_id, month, history, records)
-  next_records = Records { ..copy later_records, last_closed: copy first }
+  closed = Closed { ends_at: month.ends_at, statement: copy first }
+  next_records = Records { ..copy later_records, last_closed: closed }
   second = draw_up(slip.chaplain_id, next_month, next_history, next_records)
   proof_only(
     (first.shows(slip) or second.shows(slip))

@@ -22,9 +22,12 @@ fn claim_for(called_at: Minute, arrived_at: Minute, left_at: Minute) -> Claim {
 fn both_months(records: Records) -> (Statement, Statement) {
   first = draw_up(1, first_month, history(), records)
   claims = records.claims.filter(entry => entry.arrived_at >= 300)
-  second =
-    draw_up(1, second_month, history(), Records { ..copy records, claims, last_closed: copy first })
-  (first, second)
+  slips = records.slips.filter(slip => slip.called_at >= 0)
+  last_closed = Closed { ends_at: 300, statement: copy first }
+  (
+    first,
+    draw_up(1, second_month, history(), Records { ..copy records, claims, slips, last_closed }),
+  )
 }
 
 fn always_on_call(slips: [Minute], claims: [Claim]) -> Records {
