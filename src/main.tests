@@ -37,6 +37,15 @@ test "a revoked token stops working" {
   })
 }
 
+test "the admin's token is a setting, so no route says that it has replaced or revoked it" {
+  with_server(() => {
+    coordinator = add_person("cy", "coordinator").client
+    expect coordinator.delete("/accounts/1/token").status() == 409
+    expect coordinator.post("/accounts/1/token", "").text_at("code") == "token_is_a_setting"
+    expect admin().get("/accounts").status() == 200
+  })
+}
+
 test "a coordinator keeps each rota's list of chaplains" {
   with_server(() => {
     (ann, bo, desk) = (add_person("ann"), add_person("bo"), add_person("desk", "switchboard"))
