@@ -6,6 +6,7 @@ import server/db { Schema }
 import server/scenarios { anonymous, becomes_true, checkpoint, kill, start, wait }
 import server/test_db
 import server/two_worlds
+import ./access { Role }
 import ./replay
 import ./office {
   Office, Person, add_person, add_rota, admin, at, close, holders, midnight, post_shift, propose,
@@ -34,6 +35,16 @@ test "a revoked token stops working" {
     ann = add_person("ann")
     expect admin().delete("/accounts/{ann.id}/token").status() == 204
     expect ann.client.get("/accounts").status() == 401
+  })
+}
+
+test "whoever's token it is, it stops working just when a coordinator is told that it has" {
+  with_server(() => {
+    coordinator = add_person("cy", "coordinator").client
+    people = Role.all.map(role => add_person(role.name, role.name))
+    holder = each(people + [Person { id: 1, client: admin() }])
+    reply = coordinator.call(each("POST", "DELETE"), "/accounts/{holder.id}/token", "")
+    expect holder.client.get("/accounts").status() == if reply.status() < 300 { 401 } else { 200 }
   })
 }
 
