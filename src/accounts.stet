@@ -38,6 +38,7 @@ fn add_account(coordinator: Coordinator, edit tx: Tx, new: NewAccount) -> Create
 
 // The account's last token stops working.
 fn replace_token(coordinator: Coordinator, edit tx: Tx, id: Int) -> http.Response {
+  check_token_is_stored(id)
   token = auth.new_token()
   accounts = access.accounts_to_edit(coordinator)
   tx.must_change("update {accounts} set token_hash = {token.hash} where id = {id}")
@@ -45,8 +46,18 @@ fn replace_token(coordinator: Coordinator, edit tx: Tx, id: Int) -> http.Respons
 }
 
 fn revoke_token(coordinator: Coordinator, edit tx: Tx, id: Int) {
+  check_token_is_stored(id)
   accounts = access.accounts_to_edit(coordinator)
   tx.must_change("update {accounts} set token_hash = null where id = {id}")
+}
+
+fn check_token_is_stored(id: Int) {
+  if id == access.admin_id {
+    fail error.conflict(
+      "To end the admin's token, change ADMIN_TOKEN and restart the server.",
+      code: "token_is_a_setting",
+    )
+  }
 }
 
 pub fn check_is_chaplain(edit tx: Tx, id: Int) {

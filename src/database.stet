@@ -304,5 +304,14 @@ pub Migrations is db.Schema {
           set default ('x' || left(md5(gen_random_uuid()::text), 13))::bit(52)::bigint
         """,
     ),
+    // The admin's only token is ADMIN_TOKEN. No route could revoke a stored one.
+    db.step(
+      "admin_has_no_stored_token",
+      """
+        update account set token_hash = null where id = 1;
+        alter table account add constraint admin_has_no_stored_token
+          check (id <> 1 or token_hash is null)
+        """,
+    ),
   ]
 }

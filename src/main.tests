@@ -620,6 +620,22 @@ test "the database itself refuses any change to a closed month, or to its record
 
 const steps_in_first_release = 23
 
+test "a token that an earlier release stored for the admin is revoked" {
+  test_db.run(
+    main,
+    database.Migrations.steps[..steps_in_first_release],
+    inserts: [
+      "insert into account (name, role) values ('ann', 'chaplain')",
+      "update account set token_hash = name::bytea",
+    ],
+    () => {
+      holding = test_db.rows("select name from account where token_hash is not null")
+      expect holding.map(row => row[0] else "") == ["ann"]
+      expect is_refused("update account set token_hash = 'another' where id = 1")
+    },
+  )
+}
+
 test "a month that an earlier release closed can't be given another statement" {
   test_db.run(
     main,
