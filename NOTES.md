@@ -8,10 +8,27 @@ SPEC.md is a brief, so these were decided here. Each changes what somebody is pa
   between earns standby.
 - **Can a late claim be paid after its month has closed?** No. A closed month is final, so the
   coordinator should chase its unclaimed calls first.
+- **Should a month close while a chaplain may still be on site?** It can, from midnight. A claim is
+  only taken after they leave, so a visit that began before midnight is then never paid, even for its
+  hours in the new month. The close could instead wait 48 hours, the longest that a claim can span.
+- **Should a month's report show a call from before midnight whose chaplain arrived after it?** That
+  claim is only in the next month's report. If it's unsupported, the close stops its slip, shift or
+  swap from being mended, and gives no warning. The report could list it, or the close be refused.
+- **Should claims be paired with slips so that as many as possible are paid?** Each takes its nearest.
+  With slips at 10:00 and 10:10, and claims that say 10:08 and 10:18, the second is unsupported until
+  the chaplain corrects the times.
+- **Should a swap still be open to acceptance once its shift has begun?** It is, until the month closes.
+  So a forgotten offer can take the standby from the chaplain who did the night, and leave their
+  callouts unsupported. It could lapse when the shift starts.
+- **Whose miles count if one journey answers two calls?** The first claim's, even if that says 0 and
+  the second has the miles. The larger could be paid instead.
+- **Should a coordinator be able to sign in as a chaplain?** They hand out the tokens, so they can, and
+  then accept a swap or claim for them. The only sign is that the chaplain's own token stops working.
 - **Can the coordinator approve an unsupported claim?** Only by mending the evidence: adding the
   missing call slip or shift.
 - **Is travelling paid?** By the mile only. Callout pay runs from arrival.
-- **Does every rota need cover at all hours?** Yes, so any minute without a shift is reported.
+- **Does every rota need cover at all hours?** Yes, so any minute without a shift is reported,
+  even from before the rota was added or after it fell out of use.
 
 ## Rules that must always hold
 1. A second call within a minimum period that's already paid never starts another minimum.
@@ -46,8 +63,7 @@ SPEC.md is a brief, so these were decided here. Each changes what somebody is pa
   minutes. That refusal tells the switchboard that the call was claimed.
 - Slips and claims have random ids, so that a chaplain can't count other people's.
 - A claim spans at most 48 hours, from call to departure. A chaplain can have 5,000 in open months.
-- A chaplain who proposes a swap has accepted it. A coordinator can't accept for anyone, though they
-  do hand out the tokens. A shift that's over can still be swapped until its month closes.
+- A chaplain who proposes a swap has accepted it. A coordinator can't accept for anyone.
 - A coordinator changes the roster without a swap by cancelling a shift and adding another.
 - A pending swap lapses if one of its shifts is swapped, split or cancelled, or began in a month that
   closes. Cancelling one shift of an agreed swap doesn't return the other.

@@ -56,6 +56,9 @@ minutes. Lists take `limit` and `after`. A write can be retried safely under an 
 | `POST /months/:month/close` | Coordinator | Makes that report final |
 | `GET /months/:month/statements/:chaplain_id` | That chaplain, coordinator | Their pay, call by call |
 
+Before you close a month, chase its unclaimed calls, and look in the next month's report for
+unsupported claims whose call came before midnight. Neither can be mended afterward.
+
 ## How sure it is
 ### Proved
 These hold for any records that the function is given, whenever it returns. Loading the right
@@ -72,15 +75,18 @@ records from the database is only tested.
 
 **Also, if no claim is waiting in an earlier open month,** as when a month is closed. For a preview of
 a month after that, these are only tested:
-- Every minute on site or in a minimum earns callout pay, every other minute on call earns standby,
-  and no minute earns both or is counted twice. That includes a visit that began in the closed month.
+- Every minute on site or in a minimum, for a paid claim, earns callout pay. Every other minute on call
+  earns standby, and none earns both or is counted twice. That includes a visit that began in the
+  closed month.
 - Each call either joins the visit that NOTES.md says, or gets the whole minimum that was in force on
   arrival. Its miles are paid unless the chaplain hadn't left.
 - A claim is turned down for having no slip only if other claims took every slip near it.
 - Each of the month's calls is shown with a claim or as unclaimed, in its statement or the next,
   whatever becomes of the claims after the close. None is listed as unclaimed in both (`no_call_is_lost`).
 - A month's statement and the next one together pay once for each minute of their calls in those two
-  months, and share no slip (`months_join_up`). That assumes that no call outlasts a whole month.
+  months, and share no slip (`months_join_up`).
+
+The last two assume that no claim outlasts a whole month.
 
 **Of single steps:**
 - A claim takes the nearest free slip, and the earlier on a tie (src/matching.stet). That claims
@@ -94,7 +100,8 @@ a month after that, these are only tested:
   agreed only with both acceptances. Its shifts and chaplains can't be edited, and nor can its
   outcome. The database can't tell who recorded an acceptance.
 - A rota's shifts don't overlap.
-- A month is closed together with all of its statements. Afterward none can be added, edited or deleted.
+- A month's statements are saved as it closes. Afterward none can be added, edited or deleted. That
+  every chaplain gets one is only tested.
 - A closed month's terms, claims and slips can't be added to, edited or deleted, and nor can a slip
   that it paid for. Nor can a shift that began in it, apart from where it ends after that month.
 
