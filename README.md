@@ -81,8 +81,9 @@ a month after that, these are only tested:
 - Each call either joins the visit that NOTES.md says, or gets the whole minimum that was in force on
   arrival. Its miles are paid unless the chaplain hadn't left.
 - A claim is turned down for having no slip only if other claims took every slip near it.
-- Each of the month's calls is shown with a claim or as unclaimed, in its statement or the next,
-  whatever becomes of the claims after the close. None is listed as unclaimed in both (`no_call_is_lost`).
+- Each of the month's calls that the month before didn't use is shown in its statement or the next,
+  with a claim or as unclaimed, whatever becomes of the claims after the close. None is listed as
+  unclaimed in both (`no_call_is_lost`).
 - A month's statement and the next one together pay once for each minute of their calls in those two
   months, and share no slip (`months_join_up`).
 

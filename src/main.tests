@@ -674,6 +674,10 @@ test "a slip that a closed month paid for is kept, even if it's from the next mo
     expect reply.status() == 409 and reply.contains("has been closed")
     expect is_refused("update slip set called_at = called_at + {5m} where id = {paid}")
     expect team.desk.client.delete("/slips/{spare}").status() == 204
+
+    // Nor does a later month take it for an unclaimed call.
+    expect close("2027-02").int_at("unclaimed_calls.size") == 0
+    expect admin().get("/months/2027-03").int_at("unclaimed_calls.size") == 0
   })
 }
 

@@ -99,6 +99,7 @@ pub fn draw_up_statements(
     records[entry.chaplain_id].claims.push(entry)
   }
 
+  // Slips from any earlier would be listed as unclaimed, even if an older closed month used them.
   (from, to) = (since - reach, until + matching.tolerance)
   for slip in tx.all<Slip>("""
     select * from {access.slips_of(user)}

@@ -31,7 +31,8 @@ pub Statement is Json { is_saved = true }
 pub data Closed { ends_at: Minute, statement: Statement }
 
 // What's on record for a chaplain, in any order. It has every claim since the last closed month,
-// and none from before. It has no slip from before that month began.
+// and none from before. Of that month's slips it has just the last days', which a later claim could
+// take. An older one might have been used the month before, and would look unclaimed.
 pub data Records {
   shifts: List<Span> = [],
   slips: List<Slip> = [],
@@ -482,7 +483,7 @@ pub fn no_call_is_lost(
   proved require month.ends_at == next_month.starts_at
   proved require records.lead_into(month) and later_records.lead_into(next_month)
   proved require month.has(slip.called_at)
-  proved require records.slips.has(slip) and later_records.slips.has(slip)
+  proved require records.offers(slip) and later_records.slips.has(slip)
 
   // A claim spans at most 48 hours, so none is for a call from two months before.
   proved require every entry in later_records.claims {
