@@ -10,7 +10,7 @@ import ./access { Role }
 import ./replay
 import ./office {
   Office, Person, add_person, add_rota, admin, at, close, holders, midnight, post_shift, propose,
-  split, usual_terms,
+  set_clock, split, swap_statuses, usual_terms,
 }
 
 with scenarios
@@ -181,6 +181,59 @@ test "a shift that's offered to two chaplains goes to one, even if they accept a
     expect statuses.sorted() == [200, 409]
     expect holders() == [takers[if statuses[0] == 200 { 0 } else { 1 }].id]
     expect admin().get("/swaps?status=lapsed").int_at("items.size") == 1
+  })
+}
+
+test "a forgotten offer lapses as its shift begins, so the chaplain who did the night is paid" {
+  with_server(() => {
+    set_clock("01-05 12:00")
+    team = Office()
+    (ann, bo) = (team.ann, team.bo)
+    swap = propose(ann.client, team.add_shift(ann, "01-05 17:00", "01-06 09:00"), bo).int_at("id")
+    set_clock("01-05 17:00")
+    lapsed = swap_statuses("?status=lapsed")
+    pending = swap_statuses("?status=pending")
+
+    set_clock("01-07 12:00")
+    _ = team.call_out(ann, "01-05 23:00", "01-05 23:30", "01-06 00:10", miles: 12)
+    reply = bo.accept(swap)
+    expect (ann.total("2027-01"), bo.total("2027-01")) == ("107.40", "0.00")
+    expect reply.status() == 409 and reply.text_at("code") == "not_pending"
+    expect lapsed == ["lapsed"] and pending.is_empty()
+  })
+}
+
+test "an offer is open until its shift next begins or ends, and stays open if that's all past" {
+  (offered, answered, is_open) = each(
+    ("01-05 12:00", "01-05 16:59", true),
+    ("01-05 17:00", "01-06 08:59", true),
+    ("01-05 17:00", "01-06 09:00", false),
+    ("01-07 12:00", "01-20 12:00", true),
+  )
+  with_server(() => {
+    team = Office()
+    shift = team.add_shift(team.ann, "01-05 17:00", "01-06 09:00")
+    set_clock(offered)
+    swap = propose(team.ann.client, shift, team.bo).int_at("id")
+    set_clock(answered)
+    expect team.bo.accept(swap).status() == if is_open { 200 } else { 409 }
+    expect team.bo.total("2027-01") == if is_open { "48.00" } else { "0.00" }
+  })
+}
+
+test "a swap lapses when the shift that's given in return begins" {
+  with_server(() => {
+    set_clock("01-04 12:00")
+    team = Office()
+    (ann, bo) = (team.ann, team.bo)
+    given = team.add_shift(ann, "01-20 17:00", "01-21 09:00")
+    taken = team.add_shift(bo, "01-10 17:00", "01-11 09:00")
+    swap = propose(admin(), given, bo, in_return: taken).int_at("id")
+    expect ann.accept(swap).text_at("status") == "pending"
+    set_clock("01-10 17:00")
+    reply = bo.accept(swap)
+    expect reply.status() == 409 and reply.text_at("code") == "not_pending"
+    expect holders() == [bo.id, ann.id]
   })
 }
 

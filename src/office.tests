@@ -3,7 +3,7 @@
 import json
 import keys { FakeKeys }
 import time
-import server/scenarios { Reply, TestClient, as_user }
+import server/scenarios { Reply, TestClient, as_user, move_clock }
 
 const admin_token: Str = "the admin's token for tests"
 
@@ -38,9 +38,13 @@ pub fn add_rota(name: Str, members: [Int]) -> Int {
 // Scenes write a time in 2027 as "02-01 09:00", in UTC.
 pub fn at(time: Str) -> Text { "2027-{time.replace(" ", "T")}:00.000Z" }
 
-pub fn midnight(day: Str) -> Moment {
-  time.parse(at("{day} 00:00")) else panic("a day is written as 02-01")
+pub fn moment(when: Str) -> Moment {
+  time.parse(at(when)) else panic("a time is written as 02-01 09:00")
 }
+
+pub fn midnight(day: Str) -> Moment { moment("{day} 00:00") }
+
+pub fn set_clock(when: Str) { move_clock(moment(when) - Clock.now()) }
 
 // Ann and Bo are chaplains on one rota, and the desk is the switchboard.
 pub data Office { ann: Person, bo: Person, desk: Person, rota: Int }
@@ -73,6 +77,12 @@ pub fn propose(client: TestClient, shift: Int, taker: Person, in_return: Int? = 
 
 pub fn Person.accept(self, swap: Int) -> Reply { @client.post("/swaps/{swap}/accept", "") }
 
+// The status of each swap that a query lists, oldest first.
+pub fn swap_statuses(query: Str = "") -> List<Text> {
+  swaps = admin().get("/swaps{query}")
+  List.filled_by(swaps.int_at("items.size"), i => swaps.text_at("items.{i}.status"))
+}
+
 // Who holds each shift, earliest first.
 pub fn holders() -> List<Int> {
   shifts = admin().get("/shifts")
@@ -84,10 +94,9 @@ pub fn Person.ring(self, chaplain: Person, time: Str) -> Reply {
   @client.post("/slips", body.finish())
 }
 
-// Claims 10 miles.
-pub fn Person.submit(self, called: Str, arrived: Str, left: Str) -> Reply {
+pub fn Person.submit(self, called: Str, arrived: Str, left: Str, miles: Int = 10) -> Reply {
   times = json.object().put("called_at", at(called)).put("arrived_at", at(arrived))
-  @client.post("/claims", times.put("left_at", at(left)).put("miles", 10).finish())
+  @client.post("/claims", times.put("left_at", at(left)).put("miles", miles).finish())
 }
 
 // Standby earns 0.05 a minute, and a callout 0.50.
@@ -95,9 +104,16 @@ pub const usual_terms: Str =
   `{"standby_per_hour":3.00,"callout_per_hour":30.00,"per_mile":0.450,"minimum_minutes":120}`
 
 // The switchboard logs a call, and the chaplain claims for it. Returns the claim's id.
-pub fn Office.call_out(self, chaplain: Person, called: Str, arrived: Str, left: Str) -> Int {
+pub fn Office.call_out(
+  self,
+  chaplain: Person,
+  called: Str,
+  arrived: Str,
+  left: Str,
+  miles: Int = 10,
+) -> Int {
   expect @desk.ring(chaplain, called).status() == 201
-  chaplain.submit(called, arrived, left).int_at("id")
+  chaplain.submit(called, arrived, left, miles).int_at("id")
 }
 
 pub fn Person.statement(self, month: Str) -> Reply {
@@ -109,5 +125,7 @@ pub fn Person.paid_minutes(self, month: Str) -> (Int, Int) {
   statement = @statement(month)
   (statement.int_at("pay.standby_minutes"), statement.int_at("pay.callout_minutes"))
 }
+
+pub fn Person.total(self, month: Str) -> Text { @statement(month).json_at("pay.total") }
 
 pub fn close(month: Str) -> Reply { admin().post("/months/{month}/close", "") }
