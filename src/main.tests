@@ -237,6 +237,77 @@ test "a swap lapses when the shift that's given in return begins" {
   })
 }
 
+fn hour(number: Int) -> Text { "02-01 {number.zero_pad(2)}:00" }
+
+// Offers are made at 02:00. These shifts' hours begin and end before then, just then, and after.
+const offer_hour = 2
+const shift_hours: List<(Int, Int)> = [(0, 1), (1, 2), (1, 3), (2, 4), (3, 4), (4, 5)]
+
+// Ann's shift is first, and then any of Bo's that she'd take in return.
+data Offer { swap: Int, rotas: List<Int>, hours: List<(Int, Int)> }
+
+fn Office.offer(self, hours: [(Int, Int)]) -> Offer {
+  var rotas = List<Int>(), shifts = List<Int>()
+  for i, (starts, ends) in hours {
+    rota = add_rota("Shift {i} of {hours}", [@ann.id, @bo.id])
+    rotas.push(rota)
+    shifts.push(post_shift(rota, [@ann, @bo][i], hour(starts), hour(ends)).int_at("id"))
+  }
+
+  swap = propose(@ann.client, shifts[0], @bo, in_return: shifts.get(1)).int_at("id")
+  Offer { swap, rotas, hours }
+}
+
+fn Offer.has_lapsed(self, now: Int) -> Bool {
+  @hours.any(((starts, ends)) => offer_hour < starts <= now or offer_hour < ends <= now)
+}
+
+test "whenever its shifts are, an offer can be answered just until one of them begins or ends" {
+  set_time_limit(5m)
+  (now, (verb, outcome)) =
+    (each(offer_hour..=4), each(("accept", "agreed"), ("decline", "declined")))
+  with_server(() => {
+    team = Office()
+    set_clock(hour(offer_hour))
+    var offers = List<Offer>()
+    for given in shift_hours {
+      offers.push(team.offer([given]))
+      for taken in shift_hours { offers.push(team.offer([given, taken])) }
+    }
+
+    set_clock(hour(now))
+    statuses: List<Text> =
+      offers.map(offer => if offer.has_lapsed(now) { "lapsed" } else { "pending" })
+    expect swap_statuses() == statuses
+    for status in ["lapsed", "pending"] {
+      expect swap_statuses("?status={status}") == statuses.filter(other => other == status)
+    }
+
+    for offer in offers {
+      reply = team.bo.client.post("/swaps/{offer.swap}/{verb}", "")
+      expect if offer.has_lapsed(now) {
+        reply.text_at("code") == "not_pending"
+      } else {
+        reply.status() == 200
+      }
+
+      // However swaps lapse, an offer made before a shift began never moves it once it has begun.
+      for i, (starts, _) in offer.hours {
+        if offer_hour < starts <= now {
+          expect admin().get("/shifts?rota_id={offer.rotas[i]}").int_at("items.0.chaplain_id")
+            == [team.ann, team.bo][i].id
+        }
+      }
+    }
+
+    // An answer that came in time stands.
+    set_clock(hour(12))
+    for i, status in swap_statuses() {
+      expect status == if offers[i].has_lapsed(now) { "lapsed" } else { outcome }
+    }
+  })
+}
+
 // Sends a statement past the routes, as a faulty new route might, and says whether it was refused.
 fn is_refused(statement: Sql) -> Bool {
   with db.Pool = db.new_pool(), db.Db = test_db.of_scene() {
