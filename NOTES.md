@@ -17,9 +17,6 @@ SPEC.md is a brief, so these were decided here. Each changes what somebody is pa
 - **Should claims be paired with slips so that as many as possible are paid?** Each takes its nearest.
   With slips at 10:00 and 10:10, and claims that say 10:08 and 10:18, the second is unsupported until
   the chaplain corrects the times.
-- **Should a swap still be open to acceptance once its shift has begun?** It is, until the month closes.
-  So a forgotten offer can take the standby from the chaplain who did the night, and leave their
-  callouts unsupported. It could lapse when the shift starts.
 - **Whose miles count if one journey answers two calls?** The first claim's, even if that says 0 and
   the second has the miles. The larger could be paid instead.
 - **Should a coordinator be able to sign in as a chaplain?** They hand out the tokens, so they can, and
@@ -39,6 +36,7 @@ SPEC.md is a brief, so these were decided here. Each changes what somebody is pa
    call slip never supports two claims.
 6. Once a month is closed, its figures never change.
 7. Nothing about anyone visited is stored, and a chaplain sees only their own claims and pay.
+8. An offer made before a shift began never moves it once it has begun.
 
 ## Other rules
 - Each claim takes the free slip nearest to its `called_at`, within 15 minutes. Claims choose in
@@ -65,7 +63,10 @@ SPEC.md is a brief, so these were decided here. Each changes what somebody is pa
 - A claim spans at most 48 hours, from call to departure. A chaplain can have 5,000 in open months.
 - A chaplain who proposes a swap has accepted it. A coordinator can't accept for anyone.
 - A coordinator changes the roster without a swap by cancelling a shift and adding another.
-- A pending swap lapses if one of its shifts is swapped, split or cancelled, or began in a month that
+- A pending swap lapses the first time, after it was proposed, that either of its shifts begins or
+  ends. It can be proposed during or after a shift, to record what happened. One from before the
+  service kept proposal times counts as proposed before its shifts began.
+- It also lapses if one of its shifts is swapped, split or cancelled, or began in a month that
   closes. Cancelling one shift of an agreed swap doesn't return the other.
 - Months close in order, once they've ended, starting no later than the first with any record.
 - A shift that began in a closed month can only be split, at or after that month's end.

@@ -100,6 +100,8 @@ The last two assume that no claim outlasts a whole month.
 - A shift changes hands only by its latest agreed swap, so a swap can't be used twice. A swap is
   agreed only with both acceptances. Its shifts and chaplains can't be edited, and nor can its
   outcome. The database can't tell who recorded an acceptance.
+- A swap that was proposed before one of its shifts began can't be agreed by an acceptance from after
+  it began. The database takes the server's word for both times.
 - A rota's shifts don't overlap.
 - A month's statements are saved as it closes. Afterward none can be added, edited or deleted. That
   every chaplain gets one is only tested.
@@ -109,6 +111,7 @@ The last two assume that no claim outlasts a whole month.
 ### Only tested
 - Loading records, saving a statement and reading it back, and adding up a month's report. The server
   is compared with a minute-by-minute model (src/model.tests), before and after a month closes.
+- When a pending swap lapses, and how it's then listed.
 - That months close in order, time zones, and the limits on a claim.
 - Races, lost replies and crashes.
 - That a slip or a claim can't name anyone.

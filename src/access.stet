@@ -130,7 +130,7 @@ pub type Swaps {}
 
 Swaps is tables.Shared {
   name = "swap"
-  fixed = ["shift_id", "return_shift_id", "from_chaplain_id", "to_chaplain_id"]
+  fixed = ["shift_id", "return_shift_id", "from_chaplain_id", "to_chaplain_id", "proposed_at"]
 }
 
 pub fn swaps_of(user: SignedIn<Text>) -> Editable<Swaps> {

@@ -313,5 +313,24 @@ pub Migrations is db.Schema {
           check (id <> 1 or token_hash is null)
         """,
     ),
+    // A swap from before this step counts as proposed before its shifts began.
+    db.step(
+      "add_swap_proposed_at",
+      """
+        alter table swap add column proposed_at timestamptz not null default '-infinity';
+        alter table swap alter column proposed_at set default now()
+        """,
+    ),
+    // An offer made before a shift began never moves it once it has begun.
+    db_rules.on_update(
+      "swap_is_agreed_in_time",
+      "swap",
+      """
+        new.proposed_at = old.proposed_at and (new.status <> 'agreed' or not exists (
+          select 1 from shift where shift.id in (new.shift_id, new.return_shift_id)
+            and shift.starts_at > new.proposed_at
+            and shift.starts_at <= greatest(new.from_accepted_at, new.to_accepted_at)))
+        """,
+    ),
   ]
 }

@@ -9,8 +9,8 @@ import server/two_worlds
 import ./access { Role }
 import ./replay
 import ./office {
-  Office, Person, add_person, add_rota, admin, at, close, holders, midnight, post_shift, propose,
-  set_clock, split, swap_statuses, usual_terms,
+  Office, Person, add_person, add_rota, admin, at, close, holders, midnight, moment, post_shift,
+  propose, set_clock, split, swap_statuses, usual_terms,
 }
 
 with scenarios
@@ -373,6 +373,25 @@ test "the database itself refuses to change what a chaplain accepted, or to revi
     expect is_refused("update swap set to_chaplain_id = {cy.id}")
     expect team.ann.client.post("/swaps/{swap}/decline", "").status() == 200
     expect is_refused("update swap set status = 'pending'")
+  })
+}
+
+test "the database itself refuses an offer that's agreed once its shift has begun" {
+  with_server(() => {
+    set_clock("02-01 12:00")
+    team = Office()
+    monday = team.add_shift(team.ann, "02-01 17:00", "02-02 09:00")
+    tuesday = team.add_shift(team.bo, "02-02 17:00", "02-03 09:00")
+    (given, taker, taken) = each((monday, team.bo, tuesday), (tuesday, team.ann, monday))
+    _ = propose(admin(), given, taker, in_return: taken)
+
+    (early, late) = (moment("02-01 16:59"), moment("02-01 17:00"))
+    expect is_refused("update swap set proposed_at = {late}")
+    for (from, to) in [(early, late), (late, early), (early, early)] {
+      expect is_refused(
+        "update swap set status = 'agreed', from_accepted_at = {from}, to_accepted_at = {to}"
+      ) == (from == late or to == late)
+    }
   })
 }
 
@@ -756,6 +775,29 @@ test "a token that an earlier release stored for the admin is revoked" {
       holding = test_db.rows("select name from account where token_hash is not null")
       expect holding.map(row => row[0] else "") == ["ann"]
       expect is_refused("update account set token_hash = 'another' where id = 1")
+    },
+  )
+}
+
+test "a swap that's pending at the upgrade counts as proposed before its shifts began" {
+  test_db.run(
+    main,
+    database.Migrations.steps[..steps_in_first_release],
+    inserts: [
+      "insert into account (name, role) values ('ann', 'chaplain'), ('bo', 'chaplain')",
+      "insert into rota (name) values ('Any faith')",
+      """
+        insert into shift (rota_id, chaplain_id, starts_at, ends_at) values
+          (1, 2, '2027-02-01Z', '2027-02-02Z'),
+          (1, 2, '2027-03-01Z', '2027-03-02Z'),
+          (1, 2, '2027-03-05Z', '2027-03-06Z')
+        """,
+      "insert into swap (shift_id, from_chaplain_id, to_chaplain_id) select id, 2, 3 from shift order by id",
+    ],
+    () => {
+      expect swap_statuses() == ["lapsed", "lapsed", "pending"]
+      set_clock("03-05 00:00")
+      expect swap_statuses() == ["lapsed", "lapsed", "lapsed"]
     },
   )
 }

@@ -57,10 +57,25 @@ fn Swap.accepted_by(self, chaplain_id: Int, now: Moment) -> Swap {
   next
 }
 
+// A user's swaps as they stand. A pending one lapses the first time, after it was proposed, that
+// either of its shifts begins or ends. Nothing is written then, so read a swap's status from here.
+fn swaps_at(user: SignedIn<Text>, now: Moment) -> sql.Rows<Swap> {
+  """
+    select id, shift_id, return_shift_id, from_chaplain_id, to_chaplain_id,
+      from_accepted_at, to_accepted_at,
+      case when status = 'pending' and exists (
+        select 1 from {access.shifts()} where shift.id in (swap.shift_id, swap.return_shift_id)
+          and (swap.proposed_at < shift.starts_at and shift.starts_at <= {now}
+            or swap.proposed_at < shift.ends_at and shift.ends_at <= {now})
+      ) then 'lapsed' else status end as status
+    from {access.swaps_of(user)}
+    """
+}
+
 data Filter is http.Query { status: Status? }
 
 fn list_swaps(user: SignedIn<Text>, filter: Filter, paging: owned.Wanted<200>) -> Page<Swap> {
-  var rows = access.swaps_of(user).read_only()
+  var rows = swaps_at(user, Clock.now())
   if filter.status is some(status) { rows = rows.where("status = {status}") }
   db.page<Swap>(rows, "id", paging.page())
 }
@@ -83,27 +98,31 @@ fn propose(user: SignedIn<Text>, edit tx: Tx, new: NewSwap) -> Created<Swap> {
     fail error.bad_request("Chaplain {new.to_chaplain_id} doesn't hold shift {id}.")
   }
 
+  now = Clock.now()
   proposed = row.required(tx.execute_one<Swap>("""
-    insert into {access.swaps_of(user)} (shift_id, return_shift_id, from_chaplain_id, to_chaplain_id)
-    values ({new.shift_id}, {new.return_shift_id}, {from_id}, {new.to_chaplain_id}) returning *
+    insert into {access.swaps_of(user)}
+      (shift_id, return_shift_id, from_chaplain_id, to_chaplain_id, proposed_at)
+    values ({new.shift_id}, {new.return_shift_id}, {from_id}, {new.to_chaplain_id}, {now})
+    returning *
     """))
-  Created(record_acceptance(edit tx, user, proposed))
+  Created(record_acceptance(edit tx, user, proposed, now))
 }
 
 fn accept(chaplain: Chaplain, edit tx: Tx, id: Int) -> Swap {
-  record_acceptance(edit tx, chaplain.user, pending_swap(edit tx, chaplain.user, id))
+  now = Clock.now()
+  record_acceptance(edit tx, chaplain.user, pending_swap(edit tx, chaplain.user, id, now), now)
 }
 
 // Either chaplain can call a swap off until both have accepted, and so can a coordinator.
 fn decline(user: SignedIn<Text>, edit tx: Tx, id: Int) -> Swap {
-  swap = pending_swap(edit tx, user, id)
+  swap = pending_swap(edit tx, user, id, Clock.now())
   declined = Swap { ..swap, status: :declined }
   tx.save(access.swaps_of(user), swap, declined)
   declined
 }
 
-fn pending_swap(edit tx: Tx, user: SignedIn<Text>, id: Int) -> Swap {
-  swap = error.found(tx.find<Swap>(access.swaps_of(user), id))
+fn pending_swap(edit tx: Tx, user: SignedIn<Text>, id: Int, now: Moment) -> Swap {
+  swap = error.found(tx.find<Swap>(swaps_at(user, now), id))
   if swap.status is not :pending {
     fail error.conflict("That swap is no longer pending.", code: "not_pending")
   }
@@ -111,8 +130,8 @@ fn pending_swap(edit tx: Tx, user: SignedIn<Text>, id: Int) -> Swap {
   swap
 }
 
-fn record_acceptance(edit tx: Tx, user: SignedIn<Text>, before: Swap) -> Swap {
-  after = before.accepted_by(access.id_of(user), Clock.now())
+fn record_acceptance(edit tx: Tx, user: SignedIn<Text>, before: Swap, now: Moment) -> Swap {
+  after = before.accepted_by(access.id_of(user), now)
   tx.save(access.swaps_of(user), before, after)
   if after.status is :agreed { exchange_shifts(edit tx, after) }
   after
