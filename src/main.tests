@@ -595,6 +595,21 @@ test "a coordinator closes each month once, in order, after it has ended" {
   })
 }
 
+test "a month can't close until 48 hours after its end, and the refusal says when it can" {
+  with_server(() => {
+    _ = Office()
+    for too_soon in ["02-01 00:05", "02-02 23:59"] {
+      set_clock(too_soon)
+      reply = close("2027-01")
+      expect reply.status() == 409 and reply.text_at("code") == "not_over"
+      expect reply.contains("2027-02-03T00:00:00")
+    }
+
+    set_clock("02-03 00:00")
+    expect close("2027-01").status() == 200
+  })
+}
+
 test "a month with nothing in it can't be skipped once one has closed" {
   with_server(() => {
     expect admin().put("/terms/2026-12", usual_terms).status() == 204
