@@ -610,6 +610,29 @@ test "a month can't close until 48 hours after its end, and the refusal says whe
   })
 }
 
+// This doesn't know how long the close waits. It tries visits of up to the longest that's allowed.
+test "however soon a coordinator tries to close, a chaplain can claim as they leave" {
+  (zone, arrived, left) = each(
+    ("UTC", "01-31 23:30", "02-01 00:30"),
+    ("UTC", "01-31 00:00", "02-02 00:00"),
+    ("UTC", "01-31 23:59", "02-02 23:59"),
+    ("America/New_York", "02-01 04:59", "02-03 04:59"),
+    ("Asia/Tokyo", "01-31 14:59", "02-02 14:59"),
+  )
+  test_db.run(main, database.Migrations.steps, settings: ["TIME_ZONE={zone}"], () => {
+    team = Office()
+    _ = team.add_shift(team.ann, "01-30 09:00", "02-01 09:00")
+    _ = team.desk.ring(team.ann, arrived)
+    set_clock(left)
+    _ = close("2027-01")
+    expect team.ann.submit(arrived, arrived, left).status() == 201
+
+    set_clock("02-10 09:00")
+    expect close("2027-01").status() == 200
+    expect team.ann.statement("2027-01").int_at("paid_calls.size") == 1
+  })
+}
+
 test "a month with nothing in it can't be skipped once one has closed" {
   with_server(() => {
     expect admin().put("/terms/2026-12", usual_terms).status() == 204
