@@ -8,9 +8,6 @@ SPEC.md is a brief, so these were decided here. Each changes what somebody is pa
   between earns standby.
 - **Can a late claim be paid after its month has closed?** No. A closed month is final, so the
   coordinator should chase its unclaimed calls first.
-- **Should a month close while a chaplain may still be on site?** It can, from midnight. A claim is
-  only taken after they leave, so a visit that began before midnight is then never paid, even for its
-  hours in the new month. The close could instead wait 48 hours, the longest that a claim can span.
 - **Should a month's report show a call from before midnight whose chaplain arrived after it?** That
   claim is only in the next month's report. If it's unsupported, the close stops its slip, shift or
   swap from being mended, and gives no warning. The report could list it, or the close be refused.
@@ -68,6 +65,8 @@ SPEC.md is a brief, so these were decided here. Each changes what somebody is pa
   service kept proposal times counts as proposed before its shifts began.
 - It also lapses if one of its shifts is swapped, split or cancelled, or began in a month that
   closes. Cancelling one shift of an agreed swap doesn't return the other.
-- Months close in order, once they've ended, starting no later than the first with any record.
+- A month can't close until 48 hours after its end, by when anyone who arrived in it has left. The
+  refusal says when it can, in UTC.
+- Months close in order, starting no later than the first with any record.
 - A shift that began in a closed month can only be split, at or after that month's end.
 - A chaplain who is taken off a rota keeps the shifts that they hold.

@@ -53,7 +53,7 @@ minutes. Lists take `limit` and `after`. A write can be retried safely under an 
 | `POST /claims` | Chaplain | `called_at`, `arrived_at`, `left_at`, `miles` |
 | `GET /claims`, `DELETE /claims/:id` | Its chaplain, coordinator | By `chaplain_id`, `from`, `to` |
 | `GET /months/:month` | Coordinator | Pay, unclaimed calls, unsupported claims and uncovered hours |
-| `POST /months/:month/close` | Coordinator | Makes that report final |
+| `POST /months/:month/close` | Coordinator | Makes that report final, from 48 hours after the month ends |
 | `GET /months/:month/statements/:chaplain_id` | That chaplain, coordinator | Their pay, call by call |
 
 Before you close a month, chase its unclaimed calls, and look in the next month's report for
@@ -112,7 +112,7 @@ The last two assume that no claim outlasts a whole month.
 - Loading records, saving a statement and reading it back, and adding up a month's report. The server
   is compared with a minute-by-minute model (src/model.tests), before and after a month closes.
 - When a pending swap lapses, and how it's then listed.
-- That months close in order, time zones, and the limits on a claim.
+- That months close in order and no sooner than they may, time zones, and the limits on a claim.
 - Races, lost replies and crashes.
 - That a slip or a claim can't name anyone.
 - Who may see and change what, on every route. Scenes are also played with and without a claim or a

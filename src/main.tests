@@ -9,8 +9,8 @@ import server/two_worlds
 import ./access { Role }
 import ./replay
 import ./office {
-  Office, Person, add_person, add_rota, admin, at, close, holders, midnight, moment, post_shift,
-  propose, set_clock, split, swap_statuses, usual_terms,
+  Office, Person, add_person, add_rota, admin, at, close, february_can_close, holders, midnight,
+  moment, post_shift, propose, set_clock, split, swap_statuses, usual_terms,
 }
 
 with scenarios
@@ -577,6 +577,7 @@ test "months follow the office's clocks, even when those change" {
 
 test "a coordinator closes each month once, in order, after it has ended" {
   with_server(() => {
+    set_clock(february_can_close)
     team = Office()
     _ = team.add_shift(team.ann, "01-31 17:00", "02-01 09:00")
     for client in [team.ann.client, team.desk.client] {
@@ -635,6 +636,7 @@ test "however soon a coordinator tries to close, a chaplain can claim as they le
 
 test "a month with nothing in it can't be skipped once one has closed" {
   with_server(() => {
+    set_clock(february_can_close)
     expect admin().put("/terms/2026-12", usual_terms).status() == 204
     expect close("2026-12").status() == 200
     expect close("2027-02").text_at("code") == "earlier_month_open"
@@ -643,6 +645,7 @@ test "a month with nothing in it can't be skipped once one has closed" {
 
 test "a closed month's report is what it was when it closed" {
   with_server(() => {
+    set_clock(february_can_close)
     team = Office()
     _ = team.add_shift(team.ann, "02-01 17:00", "02-02 09:00")
     _ = team.call_out(team.ann, "02-01 23:00", "02-01 23:20", "02-01 23:50")
@@ -682,6 +685,7 @@ test "a call from a closed month supports a claim that arrived in the next" {
 
 test "a closed month's call is unclaimed in the next, if its claim there lets go of it" {
   with_server(() => {
+    set_clock(february_can_close)
     team = Office()
     _ = team.add_shift(team.ann, "01-31 17:00", "02-01 09:00")
     _ = team.desk.ring(team.ann, "01-31 20:00")
@@ -846,6 +850,7 @@ test "a month that an earlier release closed can't be given another statement" {
     database.Migrations.steps[..steps_in_first_release],
     inserts: ["insert into closed_month values ('2027-01', '2027-02-01Z', 1, '1')"],
     () => {
+      set_clock(february_can_close)
       expect is_refused("insert into closed_statement values ('2027-01', 1, '1')")
       expect admin().put("/terms/2027-02", usual_terms).status() == 204
       expect add_person("ann").id == close("2027-02").int_at("payments.0.chaplain_id")
@@ -855,6 +860,7 @@ test "a month that an earlier release closed can't be given another statement" {
 
 test "a closed month still pays someone who is no longer a chaplain" {
   with_server(() => {
+    set_clock(february_can_close)
     team = Office()
     _ = team.add_shift(team.ann, "02-01 17:00", "02-02 09:00")
     (statement, report) = (team.ann.statement("2027-02"), close("2027-02"))
@@ -867,6 +873,7 @@ test "a closed month still pays someone who is no longer a chaplain" {
 // Otherwise it could be logged again a minute later, and claimed for a second time.
 test "a slip that a closed month paid for is kept, even if it's from the next month" {
   with_server(() => {
+    set_clock(february_can_close)
     team = Office()
     _ = team.add_shift(team.ann, "01-31 17:00", "02-01 09:00")
     paid = team.desk.ring(team.ann, "02-01 00:05").int_at("id")
@@ -900,6 +907,7 @@ test "the rest of a shift that began in a closed month can be split off and swap
 
 test "a claim or an acceptance that races the close is either counted or refused" {
   with_server(() => {
+    set_clock(february_can_close)
     team = Office()
     (ann, bo) = (team.ann, team.bo)
     _ = team.add_shift(ann, "02-01 17:00", "02-02 09:00")
@@ -928,6 +936,7 @@ test "a claim or an acceptance that races the close is either counted or refused
 test "whatever fails, a month is closed whole or not at all" {
   set_time_limit(5m)
   with_server(() => {
+    set_clock(february_can_close)
     team = Office()
     _ = team.add_shift(team.ann, "02-01 17:00", "02-02 09:00")
     _ = simulate(() => close("2027-02"))

@@ -8,6 +8,7 @@ import server/http { SignedIn }
 import server/row
 import server/verbs { Verbs }
 import ./access { Coordinator }
+import ./calls
 import ./matching { Slip }
 import ./minutes { Month, Span }
 import ./pay { Money, Pay, Terms }
@@ -100,8 +101,11 @@ fn close(coordinator: Coordinator, edit tx: Tx, month: Month) -> Report {
 
   (user, now) = (http.caller_of_staff(coordinator), Clock.now())
   open = reports.open_month(edit tx, month)
-  if now < open.span.ends_at.moment() {
-    fail error.conflict("That month isn't over.", code: "not_over")
+
+  // A chaplain claims after leaving, and can't once the month of their arrival has closed.
+  all_have_left = (open.span.ends_at + calls.longest_claim).moment()
+  if now < all_have_left {
+    fail error.conflict("That month can't be closed until {all_have_left}.", code: "not_over")
   }
 
   if would_skip_a_month(edit tx, user, open) {

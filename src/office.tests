@@ -128,4 +128,7 @@ pub fn Person.paid_minutes(self, month: Str) -> (Int, Int) {
 
 pub fn Person.total(self, month: Str) -> Text { @statement(month).json_at("pay.total") }
 
+// The clock starts too soon after February's end for that month to close.
+pub const february_can_close: Str = "03-03 00:00"
+
 pub fn close(month: Str) -> Reply { admin().post("/months/{month}/close", "") }

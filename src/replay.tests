@@ -162,6 +162,7 @@ pub fn expect_agreement(before: [Action], after: [Action]) {
 
   for action in after { replay.act(action) }
   replay.expect_month("2027-02", turn, end)
+  office.set_clock(office.february_can_close)
   expect close("2027-02").status() == 200
   replay.expect_month("2027-02", turn, end)
   expect admin().get("/months/2027-01").body == january.body
