@@ -713,6 +713,37 @@ test "a closed month's call is unclaimed in the next, if its claim there lets go
   })
 }
 
+test "a month's report shows a claim from the next that its close would leave unsupported" {
+  with_server(() => {
+    team = Office()
+    ann = team.ann
+    _ = team.add_shift(ann, "01-31 17:00", "02-01 09:00")
+    id = ann.submit("01-31 23:30", "02-01 00:10", "02-01 01:00", miles: 12).int_at("id")
+    january = admin().get("/months/2027-01")
+    listed = january.json_at("unsupported_next_month")
+    expect january.json_at("unsupported_claims") == "[]"
+    expect january.int_at("unsupported_next_month.0.claim.id") == id
+    expect january.text_at("unsupported_next_month.0.reason") == "no_call_slip"
+    expect admin().get("/months/2027-02").json_at("unsupported_claims") == listed
+
+    is_mended = each(true, false)
+    if is_mended {
+      expect team.desk.ring(ann, "01-31 23:30").status() == 201
+      expect admin().get("/months/2027-01").json_at("unsupported_next_month") == "[]"
+      expect (ann.total("2027-01"), ann.total("2027-02")) == ("21.00", "86.40")
+    } else {
+      expect close("2027-01").json_at("unsupported_next_month") == listed
+      expect admin().get("/months/2027-02").json_at("unsupported_claims") == listed
+      expect ann.client.delete("/claims/{id}").status() == 204
+      expect admin().get("/months/2027-01").json_at("unsupported_next_month") == listed
+    }
+
+    for month in ["2027-01", "2027-02"] {
+      expect admin().get("/months/{month}").json_at("unsupported_claims") == "[]"
+    }
+  })
+}
+
 test "no minute is lost or paid twice if the office's time zone is changed" {
   with_server(() => {
     team = Office()
