@@ -5,7 +5,7 @@ import ./minutes { Minute }
 import ./model { Books, Event, Step }
 import ./office { Office, Person, add_rota, admin, close, midnight, propose }
 import ./pay
-import ./statements { Statement }
+import ./statements { Statement, UnsupportedClaim }
 
 pub type Who = ann | bo
 pub type Few = Int where 0 <= it <= 7
@@ -127,6 +127,20 @@ fn Replay.expect_every_call_shown(self) {
   }
 }
 
+fn listed_in(month: Str, list: Str) -> List<UnsupportedClaim> {
+  json.decode<List<UnsupportedClaim>>(admin().get("/months/{month}").json_at(list))
+}
+
+// Closing January stops a slip or a shift from being added there. So its report has to show each of
+// February's unsupported claims that might need one.
+fn expect_fair_warning(turn: Minute) {
+  at_risk = listed_in("2027-02", "unsupported_claims").filter(
+    refused => refused.entry.called_at < turn
+      or (refused.slip is some(slip) and slip.called_at < turn)
+  )
+  expect listed_in("2027-01", "unsupported_next_month") == at_risk
+}
+
 fn Replay.act(edit self, action: Action) {
   (who, turn) = (Int(action.who), @books[0].turn)
   call = action.call.near_the_turn()
@@ -154,8 +168,10 @@ pub fn expect_agreement(before: [Action], after: [Action]) {
   for action in before { replay.act(action) }
   replay.expect_month("2027-01", start, turn)
   replay.expect_month("2027-02", turn, end)
+  expect_fair_warning(Minute(turn))
 
   january = close("2027-01")
+  expect_fair_warning(Minute(turn))
   replay.expect_month("2027-01", start, turn)
   replay.is_closed = true
   for edit books in replay.books { books.close_first_month() }
