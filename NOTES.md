@@ -8,9 +8,6 @@ SPEC.md is a brief, so these were decided here. Each changes what somebody is pa
   between earns standby.
 - **Can a late claim be paid after its month has closed?** No. A closed month is final, so the
   coordinator should chase its unclaimed calls first.
-- **Should a month's report show a call from before midnight whose chaplain arrived after it?** That
-  claim is only in the next month's report. If it's unsupported, the close stops its slip, shift or
-  swap from being mended, and gives no warning. The report could list it, or the close be refused.
 - **Should claims be paired with slips so that as many as possible are paid?** Each takes its nearest.
   With slips at 10:00 and 10:10, and claims that say 10:08 and 10:18, the second is unsupported until
   the chaplain corrects the times.
@@ -43,6 +40,10 @@ SPEC.md is a brief, so these were decided here. Each changes what somebody is pa
 - If a month closes while the next month's claim has one of its slips, and that claim is then withdrawn
   or takes another, the call is listed as unclaimed in the next month.
 - An unsupported claim earns nothing, and leaves the standby pay as it was.
+- A report's `unsupported_next_month` has each unsupported claim that arrived at or after the month's
+  end, and whose `called_at` or slip is from before it. It doesn't stop the close, and the claim is
+  still in its own month's `unsupported_claims`. A closed month keeps the list as it stood then, and
+  it's empty for one that closed before reports had it.
 - The minimum is a period at the callout rate. It runs from arrival, with the length in force then.
 - A call joins a visit if it came during that visit's paid time, or if the chaplain arrived for it
   during that time or just as they finished the last. A call just as the paid time ends is a new visit.

@@ -56,8 +56,9 @@ minutes. Lists take `limit` and `after`. A write can be retried safely under an 
 | `POST /months/:month/close` | Coordinator | Makes that report final, from 48 hours after the month ends |
 | `GET /months/:month/statements/:chaplain_id` | That chaplain, coordinator | Their pay, call by call |
 
-Before you close a month, chase its unclaimed calls, and look in the next month's report for
-unsupported claims whose call came before midnight. Neither can be mended afterward.
+Before you close a month, chase its `unclaimed_calls`, and mend its `unsupported_claims` and its
+`unsupported_next_month`, which are the claims whose call came before the month's end and whose
+chaplain arrived after it. The close stops any slip, shift or swap from being added to the month.
 
 ## How sure it is
 ### Proved
@@ -71,6 +72,10 @@ records from the database is only tested.
   goes for the month's own calls, and those of the last closed month.
 - Each of the month's claims is either paid or listed as unsupported. If the reason is that the
   chaplain was off duty, they were.
+- A claim that was called before the month's end and arrived after it is in `unsupported_next_month`
+  if no slip and shift could support it. All that's listed there is from a call or a slip before the
+  end, and if the reason is that the chaplain was off duty, they were. That the list has exactly the
+  next month's unsupported claims of that kind is only tested.
 - Each amount is the month's rate times the minutes or miles, to the nearest penny.
 
 **Also, if no claim is waiting in an earlier open month,** as when a month is closed. For a preview of

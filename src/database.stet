@@ -332,5 +332,10 @@ pub Migrations is db.Schema {
             and shift.starts_at <= greatest(new.from_accepted_at, new.to_accepted_at)))
         """,
     ),
+    // It's beside the statement, and not in the overview, since a chaplain's claims are private.
+    db.step(
+      "add_unsupported_next_month",
+      "alter table closed_statement add column unsupported_next_month jsonb not null default '[]'",
+    ),
   ]
 }

@@ -889,6 +889,51 @@ test "a month that an earlier release closed can't be given another statement" {
   )
 }
 
+// Ann made one journey for two calls, and that release paid her only the first claim's 0 miles.
+const old_statement: Str = """
+  \{"chaplain_id":2,"pay":\{"standby_minutes":330,"callout_minutes":90,"miles":0.0,
+  "standby":16.50,"callout":45.00,"mileage":0.00,"total":61.50},"paid_calls":[
+  \{"claim":\{"id":1,"chaplain_id":2,"called_at":"2027-01-31T22:00:00.000Z",
+  "arrived_at":"2027-01-31T22:30:00.000Z","left_at":"2027-01-31T23:00:00.000Z","miles":0.0},
+  "slip":\{"id":1,"chaplain_id":2,"called_at":"2027-01-31T22:00:00.000Z"},
+  "visit_id":1,"minimum_ends_at":"2027-02-01T00:30:00.000Z","paid_miles":0.0},
+  \{"claim":\{"id":2,"chaplain_id":2,"called_at":"2027-01-31T22:20:00.000Z",
+  "arrived_at":"2027-01-31T23:00:00.000Z","left_at":"2027-02-01T00:30:00.000Z","miles":12.0},
+  "slip":\{"id":2,"chaplain_id":2,"called_at":"2027-01-31T22:20:00.000Z"},
+  "visit_id":1,"minimum_ends_at":null,"paid_miles":0.0}],
+  "unsupported_claims":[],"unclaimed_calls":[]}
+  """
+
+// Upgrades a database in which an earlier release closed January with that statement. The scene is
+// given Ann, who is on call from 17:00 on the 31st until 09:00.
+fn with_old_january(scene: fn(Person)) {
+  overview = `{"month":"2027-01","closed_at":"2027-02-01T09:00:00Z","uncovered":[],`
+    + `"period":{"starts_at":"2027-01-01T00:00:00Z","ends_at":"2027-02-01T00:00:00Z"},`
+    + "\"terms\":{usual_terms}}"
+  test_db.run(
+    main,
+    database.Migrations.steps[..steps_in_first_release],
+    inserts: [
+      "insert into account (name, role) values ('ann', 'chaplain')",
+      "insert into rota (name) values ('Any faith')",
+      "insert into terms values ('2027-01', 3, 30, 0.45, 120)",
+      "insert into shift values (1, 1, 2, '2027-01-31 17:00Z', '2027-02-01 09:00Z')",
+      "insert into closed_month values ('2027-01', '2027-02-01Z', 1, {overview}::jsonb)",
+      "insert into closed_statement values ('2027-01', 2, {old_statement}::jsonb)",
+    ],
+    () => scene(office.sign_in("ann", 2)),
+  )
+}
+
+test "a month that an earlier release closed is as it was, and warns of no later claim" {
+  with_old_january(ann => {
+    expect ann.submit("01-31 23:30", "02-01 00:10", "02-01 01:00").status() == 201
+    report = admin().get("/months/2027-01")
+    expect report.json_at("unsupported_next_month") == "[]" and report.json_at("total") == "61.50"
+    expect ann.statement("2027-01").body == old_statement.replace("\n", "")
+  })
+}
+
 test "a closed month still pays someone who is no longer a chaplain" {
   with_server(() => {
     set_clock(february_can_close)
@@ -1005,7 +1050,10 @@ test "records are loaded from as far either side of a month as a claim can reach
     _ = ann.submit("01-30 00:01", "02-01 00:00", "02-01 00:01")
     _ = team.desk.ring(bo, "01-31 23:59")
     _ = bo.submit("02-01 00:14", "02-03 00:13", "02-03 00:14")
-    expect close("2027-01").int_at("unclaimed_calls.size") == 0
+    january = close("2027-01")
+    expect january.int_at("unclaimed_calls.size") == 0
+    expect january.int_at("unsupported_next_month.size") == 1
+      and january.int_at("unsupported_next_month.0.claim.chaplain_id") == bo.id
     expect ann.paid_minutes("2027-02") == (0, 120)
   })
 }

@@ -71,6 +71,14 @@ pub fn Books.close_first_month(edit self) {
     .filter(slip => slip < @turn)
 }
 
+// The ids of the second month's unsupported claims that the first month's report lists.
+pub fn Books.unsupported_next_month(self) -> List<Int> {
+  @judge()
+    .filter(judged => not judged.is_supported and judged.entry.arrived >= @turn)
+    .filter(judged => judged.entry.called < @turn or (judged.slip else @turn) < @turn)
+    .map(judged => judged.entry.id)
+}
+
 pub fn Books.summary(self, from: Int, to: Int) -> Summary {
   judged = @judge()
   var summary = Summary {}, visit_ids = List<Int>()

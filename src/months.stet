@@ -13,7 +13,7 @@ import ./matching { Slip }
 import ./minutes { Month, Span }
 import ./pay { Money, Pay, Terms }
 import ./reports { OpenMonth, Uncovered }
-import ./statements { Statement, UnsupportedClaim }
+import ./statements { Reckoning, Statement, UnsupportedClaim }
 import ./swaps
 
 pub fn add_routes(edit router: http.Router<Text>) {
@@ -46,15 +46,20 @@ data Report is Json {
   payments: List<Payment>,
   unclaimed_calls: List<Slip>,
   unsupported_claims: List<UnsupportedClaim>,
+  unsupported_next_month: List<UnsupportedClaim>,
 }
 
-fn Report.new(take overview: Overview, statements: [Statement]) -> Report {
+fn Report.new(take overview: Overview, reckonings: [Reckoning]) -> Report {
   Report {
     overview: format.Flat(overview),
-    total: statements.sum(own => own.pay.total),
-    payments: statements.map(own => Payment { chaplain_id: own.chaplain_id, pay: own.pay }),
-    unclaimed_calls: statements.flat_map(own => own.unclaimed_calls),
-    unsupported_claims: statements.flat_map(own => own.unsupported_claims),
+    total: reckonings.sum(own => own.statement.pay.total),
+    payments: reckonings.map(own => Payment {
+      chaplain_id: own.statement.chaplain_id,
+      pay: own.statement.pay,
+    }),
+    unclaimed_calls: reckonings.flat_map(own => own.statement.unclaimed_calls),
+    unsupported_claims: reckonings.flat_map(own => own.statement.unsupported_claims),
+    unsupported_next_month: reckonings.flat_map(own => own.unsupported_next_month),
   }
 }
 
@@ -77,21 +82,23 @@ fn open_overview(edit tx: Tx, month: Month, open: OpenMonth) -> Overview {
 fn show_report(coordinator: Coordinator, edit tx: Tx, month: Month) -> Report {
   user = http.caller_of_staff(coordinator)
   if closed_overview(edit tx, month) is some(overview) {
-    return Report(overview, reports.closed_statements(edit tx, user, month))
+    return Report(overview, reports.closed_reckonings(edit tx, user, month))
   }
 
   (open, ids) = (reports.open_month(edit tx, month), chaplain_ids(edit tx, user))
-  Report(open_overview(edit tx, month, open), reports.draw_up_statements(edit tx, user, open, ids))
+  Report(open_overview(edit tx, month, open), reports.draw_up_reckonings(edit tx, user, open, ids))
 }
 
 fn show_statement(user: SignedIn<Text>, edit tx: Tx, month: Month, chaplain_id: Int) -> Statement {
   if closed_overview(edit tx, month) is not none {
-    return error.found(reports.closed_statements(edit tx, user, month, [chaplain_id]).first())
+    return error.found(
+      reports.closed_reckonings(edit tx, user, month, [chaplain_id]).first()
+    ).statement
   }
 
   if not chaplain_ids(edit tx, user).has(chaplain_id) { fail error.not_found() }
   open = reports.open_month(edit tx, month)
-  error.found(reports.draw_up_statements(edit tx, user, open, [chaplain_id]).first())
+  error.found(reports.draw_up_reckonings(edit tx, user, open, [chaplain_id]).first()).statement
 }
 
 fn close(coordinator: Coordinator, edit tx: Tx, month: Month) -> Report {
@@ -113,22 +120,24 @@ fn close(coordinator: Coordinator, edit tx: Tx, month: Month) -> Report {
   }
 
   overview = Overview { ..open_overview(edit tx, month, open), closed_at: now }
-  statements = reports.draw_up_statements(edit tx, user, open, chaplain_ids(edit tx, user))
+  reckonings = reports.draw_up_reckonings(edit tx, user, open, chaplain_ids(edit tx, user))
   tx.execute("""
     insert into {access.closed_months_to_edit(coordinator)}
       (month, ends_at, closed_by, overview, statement_count)
     values
-      ({month}, {open.span.ends_at}, {access.id_of(user)}, {json.AsText(overview)}, {statements.size})
+      ({month}, {open.span.ends_at}, {access.id_of(user)}, {json.AsText(overview)}, {reckonings.size})
     """)
-  for statement in statements {
+  for Reckoning { statement, unsupported_next_month } in reckonings {
     tx.execute("""
-      insert into {access.closed_statements_to_edit(coordinator)} (month, chaplain_id, statement)
-      values ({month}, {statement.chaplain_id}, {json.AsText(statement)})
+      insert into {access.closed_statements_to_edit(coordinator)}
+        (month, chaplain_id, statement, unsupported_next_month)
+      values
+        ({month}, {statement.chaplain_id}, {json.AsText(statement)}, {json.AsText(unsupported_next_month)})
       """)
   }
 
   swaps.lapse_before(edit tx, open.span.ends_at)
-  Report(overview, statements)
+  Report(overview, reckonings)
 }
 
 // Months close in order, and nothing may be on record from before the first.

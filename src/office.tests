@@ -22,7 +22,10 @@ pub data Person { id: Int, client: TestClient }
 
 pub fn add_person(name: Str, role: Str = "chaplain") -> Person {
   body = json.object().put("name", name).put("role", role).finish()
-  id = admin().post("/accounts", body).int_at("id")
+  sign_in(name, admin().post("/accounts", body).int_at("id"))
+}
+
+pub fn sign_in(name: Str, id: Int) -> Person {
   Person { id, client: with_token(name, admin().post("/accounts/{id}/token", "").text_at("token")) }
 }
 

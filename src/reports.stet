@@ -14,7 +14,7 @@ import ./minutes { Minute, Month, Span }
 import ./pay { Terms }
 import ./rates { TermsFrom }
 import ./roster { Shift }
-import ./statements { Closed, DatedTerms, Records, Statement }
+import ./statements { Closed, DatedTerms, Reckoning, Records, Statement, UnsupportedClaim }
 
 pub data LastClosed is Row { month: Month, ends_at: Minute }
 
@@ -61,30 +61,37 @@ pub fn open_month(edit tx: Tx, month: Month) -> OpenMonth {
   OpenMonth { span, closed, open_since: closed?.ends_at else history[0].starts_at, history }
 }
 
+data SavedReckoning is Row {
+  statement: json.AsText<Statement>,
+  unsupported_next_month: json.AsText<List<UnsupportedClaim>>,
+}
+
 // Returns all that the user may see, or only some chaplains'. It doesn't ask who is a chaplain now,
 // since that could change what a closed month shows.
-pub fn closed_statements(
+pub fn closed_reckonings(
   edit tx: Tx,
   user: SignedIn<Text>,
   month: Month,
   only: [Int]? = none,
-) -> List<Statement> {
+) -> List<Reckoning> {
   var rows = access.closed_statements_of(user).where("month = {month}")
   if only is some(ids) { rows = rows.where("chaplain_id = any({ids})") }
-  tx.all<json.AsText<Statement>>("select statement from {rows} order by chaplain_id")
-    .map(saved => saved.value)
+  tx.all<SavedReckoning>("select * from {rows} order by chaplain_id").map(saved => Reckoning {
+    statement: saved.statement.value,
+    unsupported_next_month: saved.unsupported_next_month.value,
+  })
 }
 
-// Returns a statement for each of these chaplains, whose pay the user has to be allowed to see.
-pub fn draw_up_statements(
+// Returns a reckoning for each of these chaplains, whose pay the user has to be allowed to see.
+pub fn draw_up_reckonings(
   edit tx: Tx,
   user: SignedIn<Text>,
   month: OpenMonth,
   ids: [Int],
-) -> List<Statement> {
+) -> List<Reckoning> {
   var records = Map.of(ids, id => (id, Records {}))
   if month.closed is some(last) {
-    for statement in closed_statements(edit tx, user, last.month, ids) {
+    for Reckoning { statement, .. } in closed_reckonings(edit tx, user, last.month, ids) {
       records[statement.chaplain_id].last_closed = Closed { ends_at: last.ends_at, statement }
     }
   }

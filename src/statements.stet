@@ -28,6 +28,14 @@ pub data Statement {
 
 pub Statement is Json { is_saved = true }
 
+// What a month has for one chaplain: their statement, and the later claims that are unsupported for
+// want of a slip or a shift which may belong in this month. Its close stops those being added.
+pub data Reckoning { statement: Statement, unsupported_next_month: List<UnsupportedClaim> }
+
+fn UnsupportedClaim.was_called_before(self, minute: Minute) -> Bool {
+  @entry.called_at < minute or (@slip is some(slip) and slip.called_at < minute)
+}
+
 pub data Closed { ends_at: Minute, statement: Statement }
 
 // What's on record for a chaplain, in any order. It has every claim since the last closed month,
@@ -104,6 +112,12 @@ spec fn Records.turns_down(self, refused: UnsupportedClaim) -> Bool {
   }
 }
 
+// Whether a slip and a shift could support the claim, or else it's listed as unsupported.
+spec fn Records.backs_or_lists(self, entry: Claim, unsupported: [UnsupportedClaim]) -> Bool {
+  (any slip in @slips { @supports(entry, slip) })
+    or any refused in unsupported { refused.entry == entry }
+}
+
 spec fn lists(calls: [Call], unsupported: [UnsupportedClaim], entry: Claim) -> Bool {
   (any call in calls { call.entry == entry })
     or any refused in unsupported { refused.entry == entry }
@@ -119,6 +133,7 @@ spec fn takes(calls: [Call], unsupported: [UnsupportedClaim], slip: Slip) -> Boo
 data Matches {
   calls: List<Call>,
   unsupported_claims: List<UnsupportedClaim>,
+  unsupported_later: List<UnsupportedClaim>,
   unclaimed_calls: List<Slip>,
 }
 
@@ -155,6 +170,14 @@ fn match_records(month: Span, history: [DatedTerms], records: Records) -> Matche
     }
   }
 
+  claim every refused in result.unsupported_later {
+    records.turns_down(refused) and refused.entry.arrived_at >= month.ends_at
+  }
+
+  claim every entry in records.claims {
+    entry.arrived_at < month.ends_at or records.backs_or_lists(entry, result.unsupported_later)
+  }
+
   claim every slip in result.unclaimed_calls {
     records.offers(slip) and not takes(result.calls, result.unsupported_claims, slip)
   }
@@ -171,7 +194,8 @@ fn match_records(month: Span, history: [DatedTerms], records: Records) -> Matche
   claims = records.claims.sorted_by(entry => (entry.arrived_at, entry.called_at))
   verdicts = matching.match_claims(claims, slips, records.shifts)
 
-  var calls = List<Call>(), unsupported_claims = List<UnsupportedClaim>()
+  var calls = List<Call>()
+  var unsupported_claims = List<UnsupportedClaim>(), unsupported_later = List<UnsupportedClaim>()
   for i, entry in claims {
     invariant every call in calls {
       any k in 0..i {
@@ -199,19 +223,25 @@ fn match_records(month: Span, history: [DatedTerms], records: Records) -> Matche
       }
     }
 
+    invariant every k in 0..i {
+      if claims[k].arrived_at >= month.ends_at and verdicts[k] is not :supported(_) {
+        any refused in unsupported_later { refused.entry == claims[k] }
+      }
+    }
+
     invariant calls.size + unsupported_claims.size
       == claims[..i].count(other => other.arrived_at < month.ends_at)
 
-    if entry.arrived_at >= month.ends_at { continue }
+    is_later = entry.arrived_at >= month.ends_at
+    edit unsupported = if is_later { unsupported_later } else { unsupported_claims }
     match verdicts[i] {
-      :supported(slip) => {
+      :supported(slip) => if not is_later {
         minimum_minutes = terms_at(history, entry.arrived_at).minimum_minutes
         calls.push(Call { entry, slip, minimum_minutes })
       }
-      :not_on_call(slip) =>
-        unsupported_claims.push(UnsupportedClaim { entry, reason: :not_on_call, slip })
+      :not_on_call(slip) => unsupported.push(UnsupportedClaim { entry, reason: :not_on_call, slip })
       :no_call_slip =>
-        unsupported_claims.push(UnsupportedClaim { entry, reason: :no_call_slip, slip: none })
+        unsupported.push(UnsupportedClaim { entry, reason: :no_call_slip, slip: none })
     }
   }
 
@@ -221,7 +251,12 @@ fn match_records(month: Span, history: [DatedTerms], records: Records) -> Matche
     }
   }
 
-  Matches { calls, unsupported_claims, unclaimed_calls: left_over(slips, verdicts) }
+  Matches {
+    calls,
+    unsupported_claims,
+    unsupported_later,
+    unclaimed_calls: left_over(slips, verdicts),
+  }
 }
 
 fn left_over(slips: [Slip], verdicts: [Verdict]) -> List<Slip> {
@@ -262,12 +297,13 @@ pub fn draw_up(
   month: Span,
   history: [DatedTerms],
   records: Records,
-) -> Statement {
+) -> Reckoning {
   require month.starts_at <= month.ends_at
   spec start = month.starts_at
   spec all = range_list(0, month.minutes())
-  spec calls = result.paid_calls
-  spec with_carried = records.carried() + result.paid_calls
+  spec statement = result.statement
+  spec calls = statement.paid_calls
+  spec with_carried = records.carried() + statement.paid_calls
 
   // Each paid claim has a slip of its own, for a call that came while the chaplain was on call.
   claim every call in calls {
@@ -302,11 +338,11 @@ pub fn draw_up(
   // Each minute on site or in a minimum earns callout pay once, and each other minute on call earns
   // standby once.
   claim if records.lead_into(month) {
-    result.pay.callout_minutes == all.count(i => is_callout(with_carried, start + Minute(i)))
+    statement.pay.callout_minutes == all.count(i => is_callout(with_carried, start + Minute(i)))
   }
 
   claim if records.lead_into(month) {
-    result.pay.standby_minutes == all.count(
+    statement.pay.standby_minutes == all.count(
       i => covers(records.shifts, start + Minute(i))
         and not is_callout(with_carried, start + Minute(i))
     )
@@ -316,31 +352,31 @@ pub fn draw_up(
   claim every entry in records.claims {
     if month.has(entry.arrived_at) {
       (any call in calls { call.entry == entry })
-        or any refused in result.unsupported_claims { refused.entry == entry }
+        or any refused in statement.unsupported_claims { refused.entry == entry }
     }
   }
 
   claim if records.lead_into(month) {
-    calls.size + result.unsupported_claims.size
+    calls.size + statement.unsupported_claims.size
       == records.claims.count(entry => entry.arrived_at < month.ends_at)
   }
 
-  claim every refused in result.unsupported_claims {
+  claim every refused in statement.unsupported_claims {
     records.turns_down(refused) and month.has(refused.entry.arrived_at)
   }
 
   claim if records.lead_into(month) {
-    every refused in result.unsupported_claims {
+    every refused in statement.unsupported_claims {
       every slip in records.slips {
         if refused.slip is none and records.offers(slip) and is_near(slip, refused.entry) {
-          result.names(slip.called_at)
+          statement.names(slip.called_at)
         }
       }
     }
   }
 
   // The unclaimed calls are the slips that no claim took, of the month's own and those passed on.
-  claim every slip in result.unclaimed_calls {
+  claim every slip in statement.unclaimed_calls {
     records.offers(slip)
       and (month.has(slip.called_at) or records.passes_on(slip, month))
       and (every call in calls { call.slip != slip })
@@ -350,17 +386,31 @@ pub fn draw_up(
     every slip in records.slips {
       if records.offers(slip)
           and (month.has(slip.called_at) or records.passes_on(slip, month))
-          and not result.unclaimed_calls.has(slip) {
-        result.names(slip.called_at) or any entry in records.claims {
+          and not statement.unclaimed_calls.has(slip) {
+        statement.names(slip.called_at) or any entry in records.claims {
           entry.arrived_at >= month.ends_at and is_near(slip, entry)
         }
       }
     }
   }
 
-  claim result.chaplain_id == chaplain_id
-  claim result.pay.miles == calls.sum(call => call.paid_miles)
-  claim pay.is_priced(result.pay, terms_at(history, start))
+  // The close gives warning of a later claim for one of its calls, if nothing could support it.
+  claim every entry in records.claims {
+    if entry.called_at < month.ends_at <= entry.arrived_at {
+      records.backs_or_lists(entry, result.unsupported_next_month)
+    }
+  }
+
+  claim every refused in result.unsupported_next_month {
+    records.turns_down(refused)
+      and refused.entry.arrived_at >= month.ends_at
+      and min(refused.entry.called_at, refused.slip?.called_at else refused.entry.called_at)
+        < month.ends_at
+  }
+
+  claim statement.chaplain_id == chaplain_id
+  claim statement.pay.miles == calls.sum(call => call.paid_miles)
+  claim pay.is_priced(statement.pay, terms_at(history, start))
 
   matches = match_records(month, history, records)
   carried = records.last_closed?.statement.paid_calls else []
@@ -388,13 +438,18 @@ pub fn draw_up(
     filter_all(matches.unsupported_claims, refused => month.has(refused.entry.arrived_at))
   }
 
-  Statement {
-    chaplain_id,
-    pay: pay.price(time, miles, terms_at(history, month.starts_at)),
-    paid_calls,
-    unsupported_claims,
-    unclaimed_calls: matches.unclaimed_calls.filter(
-      slip => month.has(slip.called_at) or records.passes_on(slip, month)
+  Reckoning {
+    statement: Statement {
+      chaplain_id,
+      pay: pay.price(time, miles, terms_at(history, month.starts_at)),
+      paid_calls,
+      unsupported_claims,
+      unclaimed_calls: matches.unclaimed_calls.filter(
+        slip => month.has(slip.called_at) or records.passes_on(slip, month)
+      ),
+    },
+    unsupported_next_month: matches.unsupported_later.filter(
+      refused => refused.was_called_before(month.ends_at)
     ),
   }
 }
@@ -421,10 +476,10 @@ pub fn months_join_up(
 
   claim result
 
-  first = draw_up(chaplain_id, month, history, records)
+  first = draw_up(chaplain_id, month, history, records).statement
   closed = Closed { ends_at: month.ends_at, statement: copy first }
   next_records = Records { ..copy later_records, last_closed: closed }
-  second = draw_up(chaplain_id, next_month, next_history, next_records)
+  second = draw_up(chaplain_id, next_month, next_history, next_records).statement
 
   spec calls = records.carried() + first.paid_calls + second.paid_calls
   prove next_records.carried() == first.paid_calls and next_records.lead_into(next_month)
@@ -492,10 +547,10 @@ pub fn no_call_is_lost(
 
   claim result
 
-  first = draw_up(slip.chaplain_id, month, history, records)
+  first = draw_up(slip.chaplain_id, month, history, records).statement
   closed = Closed { ends_at: month.ends_at, statement: copy first }
   next_records = Records { ..copy later_records, last_closed: closed }
-  second = draw_up(slip.chaplain_id, next_month, next_history, next_records)
+  second = draw_up(slip.chaplain_id, next_month, next_history, next_records).statement
   proof_only(
     (first.shows(slip) or second.shows(slip))
       and not (first.unclaimed_calls.has(slip) and second.unclaimed_calls.has(slip))

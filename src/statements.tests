@@ -20,14 +20,12 @@ fn claim_for(called_at: Minute, arrived_at: Minute, left_at: Minute) -> Claim {
 
 // Closes the first month, and draws up the second from what that leaves.
 fn both_months(records: Records) -> (Statement, Statement) {
-  first = draw_up(1, first_month, history(), records)
+  first = draw_up(1, first_month, history(), records).statement
   claims = records.claims.filter(entry => entry.arrived_at >= 300)
   slips = records.slips.filter(slip => slip.called_at >= 0)
   last_closed = Closed { ends_at: 300, statement: copy first }
-  (
-    first,
-    draw_up(1, second_month, history(), Records { ..copy records, claims, slips, last_closed }),
-  )
+  later_records = Records { ..copy records, claims, slips, last_closed }
+  (first, draw_up(1, second_month, history(), later_records).statement)
 }
 
 fn always_on_call(slips: [Minute], claims: [Claim]) -> Records {
@@ -72,6 +70,25 @@ test "the claim that arrived first chooses first, and takes the earlier of two s
   expect first.paid_calls.map(call => (call.entry.id, call.slip.id)) == [(100, 90), (95, 110)]
 }
 
+test "a later claim is warned of if it's unsupported, and its call or its slip is from the month" {
+  (called, slips, is_listed) = each<(Minute, List<Minute>, Bool)>(
+    (299, [], true),
+    (300, [], false),
+    (299, [300], true),
+    (300, [299], true),
+    (300, [300], false),
+    (290, [289], false),
+  )
+  records = Records {
+    ..always_on_call(slips, [claim_for(called, 300, 310)]),
+    shifts: [Span { starts_at: 0, ends_at: 290 }],
+  }
+
+  warned = draw_up(1, first_month, history(), records).unsupported_next_month
+  expect warned == if is_listed { both_months(records).1.unsupported_claims } else { [] }
+  expect warned.size == if is_listed { 1 } else { 0 }
+}
+
 // Calls are drawn over both months, or crowded into the hour around the turn.
 test "statements agree with the model, whether or not the month before is closed" (
   events: List<Event>,
@@ -101,7 +118,9 @@ test "statements agree with the model, whether or not the month before is closed
   }
 
   (first, second) = both_months(records)
-  expect second == draw_up(1, second_month, history(), records)
+  expect second == draw_up(1, second_month, history(), records).statement
   expect model.summary_of(first) == books.summary(0, 300)
   expect model.summary_of(second) == books.summary(300, 600)
+  warned = draw_up(1, first_month, history(), records).unsupported_next_month
+  expect warned.map(refused => refused.entry.id) == books.unsupported_next_month()
 }
