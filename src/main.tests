@@ -1,6 +1,7 @@
 import json
 import sql
 import tasks
+import zone
 import server/access_test { Customer }
 import server/db { Schema }
 import server/scenarios { anonymous, becomes_true, checkpoint, kill, start, wait }
@@ -508,6 +509,21 @@ test "a night with two close calls is paid as one visit" {
   })
 }
 
+test "a journey earns its largest claim's miles, whichever claim that is" {
+  with_server(() => {
+    team = Office()
+    ann = team.ann
+    _ = team.add_shift(ann, "01-05 17:00", "01-06 09:00")
+    _ = team.call_out(ann, "01-05 22:00", "01-05 22:30", "01-05 23:00", miles: 0)
+    _ = team.call_out(ann, "01-05 22:20", "01-05 23:00", "01-05 23:30", miles: 12)
+    _ = team.call_out(ann, "01-05 23:10", "01-05 23:30", "01-05 23:45", miles: 12)
+    _ = team.call_out(ann, "01-05 23:55", "01-06 00:15", "01-06 00:25", miles: 5)
+    expect ann.paid_miles("2027-01") == ["0.0", "12.0", "0.0", "5.0"]
+    expect ann.statement("2027-01").json_at("pay.mileage") == "7.65"
+    expect ann.total("2027-01") == "109.65"
+  })
+}
+
 test "the report shows unclaimed calls, unsupported claims and hours that nobody covered" {
   with_server(() => {
     team = Office()
@@ -613,14 +629,14 @@ test "a month can't close until 48 hours after its end, and the refusal says whe
 
 // This doesn't know how long the close waits. It tries visits of up to the longest that's allowed.
 test "however soon a coordinator tries to close, a chaplain can claim as they leave" {
-  (zone, arrived, left) = each(
+  (time_zone, arrived, left) = each(
     ("UTC", "01-31 23:30", "02-01 00:30"),
     ("UTC", "01-31 00:00", "02-02 00:00"),
     ("UTC", "01-31 23:59", "02-02 23:59"),
     ("America/New_York", "02-01 04:59", "02-03 04:59"),
     ("Asia/Tokyo", "01-31 14:59", "02-02 14:59"),
   )
-  test_db.run(main, database.Migrations.steps, settings: ["TIME_ZONE={zone}"], () => {
+  test_db.run(main, database.Migrations.steps, settings: ["TIME_ZONE={time_zone}"], () => {
     team = Office()
     _ = team.add_shift(team.ann, "01-30 09:00", "02-01 09:00")
     _ = team.desk.ring(team.ann, arrived)
@@ -670,6 +686,44 @@ test "a minimum that began in a closed month isn't started again, or paid as sta
     expect team.ann.paid_minutes("2027-01") == (390, 30)
     expect team.ann.paid_minutes("2027-02") == (440, 100)
     expect team.ann.statement("2027-02").int_at("paid_calls.0.visit_id") == first
+  })
+}
+
+test "a journey that runs past a closed month is paid the rest of its miles in the next" {
+  with_server(() => {
+    team = Office()
+    ann = team.ann
+    _ = team.add_shift(ann, "01-31 17:00", "02-01 09:00")
+    _ = team.call_out(ann, "01-31 23:00", "01-31 23:30", "02-01 00:30", miles: 5)
+    january = close("2027-01")
+    expect january.json_at("payments.0.pay.mileage") == "2.25"
+
+    _ = team.call_out(ann, "02-01 00:10", "02-01 00:30", "02-01 01:00", miles: 12)
+    expect ann.paid_miles("2027-02") == ["7.0"]
+    expect ann.statement("2027-02").json_at("pay.mileage") == "3.15"
+    expect admin().get("/months/2027-01").body == january.body
+  })
+}
+
+// Her claims overlap from 31 January to 1 April, and only the first and the last have any miles.
+test "a journey that outlasts whole months is paid its miles once, however many have closed" {
+  with_server(() => {
+    set_clock("04-03 00:00")
+    team = Office()
+    ann = team.ann
+    _ = team.add_shift(ann, "01-31 00:00", "04-02 00:00")
+    days = List.filled_by(31, i => zone.format("%m-%d %H:%M", moment("01-31 12:00") + 48h * i))
+    for i in 0..30 {
+      _ = team.call_out(ann, days[i], days[i], days[i + 1], if i == 0 { 5 } else { 0 })
+    }
+
+    _ = team.call_out(ann, "04-01 12:00", "04-01 12:00", "04-01 13:00", miles: 12)
+    expect ann.paid_miles("2027-04") == ["7.0"]
+
+    for (month, miles) in [("2027-01", "5.0"), ("2027-02", "0.0"), ("2027-03", "0.0")] {
+      expect close(month).json_at("payments.0.pay.miles") == miles
+      expect ann.paid_miles("2027-04") == ["7.0"]
+    }
   })
 }
 
@@ -931,6 +985,15 @@ test "a month that an earlier release closed is as it was, and warns of no later
     report = admin().get("/months/2027-01")
     expect report.json_at("unsupported_next_month") == "[]" and report.json_at("total") == "61.50"
     expect ann.statement("2027-01").body == old_statement.replace("\n", "")
+  })
+}
+
+test "a journey that an earlier release closed counts only the miles that it was paid" {
+  with_old_january(ann => {
+    (miles, paid) = each((12, "12.0"), (5, "5.0"))
+    _ = add_person("desk", "switchboard").ring(ann, "02-01 00:10")
+    _ = ann.submit("02-01 00:10", "02-01 00:30", "02-01 01:00", miles)
+    expect ann.paid_miles("2027-02") == [paid] and ann.paid_miles("2027-01") == ["0.0", "0.0"]
   })
 }
 

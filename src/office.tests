@@ -129,6 +129,14 @@ pub fn Person.paid_minutes(self, month: Str) -> (Int, Int) {
   (statement.int_at("pay.standby_minutes"), statement.int_at("pay.callout_minutes"))
 }
 
+pub fn Person.paid_miles(self, month: Str) -> List<Text> {
+  statement = @statement(month)
+  List.filled_by(
+    statement.int_at("paid_calls.size"),
+    i => statement.json_at("paid_calls.{i}.paid_miles"),
+  )
+}
+
 pub fn Person.total(self, month: Str) -> Text { @statement(month).json_at("pay.total") }
 
 // The clock starts too soon after February's end for that month to close.
