@@ -335,6 +335,9 @@ pub fn draw_up(
     }
   }
 
+  // No journey is paid short or twice, even if a closed month paid for its first calls.
+  claim if records.lead_into(month) { visits.journeys_add_up(with_carried, records.carried().size) }
+
   // Each minute on site or in a minimum earns callout pay once, and each other minute on call earns
   // standby once.
   claim if records.lead_into(month) {

@@ -105,6 +105,37 @@ fn pay_call(earlier: [PaidCall], call: Call) -> PaidCall {
   }
 }
 
+// Whether the chaplain had left, after all the calls before this one, when they arrived for it.
+spec fn starts_journey(calls: [PaidCall], at: Int) -> Bool {
+  0 <= at < calls.size
+    and every other in calls[..at] { other.entry.left_at < calls[at].entry.arrived_at }
+}
+
+// Whether `calls[from..to]` is one journey, or the first calls of one.
+spec fn is_journey(calls: [PaidCall], from: Int, to: Int) -> Bool {
+  starts_journey(calls, from) and every at in from + 1..to { not starts_journey(calls, at) }
+}
+
+spec fn earns_its_largest(journey: [PaidCall]) -> Bool {
+  paid = journey.sum(call => call.paid_miles)
+  (every call in journey { call.entry.miles <= paid })
+    and any call in journey { call.entry.miles == paid }
+}
+
+// Whether each journey's paid miles add up to exactly its largest claim's, after each of its calls.
+// The first `closed` calls are final, so a journey that began among them has to have been right
+// then.
+pub spec fn journeys_add_up(calls: [PaidCall], closed: Int) -> Bool {
+  0 <= closed and every last in closed..calls.size {
+    every first in 0..=last {
+      if is_journey(calls, first, last + 1)
+          and (first >= closed or earns_its_largest(calls[first..closed])) {
+        earns_its_largest(calls[first..last + 1])
+      }
+    }
+  }
+}
+
 // Returns `earlier`, which has been paid already, followed by what each of `calls` earns. Both are
 // in order of arrival.
 pub fn pay_calls(earlier: [PaidCall], calls: [Call]) -> List<PaidCall> {
@@ -112,6 +143,8 @@ pub fn pay_calls(earlier: [PaidCall], calls: [Call]) -> List<PaidCall> {
   claim every j in earlier.size..result.size {
     is_right(result[j], calls[j - earlier.size], result[..j])
   }
+
+  claim journeys_add_up(result, earlier.size)
 
   // A second call within an already paid minimum period never starts another minimum.
   claim every j in earlier.size..result.size {
