@@ -11,8 +11,10 @@ SPEC.md is a brief, so these were decided here. Each changes what somebody is pa
 - **Should claims be paired with slips so that as many as possible are paid?** Each takes its nearest.
   With slips at 10:00 and 10:10, and claims that say 10:08 and 10:18, the second is unsupported until
   the chaplain corrects the times.
-- **Whose miles count if one journey answers two calls?** The first claim's, even if that says 0 and
-  the second has the miles. The larger could be paid instead.
+- **Should a journey that an earlier release paid short be made up?** Its month is closed, so it stays
+  as it is. If the journey runs on into an open month, a claim there earns its own miles less those
+  that were really paid. So after closed claims of 0 and 12 that were paid 0, a claim of 5 earns 5, and
+  not 12. That's the one exception to rule 9.
 - **Should a coordinator be able to sign in as a chaplain?** They hand out the tokens, so they can, and
   then accept a swap or claim for them. The only sign is that the chaplain's own token stops working.
 - **Can the coordinator approve an unsupported claim?** Only by mending the evidence: adding the
@@ -28,9 +30,10 @@ SPEC.md is a brief, so these were decided here. Each changes what somebody is pa
 4. A swap moves the standby pay only after both chaplains have accepted it.
 5. A claim is paid only if the switchboard logged the call and the chaplain was on call, and one
    call slip never supports two claims.
-6. Once a month is closed, its figures never change.
+6. Once a month is closed, its figures never change, even if the rules of pay do.
 7. Nothing about anyone visited is stored, and a chaplain sees only their own claims and pay.
 8. An offer made before a shift began never moves it once it has begun.
+9. A journey's paid miles add up to exactly its largest supported claim's, even across a close.
 
 ## Other rules
 - Each claim takes the free slip nearest to its `called_at`, within 15 minutes. Claims choose in
@@ -48,9 +51,10 @@ SPEC.md is a brief, so these were decided here. Each changes what somebody is pa
 - A call joins a visit if it came during that visit's paid time, or if the chaplain arrived for it
   during that time or just as they finished the last. A call just as the paid time ends is a new visit.
 - A call that could join two visits joins the one that the chaplain last arrived for.
-- Mileage is paid for each supported claim, unless the chaplain hadn't left since the last.
+- A supported claim shares a journey with the one before if the chaplain hadn't left. In order of
+  arrival, its `paid_miles` are its miles less those already paid for the journey, and never below 0.
 - A chaplain who is on two rotas at once earns standby once.
-- A claim and its miles belong to the month of arrival. Each minute is paid in the month that it
+- A claim and its paid miles belong to the month of arrival. Each minute is paid in the month that it
   falls in, at that month's rate. Each of a month's three amounts is rounded once, with a half going up.
 - An open month's figures include the standby that's rostered for the rest of it.
 - Slips and claims can't be in the future, and a chaplain has one of each for any minute of call. To

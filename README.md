@@ -84,7 +84,9 @@ a month after that, these are only tested:
   earns standby, and none earns both or is counted twice. That includes a visit that began in the
   closed month.
 - Each call either joins the visit that NOTES.md says, or gets the whole minimum that was in force on
-  arrival. Its miles are paid unless the chaplain hadn't left.
+  arrival. It earns its miles, less those already paid for its journey, and never below 0.
+- A journey's paid miles add up to exactly its largest supported claim's. That includes one that began
+  in a closed month, unless an earlier release had paid it short.
 - A claim is turned down for having no slip only if other claims took every slip near it.
 - Each of the month's calls that the month before didn't use is shown in its statement or the next,
   with a claim or as unclaimed, whatever becomes of the claims after the close. None is listed as

@@ -14,7 +14,7 @@ pub data Books {
   held: List<Int> = [],       // Its slips that the second month's claims had then.
 }
 
-pub data Paid { id: Int, slip: Int, visit_id: Int, minimum_end: Int? }
+pub data Paid { id: Int, slip: Int, visit_id: Int, minimum_end: Int?, miles: Int }
 
 pub data Summary {
   standby_minutes: Int = 0,
@@ -85,6 +85,7 @@ pub fn Books.summary(self, from: Int, to: Int) -> Summary {
 
   // For each minute, the latest call that pays for it, and the latest that had the chaplain in.
   var paid_by = Map<Int, Int>(), in_for = Map<Int, Int>()
+  var largest_miles = 0  // of the claims so far on this journey
   for Judged { entry, slip, is_supported } in judged {
     (now, is_in_month) = (entry.arrived, from <= entry.arrived < to)
     if not is_supported {
@@ -101,9 +102,12 @@ pub fn Books.summary(self, from: Int, to: Int) -> Summary {
       none
     }
 
+    if not in_for.has(now) { largest_miles = 0 }
+    miles = max(entry.miles, largest_miles) - largest_miles
+    largest_miles += miles
     if is_in_month {
-      summary.paid.push(Paid { id: entry.id, slip: rung, visit_id, minimum_end })
-      if not in_for.has(now) { summary.miles += entry.miles }
+      summary.paid.push(Paid { id: entry.id, slip: rung, visit_id, minimum_end, miles })
+      summary.miles += miles
     }
 
     for minute in now..(minimum_end else now) { paid_by[minute] = visit_ids.size }
@@ -135,6 +139,7 @@ pub fn summary_of(statement: Statement) -> Summary {
       slip: Int(call.slip.called_at),
       visit_id: call.visit_id,
       minimum_end: call.minimum_ends_at.map(end => Int(end)),
+      miles: call.paid_miles.units / 10,
     }),
     unsupported: statement.unsupported_claims.map(
       refused => (refused.entry.id, refused.slip.map(slip => Int(slip.called_at)))

@@ -15,6 +15,7 @@ import ./pay { Terms }
 import ./rates { TermsFrom }
 import ./roster { Shift }
 import ./statements { Closed, DatedTerms, Reckoning, Records, Statement, UnsupportedClaim }
+import ./visits { PaidCall }
 
 pub data LastClosed is Row { month: Month, ends_at: Minute }
 
@@ -82,6 +83,32 @@ pub fn closed_reckonings(
   })
 }
 
+// Overlapping claims can make one journey of a whole month, and its miles are still paid only once.
+// So if the chaplain was on site as the last closed month ended, this returns the paid calls of the
+// months before, for as far back as that was so of each.
+fn calls_leading_into(
+  edit tx: Tx,
+  user: SignedIn<Text>,
+  last: LastClosed,
+  statement: Statement,
+) -> List<PaidCall> {
+  var paid = List<PaidCall>()
+  if not was_on_site_until(statement, last.ends_at) { return paid }
+  for closed in tx.all<LastClosed>(
+    "select month, ends_at from {access.closed_months()} where month < {last.month} order by month desc"
+  ) {
+    own = closed_reckonings(edit tx, user, closed.month, [statement.chaplain_id]).first() else break
+    if not was_on_site_until(own.statement, closed.ends_at) { break }
+    paid = own.statement.paid_calls + paid
+  }
+
+  paid
+}
+
+fn was_on_site_until(statement: Statement, minute: Minute) -> Bool {
+  statement.paid_calls.any(call => call.entry.left_at >= minute)
+}
+
 // Returns a reckoning for each of these chaplains, whose pay the user has to be allowed to see.
 pub fn draw_up_reckonings(
   edit tx: Tx,
@@ -92,7 +119,12 @@ pub fn draw_up_reckonings(
   var records = Map.of(ids, id => (id, Records {}))
   if month.closed is some(last) {
     for Reckoning { statement, .. } in closed_reckonings(edit tx, user, last.month, ids) {
-      records[statement.chaplain_id].last_closed = Closed { ends_at: last.ends_at, statement }
+      earlier_calls = calls_leading_into(edit tx, user, last, statement)
+      records[statement.chaplain_id].last_closed = Closed {
+        ends_at: last.ends_at,
+        statement,
+        earlier_calls,
+      }
     }
   }
 

@@ -36,7 +36,12 @@ fn UnsupportedClaim.was_called_before(self, minute: Minute) -> Bool {
   @entry.called_at < minute or (@slip is some(slip) and slip.called_at < minute)
 }
 
-pub data Closed { ends_at: Minute, statement: Statement }
+pub data Closed {
+  ends_at: Minute,
+  statement: Statement,
+  // From the months before, if a journey may have outlasted it.
+  earlier_calls: List<PaidCall> = [],
+}
 
 // What's on record for a chaplain, in any order. It has every claim since the last closed month,
 // and none from before. Of that month's slips it has just the last days', which a later claim could
@@ -92,9 +97,9 @@ fn Records.free_slips(self) -> List<Slip> {
   slips
 }
 
-// The calls that the closed month paid for, which may run on past its end.
+// The calls that closed months paid for, whose visit or journey may run on past the last one's end.
 spec fn Records.carried(self) -> [PaidCall] {
-  if @last_closed is some(closed) { closed.statement.paid_calls } else { [] }
+  if @last_closed is some(closed) { closed.earlier_calls + closed.statement.paid_calls } else { [] }
 }
 
 spec fn Records.supports(self, entry: Claim, slip: Slip) -> Bool {
@@ -416,7 +421,8 @@ pub fn draw_up(
   claim pay.is_priced(statement.pay, terms_at(history, start))
 
   matches = match_records(month, history, records)
-  carried = records.last_closed?.statement.paid_calls else []
+  carried =
+    records.last_closed.map(closed => closed.earlier_calls + closed.statement.paid_calls) else []
   all_paid = visits.pay_calls(carried, matches.calls)
   from_earlier_months =
     matches.calls.partition_point(call => call.entry.arrived_at < month.starts_at)

@@ -1,6 +1,7 @@
-// Decides which of one chaplain's calls form one paid visit, and so share one minimum.
+// Decides which of one chaplain's calls form one paid visit, and so share one minimum, and which
+// form one journey, and so share its miles.
 import json { Json }
-import ./matching { Claim, Miles, Slip }
+import ./matching { Claim, Miles, Slip, TotalMiles }
 import ./minutes { Minute, Span }
 
 pub type MinimumMinutes = Int where 0 <= it <= 1440
@@ -68,42 +69,7 @@ spec fn is_in_right_visit(paid: PaidCall, earlier: [PaidCall]) -> Bool {
   }
 }
 
-// Whether `paid` is right for `call`, given the calls that the chaplain arrived for before it.
-pub spec fn is_right(paid: PaidCall, call: Call, earlier: [PaidCall]) -> Bool {
-  arrived_at = call.entry.arrived_at
-  had_left = every other in earlier { other.entry.left_at < arrived_at }
-  is_separate = had_left and every other in earlier {
-    not other.pays_for(call.slip.called_at)
-      and if other.minimum_ends_at is some(end) { end <= arrived_at } else { true }
-  }
-
-  paid.entry == call.entry
-    and paid.slip == call.slip
-    and paid.paid_miles == (if had_left { call.entry.miles } else { 0 })
-    and is_in_right_visit(paid, earlier)
-    and match paid.minimum_ends_at {
-      some(end) => is_separate and Int(end - arrived_at) == call.minimum_minutes
-      none => not is_separate
-    }
-}
-
-fn pay_call(earlier: [PaidCall], call: Call) -> PaidCall {
-  claim is_right(result, call, earlier)
-
-  entry = call.entry
-  joined = earlier.last_where(other => other.runs_into(call))
-  PaidCall {
-    entry,
-    slip: call.slip,
-    visit_id: joined?.visit_id else entry.id,
-    minimum_ends_at: if joined is none {
-      entry.arrived_at + Minute(call.minimum_minutes)
-    } else {
-      none
-    },
-    paid_miles: if earlier.any(other => other.is_still_in_for(call)) { 0 } else { entry.miles },
-  }
-}
+// ## Journeys
 
 // Whether the chaplain had left, after all the calls before this one, when they arrived for it.
 spec fn starts_journey(calls: [PaidCall], at: Int) -> Bool {
@@ -133,6 +99,76 @@ pub spec fn journeys_add_up(calls: [PaidCall], closed: Int) -> Bool {
         earns_its_largest(calls[first..last + 1])
       }
     }
+  }
+}
+
+// The miles that have been paid for the journey that the last of these calls is on.
+fn paid_for_last_journey(calls: [PaidCall]) -> TotalMiles {
+  require not calls.is_empty()
+  claim result >= 0
+  claim every first in 0..calls.size {
+    if is_journey(calls, first, calls.size) {
+      result == calls[first..].sum(call => call.paid_miles)
+    }
+  }
+
+  var start = 0, on_site_until = calls[0].entry.left_at
+  for at, call in calls {
+    invariant every other in calls[..at] { other.entry.left_at <= on_site_until }
+    invariant any k in 0..max(at, 1) { calls[k].entry.left_at == on_site_until }
+    invariant is_journey(calls, start, at)
+
+    if on_site_until < call.entry.arrived_at { start = at }
+    on_site_until = max(on_site_until, call.entry.left_at)
+  }
+
+  calls[start..].sum(call => call.paid_miles)
+}
+
+// ## Paying for calls
+
+// Whether `paid` is right for `call`, given the calls that the chaplain arrived for before it.
+pub spec fn is_right(paid: PaidCall, call: Call, earlier: [PaidCall]) -> Bool {
+  arrived_at = call.entry.arrived_at
+  had_left = every other in earlier { other.entry.left_at < arrived_at }
+  is_separate = had_left and every other in earlier {
+    not other.pays_for(call.slip.called_at)
+      and if other.minimum_ends_at is some(end) { end <= arrived_at } else { true }
+  }
+
+  has_rest_of_miles = every first in 0..earlier.size {
+    if is_journey(earlier, first, earlier.size) {
+      paid.paid_miles == max(call.entry.miles - earlier[first..].sum(other => other.paid_miles), 0)
+    }
+  }
+
+  paid.entry == call.entry
+    and paid.slip == call.slip
+    and (if had_left { paid.paid_miles == call.entry.miles } else { has_rest_of_miles })
+    and is_in_right_visit(paid, earlier)
+    and match paid.minimum_ends_at {
+      some(end) => is_separate and Int(end - arrived_at) == call.minimum_minutes
+      none => not is_separate
+    }
+}
+
+fn pay_call(earlier: [PaidCall], call: Call) -> PaidCall {
+  claim is_right(result, call, earlier)
+
+  entry = call.entry
+  joined = earlier.last_where(other => other.runs_into(call))
+  shares_journey = earlier.any(other => other.is_still_in_for(call))
+  already_paid: TotalMiles = if shares_journey { paid_for_last_journey(earlier) } else { 0 }
+  PaidCall {
+    entry,
+    slip: call.slip,
+    visit_id: joined?.visit_id else entry.id,
+    minimum_ends_at: if joined is none {
+      entry.arrived_at + Minute(call.minimum_minutes)
+    } else {
+      none
+    },
+    paid_miles: max(entry.miles - already_paid, 0),
   }
 }
 
