@@ -650,6 +650,25 @@ test "however soon a coordinator tries to close, a chaplain can claim as they le
   })
 }
 
+test "a close that's out of order names the month that's in the way" {
+  with_server(() => {
+    set_clock("05-03 00:00")
+    ann = Office().ann
+    mistyped = ann.client.post(
+      "/claims",
+      `{"called_at":"2016-01-05T23:00:00Z","arrived_at":"2016-01-05T23:30:00Z",`
+        + `"left_at":"2016-01-06T00:10:00Z","miles":12}`,
+    )
+    reply = close("2027-01")
+    expect reply.status() == 409 and reply.text_at("code") == "earlier_month_open"
+    expect reply.text_at("error").contains("2016-01")
+
+    expect ann.client.delete("/claims/{mistyped.int_at("id")}").status() == 204
+    expect close("2027-01").status() == 200
+    expect close("2027-04").text_at("error").contains("2027-02")
+  })
+}
+
 test "a month with nothing in it can't be skipped once one has closed" {
   with_server(() => {
     set_clock(february_can_close)
