@@ -669,6 +669,44 @@ test "a close that's out of order names the month that's in the way" {
   })
 }
 
+type Earliest = shift | slip | arrival
+
+test "whatever record is earliest, each refusal names the month that has to close next" {
+  (time_zone, time, open_months) = each<(Str, Str, List<Str>)>(
+    ("UTC", "01-31 23:59", ["2027-01", "2027-02", "2027-03"]),
+    ("UTC", "02-01 00:00", ["2027-02", "2027-03"]),
+    ("Asia/Tokyo", "01-31 15:00", ["2027-02", "2027-03"]),
+    ("America/New_York", "02-01 04:59", ["2027-01", "2027-02", "2027-03"]),
+  )
+  test_db.run(main, database.Migrations.steps, settings: ["TIME_ZONE={time_zone}"], () => {
+    set_clock("05-10 00:00")
+    team = Office()
+
+    // A cancelled shift is no record, and the others are later.
+    expect admin()
+        .delete("/shifts/{team.add_shift(team.bo, "01-10 09:00", "01-10 17:00")}")
+        .status()
+      == 204
+    _ = team.add_shift(team.bo, "03-10 09:00", "03-10 17:00")
+    _ = team.call_out(team.bo, "03-10 10:00", "03-10 10:20", "03-10 10:50")
+    earliest = match each(Earliest.all) {
+      :shift => post_shift(team.rota, team.ann, time, "02-01 09:00")
+      :slip => team.desk.ring(team.ann, time)
+      :arrival => team.ann.submit("01-31 12:00", time, "02-01 09:00")
+    }
+
+    expect earliest.status() == 201
+    for month in open_months {
+      reply = close("2027-04")
+      expect reply.text_at("code") == "earlier_month_open"
+        and reply.text_at("error").contains(month)
+      expect close(month).status() == 200
+    }
+
+    expect close("2027-04").status() == 200
+  })
+}
+
 test "a month with nothing in it can't be skipped once one has closed" {
   with_server(() => {
     set_clock(february_can_close)
