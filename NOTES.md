@@ -72,6 +72,7 @@ SPEC.md is a brief, so these were decided here. Each changes what somebody is pa
   closes. Cancelling one shift of an agreed swap doesn't return the other.
 - A month can't close until 48 hours after its end, by when anyone who arrived in it has left. The
   refusal says when it can, in UTC.
-- Months close in order, starting no later than the first with any record.
+- Months close in order, starting no later than the first with any record. A refusal names the month
+  after the last closed one or, if none is closed, that of the earliest shift, slip or arrival.
 - A shift that began in a closed month can only be split, at or after that month's end.
 - A chaplain who is taken off a rota keeps the shifts that they hold.

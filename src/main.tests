@@ -669,6 +669,15 @@ test "a close that's out of order names the month that's in the way" {
   })
 }
 
+test "the month that's in the way is written as YYYY-MM" {
+  with_server(() => {
+    (closed, next) = each(("2026-08", "2026-09"), ("2026-09", "2026-10"))
+    expect admin().put("/terms/{closed}", usual_terms).status() == 204
+    expect close(closed).status() == 200
+    expect close("2027-01").text_at("error") == "{next} has to be closed first."
+  })
+}
+
 type Earliest = shift | slip | arrival
 
 test "whatever record is earliest, each refusal names the month that has to close next" {

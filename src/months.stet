@@ -3,14 +3,14 @@
 import error
 import format
 import json { Json }
+import time { YearMonth }
 import server/db { Tx }
 import server/http { SignedIn }
-import server/row
 import server/verbs { Verbs }
 import ./access { Coordinator }
 import ./calls
 import ./matching { Slip }
-import ./minutes { Month, Span }
+import ./minutes { Minute, Month, Span }
 import ./pay { Money, Pay, Terms }
 import ./reports { OpenMonth, Uncovered }
 import ./statements { Reckoning, Statement, UnsupportedClaim }
@@ -115,8 +115,12 @@ fn close(coordinator: Coordinator, edit tx: Tx, month: Month) -> Report {
     fail error.conflict("That month can't be closed until {all_have_left}.", code: "not_over")
   }
 
-  if would_skip_a_month(edit tx, user, open) {
-    fail error.conflict("An earlier month has to be closed first.", code: "earlier_month_open")
+  if month_in_the_way(edit tx, user, open) is some(earlier) {
+    zero: Literal = if earlier.month < 10 { "0" } else { "" }  // An error can't hold a YearMonth.
+    fail error.conflict(
+      "{earlier.year}-{zero}{earlier.month} has to be closed first.",
+      code: "earlier_month_open",
+    )
   }
 
   overview = Overview { ..open_overview(edit tx, month, open), closed_at: now }
@@ -141,12 +145,17 @@ fn close(coordinator: Coordinator, edit tx: Tx, month: Month) -> Report {
 }
 
 // Months close in order, and nothing may be on record from before the first.
-fn would_skip_a_month(edit tx: Tx, user: SignedIn<Text>, open: OpenMonth) -> Bool {
+fn month_in_the_way(edit tx: Tx, user: SignedIn<Text>, open: OpenMonth) -> YearMonth? {
   start = open.span.starts_at
-  if open.closed is some(last) { return last.ends_at != start }
-  row.required(tx.one<Bool>("""
-    select exists (select 1 from {access.shifts()} where starts_at < {start})
-      or exists (select 1 from {access.slips_of(user)} where called_at < {start})
-      or exists (select 1 from {access.claims_of(user)} where arrived_at < {start})
-    """))
+  if open.closed is some(last) {
+    return if last.ends_at == start { none } else { reports.month_after(last.month) }
+  }
+
+  earliest = try tx.one<Minute>("""
+    select starts_at from {access.shifts()} where starts_at < {start}
+    union all select called_at from {access.slips_of(user)} where called_at < {start}
+    union all select arrived_at from {access.claims_of(user)} where arrived_at < {start}
+    order by 1 limit 1
+    """)
+  reports.month_of(earliest)
 }

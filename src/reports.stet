@@ -32,6 +32,10 @@ fn start_of(month: YearMonth, closed: LastClosed?) -> Minute {
   minutes.minute_of(settings.Given<Zone>.get().start_of_day(month.first_day()))
 }
 
+pub fn month_of(minute: Minute) -> YearMonth {
+  settings.Given<Zone>.get().to_local(minute.moment()).date.year_month()
+}
+
 pub fn month_after(month: Month) -> YearMonth {
   month.plus_months(1) else panic("a Month is before the year 9999")
 }
