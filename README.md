@@ -56,6 +56,13 @@ minutes. Lists take `limit` and `after`. A write can be retried safely under an 
 | `POST /months/:month/close` | Coordinator | Makes that report final, from 48 hours after the month ends |
 | `GET /months/:month/statements/:chaplain_id` | That chaplain, coordinator | Their pay, call by call |
 
+Coordinators hand out the tokens, so they can act as a chaplain, and accept a swap or claim for them.
+The only sign is that the chaplain's own token stops working.
+
+Each claim takes its nearest slip, which can turn down a true claim. With slips at 10:00 and 10:10,
+and claims that say 10:08 and 10:18, the first takes 10:10 and the second has none. To mend that, the
+chaplain deletes the claims and sends them again with their slips' times, which `GET /slips` shows.
+
 Before you close a month, chase its `unclaimed_calls`, and mend its `unsupported_claims` and its
 `unsupported_next_month`, which are the claims whose call came before the month's end and whose
 chaplain arrived after it. The close stops any slip, shift or swap from being added to the month.

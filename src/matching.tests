@@ -34,6 +34,11 @@ test "each claim gets its nearest slip" {
     == [:supported(slip_at(214)), :supported(slip_at(228)), :supported(slip_at(200))]
 }
 
+test "a claim can lose its slip to another's, until both give their slips' times" {
+  expect verdicts([208, 218], [200, 210]) == [:supported(slip_at(210)), :no_call_slip]
+  expect verdicts([200, 210], [200, 210]) == [:supported(slip_at(200)), :supported(slip_at(210))]
+}
+
 test "the slip's time, and not the claim's, says whether the chaplain was on call" {
   expect verdicts([95], [100]) == [:supported(slip_at(100))]
   expect verdicts([505], [499]) == [:supported(slip_at(499))]
