@@ -2,6 +2,7 @@
 """Takes the built server through a very busy month, with many callers at once, and closes it.
 
 Fifty chaplains each have a rota to themselves, and one of them has the most claims that can be open.
+In a later month that chaplain has as many again, which all overlap and so share one journey.
 """
 import http.client
 import json
@@ -48,11 +49,11 @@ def add_chaplain(number):
     return id, call(ADMIN, "POST", f"/accounts/{id}/token")["token"]
 
 
-def call_out(chaplain, minute):
+def call_out(chaplain, minute, stay=5, miles=2):
     id, token = chaplain
     call(ADMIN, "POST", "/slips", {"chaplain_id": id, "called_at": at(minute)})
-    times = {"called_at": at(minute), "arrived_at": at(minute), "left_at": at(minute + 5)}
-    call(token, "POST", "/claims", {**times, "miles": 2})
+    times = {"called_at": at(minute), "arrived_at": at(minute), "left_at": at(minute + stay)}
+    call(token, "POST", "/claims", {**times, "miles": miles})
 
 
 def timed(method, path):
@@ -87,6 +88,13 @@ def main():
 
     assert len(timed("GET", f"/months/2024-01/statements/{busiest[0]}")["paid_calls"]) == 5000
     assert timed("POST", "/months/2024-02/close")["total"] == 0
+
+    march = (31 + 29) * 24 * 60
+    shift = {"starts_at": at(march), "ends_at": at(march + MONTH_MINUTES)}
+    call(ADMIN, "POST", "/shifts", {**shift, "rota_id": 1, "chaplain_id": busiest[0]})
+    with ThreadPoolExecutor(4) as pool:
+        list(pool.map(lambda n: call_out(busiest, march + 8 * n, stay=10, miles=n % 1000), range(5000)))
+    assert timed("POST", "/months/2024-03/close")["payments"][0]["pay"]["miles"] == 999
 
 
 with open("server.log", "w") as log:
