@@ -93,7 +93,8 @@ a month after that, these are only tested:
 - Each call either joins the visit that NOTES.md says, or gets the whole minimum that was in force on
   arrival. It earns its miles, less those already paid for its journey, and never below 0.
 - A journey's paid miles add up to exactly its largest supported claim's. That includes one that began
-  in a closed month, unless an earlier release had paid it short.
+  in a closed month, so long as its closed calls add up, which an earlier release's may not. Finding
+  those calls, however many months back the journey began, is only tested.
 - A claim is turned down for having no slip only if other claims took every slip near it.
 - Each of the month's calls that the month before didn't use is shown in its statement or the next,
   with a claim or as unclaimed, whatever becomes of the claims after the close. None is listed as
@@ -126,6 +127,7 @@ The last two assume that no claim outlasts a whole month.
 - Loading records, saving a statement and reading it back, and adding up a month's report. The server
   is compared with a minute-by-minute model (src/model.tests), before and after a month closes.
 - When a pending swap lapses, and how it's then listed.
+- That an upgrade leaves the months that are already closed as they were.
 - That months close in order and no sooner than they may, time zones, and the limits on a claim.
 - Races, lost replies and crashes.
 - That a slip or a claim can't name anyone.
