@@ -1,13 +1,10 @@
 # Notes
 
 ## Open questions
-- **Should a journey that an earlier release paid short be made up?** Its month is closed, so it stays
-  as it is. If the journey runs on into an open month, a claim there earns its own miles less those
-  that were really paid. So after closed claims of 0 and 12 that were paid 0, a claim of 5 earns 5, and
-  not 12. That's the one exception to rule 9.
-- **Should the report warn of a claim that says it was called in the next month's first 15 minutes?**
-  If it has no slip, it isn't in `unsupported_next_month`. But the call may really have come before
-  midnight, and the close then stops that slip from being logged.
+- **Who gets a late slip that a claim from too long ago would have taken?** Say January is no longer
+  correctable, and has an unsupported claim for 23:55 on the 31st. A slip is then logged for 00:00 on
+  1 February. January stands, so a February claim can take that slip, though it couldn't have if the
+  slip had come on time. The call is still paid only once. That's the one exception to rule 10.
 
 ## Rules that must always hold
 1. A second call within a minimum period that's already paid never starts another minimum.
@@ -16,10 +13,15 @@
 4. A swap moves the standby pay only after both chaplains have accepted it.
 5. A claim is paid only if the switchboard logged the call and the chaplain was on call, and one
    call slip never supports two claims.
-6. Once a month is closed, its figures never change, even if the rules of pay do.
+6. A closed month's report and statements never change, their arrears included, even if the rules of
+   pay do.
 7. Nothing about anyone visited is stored, and a chaplain sees only their own claims and pay.
 8. An offer made before a shift began never moves it once it has begun.
-9. A journey's paid miles add up to exactly its largest supported claim's, even across a close.
+9. A journey's paid miles add up to exactly its largest supported claim's, even across a close. The
+   exception is one that an earlier release paid short, in a month that's no longer correctable.
+10. A correctable month's pay and all its arrears add up to exactly what it would have paid had today's
+    claims and slips come on time. Being late gains nothing and loses nothing, and nothing is paid twice.
+11. Rules 1 and 2 hold across a month and its arrears.
 
 ## Other rules
 - Each claim takes the free slip nearest to its `called_at`, within 15 minutes, since the times can't
@@ -27,8 +29,6 @@
   order of arrival, and the earlier slip wins a tie. The slip's time says who was on call.
 - A slip that no claim took is an unclaimed call, even if it came during a visit. So a chaplain claims
   for each call, and those claims may overlap.
-- If a month closes while the next month's claim has one of its slips, and that claim is then withdrawn
-  or takes another, the call is listed as unclaimed in the next month.
 - An unsupported claim earns nothing, and leaves the standby pay as it was. Only evidence mends it,
   such as the missing slip or shift, so a coordinator can't approve it.
 - A report's `unsupported_next_month` has each unsupported claim that arrived at or after the month's
@@ -47,16 +47,17 @@
 - A chaplain who is on two rotas at once earns standby once.
 - A claim and its paid miles belong to the month of arrival. Each minute is paid in the month that it
   falls in, at that month's rate. Each of a month's three amounts is rounded once, with a half going up.
-- A claim that arrived in a closed month is refused.
 - Every rota needs cover at all hours, so any minute without a shift is reported, even from before the
   rota was added or after it fell out of use.
 - An open month's figures include the standby that's rostered for the rest of it.
 - Slips and claims can't be in the future, and a chaplain has one of each for any minute of call. To
   correct one, delete it and send it again.
+- A closed month's slip can be deleted only if it came late, and then only until the next close.
 - A slip that a closed month paid for can't be deleted, even if it's from the next month's first
   minutes. That refusal tells the switchboard that the call was claimed.
 - Slips and claims have random ids, so that a chaplain can't count other people's.
-- A claim spans at most 48 hours, from call to departure. A chaplain can have 5,000 in open months.
+- A claim spans at most 48 hours, from call to departure. A chaplain can have 5,000 that are in open
+  months, or came late since the last close.
 - A chaplain who proposes a swap has accepted it. A coordinator can't accept for anyone.
 - Coordinators are trusted with tokens, so nothing stops one from signing in as a chaplain.
 - A coordinator changes the roster without a swap by cancelling a shift and adding another.
@@ -71,3 +72,19 @@
   after the last closed one or, if none is closed, that of the earliest shift, slip or arrival.
 - A shift that began in a closed month can only be split, at or after that month's end.
 - A chaplain who is taken off a rota keeps the shifts that they hold.
+
+### Late records and arrears
+- The last three closed months are correctable. A claim that arrived in one can be sent or deleted,
+  and a slip from one can be logged. Anything earlier gets 409 `too_late`, even if it's a duplicate,
+  or is from before the first month that closed.
+- The correctable months are worked out again from today's records, each with the period and terms
+  that it closed with. Open months follow on from them. So a change to a slip or a shift in an open
+  month's first minutes can cause arrears too, as can a journey that an earlier release paid short.
+- An earlier month stands as it was last reworked, and its claims keep the slips that they had then.
+- Only the first open month has `arrears`, and its close makes them final. There's an entry for each
+  correctable month whose reworked pay or paid calls differ from those last made final. So a claim
+  that's deleted and sent again unchanged gives an entry of zeros, since its id is new.
+- A negative `due` is for payroll to recover, and isn't carried forward.
+- The first open month also lists a correctable month's claims that are now unsupported, and its slips
+  that no claim now takes, unless a closed month has listed them so. They come ahead of the month's
+  own. In a report, every chaplain's come first, by chaplain and then by time.
