@@ -57,6 +57,28 @@ pub data Pay is Json {
   total: Money,
 }
 
+pub const nothing = Pay {
+  standby_minutes: 0,
+  callout_minutes: 0,
+  miles: 0,
+  standby: 0,
+  callout: 0,
+  mileage: 0,
+  total: 0,
+}
+
+pub fn Pay.minus(self, other: Pay) -> Pay {
+  Pay {
+    standby_minutes: @standby_minutes - other.standby_minutes,
+    callout_minutes: @callout_minutes - other.callout_minutes,
+    miles: @miles - other.miles,
+    standby: @standby - other.standby,
+    callout: @callout - other.callout,
+    mileage: @mileage - other.mileage,
+    total: @total - other.total,
+  }
+}
+
 // Whether `amount` is `exact / divisor` pennies, to the nearest, with a half rounded up.
 spec fn rounds(amount: Money, exact: Int, divisor: Int) -> Bool {
   -divisor < 2 * (amount.units * divisor - exact) <= divisor

@@ -97,20 +97,16 @@ fn calls_leading_into(
   statement: Statement,
 ) -> List<PaidCall> {
   var paid = List<PaidCall>()
-  if not was_on_site_until(statement, last.ends_at) { return paid }
+  if not statement.was_on_site_until(last.ends_at) { return paid }
   for closed in tx.all<LastClosed>(
     "select month, ends_at from {access.closed_months()} where month < {last.month} order by month desc"
   ) {
     own = closed_reckonings(edit tx, user, closed.month, [statement.chaplain_id]).first() else break
-    if not was_on_site_until(own.statement, closed.ends_at) { break }
+    if not own.statement.was_on_site_until(closed.ends_at) { break }
     paid = own.statement.paid_calls + paid
   }
 
   paid
-}
-
-fn was_on_site_until(statement: Statement, minute: Minute) -> Bool {
-  statement.paid_calls.any(call => call.entry.left_at >= minute)
 }
 
 // Returns a reckoning for each of these chaplains, whose pay the user has to be allowed to see.

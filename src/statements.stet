@@ -28,6 +28,10 @@ pub data Statement {
 
 pub Statement is Json { is_saved = true }
 
+pub fn Statement.was_on_site_until(self, minute: Minute) -> Bool {
+  @paid_calls.any(call => call.entry.left_at >= minute)
+}
+
 // What a month has for one chaplain: their statement, and the later claims that are unsupported for
 // want of a slip or a shift which may belong in this month. Its close stops those being added.
 pub data Reckoning { statement: Statement, unsupported_next_month: List<UnsupportedClaim> }
