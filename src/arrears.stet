@@ -2,7 +2,7 @@
 // what has changed into the first open month. The closed months themselves never change.
 import json { Json }
 import ./calls
-import ./matching
+import ./matching { Slip }
 import ./minutes { Minute, Month, Span }
 import ./pay { Money, Pay, Terms }
 import ./statements { Closed, DatedTerms, Records, Statement, UnsupportedClaim }
@@ -11,8 +11,12 @@ import ./visits { PaidCall }
 // `pay` is what's still owed for the month, and `paid_calls` are all of its calls, as reworked.
 pub data Arrears is Json { month: Month, pay: Pay, paid_calls: List<PaidCall> }
 
-// What a month settles for those before it.
-pub data Corrections { arrears: List<Arrears> = [] }
+// What a month settles for those before it, and what still needs chasing in them.
+pub data Corrections {
+  arrears: List<Arrears> = [],
+  unsupported_claims: List<UnsupportedClaim> = [],
+  unclaimed_calls: List<Slip> = [],
+}
 
 // All that a month has for one chaplain. `statement` is just the month's own part.
 pub data Payslip {
@@ -24,6 +28,14 @@ pub data Payslip {
 pub fn Payslip.arrears_total(self) -> Money { @corrections.arrears.sum(entry => entry.pay.total) }
 
 pub fn Payslip.due(self) -> Money { @statement.pay.total + @arrears_total() }
+
+pub fn Payslip.unsupported_claims(self) -> List<UnsupportedClaim> {
+  @corrections.unsupported_claims + @statement.unsupported_claims
+}
+
+pub fn Payslip.unclaimed_calls(self) -> List<Slip> {
+  @corrections.unclaimed_calls + @statement.unclaimed_calls
+}
 
 // A closed month that can still be corrected, with the chaplain's payslip as it closed.
 pub data Correctable { month: Month, period: Span, terms: Terms, payslip: Payslip }
@@ -96,6 +108,19 @@ fn find_arrears(months: [Correctable], reworked: [Closed]) -> List<Arrears> {
   found
 }
 
+fn newly_unsupported(months: [Correctable], reworked: [Closed]) -> List<UnsupportedClaim> {
+  listed = months.flat_map(month => month.payslip.unsupported_claims())
+  ids = Set.of(listed.map(refused => refused.entry.id))
+  reworked
+    .flat_map(month => month.statement.unsupported_claims)
+    .filter(refused => not ids.has(refused.entry.id))
+}
+
+fn newly_unclaimed(months: [Correctable], reworked: [Closed]) -> List<Slip> {
+  listed = Set.of(months.flat_map(month => month.payslip.unclaimed_calls()))
+  reworked.flat_map(month => month.statement.unclaimed_calls).filter(slip => not listed.has(slip))
+}
+
 // ## An open month
 
 // `reworked` has each correctable month as it now stands, oldest first.
@@ -116,8 +141,16 @@ pub fn reckon(
   open_records = bearing_on(open_months, records, reworked.last() else records.last_closed)
   own = statements.draw_up(chaplain_id, month, history, open_records)
 
-  var corrections = Corrections {}
-  if month.starts_at == open_since { corrections.arrears = find_arrears(months, reworked) }
+  corrections = if month.starts_at == open_since {
+    Corrections {
+      arrears: find_arrears(months, reworked),
+      unsupported_claims: newly_unsupported(months, reworked),
+      unclaimed_calls: newly_unclaimed(months, reworked),
+    }
+  } else {
+    Corrections {}
+  }
+
   payslip = Payslip {
     statement: own.statement,
     unsupported_next_month: own.unsupported_next_month,

@@ -1,5 +1,5 @@
 import time { YearMonth }
-import ./matching { Claim, Miles, Slip }
+import ./matching { Claim, Miles }
 import ./model
 
 // Months are 300 minutes long here, so that much happens as they turn. The first has a minimum of
@@ -119,4 +119,37 @@ test "a late claim's miles count toward a journey that outlasts the correctable 
   for _ in 0..3 { ledger.close() }
   ledger.call_out(250, 260, miles: 5)
   expect ledger.arrears() == [(1, 0, 2.50)] and ledger.payslip().statement.pay.miles == 7
+}
+
+// The times of the calls that are listed as unsupported claims, and as unclaimed.
+fn Ledger.to_chase(self) -> (List<Minute>, List<Minute>) {
+  payslip = @payslip()
+  (
+    payslip.unsupported_claims().map(refused => refused.entry.called_at),
+    payslip.unclaimed_calls().map(slip => slip.called_at),
+  )
+}
+
+test "what a correctable month has newly to chase is listed once, ahead of the month's own" {
+  var ledger = always_on_call()
+  ledger.submit(10, 20)
+  ledger.records.slips.push(slip_at(50))
+  ledger.close()
+  for start in [300, 100] {
+    ledger.submit(Minute(start + 10), Minute(start + 20))
+    ledger.records.slips.push(slip_at(Minute(start + 50)))
+  }
+
+  expect ledger.to_chase() == ([110, 310], [150, 350])
+  expect ledger.outcome(2).payslip.corrections == Corrections {}
+  ledger.close()
+  expect ledger.payslip().corrections == Corrections {}
+}
+
+test "a paid claim that loses its slip to a late one is listed as unsupported" {
+  var ledger = always_on_call()
+  ledger.call_out(100, 110)
+  ledger.close()
+  ledger.submit(95, 110)
+  expect ledger.to_chase() == ([100], [])
 }
