@@ -18,6 +18,8 @@ pub data Corrections {
   unclaimed_calls: List<Slip> = [],
 }
 
+pub Corrections is Json { is_saved = true }
+
 // All that a month has for one chaplain. `statement` is just the month's own part.
 pub data Payslip {
   statement: Statement,

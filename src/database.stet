@@ -337,5 +337,10 @@ pub Migrations is db.Schema {
       "add_unsupported_next_month",
       "alter table closed_statement add column unsupported_next_month jsonb not null default '[]'",
     ),
+    // A month that closed before this step corrected nothing.
+    db.step(
+      "add_corrections",
+      "alter table closed_statement add column corrections jsonb not null default '\{}'",
+    ),
   ]
 }

@@ -8,12 +8,13 @@ import server/db { Tx }
 import server/http { SignedIn }
 import server/verbs { Verbs }
 import ./access { Coordinator }
+import ./arrears { Arrears, Payslip }
 import ./calls
 import ./matching { Slip }
 import ./minutes { Minute, Month, Span }
 import ./pay { Money, Pay, Terms }
 import ./reports { OpenMonth, Uncovered }
-import ./statements { Reckoning, Statement, UnsupportedClaim }
+import ./statements { Statement, UnsupportedClaim }
 import ./swaps
 
 pub fn add_routes(edit router: http.Router<Text>) {
@@ -38,7 +39,7 @@ Overview is Json {
   writes_null = true
 }
 
-data Payment is Json { chaplain_id: Int, pay: Pay }
+data Payment is Json { chaplain_id: Int, pay: Pay, arrears_total: Money, due: Money }
 
 data Report is Json {
   overview: format.Flat<Overview>,
@@ -49,17 +50,37 @@ data Report is Json {
   unsupported_next_month: List<UnsupportedClaim>,
 }
 
-fn Report.new(take overview: Overview, reckonings: [Reckoning]) -> Report {
+fn Report.new(take overview: Overview, payslips: [Payslip]) -> Report {
   Report {
     overview: format.Flat(overview),
-    total: reckonings.sum(own => own.statement.pay.total),
-    payments: reckonings.map(own => Payment {
+    total: payslips.sum(own => own.due()),
+    payments: payslips.map(own => Payment {
       chaplain_id: own.statement.chaplain_id,
       pay: own.statement.pay,
+      arrears_total: own.arrears_total(),
+      due: own.due(),
     }),
-    unclaimed_calls: reckonings.flat_map(own => own.statement.unclaimed_calls),
-    unsupported_claims: reckonings.flat_map(own => own.statement.unsupported_claims),
-    unsupported_next_month: reckonings.flat_map(own => own.unsupported_next_month),
+    unclaimed_calls: payslips.flat_map(own => own.corrections.unclaimed_calls)
+      + payslips.flat_map(own => own.statement.unclaimed_calls),
+    unsupported_claims: payslips.flat_map(own => own.corrections.unsupported_claims)
+      + payslips.flat_map(own => own.statement.unsupported_claims),
+    unsupported_next_month: payslips.flat_map(own => own.unsupported_next_month),
+  }
+}
+
+data FullStatement is Json { statement: format.Flat<Statement>, arrears: List<Arrears>, due: Money }
+
+fn FullStatement.new(payslip: Payslip) -> FullStatement {
+  statement = Statement {
+    ..copy payslip.statement,
+    unsupported_claims: payslip.unsupported_claims(),
+    unclaimed_calls: payslip.unclaimed_calls(),
+  }
+
+  FullStatement {
+    statement: format.Flat(statement),
+    arrears: payslip.corrections.arrears,
+    due: payslip.due(),
   }
 }
 
@@ -82,23 +103,27 @@ fn open_overview(edit tx: Tx, month: Month, open: OpenMonth) -> Overview {
 fn show_report(coordinator: Coordinator, edit tx: Tx, month: Month) -> Report {
   user = http.caller_of_staff(coordinator)
   if closed_overview(edit tx, month) is some(overview) {
-    return Report(overview, reports.closed_reckonings(edit tx, user, month))
+    return Report(overview, reports.closed_payslips(edit tx, user, month))
   }
 
   (open, ids) = (reports.open_month(edit tx, month), chaplain_ids(edit tx, user))
-  Report(open_overview(edit tx, month, open), reports.draw_up_reckonings(edit tx, user, open, ids))
+  Report(open_overview(edit tx, month, open), reports.draw_up_payslips(edit tx, user, open, ids))
 }
 
-fn show_statement(user: SignedIn<Text>, edit tx: Tx, month: Month, chaplain_id: Int) -> Statement {
+fn show_statement(
+  user: SignedIn<Text>,
+  edit tx: Tx,
+  month: Month,
+  chaplain_id: Int,
+) -> FullStatement {
   if closed_overview(edit tx, month) is not none {
-    return error.found(
-      reports.closed_reckonings(edit tx, user, month, [chaplain_id]).first()
-    ).statement
+    saved = reports.closed_payslips(edit tx, user, month, [chaplain_id])
+    return FullStatement(error.found(saved.first()))
   }
 
   if not chaplain_ids(edit tx, user).has(chaplain_id) { fail error.not_found() }
   open = reports.open_month(edit tx, month)
-  error.found(reports.draw_up_reckonings(edit tx, user, open, [chaplain_id]).first()).statement
+  FullStatement(error.found(reports.draw_up_payslips(edit tx, user, open, [chaplain_id]).first()))
 }
 
 fn close(coordinator: Coordinator, edit tx: Tx, month: Month) -> Report {
@@ -124,24 +149,25 @@ fn close(coordinator: Coordinator, edit tx: Tx, month: Month) -> Report {
   }
 
   overview = Overview { ..open_overview(edit tx, month, open), closed_at: now }
-  reckonings = reports.draw_up_reckonings(edit tx, user, open, chaplain_ids(edit tx, user))
+  payslips = reports.draw_up_payslips(edit tx, user, open, chaplain_ids(edit tx, user))
   tx.execute("""
     insert into {access.closed_months_to_edit(coordinator)}
       (month, ends_at, closed_by, overview, statement_count)
     values
-      ({month}, {open.span.ends_at}, {access.id_of(user)}, {json.AsText(overview)}, {reckonings.size})
+      ({month}, {open.span.ends_at}, {access.id_of(user)}, {json.AsText(overview)}, {payslips.size})
     """)
-  for Reckoning { statement, unsupported_next_month } in reckonings {
+  for Payslip { statement, unsupported_next_month, corrections } in payslips {
     tx.execute("""
       insert into {access.closed_statements_to_edit(coordinator)}
-        (month, chaplain_id, statement, unsupported_next_month)
+        (month, chaplain_id, statement, unsupported_next_month, corrections)
       values
-        ({month}, {statement.chaplain_id}, {json.AsText(statement)}, {json.AsText(unsupported_next_month)})
+        ({month}, {statement.chaplain_id}, {json.AsText(statement)},
+          {json.AsText(unsupported_next_month)}, {json.AsText(corrections)})
       """)
   }
 
   swaps.lapse_before(edit tx, open.span.ends_at)
-  Report(overview, reckonings)
+  Report(overview, payslips)
 }
 
 // Months close in order, and nothing may be on record from before the first.

@@ -8,13 +8,14 @@ import zone { Zone }
 import server/db { Tx }
 import server/http { SignedIn }
 import ./access
+import ./arrears { Corrections, Payslip }
 import ./calls
 import ./matching { Claim, Slip }
 import ./minutes { Minute, Month, Span }
 import ./pay { Terms }
 import ./rates { TermsFrom }
 import ./roster { Shift }
-import ./statements { Closed, DatedTerms, Reckoning, Records, Statement, UnsupportedClaim }
+import ./statements { Closed, DatedTerms, Records, Statement, UnsupportedClaim }
 import ./visits { PaidCall }
 
 pub data LastClosed is Row { month: Month, ends_at: Minute }
@@ -69,21 +70,23 @@ pub fn open_month(edit tx: Tx, month: Month) -> OpenMonth {
 data SavedReckoning is Row {
   statement: json.AsText<Statement>,
   unsupported_next_month: json.AsText<List<UnsupportedClaim>>,
+  corrections: json.AsText<Corrections>,
 }
 
 // Returns all that the user may see, or only some chaplains'. It doesn't ask who is a chaplain now,
 // since that could change what a closed month shows.
-pub fn closed_reckonings(
+pub fn closed_payslips(
   edit tx: Tx,
   user: SignedIn<Text>,
   month: Month,
   only: [Int]? = none,
-) -> List<Reckoning> {
+) -> List<Payslip> {
   var rows = access.closed_statements_of(user).where("month = {month}")
   if only is some(ids) { rows = rows.where("chaplain_id = any({ids})") }
-  tx.all<SavedReckoning>("select * from {rows} order by chaplain_id").map(saved => Reckoning {
+  tx.all<SavedReckoning>("select * from {rows} order by chaplain_id").map(saved => Payslip {
     statement: saved.statement.value,
     unsupported_next_month: saved.unsupported_next_month.value,
+    corrections: saved.corrections.value,
   })
 }
 
@@ -101,7 +104,7 @@ fn calls_leading_into(
   for closed in tx.all<LastClosed>(
     "select month, ends_at from {access.closed_months()} where month < {last.month} order by month desc"
   ) {
-    own = closed_reckonings(edit tx, user, closed.month, [statement.chaplain_id]).first() else break
+    own = closed_payslips(edit tx, user, closed.month, [statement.chaplain_id]).first() else break
     if not own.statement.was_on_site_until(closed.ends_at) { break }
     paid = own.statement.paid_calls + paid
   }
@@ -109,16 +112,16 @@ fn calls_leading_into(
   paid
 }
 
-// Returns a reckoning for each of these chaplains, whose pay the user has to be allowed to see.
-pub fn draw_up_reckonings(
+// Returns a payslip for each of these chaplains, whose pay the user has to be allowed to see.
+pub fn draw_up_payslips(
   edit tx: Tx,
   user: SignedIn<Text>,
   month: OpenMonth,
   ids: [Int],
-) -> List<Reckoning> {
+) -> List<Payslip> {
   var records = Map.of(ids, id => (id, Records {}))
   if month.closed is some(last) {
-    for Reckoning { statement, .. } in closed_reckonings(edit tx, user, last.month, ids) {
+    for Payslip { statement, .. } in closed_payslips(edit tx, user, last.month, ids) {
       earlier_calls = calls_leading_into(edit tx, user, last, statement)
       records[statement.chaplain_id].last_closed = Closed {
         ends_at: last.ends_at,
@@ -154,7 +157,7 @@ pub fn draw_up_reckonings(
     records[shift.chaplain_id].shifts.push(shift.span())
   }
 
-  records.map((id, own) => statements.draw_up(id, month.span, month.history, own))
+  records.map((id, own) => arrears.reckon(id, month.span, since, month.history, [], own).payslip)
 }
 
 pub data Uncovered is Json { rota_id: Int, minutes: Int, gaps: List<Span> }
