@@ -118,9 +118,33 @@ fn newly_unsupported(months: [Correctable], reworked: [Closed]) -> List<Unsuppor
     .filter(refused => not ids.has(refused.entry.id))
 }
 
-fn newly_unclaimed(months: [Correctable], reworked: [Closed]) -> List<Slip> {
+spec fn is_taken(slip: Slip, by: [Statement]) -> Bool {
+  any statement in by { statement.names(slip.called_at) }
+}
+
+spec fn was_listed(slip: Slip, months: [Correctable]) -> Bool {
+  any month in months {
+    month.payslip.statement.unclaimed_calls.has(slip)
+      or month.payslip.corrections.unclaimed_calls.has(slip)
+  }
+}
+
+// `takers` are the statements whose claims could have one of these months' slips.
+fn newly_unclaimed(months: [Correctable], slips: [Slip], takers: [Statement]) -> List<Slip> {
+  claim every slip: Slip {
+    result.has(slip)
+      == (slips.has(slip)
+        and (any month in months { month.period.has(slip.called_at) })
+        and not is_taken(slip, takers)
+        and not was_listed(slip, months))
+  }
+
   listed = Set.of(months.flat_map(month => month.payslip.unclaimed_calls()))
-  reworked.flat_map(month => month.statement.unclaimed_calls).filter(slip => not listed.has(slip))
+  taken = Set.of(takers.flat_map(statement => statement.slip_times()))
+  slips
+    .filter(slip => months.any(month => month.period.has(slip.called_at)))
+    .filter(slip => not taken.has(slip.called_at) and not listed.has(slip))
+    .sorted_by(slip => slip.called_at)
 }
 
 // ## An open month
@@ -144,10 +168,12 @@ pub fn reckon(
   own = statements.draw_up(chaplain_id, month, history, open_records)
 
   corrections = if month.starts_at == open_since {
+    var takers = reworked.map(closed => closed.statement) + [own.statement]
+    if records.last_closed is some(settled) { takers.push(settled.statement) }
     Corrections {
       arrears: find_arrears(months, reworked),
       unsupported_claims: newly_unsupported(months, reworked),
-      unclaimed_calls: newly_unclaimed(months, reworked),
+      unclaimed_calls: newly_unclaimed(months, records.slips, takers),
     }
   } else {
     Corrections {}

@@ -135,15 +135,16 @@ test "what a correctable month has newly to chase is listed once, ahead of the m
   ledger.submit(10, 20)
   ledger.records.slips.push(slip_at(50))
   ledger.close()
-  for start in [300, 100] {
+  ledger.close()
+  for start in [600, 300, 100] {
     ledger.submit(Minute(start + 10), Minute(start + 20))
     ledger.records.slips.push(slip_at(Minute(start + 50)))
   }
 
-  expect ledger.to_chase() == ([110, 310], [150, 350])
-  expect ledger.outcome(2).payslip.corrections == Corrections {}
+  expect ledger.to_chase() == ([110, 310, 610], [150, 350, 650])
+  expect ledger.outcome(3).payslip.corrections == Corrections {}
   ledger.close()
-  expect ledger.payslip().corrections == Corrections {}
+  expect ledger.to_chase() == ([], [])
 }
 
 test "a paid claim that loses its slip to a late one is listed as unsupported" {

@@ -999,7 +999,7 @@ test "a month that an earlier release closed can't be given another statement" {
   test_db.run(
     main,
     database.Migrations.steps[..steps_in_first_release],
-    inserts: ["insert into closed_month values ('2027-01', '2027-02-01Z', 1, '1')"],
+    inserts: [old_month(1)],
     () => {
       set_clock(february_can_close)
       expect is_refused("insert into closed_statement values ('2027-01', 1, '1')")
@@ -1024,12 +1024,18 @@ const old_statement: Str = """
   "unsupported_claims":[],"unclaimed_calls":[]}
   """
 
+// A row for a month that an earlier release closed. `month` is 1 for January 2027.
+fn old_month(month: Int) -> Sql {
+  (name, starts, ends) = ("2027-0{month}", at("0{month}-01 00:00"), at("0{month + 1}-01 00:00"))
+  period = json.object().put("starts_at", starts).put("ends_at", ends).finish()
+  overview = "\{\"month\":\"{name}\",\"closed_at\":\"{ends}\",\"uncovered\":[],"
+    + "\"period\":{period},\"terms\":{usual_terms}}"
+  "insert into closed_month values ({name}, {ends}::timestamptz, 1, {overview}::jsonb)"
+}
+
 // Upgrades a database in which an earlier release closed January with that statement. The scene is
 // given Ann, who is on call from 17:00 on the 31st until 09:00.
 fn with_old_january(scene: fn(Person)) {
-  overview = `{"month":"2027-01","closed_at":"2027-02-01T09:00:00Z","uncovered":[],`
-    + `"period":{"starts_at":"2027-01-01T00:00:00Z","ends_at":"2027-02-01T00:00:00Z"},`
-    + "\"terms\":{usual_terms}}"
   test_db.run(
     main,
     database.Migrations.steps[..steps_in_first_release],
@@ -1038,7 +1044,13 @@ fn with_old_january(scene: fn(Person)) {
       "insert into rota (name) values ('Any faith')",
       "insert into terms values ('2027-01', 3, 30, 0.45, 120)",
       "insert into shift values (1, 1, 2, '2027-01-31 17:00Z', '2027-02-01 09:00Z')",
-      "insert into closed_month values ('2027-01', '2027-02-01Z', 1, {overview}::jsonb)",
+      "insert into slip values (1, 2, '2027-01-31 22:00Z'), (2, 2, '2027-01-31 22:20Z')",
+      """
+        insert into claim values
+          (1, 2, '2027-01-31 22:00Z', '2027-01-31 22:30Z', '2027-01-31 23:00Z', 0),
+          (2, 2, '2027-01-31 22:20Z', '2027-01-31 23:00Z', '2027-02-01 00:30Z', 12)
+        """,
+      old_month(1),
       "insert into closed_statement values ('2027-01', 2, {old_statement}::jsonb)",
     ],
     () => scene(office.sign_in("ann", 2)),
@@ -1057,12 +1069,13 @@ test "a month that an earlier release closed is as it was, with no arrears or wa
   })
 }
 
-test "a journey that an earlier release closed counts only the miles that it was paid" {
+test "a journey that an earlier release paid short is made up by arrears" {
   with_old_january(ann => {
-    (miles, paid) = each((12, "12.0"), (5, "5.0"))
+    (miles, paid) = each((20, "8.0"), (12, "0.0"), (5, "0.0"))
     _ = add_person("desk", "switchboard").ring(ann, "02-01 00:10")
     _ = ann.submit("02-01 00:10", "02-01 00:30", "02-01 01:00", miles)
     expect ann.paid_miles("2027-02") == [paid] and ann.paid_miles("2027-01") == ["0.0", "0.0"]
+    expect ann.arrears("2027-02") == ["2027-01: 0 0 12.0 0.00 0.00 5.40 5.40"]
   })
 }
 

@@ -1,30 +1,45 @@
 // A plain model of one chaplain's pay, written from NOTES.md. It marks single minutes, and shares
-// no code with the service. There are two months, which meet at the minute `turn`.
+// no code with the service. Months are numbered from 0, and the terms change as the first one ends.
+import ./arrears { Arrears }
+import ./pay { Pay }
 import ./statements { Statement }
+import ./visits { PaidCall }
 
 pub data Entry { id: Int, called: Int, arrived: Int, left: Int, miles: Int }
 pub data Judged { entry: Entry, slip: Int?, is_supported: Bool }
 
 pub data Books {
-  turn: Int,
+  bounds: List<Int>,  // Where each month begins.
   shifts: List<(Int, Int)> = [],
   slips: List<Int> = [],
   entries: List<Entry> = [],
-  closed: List<Judged> = [],  // The first month's claims, as they stood when it closed.
-  held: List<Int> = [],       // Its slips that the second month's claims had then.
+  closed: List<Summary> = [],  // Each closed month's statement.
+  settled: List<Judged> = [],  // The claims of months too old to correct, as they last stood.
 }
+
+pub fn Books.turn(self) -> Int { @bounds[1] }
+
+pub fn Books.first_correctable(self) -> Int { max(@closed.size - 3, 0) }
 
 pub data Paid { id: Int, slip: Int, visit_id: Int, minimum_end: Int?, miles: Int }
 
-pub data Summary {
+// A month's own pay, or its arrears.
+pub data Earned {
   standby_minutes: Int = 0,
   callout_minutes: Int = 0,
   miles: Int = 0,
   pennies: Int = 0,
   paid: List<Paid> = [],
+}
+
+pub data Summary {
+  own: Earned = Earned {},
+  arrears: List<(Int, Earned)> = [],    // Each has its month.
   unsupported: List<(Int, Int?)> = [],  // Each claim's id, and the slip that it took.
   unclaimed: List<Int> = [],
 }
+
+pub fn Summary.due(self) -> Int { @own.pennies + @arrears.sum(((_, owed)) => owed.pennies) }
 
 // These are the terms that the model pays by, before the turn and from then on.
 pub const first_terms: Str =
@@ -45,7 +60,7 @@ fn Books.on_call(self) -> Set<Int> {
 // Each claim looks outward from its own time for a free slip, trying the earlier side first.
 fn Books.judge(self) -> List<Judged> {
   on_call = @on_call()
-  var judged = copy @closed
+  var judged = copy @settled
   for entry in @entries.sorted_by(entry => (entry.arrived, entry.called)) {
     if judged.any(other => other.entry == entry) { continue }
     var slip: Int? = none
@@ -62,25 +77,18 @@ fn Books.judge(self) -> List<Judged> {
   judged
 }
 
-pub fn Books.close_first_month(edit self) {
-  all = @judge()
-  @closed = all.filter(judged => judged.entry.arrived < @turn)
-  @held = all
-    .filter(judged => judged.entry.arrived >= @turn)
-    .filter_map(judged => judged.slip)
-    .filter(slip => slip < @turn)
-}
-
 // The ids of the second month's unsupported claims that the first month's report lists.
 pub fn Books.unsupported_next_month(self) -> List<Int> {
+  turn = @turn()
   @judge()
-    .filter(judged => not judged.is_supported and judged.entry.arrived >= @turn)
-    .filter(judged => judged.entry.called < @turn or (judged.slip else @turn) < @turn)
+    .filter(judged => not judged.is_supported and judged.entry.arrived >= turn)
+    .filter(judged => judged.entry.called < turn or (judged.slip else turn) < turn)
     .map(judged => judged.entry.id)
 }
 
-pub fn Books.summary(self, from: Int, to: Int) -> Summary {
-  judged = @judge()
+// What a month comes to from the records as they stand, as if all had come on time.
+pub fn Books.summary(self, month: Int) -> Summary {
+  (from, to, judged) = (@bounds[month], @bounds[month + 1], @judge())
   var summary = Summary {}, visit_ids = List<Int>()
 
   // For each minute, the latest call that pays for it, and the latest that had the chaplain in.
@@ -97,7 +105,7 @@ pub fn Books.summary(self, from: Int, to: Int) -> Summary {
     joined = max(paid_by.get(rung) else -1, max(paid_by.get(now) else -1, in_for.get(now) else -1))
     visit_id = if joined < 0 { entry.id } else { visit_ids[joined] }
     minimum_end = if joined < 0 {
-      some(now + (if now < @turn { 60 } else { 90 }))
+      some(now + (if now < @turn() { 60 } else { 90 }))
     } else {
       none
     }
@@ -106,8 +114,8 @@ pub fn Books.summary(self, from: Int, to: Int) -> Summary {
     miles = max(entry.miles, largest_miles) - largest_miles
     largest_miles += miles
     if is_in_month {
-      summary.paid.push(Paid { id: entry.id, slip: rung, visit_id, minimum_end, miles })
-      summary.miles += miles
+      summary.own.paid.push(Paid { id: entry.id, slip: rung, visit_id, minimum_end, miles })
+      summary.own.miles += miles
     }
 
     for minute in now..(minimum_end else now) { paid_by[minute] = visit_ids.size }
@@ -116,31 +124,85 @@ pub fn Books.summary(self, from: Int, to: Int) -> Summary {
     visit_ids.push(visit_id)
   }
 
-  summary.callout_minutes = paid_by.keys().count(minute => from <= minute < to)
-  summary.standby_minutes =
+  summary.own.callout_minutes = paid_by.keys().count(minute => from <= minute < to)
+  summary.own.standby_minutes =
     @on_call().count(minute => from <= minute < to and not paid_by.has(minute))
-  summary.pennies = (if from < @turn { 1 } else { 2 })
-    * (5 * summary.standby_minutes + 50 * summary.callout_minutes + 50 * summary.miles)
+  summary.own.pennies = (if month == 0 { 1 } else { 2 })
+    * (5 * summary.own.standby_minutes + 50 * summary.own.callout_minutes + 50 * summary.own.miles)
   summary.unclaimed = @slips.sorted()
-    .filter(slip => from <= (if @held.has(slip) { @turn } else { slip }) < to)
+    .filter(slip => from <= slip < to)
     .filter(slip => not judged.any(other => other.slip == some(slip)))
   summary
 }
 
-// Puts a real statement in the model's terms.
-pub fn summary_of(statement: Statement) -> Summary {
-  Summary {
-    standby_minutes: statement.pay.standby_minutes,
-    callout_minutes: statement.pay.callout_minutes,
-    miles: statement.pay.miles.units / 10,
-    pennies: statement.pay.total.units,
-    paid: statement.paid_calls.map(call => Paid {
+fn Books.arrears_for(self, month: Int) -> Earned? {
+  var final = List<Earned>()
+  for number, statement in @closed {
+    if number == month { final.push(statement.own) }
+    for (other, entry) in statement.arrears {
+      if other == month { final.push(entry) }
+    }
+  }
+
+  now = @summary(month).own
+  owed = Earned {
+    standby_minutes: now.standby_minutes - final.sum(part => part.standby_minutes),
+    callout_minutes: now.callout_minutes - final.sum(part => part.callout_minutes),
+    miles: now.miles - final.sum(part => part.miles),
+    pennies: now.pennies - final.sum(part => part.pennies),
+    paid: now.paid,
+  }
+
+  if owed == (Earned { paid: final[final.size - 1].paid }) { none } else { owed }
+}
+
+// What a month's statement shows.
+pub fn Books.statement(self, month: Int) -> Summary {
+  if month < @closed.size { return @closed[month] }
+  var statement = @summary(month)
+  if month > @closed.size { return statement }
+
+  listed_claims = @closed.flat_map(closed => closed.unsupported.map(((id, _)) => id))
+  listed_slips = @closed.flat_map(closed => closed.unclaimed)
+  for earlier in reverse @first_correctable()..month {
+    if @arrears_for(earlier) is some(owed) { statement.arrears.insert(0, (earlier, owed)) }
+    now = @summary(earlier)
+    statement.unsupported =
+      now.unsupported.filter(((id, _)) => not listed_claims.has(id)) + statement.unsupported
+    statement.unclaimed =
+      now.unclaimed.filter(slip => not listed_slips.has(slip)) + statement.unclaimed
+  }
+
+  statement
+}
+
+pub fn Books.close(edit self) {
+  statement = @statement(@closed.size)
+  @closed.push(statement)
+  @settled = @judge().filter(judged => judged.entry.arrived < @bounds[@first_correctable()])
+}
+
+fn earned(figures: Pay, calls: [PaidCall]) -> Earned {
+  Earned {
+    standby_minutes: figures.standby_minutes,
+    callout_minutes: figures.callout_minutes,
+    miles: figures.miles.units / 10,
+    pennies: figures.total.units,
+    paid: calls.map(call => Paid {
       id: call.entry.id,
       slip: Int(call.slip.called_at),
       visit_id: call.visit_id,
       minimum_end: call.minimum_ends_at.map(end => Int(end)),
       miles: call.paid_miles.units / 10,
     }),
+  }
+}
+
+// Puts a real statement in the model's terms. Its first month is a January.
+pub fn summary_of(statement: Statement, owed: [Arrears] = []) -> Summary {
+  Summary {
+    own: earned(statement.pay, statement.paid_calls),
+    arrears: owed.map(entry => (entry.month.month - 1, earned(entry.pay, entry.paid_calls))),
     unsupported: statement.unsupported_claims.map(
       refused => (refused.entry.id, refused.slip.map(slip => Int(slip.called_at)))
     ),

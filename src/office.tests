@@ -139,6 +139,19 @@ pub fn Person.paid_miles(self, month: Str) -> List<Text> {
 
 pub fn Person.total(self, month: Str) -> Text { @statement(month).json_at("pay.total") }
 
+pub fn Person.due(self, month: Str) -> Text { @statement(month).json_at("due") }
+
+// Each entry's month, and its seven figures.
+pub fn Person.arrears(self, month: Str) -> List<Text> {
+  statement = @statement(month)
+  List.filled_by(statement.int_at("arrears.size"), i => {
+    figures = [
+      "standby_minutes", "callout_minutes", "miles", "standby", "callout", "mileage", "total",
+    ].map(name => statement.json_at("arrears.{i}.pay.{name}"))
+    "{statement.text_at("arrears.{i}.month")}: {figures.join(" ")}"
+  })
+}
+
 // The clock starts too soon after February's end for that month to close.
 pub const february_can_close: Str = "03-03 00:00"
 

@@ -1,6 +1,7 @@
 // Takes the server and the model through the same actions, around the end of January.
 import json
 import time
+import ./arrears { Arrears }
 import ./minutes { Minute }
 import ./model { Books, Event, Step }
 import ./office { Office, Person, add_rota, admin, close, midnight, propose }
@@ -21,12 +22,12 @@ pub data Action { who: Who, call: Event, change: Change? }
 pub type Actions = List<Action> where 3 <= it.size <= 10
 
 // Sends requests to the server, and keeps each chaplain's books in step with them.
-type Replay { team: Office, people: List<Person>, books: List<Books>, is_closed: Bool = false }
+type Replay { team: Office, people: List<Person>, books: List<Books> }
 
 fn minute_at(day: Str) -> Int { Int(minutes.minute_of(midnight(day))) }
 fn stamp(minute: Int) -> Text { time.format(Minute(minute).moment()) }
 
-fn Replay.is_open(self, minute: Int) -> Bool { not @is_closed or minute >= @books[0].turn }
+fn Replay.is_open(self, minute: Int) -> Bool { minute >= @books[0].bounds[@books[0].closed.size] }
 
 fn Replay.ring(edit self, who: Int, minute: Int) {
   body = json.object().put("chaplain_id", @people[who].id).put("called_at", stamp(minute))
@@ -92,30 +93,41 @@ fn Replay.delete_slip(edit self, who: Int, pick: Int) {
   if @books[who].slips.is_empty() { return }
   minute = @books[who].slips[pick % @books[who].slips.size]
   id = @people[who].client.get("/slips?from={stamp(minute)}").int_at("items.0.id")
-  is_paid = @books[who].closed.any(judged => judged.is_supported and judged.slip == some(minute))
+  is_paid = @books[who].closed.any(month => month.own.paid.any(call => call.slip == minute))
   status = @team.desk.client.delete("/slips/{id}").status()
   expect status == if @is_open(minute) and not is_paid { 204 } else { 409 }
   if status == 204 { @books[who].slips.retain(other => other != minute) }
 }
 
-fn Replay.expect_month(self, month: Str, from: Int, to: Int) {
+fn name_of(month: Int) -> Text { "2027-0{month + 1}" }
+
+fn shown_to(person: Person, month: Int) -> model.Summary {
+  reply = person.statement(name_of(month))
+  owed = json.decode<List<Arrears>>(reply.json_at("arrears"))
+  summary = model.summary_of(json.decode<Statement>(reply.body), owed)
+  expect reply.json_at("due") == pay.Money.units(summary.due()).text()
+  summary
+}
+
+fn Replay.expect_month(self, month: Int) {
   var pennies = 0
   for who, person in @people {
-    expected = @books[who].summary(from, to)
-    expect model.summary_of(json.decode<Statement>(person.statement(month).body)) == expected
-    pennies += expected.pennies
+    expected = @books[who].statement(month)
+    expect shown_to(person, month) == expected
+    pennies += expected.due()
   }
 
-  expect admin().get("/months/{month}").json_at("total") == pay.Money.units(pennies).text()
+  expect admin().get("/months/{name_of(month)}").json_at("total") == pay.Money.units(pennies).text()
 }
 
 // This doesn't ask the model where a call belongs, so it can't share the model's mistakes.
 fn Replay.expect_every_call_shown(self) {
   for who, person in @people {
     var claimed = List<Int>(), unclaimed = List<Int>()
-    for month in ["2027-01", "2027-02"] {
-      summary = model.summary_of(json.decode<Statement>(person.statement(month).body))
-      claimed.append(summary.paid.map(call => call.slip))
+    for month in 0..2 {
+      summary = shown_to(person, month)
+      claimed.append(summary.own.paid.map(call => call.slip))
+      claimed.append(summary.arrears.flat_map(((_, owed)) => owed.paid.map(call => call.slip)))
       claimed.append(summary.unsupported.filter_map(((_, slip)) => slip))
       unclaimed.extend(summary.unclaimed)
     }
@@ -142,7 +154,7 @@ fn expect_fair_warning(turn: Minute) {
 }
 
 fn Replay.act(edit self, action: Action) {
-  (who, turn) = (Int(action.who), @books[0].turn)
+  (who, turn) = (Int(action.who), @books[0].turn())
   call = action.call.near_the_turn()
   if call.slip(turn) is some(minute) { @ring(who, minute) }
   if call.entry(turn) is some(entry) { @submit(who, entry) }
@@ -160,27 +172,27 @@ pub fn expect_agreement(before: [Action], after: [Action]) {
   team = Office()
   expect admin().put("/terms/2027-01", model.first_terms).status() == 204
   expect admin().put("/terms/2027-02", model.second_terms).status() == 204
-  (start, turn, end) = (minute_at("01-01"), minute_at("02-01"), minute_at("03-01"))
-  var replay = Replay { team, people: [team.ann, team.bo], books: [Books { turn }, Books { turn }] }
+  books = Books { bounds: List.filled_by(3, month => minute_at("0{month + 1}-01")) }
+  turn = books.turn()
+  var replay = Replay { team, people: [team.ann, team.bo], books: [books, books] }
   replay.add_shift(0, turn - 20, turn + 120)
   replay.add_shift(1, turn - 120, turn)
 
   for action in before { replay.act(action) }
-  replay.expect_month("2027-01", start, turn)
-  replay.expect_month("2027-02", turn, end)
+  replay.expect_month(0)
+  replay.expect_month(1)
   expect_fair_warning(Minute(turn))
 
   january = close("2027-01")
   expect_fair_warning(Minute(turn))
-  replay.expect_month("2027-01", start, turn)
-  replay.is_closed = true
-  for edit books in replay.books { books.close_first_month() }
+  replay.expect_month(0)
+  for edit own in replay.books { own.close() }
 
   for action in after { replay.act(action) }
-  replay.expect_month("2027-02", turn, end)
+  replay.expect_month(1)
   office.set_clock(office.february_can_close)
   expect close("2027-02").status() == 200
-  replay.expect_month("2027-02", turn, end)
+  replay.expect_month(1)
   expect admin().get("/months/2027-01").body == january.body
   replay.expect_every_call_shown()
 }

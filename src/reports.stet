@@ -8,8 +8,8 @@ import zone { Zone }
 import server/db { Tx }
 import server/http { SignedIn }
 import ./access
-import ./arrears { Corrections, Payslip }
-import ./calls
+import ./arrears { Correctable, Corrections, Payslip }
+import ./late { ClosedMonth }
 import ./matching { Claim, Slip }
 import ./minutes { Minute, Month, Span }
 import ./pay { Terms }
@@ -20,10 +20,12 @@ import ./visits { PaidCall }
 
 pub data LastClosed is Row { month: Month, ends_at: Minute }
 
-pub fn last_closed(edit tx: Tx) -> LastClosed? {
-  tx.one<LastClosed>(
-    "select month, ends_at from {access.closed_months()} order by month desc limit 1"
-  )
+// The last month that's too old to correct.
+fn last_settled(edit tx: Tx) -> LastClosed? {
+  tx.one<LastClosed>("""
+    select month, ends_at from {access.closed_months()}
+    order by month desc limit 1 offset {late.correctable_count}
+    """)
 }
 
 // Months begin at midnight in the office's time zone. But the first open one begins where the last
@@ -46,13 +48,16 @@ pub data OpenMonth {
   span: Span,
   history: List<DatedTerms>,
   closed: LastClosed?,
+  correctable: List<ClosedMonth>,
   open_since: Minute,  // Claims from here on can lead into the month, so they're all read.
 }
 
 pub fn OpenMonth.terms(self) -> Terms { statements.terms_at(@history, @span.starts_at) }
 
 pub fn open_month(edit tx: Tx, month: Month) -> OpenMonth {
-  closed = last_closed(edit tx)
+  correctable = late.correctable_months(edit tx)
+  closed = correctable.last()
+    .map(last => LastClosed { month: last.month, ends_at: last.period.value.ends_at })
   if closed is some(last) and month <= last.month {
     fail error.not_found("That month is from before the first that was closed.")
   }
@@ -64,7 +69,8 @@ pub fn open_month(edit tx: Tx, month: Month) -> OpenMonth {
     fail error.conflict("No terms are in force in that month.", code: "no_terms")
   }
 
-  OpenMonth { span, closed, open_since: closed?.ends_at else history[0].starts_at, history }
+  open_since = closed?.ends_at else history[0].starts_at
+  OpenMonth { span, history, closed, correctable, open_since }
 }
 
 data SavedReckoning is Row {
@@ -91,8 +97,8 @@ pub fn closed_payslips(
 }
 
 // Overlapping claims can make one journey of a whole month, and its miles are still paid only once.
-// So if the chaplain was on site as the last closed month ended, this returns the paid calls of the
-// months before, for as far back as that was so of each.
+// So if the chaplain was on site as the last settled month ended, this returns the paid calls of
+// the months before, for as far back as that was so of each.
 fn calls_leading_into(
   edit tx: Tx,
   user: SignedIn<Text>,
@@ -120,7 +126,7 @@ pub fn draw_up_payslips(
   ids: [Int],
 ) -> List<Payslip> {
   var records = Map.of(ids, id => (id, Records {}))
-  if month.closed is some(last) {
+  if last_settled(edit tx) is some(last) {
     for Payslip { statement, .. } in closed_payslips(edit tx, user, last.month, ids) {
       earlier_calls = calls_leading_into(edit tx, user, last, statement)
       records[statement.chaplain_id].last_closed = Closed {
@@ -132,8 +138,8 @@ pub fn draw_up_payslips(
   }
 
   // A call in the month's last hours may be answered by a claim from the next.
-  reach = calls.longest_claim + matching.tolerance
-  (since, until) = (month.open_since, month.span.ends_at + reach)
+  since = month.correctable.first()?.period.value.starts_at else month.open_since
+  until = month.span.ends_at + arrears.reach
   for entry in tx.all<Claim>("""
     select * from {access.claims_of(user)}
     where chaplain_id = any({ids}) and arrived_at >= {since} and arrived_at < {until}
@@ -141,8 +147,7 @@ pub fn draw_up_payslips(
     records[entry.chaplain_id].claims.push(entry)
   }
 
-  // Slips from any earlier would be listed as unclaimed, even if an older closed month used them.
-  (from, to) = (since - reach, until + matching.tolerance)
+  (from, to) = (since - arrears.reach, until + matching.tolerance)
   for slip in tx.all<Slip>("""
     select * from {access.slips_of(user)}
     where chaplain_id = any({ids}) and called_at >= {from} and called_at < {to}
@@ -157,7 +162,40 @@ pub fn draw_up_payslips(
     records[shift.chaplain_id].shifts.push(shift.span())
   }
 
-  records.map((id, own) => arrears.reckon(id, month.span, since, month.history, [], own).payslip)
+  correctable = correctable_by_chaplain(edit tx, user, month.correctable, ids)
+  records.map(
+    (id, own) => arrears.reckon(
+      id,
+      month.span,
+      month.open_since,
+      month.history,
+      correctable[id],
+      own,
+    ).payslip
+  )
+}
+
+fn correctable_by_chaplain(
+  edit tx: Tx,
+  user: SignedIn<Text>,
+  months: [ClosedMonth],
+  ids: [Int],
+) -> Map<Int, List<Correctable>> {
+  var by_chaplain = Map.of(ids, id => (id, List<Correctable>()))
+  for ClosedMonth { month, period, terms } in months {
+    var saved = Map<Int, Payslip>()
+    for payslip in closed_payslips(edit tx, user, month, ids) {
+      saved[payslip.statement.chaplain_id] = payslip
+    }
+
+    for id in ids {
+      // A chaplain who joined after the close has no statement, and was paid nothing.
+      payslip = saved.swap_remove(id) else Payslip { statement: statements.blank(id) }
+      by_chaplain[id].push(Correctable { month, period: period.value, terms: terms.value, payslip })
+    }
+  }
+
+  by_chaplain
 }
 
 pub data Uncovered is Json { rota_id: Int, minutes: Int, gaps: List<Span> }

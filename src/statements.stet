@@ -28,12 +28,23 @@ pub data Statement {
 
 pub Statement is Json { is_saved = true }
 
+pub fn blank(chaplain_id: Int) -> Statement {
+  Statement {
+    chaplain_id,
+    pay: pay.nothing,
+    paid_calls: [],
+    unsupported_claims: [],
+    unclaimed_calls: [],
+  }
+}
+
 pub fn Statement.was_on_site_until(self, minute: Minute) -> Bool {
   @paid_calls.any(call => call.entry.left_at >= minute)
 }
 
 // What a month has for one chaplain: their statement, and the later claims that are unsupported for
-// want of a slip or a shift which may belong in this month. Its close stops those being added.
+// want of a slip or a shift which may belong in this month. Its close stops such a shift being
+// added.
 pub data Reckoning { statement: Statement, unsupported_next_month: List<UnsupportedClaim> }
 
 fn UnsupportedClaim.was_called_before(self, minute: Minute) -> Bool {
@@ -47,9 +58,8 @@ pub data Closed {
   earlier_calls: List<PaidCall> = [],
 }
 
-// What's on record for a chaplain, in any order. It has every claim since the last closed month,
-// and none from before. Of that month's slips it has just the last days', which a later claim could
-// take. An older one might have been used the month before, and would look unclaimed.
+// What's on record for a chaplain, in any order. It has every claim since `last_closed`, and none
+// from before.
 pub data Records {
   shifts: List<Span> = [],
   slips: List<Slip> = [],
@@ -80,11 +90,19 @@ fn Statement.has_used(self, slip: Slip) -> Bool {
     or @unsupported_claims.any(refused => refused.slip?.called_at == some(slip.called_at))
 }
 
-spec fn Statement.names(self, called_at: Minute) -> Bool {
+pub spec fn Statement.names(self, called_at: Minute) -> Bool {
   (any call in @paid_calls { call.slip.called_at == called_at })
     or any refused in @unsupported_claims {
       refused.slip is some(slip) and slip.called_at == called_at
     }
+}
+
+// The times of the slips that its claims took.
+pub fn Statement.slip_times(self) -> List<Minute> {
+  claim every minute: Minute { result.has(minute) == @names(minute) }
+
+  @paid_calls.map(call => call.slip.called_at)
+    + @unsupported_claims.filter_map(refused => refused.slip?.called_at)
 }
 
 // Whether the switchboard logged this call, and no claim in the closed month took it.
@@ -284,15 +302,6 @@ spec fn Records.lead_into(self, month: Span) -> Bool {
   every entry in @claims { entry.arrived_at >= month.starts_at }
 }
 
-// Whether the month before this one closed without listing a call of its own as unclaimed. A claim
-// in this month may have had the slip then, and since been withdrawn or taken another.
-fn Records.passes_on(self, slip: Slip, month: Span) -> Bool {
-  @last_closed is some(closed)
-    and closed.ends_at == month.starts_at
-    and slip.called_at < closed.ends_at
-    and not closed.statement.unclaimed_calls.has(slip)
-}
-
 // Whether `later` starts no minimum if it came during `first`'s, and none that overlaps it.
 spec fn has_no_second_minimum(first: PaidCall, later: PaidCall) -> Bool {
   (if first.is_in_minimum(later.slip.called_at) { later.minimum_ends_at is none } else { true })
@@ -387,17 +396,17 @@ pub fn draw_up(
     }
   }
 
-  // The unclaimed calls are the slips that no claim took, of the month's own and those passed on.
+  // The unclaimed calls are the month's slips that no claim took.
   claim every slip in statement.unclaimed_calls {
     records.offers(slip)
-      and (month.has(slip.called_at) or records.passes_on(slip, month))
+      and month.has(slip.called_at)
       and (every call in calls { call.slip != slip })
   }
 
   claim if records.lead_into(month) {
     every slip in records.slips {
       if records.offers(slip)
-          and (month.has(slip.called_at) or records.passes_on(slip, month))
+          and month.has(slip.called_at)
           and not statement.unclaimed_calls.has(slip) {
         statement.names(slip.called_at) or any entry in records.claims {
           entry.arrived_at >= month.ends_at and is_near(slip, entry)
@@ -457,9 +466,7 @@ pub fn draw_up(
       pay: pay.price(time, miles, terms_at(history, month.starts_at)),
       paid_calls,
       unsupported_claims,
-      unclaimed_calls: matches.unclaimed_calls.filter(
-        slip => month.has(slip.called_at) or records.passes_on(slip, month)
-      ),
+      unclaimed_calls: matches.unclaimed_calls.filter(slip => month.has(slip.called_at)),
     },
     unsupported_next_month: matches.unsupported_later.filter(
       refused => refused.was_called_before(month.ends_at)
@@ -529,43 +536,5 @@ pub fn months_join_up(
           earlier.slip.called_at != later.slip.called_at and has_no_second_minimum(earlier, later)
         }
       }
-  )
-}
-
-// Whether the statement shows this call: with a claim, or as unclaimed.
-spec fn Statement.shows(self, slip: Slip) -> Bool {
-  @names(slip.called_at) or @unclaimed_calls.has(slip)
-}
-
-// Closing a month hides no call from the coordinator, whatever becomes of the claims afterward.
-// Nothing calls this either.
-pub fn no_call_is_lost(
-  slip: Slip,
-  month: Span,
-  history: [DatedTerms],
-  records: Records,
-  next_month: Span,
-  next_history: [DatedTerms],
-  later_records: Records,
-) -> ProofOnly<Bool> {
-  proved require month.ends_at == next_month.starts_at
-  proved require records.lead_into(month) and later_records.lead_into(next_month)
-  proved require month.has(slip.called_at)
-  proved require records.offers(slip) and later_records.slips.has(slip)
-
-  // A claim spans at most 48 hours, so none is for a call from two months before.
-  proved require every entry in later_records.claims {
-    entry.arrived_at < next_month.ends_at or not is_near(slip, entry)
-  }
-
-  claim result
-
-  first = draw_up(slip.chaplain_id, month, history, records).statement
-  closed = Closed { ends_at: month.ends_at, statement: copy first }
-  next_records = Records { ..copy later_records, last_closed: closed }
-  second = draw_up(slip.chaplain_id, next_month, next_history, next_records).statement
-  proof_only(
-    (first.shows(slip) or second.shows(slip))
-      and not (first.unclaimed_calls.has(slip) and second.unclaimed_calls.has(slip))
   )
 }

@@ -95,7 +95,7 @@ test "statements agree with the model, whether or not the month before is closed
   shifts: List<(Step, Step)>,
 ) {
   (is_crowded, is_always_on_call) = (each(false, true), each(false, true))
-  var books = Books { turn: 300 }
+  var books = Books { bounds: [0, 300, 600] }
   books.shifts = shifts.map(((from, to)) => (300 + 5 * from, 300 + 5 * to))
   if is_always_on_call { books.shifts.push((-20, 620)) }
   for drawn in events {
@@ -119,8 +119,8 @@ test "statements agree with the model, whether or not the month before is closed
 
   (first, second) = both_months(records)
   expect second == draw_up(1, second_month, history(), records).statement
-  expect model.summary_of(first) == books.summary(0, 300)
-  expect model.summary_of(second) == books.summary(300, 600)
+  expect model.summary_of(first) == books.summary(0)
+  expect model.summary_of(second) == books.summary(1)
   warned = draw_up(1, first_month, history(), records).unsupported_next_month
   expect warned.map(refused => refused.entry.id) == books.unsupported_next_month()
 }
