@@ -144,7 +144,7 @@ pub type Slips {}
 
 Slips is tables.Shared {
   name = "slip"
-  fixed = ["chaplain_id", "called_at"]
+  fixed = ["chaplain_id", "called_at", "came_after"]
 }
 
 // A chaplain sees the calls that were made to them, and the other roles see every call.
@@ -159,7 +159,7 @@ pub type Claims {}
 
 Claims is tables.Shared {
   name = "claim"
-  fixed = ["chaplain_id", "called_at", "arrived_at", "left_at", "miles"]
+  fixed = ["chaplain_id", "called_at", "arrived_at", "left_at", "miles", "came_after"]
 }
 
 pub fn claims_of(user: SignedIn<Text>) -> Editable<Claims> {

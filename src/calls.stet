@@ -10,8 +10,9 @@ import server/row
 import server/verbs { Verbs }
 import ./access { Chaplain, Switchboard }
 import ./accounts
+import ./late
 import ./matching { Claim, Miles, Slip }
-import ./minutes { Minute }
+import ./minutes { Minute, Span }
 
 pub fn add_routes(edit router: http.Router<Text>) {
   router.read("GET /slips", list_slips)
@@ -48,9 +49,11 @@ fn list_slips(user: SignedIn<Text>, filter: Filter, paging: owned.Wanted<200>) -
 fn add_slip(desk: Switchboard, edit tx: Tx, new: NewSlip) -> Created<Slip> {
   check_is_past(new.called_at)
   accounts.check_is_chaplain(edit tx, new.chaplain_id)
+  correctable = late.check_in_time(edit tx, new.called_at)
   added = tx.execute_one<Slip>("""
-    insert into {access.slips_to_edit(desk)} (chaplain_id, called_at)
-    values ({new.chaplain_id}, {new.called_at}) on conflict do nothing returning *
+    insert into {access.slips_to_edit(desk)} (chaplain_id, called_at, came_after)
+    values ({new.chaplain_id}, {new.called_at}, {correctable?.ends_at})
+    on conflict do nothing returning *
     """)
   Created(added else fail error.conflict("That call is logged already.", code: "already_logged"))
 }
@@ -81,25 +84,31 @@ fn add_claim(chaplain: Chaplain, edit tx: Tx, new: NewClaim) -> Created<Claim> {
   check_is_past(new.left_at)
 
   chaplain_id = access.id_of(chaplain.user)
-  check_quota(edit tx, chaplain)
+  correctable = late.check_in_time(edit tx, new.arrived_at)
+  check_quota(edit tx, chaplain, correctable)
   added = tx.execute_one<Claim>("""
     insert into {access.claims_of(chaplain.user)}
-      (chaplain_id, called_at, arrived_at, left_at, miles)
-    values ({chaplain_id}, {new.called_at}, {new.arrived_at}, {new.left_at}, {new.miles})
+      (chaplain_id, called_at, arrived_at, left_at, miles, came_after)
+    values ({chaplain_id}, {new.called_at}, {new.arrived_at}, {new.left_at}, {new.miles},
+      {correctable?.ends_at})
     on conflict do nothing returning *
     """)
   Created(added else fail error.conflict("That call is claimed already.", code: "already_claimed"))
 }
 
-// Each report matches all of a chaplain's open claims, so this bounds what one chaplain can cost.
+// Each report matches all of a chaplain's claims in open and correctable months, so this bounds
+// what one chaplain can cost. A late claim counts as open until the next close.
 const max_open_claims = 5_000
 
-fn check_quota(edit tx: Tx, chaplain: Chaplain) {
-  open_claims = row.required(tx.one<Int>("""
-    select count(*) from {access.claims_of(chaplain.user)}
-    where arrived_at >= (select coalesce(max(ends_at), '-infinity') from {access.closed_months()})
-    """))
-  if open_claims >= max_open_claims {
+fn check_quota(edit tx: Tx, chaplain: Chaplain, correctable: Span?) {
+  var open_claims = access.claims_of(chaplain.user).read_only()
+  if correctable is some(Span { starts_at, ends_at }) {
+    open_claims = open_claims.where(
+      "arrived_at >= {starts_at} and greatest(arrived_at, came_after) >= {ends_at}"
+    )
+  }
+
+  if row.required(tx.one<Int>("select count(*) from {open_claims}")) >= max_open_claims {
     fail error.conflict(
       "Too many claims are waiting for a month to close.",
       code: "too_many_claims",
@@ -108,5 +117,8 @@ fn check_quota(edit tx: Tx, chaplain: Chaplain) {
 }
 
 fn withdraw_claim(user: SignedIn<Text>, edit tx: Tx, id: Int) {
-  tx.must_change("delete from {access.claims_of(user)} where id = {id}")
+  claims = access.claims_of(user)
+  entry = error.found(tx.find<Claim>(claims, id))
+  _ = late.check_in_time(edit tx, entry.arrived_at)
+  tx.delete(claims, entry)
 }

@@ -342,5 +342,51 @@ pub Migrations is db.Schema {
       "add_corrections",
       "alter table closed_statement add column corrections jsonb not null default '\{}'",
     ),
+    // Where the last closed month ended when a record came. It's late if it's from before that.
+    db.step(
+      "add_came_after",
+      """
+        alter table slip add column came_after timestamptz;
+        alter table claim add column came_after timestamptz
+        """,
+    ),
+    // The last three closed months can be corrected. Nothing from before the first of all can be.
+    db_rules.drop("new_claim_in_open_month"),
+    db_rules.on_insert(
+      "new_claim_is_in_time",
+      "claim",
+      """
+        (select count(*) from closed_month where ends_at > new.arrived_at) <= 3
+        and coalesce(new.arrived_at
+          >= (select min((overview->'period'->>'starts_at')::timestamptz) from closed_month), true)
+        """,
+      message: month_is_closed,
+    ),
+    db_rules.drop("closed_claim_is_kept"),
+    db_rules.on_delete(
+      "settled_claim_is_kept",
+      "claim",
+      "(select count(*) from closed_month where ends_at > old.arrived_at) <= 3",
+      message: month_is_closed,
+    ),
+    db_rules.drop("new_slip_in_open_month"),
+    db_rules.on_insert(
+      "new_slip_is_in_time",
+      "slip",
+      """
+        (select count(*) from closed_month where ends_at > new.called_at) <= 3
+        and coalesce(new.called_at
+          >= (select min((overview->'period'->>'starts_at')::timestamptz) from closed_month), true)
+        """,
+      message: month_is_closed,
+    ),
+    // A slip is kept once its month has closed or, if it came late, once another has.
+    db_rules.drop("closed_slip_is_kept"),
+    db_rules.on_delete(
+      "slip_is_kept_after_a_close",
+      "slip",
+      "not exists (select 1 from closed_month where ends_at > greatest(old.called_at, old.came_after))",
+      message: month_is_closed,
+    ),
   ]
 }

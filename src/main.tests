@@ -876,20 +876,17 @@ test "no minute is lost or paid twice if the office's time zone is changed" {
   })
 }
 
-test "nothing in a closed month can be added, changed or removed" {
+test "a closed month's shifts, swaps and terms are frozen, and its slips are kept" {
   with_server(() => {
     team = Office()
     (ann, bo) = (team.ann, team.bo)
     shift = team.add_shift(ann, "01-30 17:00", "01-31 09:00")
     slip = team.desk.ring(ann, "01-30 23:00").int_at("id")
-    id = ann.submit("01-30 23:00", "01-30 23:20", "01-30 23:50").int_at("id")
+    _ = ann.submit("01-30 23:00", "01-30 23:20", "01-30 23:50")
     swap = propose(ann.client, shift, bo).int_at("id")
     expect close("2027-01").status() == 200
 
     for reply in [
-      ann.submit("01-31 23:50", "01-31 23:59", "02-01 00:30"),
-      ann.client.delete("/claims/{id}"),
-      team.desk.ring(ann, "01-31 23:59"),
       team.desk.client.delete("/slips/{slip}"),
       post_shift(team.rota, bo, "01-31 23:59", "02-01 09:00"),
       admin().delete("/shifts/{shift}"),
@@ -1126,7 +1123,7 @@ test "the rest of a shift that began in a closed month can be split off and swap
   })
 }
 
-test "a claim or an acceptance that races the close is either counted or refused" {
+test "what races the close is counted, or else a claim is late and an acceptance is refused" {
   with_server(() => {
     set_clock(february_can_close)
     team = Office()
@@ -1148,8 +1145,10 @@ test "a claim or an acceptance that races the close is either counted or refused
     })
 
     (closed, claimed, accepted) = (statuses[0], statuses[1], statuses[2])
-    expect closed == 200 and claimed is 201 | 409 and accepted is 200 | 409
-    expect ann.paid_minutes("2027-02").1 == if claimed == 201 { 120 } else { 0 }
+    expect closed == 200 and claimed == 201 and accepted is 200 | 409
+    was_in_time = ann.paid_minutes("2027-02").1 == 120
+    expect was_in_time or ann.paid_minutes("2027-02").1 == 0
+    expect ann.due("2027-03") == if was_in_time { "0.00" } else { "58.50" }
     expect bo.paid_minutes("2027-02").0 == if accepted == 200 { 60 } else { 0 }
   })
 }
@@ -1209,6 +1208,159 @@ test "the server pays what the model does, before and after a month closes" (
 ) {
   set_time_limit(5m)
   with_server(() => replay.expect_agreement(before, after))
+}
+
+// ## Late records
+
+// Ann holds one night, which alone earns 48.00. Callout rises to 40 an hour in February, and the
+// clock is late enough for any month up to May to close.
+fn january_night(starts: Str = "01-05 17:00", ends: Str = "01-06 09:00") -> Office {
+  set_clock("06-03 00:00")
+  team = Office()
+  expect admin().put("/terms/2027-02", usual_terms.replace("30.00", "40.00")).status() == 204
+  _ = team.add_shift(team.ann, starts, ends)
+  team
+}
+
+fn usual_claim(ann: Person, miles: Int = 12) -> scenarios.Reply {
+  ann.submit("01-05 23:00", "01-05 23:30", "01-06 00:10", miles)
+}
+
+fn close_all(months: [Str]) {
+  for month in months { expect close(month).status() == 200 }
+}
+
+test "a late claim is paid as arrears, and so is a correction to it" {
+  with_server(() => {
+    Office { ann, bo, desk, .. } = january_night()
+    _ = desk.ring(ann, "01-05 23:00")
+    (january, statement) = (close("2027-01"), ann.statement("2027-01"))
+    expect january.json_at("total") == "48.00" and january.int_at("unclaimed_calls.size") == 1
+    late = usual_claim(ann)
+    expect late.status() == 201
+
+    expect ann.arrears("2027-02") == ["2027-01: -120 120 12.0 -6.00 60.00 5.40 59.40"]
+    expect (ann.total("2027-02"), ann.due("2027-02")) == ("0.00", "59.40")
+    february = ann.statement("2027-02")
+    expect february.int_at("arrears.0.paid_calls.size") == 1
+      and february.json_at("arrears.0.paid_calls.0.claim") == late.body
+    expect ann.arrears("2027-03").is_empty() and bo.arrears("2027-02").is_empty()
+    for report in [admin().get("/months/2027-02"), close("2027-02")] {
+      for figure in ["total", "payments.0.arrears_total", "payments.0.due"] {
+        expect report.json_at(figure) == "59.40"
+      }
+    }
+
+    expect ann.arrears("2027-03").is_empty()
+    expect ann.client.delete("/claims/{late.int_at("id")}").status() == 204
+    expect usual_claim(ann, miles: 20).status() == 201
+    expect ann.arrears("2027-03") == ["2027-01: 0 0 8.0 0.00 0.00 3.60 3.60"]
+    expect ann.statement("2027-02").body == february.body
+    expect admin().get("/months/2027-02").json_at("total") == "59.40"
+    expect admin().get("/months/2027-01").body == january.body
+    expect ann.statement("2027-01").body == statement.body
+  })
+}
+
+test "a late slip supports a claim, and can be deleted until the next close" {
+  with_server(() => {
+    Office { ann, desk, .. } = january_night()
+    _ = usual_claim(ann)
+    expect close("2027-01").json_at("total") == "48.00"
+    mistake = desk.ring(ann, "01-05 23:00").int_at("id")
+    expect ann.due("2027-02") == "59.40"
+
+    expect desk.client.delete("/slips/{mistake}").status() == 204
+    expect ann.arrears("2027-02").is_empty()
+    expect ann.statement("2027-02").json_at("unsupported_claims") == "[]"
+
+    slip = desk.ring(ann, "01-05 23:00").int_at("id")
+    expect close("2027-02").json_at("total") == "59.40"
+    expect desk.client.delete("/slips/{slip}").status() == 409
+  })
+}
+
+test "a claim or a slip from before the last three closed months is too late" {
+  with_server(() => {
+    team = january_night()
+    Office { ann, bo, desk, rota } = team
+    _ = desk.ring(ann, "01-05 23:00")
+    close_all(["2027-01", "2027-02", "2027-03"])
+    id = usual_claim(ann).int_at("id")
+    expect close("2027-04").json_at("payments.0.due") == "59.40"
+
+    for reply in [
+      ann.client.delete("/claims/{id}"),
+      admin().delete("/claims/{id}"),
+      usual_claim(ann),
+      ann.submit("01-31 12:00", "01-31 12:00", "01-31 13:00"),
+      ann.submit("01-31 23:59", "01-31 23:59", "02-01 01:00"),
+      desk.ring(ann, "01-31 12:00"),
+      desk.ring(ann, "01-31 23:59"),
+    ] {
+      expect reply.status() == 409 and reply.text_at("code") == "too_late"
+    }
+
+    expect bo.client.delete("/claims/{id}").status() == 404
+    expect desk.ring(ann, "02-01 00:00").status() == 201
+    expect bo.submit("01-31 23:00", "02-01 00:00", "02-01 01:00").status() == 201
+    expect post_shift(rota, ann, "02-01 00:00", "02-01 09:00").status() == 409
+    expect ann.arrears("2027-05").is_empty()
+  })
+}
+
+test "a claim or a slip from before the first month that closed is too late" {
+  test_db.run(main, database.Migrations.steps, settings: ["TIME_ZONE=America/New_York"], () => {
+    Office { ann, desk, .. } = Office()
+    close_all(["2027-01"])
+    expect desk.ring(ann, "01-01 04:59").text_at("code") == "too_late"
+    expect ann.submit("01-01 04:59", "01-01 04:59", "01-01 06:00").text_at("code") == "too_late"
+    expect desk.ring(ann, "01-01 05:00").status() == 201
+  })
+}
+
+test "the database itself refuses a claim or a slip that's too late" {
+  with_server(() => {
+    ann = january_night().ann
+    _ = usual_claim(ann)
+    (months, first_day) = each<(List<Str>, Str)>(
+      (["2027-01"], "01-01"),
+      (["2027-01", "2027-02", "2027-03", "2027-04"], "02-01"),
+    )
+    close_all(months)
+    for (time, is_too_late) in [(midnight(first_day) - 1m, true), (midnight(first_day), false)] {
+      expect is_refused("insert into slip (chaplain_id, called_at) values ({ann.id}, {time})")
+        == is_too_late
+      expect is_refused("""
+        insert into claim (chaplain_id, called_at, arrived_at, left_at, miles)
+        values ({ann.id}, {time}, {time}, {time + 1h}, 0)
+        """)
+        == is_too_late
+    }
+
+    expect is_refused("delete from claim") == (months.size > 3)
+  })
+}
+
+test "a late claim counts toward the 5,000 until the next close" {
+  with_server(() => {
+    ann = january_night().ann
+    _ = ann.submit("01-20 23:00", "01-20 23:20", "01-20 23:50")
+    close_all(["2027-01"])
+    expect not is_refused("""
+      insert into claim (chaplain_id, called_at, arrived_at, left_at, miles)
+      select {ann.id}, at, at, at + interval '1 minute', 0
+      from generate_series(1, 4999) n, lateral (select '2027-03-01Z'::timestamptz + n * interval '1 minute' as at) call
+      """)
+    expect usual_claim(ann).status() == 201
+    for day in ["01-10", "02-10"] {
+      expect ann.submit("{day} 23:00", "{day} 23:20", "{day} 23:50").text_at("code")
+        == "too_many_claims"
+    }
+
+    close_all(["2027-02"])
+    expect ann.submit("01-10 23:00", "01-10 23:20", "01-10 23:50").status() == 201
+  })
 }
 
 // ## Who can reach what

@@ -134,7 +134,7 @@ fn close(coordinator: Coordinator, edit tx: Tx, month: Month) -> Report {
   (user, now) = (http.caller_of_staff(coordinator), Clock.now())
   open = reports.open_month(edit tx, month)
 
-  // A chaplain claims after leaving, and can't once the month of their arrival has closed.
+  // A chaplain claims after leaving, which has to be possible before the month of arrival closes.
   all_have_left = (open.span.ends_at + calls.longest_claim).moment()
   if now < all_have_left {
     fail error.conflict("That month can't be closed until {all_have_left}.", code: "not_over")

@@ -21,20 +21,31 @@ pub type Change =
 pub data Action { who: Who, call: Event, change: Change? }
 pub type Actions = List<Action> where 3 <= it.size <= 10
 
-// Sends requests to the server, and keeps each chaplain's books in step with them.
-type Replay { team: Office, people: List<Person>, books: List<Books> }
+// Sends requests to the server, and keeps each chaplain's books in step with them. `late_slips` has
+// the chaplain and the time of each that has come late since the last close.
+type Replay {
+  team: Office,
+  people: List<Person>,
+  books: List<Books>,
+  late_slips: List<(Int, Int)> = [],
+}
 
 fn minute_at(day: Str) -> Int { Int(minutes.minute_of(midnight(day))) }
 fn stamp(minute: Int) -> Text { time.format(Minute(minute).moment()) }
 
 fn Replay.is_open(self, minute: Int) -> Bool { minute >= @books[0].bounds[@books[0].closed.size] }
 
+fn Replay.is_in_time(self, minute: Int) -> Bool {
+  minute >= @books[0].bounds[@books[0].first_correctable()]
+}
+
 fn Replay.ring(edit self, who: Int, minute: Int) {
   body = json.object().put("chaplain_id", @people[who].id).put("called_at", stamp(minute))
-  is_valid = @is_open(minute) and not @books[who].slips.has(minute)
+  is_valid = @is_in_time(minute) and not @books[who].slips.has(minute)
   expect @team.desk.client.post("/slips", body.finish()).status()
     == if is_valid { 201 } else { 409 }
   if is_valid { @books[who].slips.push(minute) }
+  if is_valid and not @is_open(minute) { @late_slips.push((who, minute)) }
 }
 
 fn Replay.submit(edit self, who: Int, entry: model.Entry) {
@@ -45,7 +56,7 @@ fn Replay.submit(edit self, who: Int, entry: model.Entry) {
     .put("miles", entry.miles)
   reply = @people[who].client.post("/claims", body.finish())
   is_valid =
-    @is_open(entry.arrived) and @books[who].entries.all(other => other.called != entry.called)
+    @is_in_time(entry.arrived) and @books[who].entries.all(other => other.called != entry.called)
   expect reply.status() == if is_valid { 201 } else { 409 }
   if is_valid {
     @books[who].entries.push(model.Entry { ..entry, id: reply.int_at("id") })
@@ -85,7 +96,7 @@ fn Replay.withdraw_claim(edit self, who: Int, pick: Int) {
   if @books[who].entries.is_empty() { return }
   entry = @books[who].entries[pick % @books[who].entries.size]
   status = @people[who].client.delete("/claims/{entry.id}").status()
-  expect status == if @is_open(entry.arrived) { 204 } else { 409 }
+  expect status == if @is_in_time(entry.arrived) { 204 } else { 409 }
   if status == 204 { @books[who].entries.retain(other => other != entry) }
 }
 
@@ -95,7 +106,8 @@ fn Replay.delete_slip(edit self, who: Int, pick: Int) {
   id = @people[who].client.get("/slips?from={stamp(minute)}").int_at("items.0.id")
   is_paid = @books[who].closed.any(month => month.own.paid.any(call => call.slip == minute))
   status = @team.desk.client.delete("/slips/{id}").status()
-  expect status == if @is_open(minute) and not is_paid { 204 } else { 409 }
+  can_delete = @late_slips.has((who, minute)) or (@is_open(minute) and not is_paid)
+  expect status == if can_delete { 204 } else { 409 }
   if status == 204 { @books[who].slips.retain(other => other != minute) }
 }
 
