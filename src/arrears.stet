@@ -2,6 +2,7 @@
 // what has changed into the first open month. The closed months themselves never change.
 import json { Json }
 import ./calls
+import ./late
 import ./matching { Slip }
 import ./minutes { Minute, Month, Span }
 import ./pay { Money, Pay, Terms }
@@ -151,6 +152,11 @@ fn newly_unclaimed(months: [Correctable], slips: [Slip], takers: [Statement]) ->
 
 // `reworked` has each correctable month as it now stands, oldest first.
 pub data Outcome { payslip: Payslip, reworked: List<Closed> }
+
+// The statement of the month, if any, that can't be corrected once this one has closed.
+pub fn Outcome.settled(self) -> Statement? {
+  if @reworked.size == late.correctable_count { @reworked[0].statement } else { none }
+}
 
 // `months` are oldest first. `records` begin with the first of them, and their `last_closed` is the
 // month before that. `open_since` is where the last ends, or where records begin if there's none.

@@ -388,5 +388,8 @@ pub Migrations is db.Schema {
       "not exists (select 1 from closed_month where ends_at > greatest(old.called_at, old.came_after))",
       message: month_is_closed,
     ),
+    // A close ends the corrections to the third month before, and keeps that month's statement as
+    // it was last reworked. Arrears can't stand in for it, since they lack its unsupported claims.
+    db.step("add_settled", "alter table closed_statement add column settled jsonb"),
   ]
 }

@@ -793,6 +793,28 @@ test "a journey that outlasts whole months is paid its miles once, however many 
   })
 }
 
+// This journey lasts until 2 June. Its first miles come late, so only arrears have them.
+test "a journey's late miles still count once their month is long past correcting" {
+  with_server(() => {
+    set_clock("06-03 00:00")
+    team = Office()
+    ann = team.ann
+    _ = team.add_shift(ann, "01-31 00:00", "06-03 00:00")
+    days = List.filled_by(62, i => zone.format("%m-%d %H:%M", moment("01-31 12:00") + 48h * i))
+    for i in 0..61 {
+      _ = team.call_out(ann, days[i], days[i], days[i + 1], miles: 0)
+    }
+
+    _ = team.call_out(ann, "06-02 12:00", "06-02 12:00", "06-02 13:00", miles: 12)
+    close_all(["2027-01"])
+    _ = team.call_out(ann, "01-31 13:00", "01-31 13:00", "01-31 14:00", miles: 5)
+    for month in ["2027-02", "2027-03", "2027-04", "2027-05"] {
+      close_all([month])
+      expect ann.paid_miles("2027-06") == ["7.0"]
+    }
+  })
+}
+
 test "a call from a closed month supports a claim that arrived in the next" {
   with_server(() => {
     team = Office()
@@ -1031,25 +1053,26 @@ fn old_month(month: Int) -> Sql {
 }
 
 // Upgrades a database in which an earlier release closed January with that statement. The scene is
-// given Ann, who is on call from 17:00 on the 31st until 09:00.
-fn with_old_january(scene: fn(Person)) {
+// given Ann, who is on call from 17:00 on the 31st until 09:00. `later` adds to the database.
+fn with_old_january(later: [Sql] = [], scene: fn(Person)) {
+  january: List<Sql> = [
+    "insert into account (name, role) values ('ann', 'chaplain')",
+    "insert into rota (name) values ('Any faith')",
+    "insert into terms values ('2027-01', 3, 30, 0.45, 120)",
+    "insert into shift values (1, 1, 2, '2027-01-31 17:00Z', '2027-02-01 09:00Z')",
+    "insert into slip values (1, 2, '2027-01-31 22:00Z'), (2, 2, '2027-01-31 22:20Z')",
+    """
+      insert into claim values
+        (1, 2, '2027-01-31 22:00Z', '2027-01-31 22:30Z', '2027-01-31 23:00Z', 0),
+        (2, 2, '2027-01-31 22:20Z', '2027-01-31 23:00Z', '2027-02-01 00:30Z', 12)
+      """,
+    old_month(1),
+    "insert into closed_statement values ('2027-01', 2, {old_statement}::jsonb)",
+  ]
   test_db.run(
     main,
     database.Migrations.steps[..steps_in_first_release],
-    inserts: [
-      "insert into account (name, role) values ('ann', 'chaplain')",
-      "insert into rota (name) values ('Any faith')",
-      "insert into terms values ('2027-01', 3, 30, 0.45, 120)",
-      "insert into shift values (1, 1, 2, '2027-01-31 17:00Z', '2027-02-01 09:00Z')",
-      "insert into slip values (1, 2, '2027-01-31 22:00Z'), (2, 2, '2027-01-31 22:20Z')",
-      """
-        insert into claim values
-          (1, 2, '2027-01-31 22:00Z', '2027-01-31 22:30Z', '2027-01-31 23:00Z', 0),
-          (2, 2, '2027-01-31 22:20Z', '2027-01-31 23:00Z', '2027-02-01 00:30Z', 12)
-        """,
-      old_month(1),
-      "insert into closed_statement values ('2027-01', 2, {old_statement}::jsonb)",
-    ],
+    inserts: january + later,
     () => scene(office.sign_in("ann", 2)),
   )
 }
@@ -1073,6 +1096,18 @@ test "a journey that an earlier release paid short is made up by arrears" {
     _ = ann.submit("02-01 00:10", "02-01 00:30", "02-01 01:00", miles)
     expect ann.paid_miles("2027-02") == [paid] and ann.paid_miles("2027-01") == ["0.0", "0.0"]
     expect ann.arrears("2027-02") == ["2027-01: 0 0 12.0 0.00 0.00 5.40 5.40"]
+  })
+}
+
+test "a short journey that's too old to correct counts only the miles that it was paid" {
+  with_old_january([old_month(2), old_month(3), old_month(4)], ann => {
+    set_clock("05-10 00:00")
+    (miles, paid) = each((12, "12.0"), (5, "5.0"))
+    _ = add_person("desk", "switchboard").ring(ann, "02-01 00:10")
+    _ = ann.submit("02-01 00:10", "02-01 00:30", "02-01 01:00", miles)
+    may = ann.statement("2027-05")
+    expect may.int_at("arrears.size") == 1 and may.text_at("arrears.0.month") == "2027-02"
+    expect may.json_at("arrears.0.pay.miles") == paid
   })
 }
 
@@ -1306,6 +1341,36 @@ test "a claim or a slip from before the last three closed months is too late" {
     expect bo.submit("01-31 23:00", "02-01 00:00", "02-01 01:00").status() == 201
     expect post_shift(rota, ann, "02-01 00:00", "02-01 09:00").status() == 409
     expect ann.arrears("2027-05").is_empty()
+  })
+}
+
+test "a month that's too old to correct stands with its arrears, and the next follows on" {
+  with_server(() => {
+    team = january_night("01-31 17:00", "02-01 09:00")
+    ann = team.ann
+    close_all(["2027-01", "2027-02"])
+    first = team.call_out(ann, "01-31 23:00", "01-31 23:30", "02-01 00:10", miles: 12)
+    close_all(["2027-03", "2027-04"])
+    expect ann.arrears("2027-05").is_empty()
+
+    _ = team.call_out(ann, "02-01 00:05", "02-01 00:10", "02-01 00:30", miles: 14)
+    expect ann.arrears("2027-05") == ["2027-02: 0 0 2.0 0.00 0.00 0.90 0.90"]
+    expect ann.statement("2027-05").int_at("arrears.0.paid_calls.0.visit_id") == first
+  })
+}
+
+// No arrears show this claim, since it's off duty. If it let go of its slip, the next claim would
+// take that, and lose the slip that it was paid for.
+test "a late claim that's unsupported keeps its slip when its month gets too old to correct" {
+  with_server(() => {
+    Office { ann, desk, .. } = january_night("02-01 00:10", "02-01 09:00")
+    for time in ["02-01 00:05", "02-01 00:15"] { _ = desk.ring(ann, time) }
+    close_all(["2027-01"])
+    _ = ann.submit("01-31 23:55", "01-31 23:58", "02-01 00:05")
+    _ = ann.submit("02-01 00:06", "02-01 00:30", "02-01 01:00")
+    close_all(["2027-02", "2027-03", "2027-04"])
+    expect ann.paid_minutes("2027-02").1 == 120 and ann.arrears("2027-05").is_empty()
+    expect ann.statement("2027-05").json_at("unclaimed_calls") == "[]"
   })
 }
 

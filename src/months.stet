@@ -107,7 +107,8 @@ fn show_report(coordinator: Coordinator, edit tx: Tx, month: Month) -> Report {
   }
 
   (open, ids) = (reports.open_month(edit tx, month), chaplain_ids(edit tx, user))
-  Report(open_overview(edit tx, month, open), reports.draw_up_payslips(edit tx, user, open, ids))
+  payslips = reports.work_out(edit tx, user, open, ids).map(outcome => outcome.payslip)
+  Report(open_overview(edit tx, month, open), payslips)
 }
 
 fn show_statement(
@@ -123,7 +124,7 @@ fn show_statement(
 
   if not chaplain_ids(edit tx, user).has(chaplain_id) { fail error.not_found() }
   open = reports.open_month(edit tx, month)
-  FullStatement(error.found(reports.draw_up_payslips(edit tx, user, open, [chaplain_id]).first()))
+  FullStatement(error.found(reports.work_out(edit tx, user, open, [chaplain_id]).first()).payslip)
 }
 
 fn close(coordinator: Coordinator, edit tx: Tx, month: Month) -> Report {
@@ -149,25 +150,27 @@ fn close(coordinator: Coordinator, edit tx: Tx, month: Month) -> Report {
   }
 
   overview = Overview { ..open_overview(edit tx, month, open), closed_at: now }
-  payslips = reports.draw_up_payslips(edit tx, user, open, chaplain_ids(edit tx, user))
+  outcomes = reports.work_out(edit tx, user, open, chaplain_ids(edit tx, user))
   tx.execute("""
     insert into {access.closed_months_to_edit(coordinator)}
       (month, ends_at, closed_by, overview, statement_count)
     values
-      ({month}, {open.span.ends_at}, {access.id_of(user)}, {json.AsText(overview)}, {payslips.size})
+      ({month}, {open.span.ends_at}, {access.id_of(user)}, {json.AsText(overview)}, {outcomes.size})
     """)
-  for Payslip { statement, unsupported_next_month, corrections } in payslips {
+  for outcome in outcomes {
+    Payslip { statement, unsupported_next_month, corrections } = outcome.payslip
+    settled = outcome.settled().map(last => json.AsText(last))
     tx.execute("""
       insert into {access.closed_statements_to_edit(coordinator)}
-        (month, chaplain_id, statement, unsupported_next_month, corrections)
+        (month, chaplain_id, statement, unsupported_next_month, corrections, settled)
       values
         ({month}, {statement.chaplain_id}, {json.AsText(statement)},
-          {json.AsText(unsupported_next_month)}, {json.AsText(corrections)})
+          {json.AsText(unsupported_next_month)}, {json.AsText(corrections)}, {settled})
       """)
   }
 
   swaps.lapse_before(edit tx, open.span.ends_at)
-  Report(overview, payslips)
+  Report(overview, outcomes.map(outcome => outcome.payslip))
 }
 
 // Months close in order, and nothing may be on record from before the first.

@@ -8,7 +8,7 @@ import zone { Zone }
 import server/db { Tx }
 import server/http { SignedIn }
 import ./access
-import ./arrears { Correctable, Corrections, Payslip }
+import ./arrears { Correctable, Corrections, Outcome, Payslip }
 import ./late { ClosedMonth }
 import ./matching { Claim, Slip }
 import ./minutes { Minute, Month, Span }
@@ -89,11 +89,32 @@ pub fn closed_payslips(
 ) -> List<Payslip> {
   var rows = access.closed_statements_of(user).where("month = {month}")
   if only is some(ids) { rows = rows.where("chaplain_id = any({ids})") }
-  tx.all<SavedReckoning>("select * from {rows} order by chaplain_id").map(saved => Payslip {
-    statement: saved.statement.value,
-    unsupported_next_month: saved.unsupported_next_month.value,
-    corrections: saved.corrections.value,
-  })
+  tx.all<SavedReckoning>(
+    "select statement, unsupported_next_month, corrections from {rows} order by chaplain_id"
+  )
+    .map(saved => Payslip {
+      statement: saved.statement.value,
+      unsupported_next_month: saved.unsupported_next_month.value,
+      corrections: saved.corrections.value,
+    })
+}
+
+// The statements of a month that's too old to correct, as they were last reworked. The third close
+// after it saved them, unless that was an earlier release's.
+fn settled_statements(
+  edit tx: Tx,
+  user: SignedIn<Text>,
+  month: Month,
+  ids: [Int],
+) -> List<Statement> {
+  settling = month.plus_months(late.correctable_count) else panic("that month has closed")
+  tx.all<json.AsText<Statement>>("""
+    select distinct on (chaplain_id) case when month = {month} then statement else settled end
+    from {access.closed_statements_of(user)}
+    where chaplain_id = any({ids}) and (month = {month} or month = {settling} and settled is not null)
+    order by chaplain_id, month desc
+    """)
+    .map(saved => saved.value)
 }
 
 // Overlapping claims can make one journey of a whole month, and its miles are still paid only once.
@@ -110,24 +131,20 @@ fn calls_leading_into(
   for closed in tx.all<LastClosed>(
     "select month, ends_at from {access.closed_months()} where month < {last.month} order by month desc"
   ) {
-    own = closed_payslips(edit tx, user, closed.month, [statement.chaplain_id]).first() else break
-    if not own.statement.was_on_site_until(closed.ends_at) { break }
-    paid = own.statement.paid_calls + paid
+    own = settled_statements(edit tx, user, closed.month, [statement.chaplain_id]).first()
+      else break
+    if not own.was_on_site_until(closed.ends_at) { break }
+    paid = own.paid_calls + paid
   }
 
   paid
 }
 
-// Returns a payslip for each of these chaplains, whose pay the user has to be allowed to see.
-pub fn draw_up_payslips(
-  edit tx: Tx,
-  user: SignedIn<Text>,
-  month: OpenMonth,
-  ids: [Int],
-) -> List<Payslip> {
+// Works the month out for each of these chaplains, whose pay the user has to be allowed to see.
+pub fn work_out(edit tx: Tx, user: SignedIn<Text>, month: OpenMonth, ids: [Int]) -> List<Outcome> {
   var records = Map.of(ids, id => (id, Records {}))
   if last_settled(edit tx) is some(last) {
-    for Payslip { statement, .. } in closed_payslips(edit tx, user, last.month, ids) {
+    for statement in settled_statements(edit tx, user, last.month, ids) {
       earlier_calls = calls_leading_into(edit tx, user, last, statement)
       records[statement.chaplain_id].last_closed = Closed {
         ends_at: last.ends_at,
@@ -171,7 +188,7 @@ pub fn draw_up_payslips(
       month.history,
       correctable[id],
       own,
-    ).payslip
+    )
   )
 }
 
