@@ -4,10 +4,12 @@ import tasks
 import zone
 import server/access_test { Customer }
 import server/db { Schema }
-import server/scenarios { anonymous, becomes_true, checkpoint, kill, start, wait }
+import server/scenarios { Reply, anonymous, becomes_true, checkpoint, kill, start, wait }
 import server/test_db
 import server/two_worlds
 import ./access { Role }
+import ./matching { Miles }
+import ./pay { Money }
 import ./replay
 import ./office {
   Office, Person, add_person, add_rota, admin, at, close, february_can_close, holders, midnight,
@@ -1091,7 +1093,7 @@ test "a month that an earlier release closed is as it was, with no arrears or wa
 
 test "a journey that an earlier release paid short is made up by arrears" {
   with_old_january(ann => {
-    (miles, paid) = each((20, "8.0"), (12, "0.0"), (5, "0.0"))
+    (miles, paid) = each<(Miles, Str)>((20, "8.0"), (12, "0.0"), (5, "0.0"))
     _ = add_person("desk", "switchboard").ring(ann, "02-01 00:10")
     _ = ann.submit("02-01 00:10", "02-01 00:30", "02-01 01:00", miles)
     expect ann.paid_miles("2027-02") == [paid] and ann.paid_miles("2027-01") == ["0.0", "0.0"]
@@ -1102,7 +1104,7 @@ test "a journey that an earlier release paid short is made up by arrears" {
 test "a short journey that's too old to correct counts only the miles that it was paid" {
   with_old_january([old_month(2), old_month(3), old_month(4)], ann => {
     set_clock("05-10 00:00")
-    (miles, paid) = each((12, "12.0"), (5, "5.0"))
+    (miles, paid) = each<(Miles, Str)>((12, "12.0"), (5, "5.0"))
     _ = add_person("desk", "switchboard").ring(ann, "02-01 00:10")
     _ = ann.submit("02-01 00:10", "02-01 00:30", "02-01 01:00", miles)
     may = ann.statement("2027-05")
@@ -1257,7 +1259,7 @@ fn january_night(starts: Str = "01-05 17:00", ends: Str = "01-06 09:00") -> Offi
   team
 }
 
-fn usual_claim(ann: Person, miles: Int = 12) -> scenarios.Reply {
+fn usual_claim(ann: Person, miles: Miles = 12) -> Reply {
   ann.submit("01-05 23:00", "01-05 23:30", "01-06 00:10", miles)
 }
 
@@ -1312,6 +1314,135 @@ test "a late slip supports a claim, and can be deleted until the next close" {
     slip = desk.ring(ann, "01-05 23:00").int_at("id")
     expect close("2027-02").json_at("total") == "59.40"
     expect desk.client.delete("/slips/{slip}").status() == 409
+  })
+}
+
+test "a late call takes over a paid visit's minimum, and the month is rounded as a whole" {
+  with_server(() => {
+    team = january_night()
+    ann = team.ann
+    _ = team.call_out(ann, "01-05 22:50", "01-05 23:00", "01-05 23:20", miles: 12.5)
+    expect close("2027-01").json_at("total") == "107.63"
+    late = team.call_out(ann, "01-05 21:30", "01-05 22:00", "01-05 22:30", miles: 12.5)
+    expect ann.arrears("2027-02") == ["2027-01: 0 0 12.5 0.00 0.00 5.62 5.62"]
+
+    february = ann.statement("2027-02")
+    expect february.int_at("arrears.0.paid_calls.size") == 2
+    for i in 0..2 {
+      expect february.int_at("arrears.0.paid_calls.{i}.visit_id") == late
+    }
+
+    expect february.text_at("arrears.0.paid_calls.0.minimum_ends_at") == at("01-06 00:00")
+    expect february.json_at("arrears.0.paid_calls.1.minimum_ends_at") == "null"
+  })
+}
+
+test "mistyped miles are taken back, and a negative due isn't carried forward" {
+  with_server(() => {
+    Office { ann, desk, .. } = january_night()
+    slip = desk.ring(ann, "01-05 23:00")
+    mistyped = usual_claim(ann, miles: 1200).int_at("id")
+    expect close("2027-01").json_at("total") == "642.00"
+    expect admin().delete("/claims/{mistyped}").status() == 204
+    expect ann.due("2027-02") == "-594.00"
+    expect to_chase(ann, "2027-02", "unclaimed_calls") == "[{slip.body}]"
+
+    expect usual_claim(ann).status() == 201
+    expect ann.due("2027-02") == "-534.60" and to_chase(ann, "2027-02", "unclaimed_calls") == "[]"
+    expect close("2027-02").json_at("total") == "-534.60" and ann.due("2027-03") == "0.00"
+  })
+}
+
+test "a late visit that runs into the next month is paid there, or in that month's arrears" {
+  with_server(() => {
+    Office { ann, desk, .. } = january_night("01-31 17:00", "02-01 09:00")
+    _ = desk.ring(ann, "01-31 23:00")
+    expect close("2027-01").json_at("total") == "21.00"
+    has_closed = each(false, true)
+    if has_closed { expect close("2027-02").json_at("total") == "27.00" }
+    _ = ann.submit("01-31 23:00", "01-31 23:30", "02-01 00:10", miles: 12)
+
+    january: Text = "2027-01: -30 30 12.0 -1.50 15.00 5.40 18.90"
+    if has_closed {
+      expect ann.arrears("2027-03") == [january, "2027-02: -90 90 0.0 -4.50 60.00 0.00 55.50"]
+      expect ann.statement("2027-03").json_at("arrears.1.paid_calls") == "[]"
+      expect ann.due("2027-03") == "74.40"
+    } else {
+      expect ann.arrears("2027-02") == [january]
+      expect (ann.total("2027-02"), ann.due("2027-02")) == ("82.50", "101.40")
+    }
+  })
+}
+
+// A list that a statement has, which is the same in the report if nobody else has anything in it.
+fn to_chase(chaplain: Person, month: Str, list: Str) -> Text {
+  listed = chaplain.statement(month).json_at(list)
+  expect admin().get("/months/{month}").json_at(list) == listed
+  listed
+}
+
+test "a late claim and a late slip that don't match are each listed once, and can still be mended" {
+  with_server(() => {
+    Office { ann, desk, .. } = january_night()
+    close_all(["2027-01"])
+    (entry, slip) = (usual_claim(ann), desk.ring(ann, "01-06 04:00"))
+    for is_closed in [false, true] {
+      if is_closed { close_all(["2027-02"]) }
+      expect ann.arrears("2027-02").is_empty()
+      expect to_chase(ann, "2027-02", "unclaimed_calls") == "[{slip.body}]"
+      expect to_chase(ann, "2027-02", "unsupported_claims")
+        == `[{"claim":` + entry.body + `,"reason":"no_call_slip","slip":null}]`
+      for list in ["unsupported_claims", "unclaimed_calls"] {
+        expect to_chase(ann, "2027-03", list) == "[]"
+      }
+    }
+
+    _ = desk.ring(ann, "01-05 23:00")
+    expect ann.due("2027-03") == "59.40"
+  })
+}
+
+test "a report lists everyone's late records ahead of its own" {
+  with_server(() => {
+    Office { ann, bo, desk, .. } = january_night()
+    close_all(["2027-01"])
+    in_order = [(ann, "01-20"), (bo, "01-10"), (bo, "01-15"), (ann, "02-10"), (bo, "02-05")]
+    for (chaplain, day) in in_order.reversed() {
+      _ = desk.ring(chaplain, "{day} 09:00")
+      _ = chaplain.submit("{day} 12:00", "{day} 12:00", "{day} 13:00")
+    }
+
+    report = close("2027-02")
+    for i, (_, day) in in_order {
+      expect report.text_at("unclaimed_calls.{i}.called_at") == at("{day} 09:00")
+      expect report.text_at("unsupported_claims.{i}.claim.called_at") == at("{day} 12:00")
+    }
+  })
+}
+
+test "a chaplain who joined after a close can have arrears for that month" {
+  with_server(() => {
+    team = january_night()
+    close_all(["2027-01"])
+    cy = add_person("cy")
+    _ = post_shift(add_rota("Sikh", [cy.id]), cy, "02-01 00:00", "02-01 09:00")
+    _ = team.desk.ring(cy, "02-01 00:00")
+    _ = cy.submit("01-31 23:50", "01-31 23:58", "02-01 00:30")
+    expect cy.arrears("2027-02") == ["2027-01: 0 2 10.0 0.00 1.00 4.50 5.50"]
+    close_all(["2027-02", "2027-03", "2027-04"])
+    expect cy.arrears("2027-05").is_empty() and cy.statement("2027-01").status() == 404
+  })
+}
+
+test "a month is reworked over the period that it closed with, if the time zone is changed" {
+  with_server(() => {
+    team = january_night("01-31 12:00", "02-01 12:00")
+    close_all(["2027-01", "2027-02"])
+    kill()
+    start([each("TIME_ZONE=America/New_York", "TIME_ZONE=Asia/Tokyo")])
+    expect team.ann.arrears("2027-03").is_empty()
+    _ = team.call_out(team.ann, "01-31 23:00", "01-31 23:30", "02-01 00:10", miles: 12)
+    expect team.ann.due("2027-03") == "74.40"
   })
 }
 
@@ -1404,6 +1535,34 @@ test "the database itself refuses a claim or a slip that's too late" {
     }
 
     expect is_refused("delete from claim") == (months.size > 3)
+  })
+}
+
+test "late records that race the last close to correct their month are each paid or too late" {
+  with_server(() => {
+    Office { ann, desk, .. } = january_night()
+    _ = desk.ring(ann, "01-05 23:00")
+    _ = ann.submit("01-06 04:00", "01-06 04:30", "01-06 05:00", miles: 0)
+    close_all(["2027-01", "2027-02", "2027-03"])
+
+    lead = each(0ms, 50ms, 100ms, 150ms, 200ms, 400ms)
+    replies = tasks.map_index(3, i => {
+      if i == 0 { return close("2027-04") }
+      wait(lead)
+      if i == 1 { usual_claim(ann) } else { desk.ring(ann, "01-06 04:00") }
+    })
+
+    var pennies = 0
+    for (i, worth) in [(1, 5940), (2, 5400)] {
+      if replies[i].status() == 201 {
+        pennies += worth
+      } else {
+        expect replies[i].text_at("code") == "too_late"
+      }
+    }
+
+    expect replies[0].json_at("total") == Money.units(pennies).text()
+    expect ann.due("2027-05") == "0.00"
   })
 }
 

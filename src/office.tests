@@ -4,6 +4,7 @@ import json
 import keys { FakeKeys }
 import time
 import server/scenarios { Reply, TestClient, as_user, move_clock }
+import ./matching { Miles }
 
 const admin_token: Str = "the admin's token for tests"
 
@@ -97,7 +98,7 @@ pub fn Person.ring(self, chaplain: Person, time: Str) -> Reply {
   @client.post("/slips", body.finish())
 }
 
-pub fn Person.submit(self, called: Str, arrived: Str, left: Str, miles: Int = 10) -> Reply {
+pub fn Person.submit(self, called: Str, arrived: Str, left: Str, miles: Miles = 10) -> Reply {
   times = json.object().put("called_at", at(called)).put("arrived_at", at(arrived))
   @client.post("/claims", times.put("left_at", at(left)).put("miles", miles).finish())
 }
@@ -113,7 +114,7 @@ pub fn Office.call_out(
   called: Str,
   arrived: Str,
   left: Str,
-  miles: Int = 10,
+  miles: Miles = 10,
 ) -> Int {
   expect @desk.ring(chaplain, called).status() == 201
   chaplain.submit(called, arrived, left, miles).int_at("id")
