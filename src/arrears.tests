@@ -1,6 +1,6 @@
 import time { YearMonth }
 import ./matching { Claim, Miles }
-import ./model
+import ./model { Books, Event }
 
 // Months are 300 minutes long here, so that much happens as they turn. The first has a minimum of
 // 60 minutes. The rest have one of 90, and twice the rates.
@@ -153,4 +153,133 @@ test "a paid claim that loses its slip to a late one is listed as unsupported" {
   ledger.close()
   ledger.submit(95, 110)
   expect ledger.to_chase() == ([100], [])
+}
+
+// ## Any order of calls, corrections and closes
+
+type Few = Int where 0 <= it <= 4
+type Change = close | withdraw_claim(Few) | delete_slip(Few)
+
+// The call is around the end of the first open month, or of one up to four before it.
+data Move { months_back: Few, call: Event, change: Change? }
+type Moves = List<Move> where 5 <= it.size <= 30
+
+const most_closes = 7
+
+// `paid` is the sum of the closed months' dues. A slip has `moved_too_late` if it came or went when
+// a claim from a month that's too old to correct might have had it.
+type Game { ledger: Ledger, books: Books, paid: Money = 0, moved_too_late: Bool = false }
+
+fn Game.correctable_since(self) -> Int { @books.bounds[@books.first_correctable()] }
+
+fn Game.toggle_slip(edit self, minute: Int) {
+  if minute < @correctable_since() { return }
+  if @ledger.closes > 3 and minute < @correctable_since() + 15 { @moved_too_late = true }
+  if @books.slips.has(minute) {
+    @books.slips.retain(other => other != minute)
+  } else {
+    @books.slips.push(minute)
+  }
+
+  @ledger.records.slips = @books.slips.map(at => slip_at(Minute(at)))
+}
+
+fn Game.play(edit self, id: Int, move: Move) {
+  turn = @books.bounds[max(@ledger.closes + 1 - move.months_back, 1)]
+  call = move.call.near_the_turn()
+  if call.slip(turn) is some(minute) and not @books.slips.has(minute) { @toggle_slip(minute) }
+  if call.entry(turn) is some(entry)
+      and entry.arrived >= @correctable_since()
+      and @books.entries.all(other => other.called != entry.called) {
+    @books.entries.push(model.Entry { ..entry, id })
+  }
+
+  match move.change {
+    some(:close) if @ledger.closes < most_closes => {
+      @update_claims()
+      @paid += @ledger.payslip().due()
+      @ledger.close()
+      @books.close()
+    }
+    some(:withdraw_claim(pick)) => {
+      if @books.entries.last_items(pick + 1).first() is some(entry)
+          and entry.arrived >= @correctable_since() {
+        @books.entries.retain(other => other != entry)
+      }
+    }
+    some(:delete_slip(pick)) => {
+      if @books.slips.last_items(pick + 1).first() is some(minute) and not @is_final(minute) {
+        @toggle_slip(minute)
+      }
+    }
+    else => {}
+  }
+
+  @update_claims()
+}
+
+// The server keeps these slips, and others too.
+fn Game.is_final(self, minute: Int) -> Bool {
+  @books.settled.any(judged => judged.slip == some(minute))
+}
+
+fn Game.update_claims(edit self) {
+  @ledger.records.claims = @books.entries.map(entry => Claim {
+    id: entry.id,
+    chaplain_id: 1,
+    called_at: Minute(entry.called),
+    arrived_at: Minute(entry.arrived),
+    left_at: Minute(entry.left),
+    miles: matching.TotalMiles(entry.miles),
+  })
+}
+
+fn Game.expect_what_the_model_shows(self) {
+  for month in @ledger.closes..@ledger.closes + 2 {
+    payslip = @ledger.outcome(month).payslip
+    shown = Statement {
+      ..copy payslip.statement,
+      unsupported_claims: payslip.unsupported_claims(),
+      unclaimed_calls: payslip.unclaimed_calls(),
+    }
+
+    expect model.summary_of(shown, payslip.corrections.arrears) == @books.statement(month)
+  }
+}
+
+// This knows nothing of reworking or arrears. It asks what the same records would earn if no month
+// had closed.
+fn Game.expect_lateness_to_cost_nothing(self) {
+  if @moved_too_late { return }
+  on_time = Records { ..copy @ledger.records, last_closed: none }
+  var earned: Money = 0
+  for month in 0..=@ledger.closes {
+    earned += statements.draw_up(1, period(month), history(), on_time).statement.pay.total
+  }
+
+  expect @paid + @ledger.payslip().due() == earned
+}
+
+// The chaplain is off duty for some minutes around each month's end.
+test "however late records come, the dues are the model's, and add up to what's earned on time" (
+  moves: Moves,
+  off_duty: (model.Error, model.Error),
+) {
+  set_time_limit(5m)
+  bounds = List.filled_by(most_closes + 3, month => month * month_minutes)
+  (leaves, returns) = (5 * min(off_duty.0, off_duty.1), 5 * max(off_duty.0, off_duty.1))
+  shifts = bounds.map(start => (start + returns, start + month_minutes + leaves))
+  spans = shifts.map(((from, to)) => Span { starts_at: Minute(from), ends_at: Minute(to) })
+  var game = Game {
+    ledger: Ledger { records: Records { shifts: spans } },
+    books: Books { bounds, shifts },
+  }
+
+  // Closes are drawn too rarely for many months to get too old, so some come at a steady pace too.
+  pace = each(2, 4, 100)
+  for id, move in moves {
+    game.play(id, if id % pace == 1 { Move { ..move, change: :close } } else { move })
+    game.expect_what_the_model_shows()
+    game.expect_lateness_to_cost_nothing()
+  }
 }

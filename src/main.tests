@@ -1239,12 +1239,13 @@ test "records are loaded from as far either side of a month as a claim can reach
   })
 }
 
-test "the server pays what the model does, before and after a month closes" (
+test "the server pays what the model does, from before a month closes until it's too old to correct" (
   before: replay.Actions,
   after: replay.Actions,
+  later: replay.Actions,
 ) {
   set_time_limit(5m)
-  with_server(() => replay.expect_agreement(before, after))
+  with_server(() => replay.expect_agreement(before, after, later))
 }
 
 // ## Late records
@@ -1694,6 +1695,29 @@ test "nobody else can tell that a chaplain has claimed, or what they're paid" {
     }
 
     worlds.also_get(["/claims?limit=1", "/claims?chaplain_id={ann.id}"])
+  })
+}
+
+test "nobody else can tell that a chaplain has claimed late, or has arrears" {
+  set_time_limit(5m)
+  two_worlds.run(with_server, worlds => {
+    Office { ann, bo, desk, .. } = january_night()
+    close_all(["2027-01"])
+    slip = desk.ring(ann, "01-05 23:00").int_at("id")
+    hidden = worlds.secretly(
+      owner: ann.client,
+      outsiders: [bo.client, desk.client],
+      () => usual_claim(ann),
+    )
+    _ = desk.client.delete("/slips/{slip}")
+    _ = desk.ring(ann, "01-05 23:00")
+    close_all(["2027-02", "2027-03", "2027-04"])
+    for outsider in [bo, desk] {
+      _ = outsider.client.delete("/claims/{hidden.int_at("id")}")
+      _ = split(outsider.client, 1, "01-05 23:30")
+    }
+
+    worlds.also_get(["/months/2027-02/statements/{ann.id}", "/months/2027-02/statements/{bo.id}"])
   })
 }
 

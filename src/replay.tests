@@ -136,7 +136,7 @@ fn Replay.expect_month(self, month: Int) {
 fn Replay.expect_every_call_shown(self) {
   for who, person in @people {
     var claimed = List<Int>(), unclaimed = List<Int>()
-    for month in 0..2 {
+    for month in 0..@books[who].closed.size {
       summary = shown_to(person, month)
       claimed.append(summary.own.paid.map(call => call.slip))
       claimed.append(summary.arrears.flat_map(((_, owed)) => owed.paid.map(call => call.slip)))
@@ -179,32 +179,48 @@ fn Replay.act(edit self, action: Action) {
   }
 }
 
-// January is closed between the two lists of actions, and February at the end.
-pub fn expect_agreement(before: [Action], after: [Action]) {
+// Returns the month's report.
+fn Replay.close_next(edit self) -> Text {
+  month = @books[0].closed.size
+  @expect_month(month)
+  report = close(name_of(month))
+  expect report.status() == 200
+  for edit books in @books { books.close() }
+  @late_slips.clear()
+  @expect_month(month)
+  report.body
+}
+
+// January is closed between the first two lists of actions, and then February. The later actions
+// are spread over the next three closes, so January gets too old to correct before the last of
+// them.
+pub fn expect_agreement(before: [Action], after: [Action], later: [Action]) {
+  office.set_clock("06-03 00:00")
   team = Office()
   expect admin().put("/terms/2027-01", model.first_terms).status() == 204
   expect admin().put("/terms/2027-02", model.second_terms).status() == 204
-  books = Books { bounds: List.filled_by(3, month => minute_at("0{month + 1}-01")) }
+  books = Books { bounds: List.filled_by(8, month => minute_at("0{month + 1}-01")) }
   turn = books.turn()
   var replay = Replay { team, people: [team.ann, team.bo], books: [books, books] }
   replay.add_shift(0, turn - 20, turn + 120)
   replay.add_shift(1, turn - 120, turn)
 
   for action in before { replay.act(action) }
-  replay.expect_month(0)
   replay.expect_month(1)
   expect_fair_warning(Minute(turn))
-
-  january = close("2027-01")
+  var reports: List<Text> = [replay.close_next()]
   expect_fair_warning(Minute(turn))
-  replay.expect_month(0)
-  for edit own in replay.books { own.close() }
 
   for action in after { replay.act(action) }
-  replay.expect_month(1)
-  office.set_clock(office.february_can_close)
-  expect close("2027-02").status() == 200
-  replay.expect_month(1)
-  expect admin().get("/months/2027-01").body == january.body
+  reports.push(replay.close_next())
   replay.expect_every_call_shown()
+
+  for round in 0..3 {
+    for i in round..later.size by 3 { replay.act(later[i]) }
+    reports.push(replay.close_next())
+  }
+
+  for month, report in reports {
+    expect admin().get("/months/{name_of(month)}").body == report
+  }
 }
