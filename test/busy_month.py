@@ -97,10 +97,15 @@ def main():
     assert timed("POST", "/months/2024-03/close")["payments"][0]["pay"]["miles"] == 999
 
 
-with open("server.log", "w") as log:
-    server = subprocess.Popen([os.environ["PROGRAM"]], env={**os.environ, "ADMIN_TOKEN": ADMIN}, stderr=log)
-    try:
-        main()
-    finally:
-        server.terminate()
-        server.wait()
+def with_server(scene):
+    with open("server.log", "w") as log:
+        server = subprocess.Popen([os.environ["PROGRAM"]], env={**os.environ, "ADMIN_TOKEN": ADMIN}, stderr=log)
+        try:
+            scene()
+        finally:
+            server.terminate()
+            server.wait()
+
+
+if __name__ == "__main__":
+    with_server(main)
