@@ -4,9 +4,11 @@ import json { Json }
 import ./calls
 import ./late
 import ./matching { Slip }
-import ./minutes { Minute, Month, Span }
-import ./pay { Money, Pay, Terms }
-import ./statements { Closed, DatedTerms, Records, Statement, UnsupportedClaim }
+import ./minutes { Minute, Month, Span, covers }
+import ./pay { Money, Pay, Terms, is_callout }
+import ./statements {
+  Closed, DatedTerms, Records, Statement, UnsupportedClaim, has_no_second_minimum,
+}
 import ./visits { PaidCall }
 
 // `pay` is what's still owed for the month, and `paid_calls` are all of its calls, as reworked.
@@ -74,14 +76,79 @@ fn follow(before: Closed?, ends_at: Minute, statement: Statement) -> Closed {
   closed
 }
 
-// Draws up each month as its close would have, had all the records come on time.
+spec fn carried_from(before: Closed?) -> [PaidCall] {
+  if before is some(closed) { closed.earlier_calls + closed.statement.paid_calls } else { [] }
+}
+
+// Whether `statement` does no harm as the month's, given today's records and the month before.
+spec fn is_sound(
+  statement: Statement,
+  period: Span,
+  terms: Terms,
+  before: Closed?,
+  records: Records,
+) -> Bool {
+  paid = statement.paid_calls
+  with_carried = carried_from(before) + paid
+  start = period.starts_at
+  all = range_list(0, period.minutes())
+
+  is_backed = every call in paid {
+    records.claims.has(call.entry)
+      and period.has(call.entry.arrived_at)
+      and records.slips.has(call.slip)
+      and matching.is_near(call.slip, call.entry)
+      and covers(records.shifts, call.slip.called_at)
+      and not (before is some(closed) and closed.statement.names(call.slip.called_at))
+  }
+
+  loses_no_claim = every entry in records.claims {
+    not period.has(entry.arrived_at)
+      or (any call in paid { call.entry == entry })
+      or any refused in statement.unsupported_claims { refused.entry == entry }
+  }
+
+  repeats_nothing = every j in 0..paid.size {
+    (every first in carried_from(before) { has_no_second_minimum(first, paid[j]) })
+      and every i in 0..j {
+        paid[i].slip != paid[j].slip and has_no_second_minimum(paid[i], paid[j])
+      }
+  }
+
+  is_backed
+    and loses_no_claim
+    and repeats_nothing
+    and statement.pay.callout_minutes == all.count(i => is_callout(with_carried, start + Minute(i)))
+    and statement.pay.standby_minutes == all.count(
+      i => covers(records.shifts, start + Minute(i))
+        and not is_callout(with_carried, start + Minute(i))
+    )
+    and pay.is_priced(statement.pay, terms)
+}
+
+// Draws the month up as its close would have, had all the records come on time.
+fn redraw(chaplain_id: Int, month: Correctable, before: Closed?, records: Records) -> Statement {
+  claim is_sound(result, month.period, month.terms, before, records)
+
+  history = [DatedTerms { starts_at: month.period.starts_at, terms: month.terms }]
+  own = bearing_on(month.period, records, before)
+  statements.draw_up(chaplain_id, month.period, history, own).statement
+}
+
+spec fn are_sound(reworked: [Closed], months: [Correctable], records: Records) -> Bool {
+  reworked.size <= months.size and every i in 0..reworked.size {
+    before = if i == 0 { records.last_closed } else { some(reworked[i - 1]) }
+    is_sound(reworked[i].statement, months[i].period, months[i].terms, before, records)
+  }
+}
+
 fn rework(chaplain_id: Int, months: [Correctable], records: Records) -> List<Closed> {
+  claim result.size == months.size and are_sound(result, months, records)
+
   var reworked = List<Closed>()
-  for Correctable { period, terms, .. } in months {
+  for month in months {
     before = reworked.last() else records.last_closed
-    history = [DatedTerms { starts_at: period.starts_at, terms }]
-    own = statements.draw_up(chaplain_id, period, history, bearing_on(period, records, before))
-    reworked.push(follow(before, period.ends_at, own.statement))
+    reworked.push(follow(before, month.period.ends_at, redraw(chaplain_id, month, before, records)))
   }
 
   reworked
@@ -89,8 +156,26 @@ fn rework(chaplain_id: Int, months: [Correctable], records: Records) -> List<Clo
 
 // ## What has changed
 
+// Whether a month's own statement and its arrears, oldest first, come to exactly `reworked`.
+spec fn adds_up(own: Statement, entries: [Arrears], reworked: Statement) -> Bool {
+  (was, now) = (own.pay, reworked.pay)
+  was.standby_minutes + entries.sum(entry => entry.pay.standby_minutes) == now.standby_minutes
+    and was.callout_minutes + entries.sum(entry => entry.pay.callout_minutes) == now.callout_minutes
+    and was.miles + entries.sum(entry => entry.pay.miles) == now.miles
+    and was.standby + entries.sum(entry => entry.pay.standby) == now.standby
+    and was.callout + entries.sum(entry => entry.pay.callout) == now.callout
+    and was.mileage + entries.sum(entry => entry.pay.mileage) == now.mileage
+    and was.total + entries.sum(entry => entry.pay.total) == now.total
+    and reworked.paid_calls == (entries.last()?.paid_calls else own.paid_calls)
+}
+
 // `made_final` is the arrears that the month has had in months since closed, oldest first.
 fn still_owed(month: Correctable, made_final: [Arrears], reworked: Statement) -> Arrears? {
+  claim (result is none) == adds_up(month.payslip.statement, made_final, reworked)
+  claim if result is some(entry) {
+    entry.month == month.month and adds_up(month.payslip.statement, made_final + [entry], reworked)
+  }
+
   own = month.payslip.statement
   var rest = reworked.pay.minus(own.pay)
   for entry in made_final { rest = rest.minus(entry.pay) }
@@ -100,10 +185,46 @@ fn still_owed(month: Correctable, made_final: [Arrears], reworked: Statement) ->
   Arrears { month: month.month, pay: rest, paid_calls: reworked.paid_calls }
 }
 
+spec fn are_distinct(months: [Correctable]) -> Bool {
+  every j in 0..months.size {
+    every i in 0..j { months[i].month != months[j].month }
+  }
+}
+
+// Whether the month comes to `reworked`, with its entries in the closed months and in `new`.
+spec fn is_made_up(
+  month: Correctable,
+  months: [Correctable],
+  new: [Arrears],
+  reworked: Statement,
+) -> Bool {
+  closed = months.flat_map(other => other.payslip.corrections.arrears)
+  entries = closed.filter(entry => entry.month == month.month)
+    + new.filter(entry => entry.month == month.month)
+  adds_up(month.payslip.statement, entries, reworked)
+}
+
 fn find_arrears(months: [Correctable], reworked: [Closed]) -> List<Arrears> {
+  require reworked.size == months.size
+  claim if are_distinct(months) {
+    every i in 0..months.size { is_made_up(months[i], months, result, reworked[i].statement) }
+  }
+
+  claim every entry in result {
+    any month in months { month.month == entry.month }
+  }
+
   all_final = months.flat_map(month => month.payslip.corrections.arrears)
   var found = List<Arrears>()
   for i, month in months {
+    invariant every entry in found {
+      any k in 0..i { months[k].month == entry.month }
+    }
+
+    invariant if are_distinct(months) {
+      every k in 0..i { is_made_up(months[k], months, found, reworked[k].statement) }
+    }
+
     made_final = all_final.filter(entry => entry.month == month.month)
     if still_owed(month, made_final, reworked[i].statement) is some(entry) { found.push(entry) }
   }
@@ -111,38 +232,112 @@ fn find_arrears(months: [Correctable], reworked: [Closed]) -> List<Arrears> {
   found
 }
 
-fn newly_unsupported(months: [Correctable], reworked: [Closed]) -> List<UnsupportedClaim> {
-  listed = months.flat_map(month => month.payslip.unsupported_claims())
-  ids = Set.of(listed.map(refused => refused.entry.id))
-  reworked
-    .flat_map(month => month.statement.unsupported_claims)
-    .filter(refused => not ids.has(refused.entry.id))
-}
+// ## What still needs chasing
 
-spec fn is_taken(slip: Slip, by: [Statement]) -> Bool {
-  any statement in by { statement.names(slip.called_at) }
-}
-
-spec fn was_listed(slip: Slip, months: [Correctable]) -> Bool {
+spec fn lists_claim(months: [Correctable], id: Int) -> Bool {
   any month in months {
-    month.payslip.statement.unclaimed_calls.has(slip)
-      or month.payslip.corrections.unclaimed_calls.has(slip)
+    (any refused in month.payslip.corrections.unsupported_claims { refused.entry.id == id })
+      or any refused in month.payslip.statement.unsupported_claims { refused.entry.id == id }
   }
 }
 
-// `takers` are the statements whose claims could have one of these months' slips.
-fn newly_unclaimed(months: [Correctable], slips: [Slip], takers: [Statement]) -> List<Slip> {
-  claim every slip: Slip {
-    result.has(slip)
-      == (slips.has(slip)
-        and (any month in months { month.period.has(slip.called_at) })
-        and not is_taken(slip, takers)
-        and not was_listed(slip, months))
+fn listed_claims(months: [Correctable]) -> Set<Int> {
+  claim every id: Int { result.has(id) == lists_claim(months, id) }
+
+  var ids = Set<Int>()
+  for month in months {
+    ids.extend(month.payslip.unsupported_claims().map(refused => refused.entry.id))
   }
 
-  listed = Set.of(months.flat_map(month => month.payslip.unclaimed_calls()))
-  taken = Set.of(takers.flat_map(statement => statement.slip_times()))
+  ids
+}
+
+spec fn is_newly_unsupported(
+  refused: UnsupportedClaim,
+  months: [Correctable],
+  reworked: [Closed],
+) -> Bool {
+  (any month in reworked { month.statement.unsupported_claims.has(refused) })
+    and not lists_claim(months, refused.entry.id)
+}
+
+fn newly_unsupported(months: [Correctable], reworked: [Closed]) -> List<UnsupportedClaim> {
+  claim every refused: UnsupportedClaim {
+    result.has(refused) == is_newly_unsupported(refused, months, reworked)
+  }
+
+  listed = listed_claims(months)
+  var found = List<UnsupportedClaim>()
+  for month in reworked {
+    found.append(
+      month.statement.unsupported_claims.filter(refused => not listed.has(refused.entry.id))
+    )
+  }
+
+  found
+}
+
+spec fn lists_call(months: [Correctable], slip: Slip) -> Bool {
+  any month in months {
+    month.payslip.corrections.unclaimed_calls.has(slip)
+      or month.payslip.statement.unclaimed_calls.has(slip)
+  }
+}
+
+fn listed_calls(months: [Correctable]) -> Set<Slip> {
+  claim every slip: Slip { result.has(slip) == lists_call(months, slip) }
+
+  var slips = Set<Slip>()
+  for month in months { slips.extend(month.payslip.unclaimed_calls()) }
   slips
+}
+
+// Whether a claim has the slip from this minute, in the month `before`, a reworked one or `own`.
+spec fn is_taken(minute: Minute, before: Closed?, reworked: [Closed], own: Statement) -> Bool {
+  (before is some(closed) and closed.statement.names(minute))
+    or (any month in reworked { month.statement.names(minute) })
+    or own.names(minute)
+}
+
+fn taken_slip_times(before: Closed?, reworked: [Closed], own: Statement) -> Set<Minute> {
+  claim every minute: Minute {
+    result.has(minute) == is_taken(minute, before, reworked, own)
+  }
+
+  var times = Set.of(own.slip_times())
+  if before is some(closed) { times.extend(closed.statement.slip_times()) }
+  for month in reworked { times.extend(month.statement.slip_times()) }
+  times
+}
+
+spec fn is_newly_unclaimed(
+  slip: Slip,
+  months: [Correctable],
+  records: Records,
+  reworked: [Closed],
+  own: Statement,
+) -> Bool {
+  records.slips.has(slip)
+    and (any month in months {
+      month.period.starts_at <= slip.called_at < month.period.ends_at
+    })
+    and not is_taken(slip.called_at, records.last_closed, reworked, own)
+    and not lists_call(months, slip)
+}
+
+// `own` is the first open month's statement, whose claims can have the last closed month's slips.
+fn newly_unclaimed(
+  months: [Correctable],
+  records: Records,
+  reworked: [Closed],
+  own: Statement,
+) -> List<Slip> {
+  claim every slip: Slip {
+    result.has(slip) == is_newly_unclaimed(slip, months, records, reworked, own)
+  }
+
+  (listed, taken) = (listed_calls(months), taken_slip_times(records.last_closed, reworked, own))
+  records.slips
     .filter(slip => months.any(month => month.period.has(slip.called_at)))
     .filter(slip => not taken.has(slip.called_at) and not listed.has(slip))
     .sorted_by(slip => slip.called_at)
@@ -168,18 +363,55 @@ pub fn reckon(
   months: [Correctable],
   records: Records,
 ) -> Outcome {
+  spec corrected = result.payslip.corrections
+
+  claim result.reworked.size == months.size and are_sound(result.reworked, months, records)
+
+  // Being late gains nothing and loses nothing, and nothing is paid twice.
+  claim if month.starts_at == open_since and are_distinct(months) {
+    every i in 0..months.size {
+      is_made_up(months[i], months, corrected.arrears, result.reworked[i].statement)
+    }
+  }
+
+  claim every entry in corrected.arrears {
+    month.starts_at == open_since and any closed in months { closed.month == entry.month }
+  }
+
+  // The first open month follows on from the reworked ones.
+  claim if month.starts_at == open_since {
+    terms = statements.terms_at(history, open_since)
+    is_sound(
+      result.payslip.statement,
+      month,
+      terms,
+      result.reworked.last() else records.last_closed,
+      records,
+    )
+  }
+
+  // No call or claim is hidden from the coordinator, and none is listed again.
+  claim every slip: Slip {
+    corrected.unclaimed_calls.has(slip)
+      == (month.starts_at == open_since
+        and is_newly_unclaimed(slip, months, records, result.reworked, result.payslip.statement))
+  }
+
+  claim every refused: UnsupportedClaim {
+    corrected.unsupported_claims.has(refused)
+      == (month.starts_at == open_since and is_newly_unsupported(refused, months, result.reworked))
+  }
+
   reworked = rework(chaplain_id, months, records)
   open_months = Span { starts_at: open_since, ends_at: month.ends_at }
   open_records = bearing_on(open_months, records, reworked.last() else records.last_closed)
   own = statements.draw_up(chaplain_id, month, history, open_records)
 
   corrections = if month.starts_at == open_since {
-    var takers = reworked.map(closed => closed.statement) + [own.statement]
-    if records.last_closed is some(settled) { takers.push(settled.statement) }
     Corrections {
       arrears: find_arrears(months, reworked),
       unsupported_claims: newly_unsupported(months, reworked),
-      unclaimed_calls: newly_unclaimed(months, records.slips, takers),
+      unclaimed_calls: newly_unclaimed(months, records, reworked, own.statement),
     }
   } else {
     Corrections {}

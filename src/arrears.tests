@@ -32,7 +32,7 @@ fn Ledger.payslip(self) -> Payslip { @outcome(@closes).payslip }
 
 fn Ledger.close(edit self) {
   (outcome, closing) = (@outcome(@closes), period(@closes))
-  if @months.size == 3 {
+  if outcome.settled() is not none {
     @months.remove(0)
     @records.last_closed = outcome.reworked[0]
   }

@@ -303,7 +303,7 @@ spec fn Records.lead_into(self, month: Span) -> Bool {
 }
 
 // Whether `later` starts no minimum if it came during `first`'s, and none that overlaps it.
-spec fn has_no_second_minimum(first: PaidCall, later: PaidCall) -> Bool {
+pub spec fn has_no_second_minimum(first: PaidCall, later: PaidCall) -> Bool {
   (if first.is_in_minimum(later.slip.called_at) { later.minimum_ends_at is none } else { true })
     and every minute: Minute {
       not (first.is_in_minimum(minute) and later.is_in_minimum(minute))
