@@ -2,7 +2,8 @@
 
 An HTTP service on Postgres for a chaplaincy office. It matches chaplains' callout claims to the duty
 roster, accepted swaps and the switchboard's call slips, joins nearby calls into paid visits, and
-works out each month's standby, callout and mileage pay. NOTES.md has the exact rules.
+works out each month's standby, callout and mileage pay. Late claims and corrections are settled as
+arrears in the next pay. NOTES.md has the exact rules.
 
 ## Running it
 Build it with `stet build`, which writes tmp/main. Then, with an empty Postgres 14 or later database
@@ -29,6 +30,20 @@ listens on HOST and PORT, or 127.0.0.1:8080. This pays Ann for one night:
 
 Her total is 107.40: 14 hours of standby, the two-hour minimum, and 12 miles.
 
+She was called again that night, and it only comes to light after the close:
+
+    api $ADMIN_TOKEN /slips --json '{"chaplain_id": 2, "called_at": "2026-01-06T04:00:00Z"}'
+    api $ANN /claims --json '{"called_at": "2026-01-06T04:00:00Z", "arrived_at": "2026-01-06T04:30:00Z", "left_at": "2026-01-06T05:00:00Z", "miles": 12}'
+    api $ANN /months/2026-02/statements/2
+
+January still shows 107.40. February's `arrears` have an entry for 2026-01, and her `due` is 59.40:
+another minimum and 12 miles, less two hours of standby.
+
+**Only the last three closed months can be corrected.** A claim that arrived in one can be sent or
+deleted, and a slip from one can be logged. Anything earlier gets 409 `too_late`. Arrears are in the
+first open month, and become final when it closes. Pay each chaplain their `due`, which is the month's
+own total plus its arrears. If that's negative, payroll recovers it, since it isn't carried forward.
+
 ## Routes
 An account is a `chaplain`, the `switchboard` or a `coordinator`. Times are RFC 3339, in whole
 minutes. Lists take `limit` and `after`. A write can be retried safely under an `Idempotency-Key`.
@@ -52,9 +67,9 @@ minutes. Lists take `limit` and `after`. A write can be retried safely under an 
 | `POST /slips`, `DELETE /slips/:id` | Switchboard, coordinator | `chaplain_id`, `called_at` |
 | `POST /claims` | Chaplain | `called_at`, `arrived_at`, `left_at`, `miles` |
 | `GET /claims`, `DELETE /claims/:id` | Its chaplain, coordinator | By `chaplain_id`, `from`, `to` |
-| `GET /months/:month` | Coordinator | Pay, unclaimed calls, unsupported claims and uncovered hours |
+| `GET /months/:month` | Coordinator | Pay and dues, unclaimed calls, unsupported claims and uncovered hours |
 | `POST /months/:month/close` | Coordinator | Makes that report final, from 48 hours after the month ends |
-| `GET /months/:month/statements/:chaplain_id` | That chaplain, coordinator | Their pay, call by call |
+| `GET /months/:month/statements/:chaplain_id` | That chaplain, coordinator | Their pay and arrears, call by call |
 
 Coordinators hand out the tokens, so they can act as a chaplain, and accept a swap or claim for them.
 The only sign is that the chaplain's own token stops working.
@@ -65,14 +80,16 @@ chaplain deletes the claims and sends them again with their slips' times, which 
 
 Before you close a month, chase its `unclaimed_calls`, and mend its `unsupported_claims` and its
 `unsupported_next_month`, which are the claims whose call came before the month's end and whose
-chaplain arrived after it. The close stops any slip, shift or swap from being added to the month.
+chaplain arrived after it. The close stops any shift or swap from being added to the month. Slips and
+claims can still come late, and the first open month lists any that newly need chasing, ahead of its own.
 
 ## How sure it is
 ### Proved
 These hold for any records that the function is given, whenever it returns. Loading the right
 records from the database is only tested.
 
-**Of every statement** (`draw_up`, in src/statements.stet):
+**Of every statement's own part,** without its arrears or the late records that it lists (`draw_up`, in
+src/statements.stet). Here a closed month is as it was last reworked:
 - Each paid claim has a slip within 15 minutes of it, for a call that came while the chaplain was on
   call. No other paid claim has that slip, and the last closed month didn't use it.
 - A call within an earlier call's minimum never starts another, and no two minimums overlap. That
@@ -96,13 +113,20 @@ a month after that, these are only tested:
   in a closed month, so long as its closed calls add up, which an earlier release's may not. Finding
   those calls, however many months back the journey began, is only tested.
 - A claim is turned down for having no slip only if other claims took every slip near it.
-- Each of the month's calls that the month before didn't use is shown in its statement or the next,
-  with a claim or as unclaimed, whatever becomes of the claims after the close. None is listed as
-  unclaimed in both (`no_call_is_lost`).
 - A month's statement and the next one together pay once for each minute of their calls in those two
-  months, and share no slip (`months_join_up`).
+  months, and share no slip (`months_join_up`). That assumes that no claim outlasts a whole month.
 
-The last two assume that no claim outlasts a whole month.
+**Of late records** (`reckon`, in src/arrears.stet):
+- In each of the seven figures, a correctable month's own pay and all its arrears, the first open
+  month's included, add up to exactly the reworked month's. The latest of them has its paid calls. No
+  later month has arrears. That the reworked month is just what would have been paid on time is only tested.
+- In each reworked month and the first open one, every claim is paid or listed as unsupported. A paid
+  one has a slip and a shift, and shares that slip with no other there or in the month before.
+- In those months, a call within a minimum never starts another, even if the month before began it.
+  Every minute on site or in a minimum earns callout pay, every other minute on call earns standby, and
+  none earns both. Each month is priced by the terms that it's given.
+- The first open month lists exactly the correctable months' claims that are now unsupported, and their
+  slips that no claim has, apart from those that a closed month listed. Their order is only tested.
 
 **Of single steps:**
 - A claim takes the nearest free slip, and the earlier on a tie (src/matching.stet). That claims
@@ -118,17 +142,25 @@ The last two assume that no claim outlasts a whole month.
 - A swap that was proposed before one of its shifts began can't be agreed by an acceptance from after
   it began. The database takes the server's word for both times.
 - A rota's shifts don't overlap.
-- A month's statements are saved as it closes. Afterward none can be added, edited or deleted. That
+- A month's statements are saved as it closes, with their arrears. Afterward none can be added, edited or deleted. That
   every chaplain gets one is only tested.
-- A closed month's terms, claims and slips can't be added to, edited or deleted, and nor can a slip
-  that it paid for. Nor can a shift that began in it, apart from where it ends after that month.
+- A closed month's terms can't be added to, edited or deleted. Nor can a shift that began in it, apart
+  from where it ends after that month.
+- A closed month's claims and slips can't be edited. Outside the last three closed months, none can be
+  added, and no claim deleted.
+- A closed month's slip can't be deleted unless it came late, since the last close. The database takes
+  the server's word for when it came. A slip that a closed month paid for can't be deleted.
 
 ### Only tested
-- Loading records, saving a statement and reading it back, and adding up a month's report. The server
-  is compared with a minute-by-minute model (src/model.tests), before and after a month closes.
+- Loading records, saving a statement and reading it back, and adding up a `due` and a month's report.
+  The server is compared with a minute-by-minute model (src/model.tests), from before a month closes
+  until it's too old to correct.
+- That a chaplain's dues add up to what the same records would have earned on time, for any order of
+  calls, corrections and closes. NOTES.md has the one exception.
 - When a pending swap lapses, and how it's then listed.
 - That an upgrade leaves the months that are already closed as they were.
 - That months close in order and no sooner than they may, time zones, and the limits on a claim.
+  slow/late_claims.py gives one month the most claims that it can get.
 - Races, lost replies and crashes.
 - That a slip or a claim can't name anyone.
 - Who may see and change what, on every route. Scenes are also played with and without a claim or a
