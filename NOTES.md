@@ -88,3 +88,5 @@
 - The first open month also lists a correctable month's claims that are now unsupported, and its slips
   that no claim now takes, unless a closed month has listed them so. They come ahead of the month's
   own. In a report, every chaplain's come first, by chaplain and then by time.
+- So a claim isn't listed again if its reason or its slip changes. A slip that it takes then, for a
+  call when the chaplain was off duty, is in no statement.

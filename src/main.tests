@@ -1403,6 +1403,18 @@ test "a late claim and a late slip that don't match are each listed once, and ca
   })
 }
 
+test "a claim that was listed isn't listed again if it takes another slip, but the one it left is" {
+  with_server(() => {
+    Office { bo, desk, .. } = january_night()
+    left = desk.ring(bo, "01-31 23:25")
+    _ = bo.submit("01-31 23:30", "01-31 23:30", "01-31 23:35")
+    expect close("2027-01").text_at("unsupported_claims.0.reason") == "not_on_call"
+    _ = desk.ring(bo, "01-31 23:30")
+    expect to_chase(bo, "2027-02", "unsupported_claims") == "[]"
+    expect to_chase(bo, "2027-02", "unclaimed_calls") == "[{left.body}]"
+  })
+}
+
 test "a report lists everyone's late records ahead of its own" {
   with_server(() => {
     Office { ann, bo, desk, .. } = january_night()

@@ -144,8 +144,14 @@ fn Replay.expect_every_call_shown(self) {
       unclaimed.extend(summary.unclaimed)
     }
 
+    // A claim is listed as unsupported only once, even if it then takes a slip that can't support
+    // it.
+    january = json.decode<Statement>(person.statement("2027-01").body)
     for slip in @books[who].slips {
-      expect claimed.has(slip) or unclaimed.has(slip)
+      is_off_duty = @books[who].shifts.all(((from, to)) => not (from <= slip < to))
+      is_near_listed_claim =
+        january.unsupported_claims.any(refused => (Int(refused.entry.called_at) - slip).abs() <= 15)
+      expect claimed.has(slip) or unclaimed.has(slip) or (is_off_duty and is_near_listed_claim)
       expect unclaimed.count(other => other == slip) <= 1
     }
   }
