@@ -1,10 +1,10 @@
 # Notes
 
 ## Open questions
-- **Who gets a late slip that a claim from too long ago would have taken?** Say January is no longer
-  correctable, and has an unsupported claim for 23:55 on the 31st. A slip is then logged for 00:00 on
-  1 February. January stands, so a February claim can take that slip, though it couldn't have if the
-  slip had come on time. The call is still paid only once. That's the one exception to rule 10.
+- **Does a phone call keep a visit going?** Say a minimum ends at midnight, the chaplain is on the phone
+  from 23:50 to 00:20, and at 00:10 they're called in. The ticket doesn't say. Here the phone call
+  doesn't lengthen the visit, so the 00:10 call gets a minimum of its own. Otherwise claiming for the
+  conversation would cost the chaplain that minimum.
 
 ## Rules that must always hold
 1. A second call within a minimum period that's already paid never starts another minimum.
@@ -21,7 +21,10 @@
    exception is one that an earlier release paid short, in a month that's no longer correctable.
 10. A correctable month's pay and all its arrears add up to exactly what it would have paid had today's
     claims and slips come on time. Being late gains nothing and loses nothing, and nothing is paid twice.
+    The exception is a late slip that a claim from a month too old to correct would have taken.
 11. Rules 1 and 2 hold across a month and its arrears.
+12. A phone claim never earns a minimum or any mileage.
+13. A chaplain with no phone claims is paid just as before there were any.
 
 ## Other rules
 - Each claim takes the free slip nearest to its `called_at`, within 15 minutes, since the times can't
@@ -73,6 +76,14 @@
 - A shift that began in a closed month can only be split, at or after that month's end.
 - A chaplain who is taken off a rota keeps the shifts that they hold.
 
+### Phone claims
+- A phone call never starts or lengthens a visit or a journey. So a chaplain who is called in during a
+  conversation, or arrives as it ends, gets the minimum and the miles that they would without it.
+- A phone call that joins a visit, by the rules above, has that visit's `visit_id`. Any other has its
+  own claim's id.
+- A conversation's minutes earn nothing more if a visit or another conversation already pays for them.
+- A `by_phone` of null gets 400.
+
 ### Late records and arrears
 - The last three closed months are correctable. A claim that arrived in one can be sent or deleted,
   and a slip from one can be logged. Anything earlier gets 409 `too_late`, even if it's a duplicate,
@@ -81,6 +92,7 @@
   that it closed with. Open months follow on from them. So a change to a slip or a shift in an open
   month's first minutes can cause arrears too, as can a journey that an earlier release paid short.
 - An earlier month stands as it was last reworked, and its claims keep the slips that they had then.
+  So a late slip that one of them would have taken can go to a later claim. The call is still paid once.
 - Only the first open month has `arrears`, and its close makes them final. There's an entry for each
   correctable month whose reworked pay or paid calls differ from those last made final. So a claim
   that's deleted and sent again unchanged gives an entry of zeros, since its id is new.
