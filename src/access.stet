@@ -159,7 +159,7 @@ pub type Claims {}
 
 Claims is tables.Shared {
   name = "claim"
-  fixed = ["chaplain_id", "called_at", "arrived_at", "left_at", "miles", "came_after"]
+  fixed = ["chaplain_id", "called_at", "arrived_at", "left_at", "miles", "by_phone", "came_after"]
 }
 
 pub fn claims_of(user: SignedIn<Text>) -> Editable<Claims> {

@@ -391,5 +391,12 @@ pub Migrations is db.Schema {
     // A close ends the corrections to the third month before, and keeps that month's statement as
     // it was last reworked. Arrears can't stand in for it, since they lack its unsupported claims.
     db.step("add_settled", "alter table closed_statement add column settled jsonb"),
+    db.step(
+      "add_by_phone",
+      """
+        alter table claim add column by_phone boolean not null default false;
+        alter table claim add constraint phone_claim_has_no_miles check (not by_phone or miles = 0)
+        """,
+    ),
   ]
 }

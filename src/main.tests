@@ -462,7 +462,8 @@ test "a slip or a claim has no column that could say who was visited" {
       select distinct data_type::text from information_schema.columns
       where table_name in ('slip', 'claim') order by 1
       """)
-    expect types.map(row => row[0] else "") == ["bigint", "numeric", "timestamp with time zone"]
+    expect types.map(row => row[0] else "")
+      == ["bigint", "boolean", "numeric", "timestamp with time zone"]
   })
 }
 

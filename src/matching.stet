@@ -7,14 +7,17 @@ pub type TotalMiles = Decimal(1)
 pub type Miles = TotalMiles where 0 <= it <= 10_000
 
 // What a chaplain submits. There is deliberately nowhere to say who was visited.
-pub data Claim is Json, Row {
+pub data Claim is Row {
   id: Int,
   chaplain_id: Int,
   called_at: Minute,
   arrived_at: Minute,
   left_at: Minute,
   miles: Miles,
+  by_phone: Bool = false,  // If so, the arrival and departure are the conversation's start and end.
 }
+
+pub Claim is Json { omits_defaults = true }
 
 // The switchboard's record that it rang a chaplain.
 pub data Slip is Json, Row { id: Int, chaplain_id: Int, called_at: Minute }

@@ -19,7 +19,7 @@ pub data Terms is Json, Row {
 pub data PaidTime { standby_minutes: Size, callout_minutes: Size }
 
 pub spec fn is_callout(calls: [PaidCall], minute: Minute) -> Bool {
-  any call in calls { call.is_on_site(minute) or call.is_in_minimum(minute) }
+  any call in calls { call.is_attending(minute) or call.is_in_minimum(minute) }
 }
 
 // Counts the minutes of `period` that earn each rate. Shifts may overlap, and so may calls.

@@ -39,7 +39,7 @@ pub fn blank(chaplain_id: Int) -> Statement {
 }
 
 pub fn Statement.was_on_site_until(self, minute: Minute) -> Bool {
-  @paid_calls.any(call => call.entry.left_at >= minute)
+  @paid_calls.any(call => not call.entry.by_phone and call.entry.left_at >= minute)
 }
 
 // What a month has for one chaplain: their statement, and the later claims that are unsupported for

@@ -1,5 +1,5 @@
 // Decides which of one chaplain's calls form one paid visit, and so share one minimum, and which
-// form one journey, and so share its miles.
+// form one journey, and so share its miles. A phone call never starts or lengthens either.
 import json { Json }
 import ./matching { Claim, Miles, Slip, TotalMiles }
 import ./minutes { Minute, Span }
@@ -12,17 +12,18 @@ pub data Call { entry: Claim, slip: Slip, minimum_minutes: MinimumMinutes }
 pub data PaidCall {
   entry: Claim,
   slip: Slip,
-  visit_id: Int,             // The id of the visit's first claim.
+  visit_id: Int,             // The id of the visit's first claim, or a lone phone claim's own.
   minimum_ends_at: Minute?,  // Only a visit's first call has a minimum, which runs from arrival.
   paid_miles: Miles,
-}
+} where not entry.by_phone or (minimum_ends_at is none and paid_miles == 0)
 
 pub PaidCall is Json {
   entry as "claim"
   writes_null = true
 }
 
-pub spec fn PaidCall.is_on_site(self, minute: Minute) -> Bool {
+// On site, or on the phone.
+pub spec fn PaidCall.is_attending(self, minute: Minute) -> Bool {
   @entry.arrived_at <= minute < @entry.left_at
 }
 
@@ -31,7 +32,7 @@ pub spec fn PaidCall.is_in_minimum(self, minute: Minute) -> Bool {
 }
 
 pub spec fn PaidCall.pays_for(self, minute: Minute) -> Bool {
-  @is_on_site(minute) or @is_in_minimum(minute)
+  @is_attending(minute) or @is_in_minimum(minute)
 }
 
 // The minutes that earn callout pay. Those of one visit's calls may overlap.
@@ -45,20 +46,24 @@ pub fn PaidCall.paid_span(self) -> Span {
 }
 
 // Whether the chaplain was still in from this call when they began on the next.
-fn PaidCall.is_still_in_for(self, next: Call) -> Bool { next.entry.arrived_at <= @entry.left_at }
+fn PaidCall.is_still_in_for(self, next: Call) -> Bool {
+  not @entry.by_phone and next.entry.arrived_at <= @entry.left_at
+}
 
 // Whether `next` belongs to the same visit as this call, which the chaplain arrived for first.
 fn PaidCall.runs_into(self, next: Call) -> Bool {
+  if @entry.by_phone { return false }
   paid = @paid_span()
   paid.has(next.slip.called_at) or next.entry.arrived_at < paid.ends_at or @is_still_in_for(next)
 }
 
 // Whether a call came during this one's paid time, or the chaplain arrived for it before that ended
-// or just as they finished.
+// or just as they finished. A phone call takes in no other.
 pub spec fn PaidCall.takes_in(self, entry: Claim, slip: Slip) -> Bool {
-  @pays_for(slip.called_at)
-    or entry.arrived_at <= @entry.left_at
-    or (@minimum_ends_at is some(end) and entry.arrived_at < end)
+  not @entry.by_phone
+    and (@pays_for(slip.called_at)
+      or entry.arrived_at <= @entry.left_at
+      or (@minimum_ends_at is some(end) and entry.arrived_at < end))
 }
 
 // Whether `paid` is in the visit of the last earlier call that takes it in, or else starts its own.
@@ -71,21 +76,22 @@ spec fn is_in_right_visit(paid: PaidCall, earlier: [PaidCall]) -> Bool {
 
 // ## Journeys
 
-// Whether the chaplain had left, after all the calls before this one, when they arrived for it.
+// Whether the chaplain came in for this call, having left after all that they came in for before.
 spec fn starts_journey(calls: [PaidCall], at: Int) -> Bool {
-  0 <= at < calls.size
-    and every other in calls[..at] { other.entry.left_at < calls[at].entry.arrived_at }
+  0 <= at < calls.size and not calls[at].entry.by_phone and every other in calls[..at] {
+    other.entry.by_phone or other.entry.left_at < calls[at].entry.arrived_at
+  }
 }
 
-// Whether `calls[from..to]` is one journey, or the first calls of one.
+// Whether `calls[from..to]` is one journey, or the first calls of one, and any phone calls since.
 spec fn is_journey(calls: [PaidCall], from: Int, to: Int) -> Bool {
   starts_journey(calls, from) and every at in from + 1..to { not starts_journey(calls, at) }
 }
 
 spec fn earns_its_largest(journey: [PaidCall]) -> Bool {
   paid = journey.sum(call => call.paid_miles)
-  (every call in journey { call.entry.miles <= paid })
-    and any call in journey { call.entry.miles == paid }
+  (every call in journey { call.entry.by_phone or call.entry.miles <= paid })
+    and any call in journey { not call.entry.by_phone and call.entry.miles == paid }
 }
 
 // Whether each journey's paid miles add up to exactly its largest claim's, after each of its calls.
@@ -102,9 +108,8 @@ pub spec fn journeys_add_up(calls: [PaidCall], closed: Int) -> Bool {
   }
 }
 
-// The miles that have been paid for the journey that the last of these calls is on.
+// The miles that have been paid for the last journey that these calls make.
 fn paid_for_last_journey(calls: [PaidCall]) -> TotalMiles {
-  require not calls.is_empty()
   claim result >= 0
   claim every first in 0..calls.size {
     if is_journey(calls, first, calls.size) {
@@ -112,14 +117,22 @@ fn paid_for_last_journey(calls: [PaidCall]) -> TotalMiles {
     }
   }
 
-  var start = 0, on_site_until = calls[0].entry.left_at
+  var start = 0, on_site_until: Minute? = none
   for at, call in calls {
-    invariant every other in calls[..at] { other.entry.left_at <= on_site_until }
-    invariant any k in 0..max(at, 1) { calls[k].entry.left_at == on_site_until }
-    invariant is_journey(calls, start, at)
+    invariant match on_site_until {
+      some(until) => is_journey(calls, start, at)
+        and (every other in calls[..at] { other.entry.by_phone or other.entry.left_at <= until })
+        and any other in calls[..at] { not other.entry.by_phone and other.entry.left_at == until }
+      none => every other in calls[..at] { other.entry.by_phone }
+    }
 
-    if on_site_until < call.entry.arrived_at { start = at }
-    on_site_until = max(on_site_until, call.entry.left_at)
+    if call.entry.by_phone { continue }
+    if on_site_until is some(until) and call.entry.arrived_at <= until {
+      on_site_until = max(until, call.entry.left_at)
+    } else {
+      start = at
+      on_site_until = call.entry.left_at
+    }
   }
 
   calls[start..].sum(call => call.paid_miles)
@@ -130,10 +143,11 @@ fn paid_for_last_journey(calls: [PaidCall]) -> TotalMiles {
 // Whether `paid` is right for `call`, given the calls that the chaplain arrived for before it.
 pub spec fn is_right(paid: PaidCall, call: Call, earlier: [PaidCall]) -> Bool {
   arrived_at = call.entry.arrived_at
-  had_left = every other in earlier { other.entry.left_at < arrived_at }
+  had_left = every other in earlier { other.entry.by_phone or other.entry.left_at < arrived_at }
   is_separate = had_left and every other in earlier {
-    not other.pays_for(call.slip.called_at)
-      and if other.minimum_ends_at is some(end) { end <= arrived_at } else { true }
+    other.entry.by_phone
+      or (not other.pays_for(call.slip.called_at)
+        and if other.minimum_ends_at is some(end) { end <= arrived_at } else { true })
   }
 
   has_rest_of_miles = every first in 0..earlier.size {
@@ -144,11 +158,15 @@ pub spec fn is_right(paid: PaidCall, call: Call, earlier: [PaidCall]) -> Bool {
 
   paid.entry == call.entry
     and paid.slip == call.slip
-    and (if had_left { paid.paid_miles == call.entry.miles } else { has_rest_of_miles })
     and is_in_right_visit(paid, earlier)
-    and match paid.minimum_ends_at {
-      some(end) => is_separate and Int(end - arrived_at) == call.minimum_minutes
-      none => not is_separate
+    and if call.entry.by_phone {
+      paid.minimum_ends_at is none and paid.paid_miles == 0
+    } else {
+      (if had_left { paid.paid_miles == call.entry.miles } else { has_rest_of_miles })
+        and match paid.minimum_ends_at {
+          some(end) => is_separate and Int(end - arrived_at) == call.minimum_minutes
+          none => not is_separate
+        }
     }
 }
 
@@ -157,12 +175,17 @@ fn pay_call(earlier: [PaidCall], call: Call) -> PaidCall {
 
   entry = call.entry
   joined = earlier.last_where(other => other.runs_into(call))
+  visit_id = joined?.visit_id else entry.id
+  if entry.by_phone {
+    return PaidCall { entry, slip: call.slip, visit_id, minimum_ends_at: none, paid_miles: 0 }
+  }
+
   shares_journey = earlier.any(other => other.is_still_in_for(call))
   already_paid: TotalMiles = if shares_journey { paid_for_last_journey(earlier) } else { 0 }
   PaidCall {
     entry,
     slip: call.slip,
-    visit_id: joined?.visit_id else entry.id,
+    visit_id,
     minimum_ends_at: if joined is none {
       entry.arrived_at + Minute(call.minimum_minutes)
     } else {
@@ -198,10 +221,12 @@ pub fn pay_calls(earlier: [PaidCall], calls: [Call]) -> List<PaidCall> {
     }
   }
 
-  // Each call is in a visit that was given a minimum, or in one from `earlier`.
+  // Each call that the chaplain came in for is in a visit that was given a minimum, or in one from
+  // `earlier`.
   claim every j in earlier.size..result.size {
-    any i in 0..=j {
+    result[j].entry.by_phone or any i in 0..=j {
       result[i].visit_id == result[j].visit_id
+        and not result[i].entry.by_phone
         and (i < earlier.size or result[i].minimum_ends_at is not none)
     }
   }
