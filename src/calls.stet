@@ -68,7 +68,13 @@ fn delete_slip(desk: Switchboard, edit tx: Tx, id: Int) {
 // ends its calls can reach.
 pub const longest_claim: Minute = 48 * 60
 
-data NewClaim is Json { called_at: Minute, arrived_at: Minute, left_at: Minute, miles: Miles }
+data NewClaim is Json {
+  called_at: Minute,
+  arrived_at: Minute,
+  left_at: Minute,
+  miles: Miles,
+  by_phone: Bool = false,
+}
 
 fn list_claims(user: SignedIn<Text>, filter: Filter, paging: owned.Wanted<200>) -> Page<Claim> {
   db.page<Claim>(filter.narrow(access.claims_of(user).read_only()), "called_at, id", paging.page())
@@ -81,6 +87,7 @@ fn add_claim(chaplain: Chaplain, edit tx: Tx, new: NewClaim) -> Created<Claim> {
     "The times have to be in order: the call, the arrival and then the departure.",
   )
   error.check(new.left_at - new.called_at <= longest_claim, "A claim can't span over 48 hours.")
+  error.check(not new.by_phone or new.miles == 0, "A phone claim's miles have to be 0.")
   check_is_past(new.left_at)
 
   chaplain_id = access.id_of(chaplain.user)
@@ -88,9 +95,9 @@ fn add_claim(chaplain: Chaplain, edit tx: Tx, new: NewClaim) -> Created<Claim> {
   check_quota(edit tx, chaplain, correctable)
   added = tx.execute_one<Claim>("""
     insert into {access.claims_of(chaplain.user)}
-      (chaplain_id, called_at, arrived_at, left_at, miles, came_after)
+      (chaplain_id, called_at, arrived_at, left_at, miles, by_phone, came_after)
     values ({chaplain_id}, {new.called_at}, {new.arrived_at}, {new.left_at}, {new.miles},
-      {correctable?.ends_at})
+      {new.by_phone}, {correctable?.ends_at})
     on conflict do nothing returning *
     """)
   Created(added else fail error.conflict("That call is claimed already.", code: "already_claimed"))

@@ -103,6 +103,21 @@ pub fn Person.submit(self, called: Str, arrived: Str, left: Str, miles: Miles = 
   @client.post("/claims", times.put("left_at", at(left)).put("miles", miles).finish())
 }
 
+// `by_phone` is JSON, so that a test can send any value.
+pub fn Person.submit_by_phone(
+  self,
+  called: Str,
+  began: Str,
+  ended: Str,
+  miles: Miles = 0,
+  by_phone: Str = "true",
+) -> Reply {
+  times = json.object().put("called_at", at(called)).put("arrived_at", at(began))
+  body = times.put("left_at", at(ended)).put("miles", miles)
+  value = json.try_decode<json.RawJson>(by_phone) else panic("by_phone is JSON")
+  @client.post("/claims", body.put("by_phone", value).finish())
+}
+
 // Standby earns 0.05 a minute, and a callout 0.50.
 pub const usual_terms: Str =
   `{"standby_per_hour":3.00,"callout_per_hour":30.00,"per_mile":0.450,"minimum_minutes":120}`
@@ -142,14 +157,19 @@ pub fn Person.total(self, month: Str) -> Text { @statement(month).json_at("pay.t
 
 pub fn Person.due(self, month: Str) -> Text { @statement(month).json_at("due") }
 
+fn seven_figures(statement: Reply, path: Str) -> Text {
+  ["standby_minutes", "callout_minutes", "miles", "standby", "callout", "mileage", "total"]
+    .map(name => statement.json_at("{path}.{name}"))
+    .join(" ")
+}
+
+pub fn Person.figures(self, month: Str) -> Text { seven_figures(@statement(month), "pay") }
+
 // Each entry's month, and its seven figures.
 pub fn Person.arrears(self, month: Str) -> List<Text> {
   statement = @statement(month)
   List.filled_by(statement.int_at("arrears.size"), i => {
-    figures = [
-      "standby_minutes", "callout_minutes", "miles", "standby", "callout", "mileage", "total",
-    ].map(name => statement.json_at("arrears.{i}.pay.{name}"))
-    "{statement.text_at("arrears.{i}.month")}: {figures.join(" ")}"
+    "{statement.text_at("arrears.{i}.month")}: {seven_figures(statement, "arrears.{i}.pay")}"
   })
 }
 
