@@ -231,6 +231,7 @@ fn Game.update_claims(edit self) {
     arrived_at: Minute(entry.arrived),
     left_at: Minute(entry.left),
     miles: matching.TotalMiles(entry.miles),
+    by_phone: entry.by_phone,
   })
 }
 

@@ -5,7 +5,7 @@ import ./pay { Pay }
 import ./statements { Statement }
 import ./visits { PaidCall }
 
-pub data Entry { id: Int, called: Int, arrived: Int, left: Int, miles: Int }
+pub data Entry { id: Int, called: Int, arrived: Int, left: Int, miles: Int, by_phone: Bool }
 pub data Judged { entry: Entry, slip: Int?, is_supported: Bool }
 
 pub data Books {
@@ -91,8 +91,10 @@ pub fn Books.summary(self, month: Int) -> Summary {
   (from, to, judged) = (@bounds[month], @bounds[month + 1], @judge())
   var summary = Summary {}, visit_ids = List<Int>()
 
-  // For each minute, the latest call that pays for it, and the latest that had the chaplain in.
+  // For each minute, the latest visit's call that pays for it, and the latest that had the chaplain
+  // in. Conversations are kept apart from those.
   var paid_by = Map<Int, Int>(), in_for = Map<Int, Int>()
+  var on_the_phone = Set<Int>()
   var largest_miles = 0  // of the claims so far on this journey
   for Judged { entry, slip, is_supported } in judged {
     (now, is_in_month) = (entry.arrived, from <= entry.arrived < to)
@@ -104,6 +106,21 @@ pub fn Books.summary(self, month: Int) -> Summary {
     rung = slip else panic("a supported claim has a slip")
     joined = max(paid_by.get(rung) else -1, max(paid_by.get(now) else -1, in_for.get(now) else -1))
     visit_id = if joined < 0 { entry.id } else { visit_ids[joined] }
+    if entry.by_phone {
+      if is_in_month {
+        summary.own.paid.push(Paid {
+          id: entry.id,
+          slip: rung,
+          visit_id,
+          minimum_end: none,
+          miles: 0,
+        })
+      }
+
+      for minute in now..entry.left { on_the_phone.add(minute) }
+      continue
+    }
+
     minimum_end = if joined < 0 {
       some(now + (if now < @turn() { 60 } else { 90 }))
     } else {
@@ -124,9 +141,10 @@ pub fn Books.summary(self, month: Int) -> Summary {
     visit_ids.push(visit_id)
   }
 
-  summary.own.callout_minutes = paid_by.keys().count(minute => from <= minute < to)
+  called_out = on_the_phone.union(Set.of(paid_by.keys()))
+  summary.own.callout_minutes = called_out.count(minute => from <= minute < to)
   summary.own.standby_minutes =
-    @on_call().count(minute => from <= minute < to and not paid_by.has(minute))
+    @on_call().count(minute => from <= minute < to and not called_out.has(minute))
   summary.own.pennies = (if month == 0 { 1 } else { 2 })
     * (5 * summary.own.standby_minutes + 50 * summary.own.callout_minutes + 50 * summary.own.miles)
   summary.unclaimed = @slips.sorted()
@@ -218,7 +236,16 @@ pub type Step = Int where -60 <= it < 60
 pub type Error = Int where -4 <= it <= 4
 pub type Length = Int where 0 <= it <= 19
 pub type Paperwork = both | slip_only | claim_only
-pub data Event { called: Step, error: Error, wait: Length, stay: Length, paperwork: Paperwork }
+pub type Response = short_trip | long_trip | phone
+
+pub data Event {
+  called: Step,
+  error: Error,
+  wait: Length,
+  stay: Length,
+  paperwork: Paperwork,
+  response: Response,
+}
 
 // Moves the call into the hour around the turn.
 pub fn Event.near_the_turn(self) -> Event {
@@ -233,5 +260,12 @@ pub fn Event.entry(self, turn: Int) -> Entry? {
   if @paperwork is :slip_only { return none }
   called = turn + 5 * @called
   arrived = called + 5 * @wait
-  Entry { id: called, called, arrived, left: arrived + 5 * (@stay + 1), miles: 1 + @wait }
+  left = arrived + 5 * (@stay + 1)
+  miles = match @response {
+    :short_trip => 1 + @wait
+    :long_trip => 11 + @wait
+    :phone => 0
+  }
+
+  Entry { id: called, called, arrived, left, miles, by_phone: @response is :phone }
 }

@@ -54,6 +54,7 @@ fn Replay.submit(edit self, who: Int, entry: model.Entry) {
     .put("arrived_at", stamp(entry.arrived))
     .put("left_at", stamp(entry.left))
     .put("miles", entry.miles)
+    .put("by_phone", entry.by_phone)
   reply = @people[who].client.post("/claims", body.finish())
   is_valid =
     @is_in_time(entry.arrived) and @books[who].entries.all(other => other.called != entry.called)

@@ -114,6 +114,7 @@ test "statements agree with the model, whether or not the month before is closed
     claims: books.entries.map(entry => Claim {
       ..claim_for(Minute(entry.called), Minute(entry.arrived), Minute(entry.left)),
       miles: matching.TotalMiles(entry.miles),
+      by_phone: entry.by_phone,
     }),
   }
 
