@@ -2,7 +2,8 @@
 """Takes the built server through a very busy month, with many callers at once, and closes it.
 
 Fifty chaplains each have a rota to themselves, and one of them has the most claims that can be open.
-In a later month that chaplain has as many again, which all overlap and so share one journey.
+In a later month that chaplain has as many again, which all overlap and so share one journey. In the
+month after, every other one is by phone.
 """
 import http.client
 import json
@@ -49,11 +50,11 @@ def add_chaplain(number):
     return id, call(ADMIN, "POST", f"/accounts/{id}/token")["token"]
 
 
-def call_out(chaplain, minute, stay=5, miles=2):
+def call_out(chaplain, minute, stay=5, miles=2, **rest):
     id, token = chaplain
     call(ADMIN, "POST", "/slips", {"chaplain_id": id, "called_at": at(minute)})
     times = {"called_at": at(minute), "arrived_at": at(minute), "left_at": at(minute + stay)}
-    call(token, "POST", "/claims", {**times, "miles": miles})
+    call(token, "POST", "/claims", {**times, "miles": miles, **rest})
 
 
 def timed(method, path):
@@ -95,6 +96,18 @@ def main():
     with ThreadPoolExecutor(4) as pool:
         list(pool.map(lambda n: call_out(busiest, march + 8 * n, stay=10, miles=n % 1000), range(5000)))
     assert timed("POST", "/months/2024-03/close")["payments"][0]["pay"]["miles"] == 999
+
+    # Each conversation lasts from one visit to the next, and joins neither their minimums nor their miles.
+    april = march + MONTH_MINUTES
+    shift = {"starts_at": at(april), "ends_at": at(april + 30 * 24 * 60)}
+    call(ADMIN, "POST", "/shifts", {**shift, "rota_id": 1, "chaplain_id": busiest[0]})
+    with ThreadPoolExecutor(4) as pool:
+        list(pool.map(lambda n: call_out(busiest, april + 16 * n), range(2500)))
+        list(pool.map(lambda n: call_out(busiest, april + 16 * n + 5, 12, 0, by_phone=True), range(2500)))
+    paid = timed("GET", f"/months/2024-04/statements/{busiest[0]}")["paid_calls"]
+    assert sum(own["minimum_ends_at"] is not None for own in paid) == 500
+    pay = timed("POST", "/months/2024-04/close")["payments"][0]["pay"]
+    assert (pay["callout_minutes"], pay["miles"]) == (500 * 80 + 1, 5000), pay
 
 
 def with_server(scene):
