@@ -344,7 +344,8 @@ pub fn draw_up(
     }
   }
 
-  // Each call joins a visit, or else gets the whole minimum that was in force on arrival.
+  // Each call joins a visit, or else gets the whole minimum that was in force on arrival, unless
+  // it's by phone.
   claim if records.lead_into(month) {
     every j, call in calls {
       minimum_minutes = terms_at(history, call.entry.arrived_at).minimum_minutes
@@ -356,8 +357,8 @@ pub fn draw_up(
   // No journey is paid short or twice, even if a closed month paid for its first calls.
   claim if records.lead_into(month) { visits.journeys_add_up(with_carried, records.carried().size) }
 
-  // Each minute on site or in a minimum earns callout pay once, and each other minute on call earns
-  // standby once.
+  // Each minute on site, on the phone or in a minimum earns callout pay once, and each other minute
+  // on call earns standby once.
   claim if records.lead_into(month) {
     statement.pay.callout_minutes == all.count(i => is_callout(with_carried, start + Minute(i)))
   }

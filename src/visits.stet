@@ -9,6 +9,7 @@ pub type MinimumMinutes = Int where 0 <= it <= 1440
 // A supported claim, with the minimum that was in force when the chaplain arrived.
 pub data Call { entry: Claim, slip: Slip, minimum_minutes: MinimumMinutes }
 
+// A phone claim never earns a minimum or any mileage.
 pub data PaidCall {
   entry: Claim,
   slip: Slip,
@@ -127,12 +128,9 @@ fn paid_for_last_journey(calls: [PaidCall]) -> TotalMiles {
     }
 
     if call.entry.by_phone { continue }
-    if on_site_until is some(until) and call.entry.arrived_at <= until {
-      on_site_until = max(until, call.entry.left_at)
-    } else {
-      start = at
-      on_site_until = call.entry.left_at
-    }
+    is_still_in = on_site_until is some(until) and call.entry.arrived_at <= until
+    if not is_still_in { start = at }
+    on_site_until = max(on_site_until else call.entry.left_at, call.entry.left_at)
   }
 
   calls[start..].sum(call => call.paid_miles)
