@@ -44,6 +44,20 @@ deleted, and a slip from one can be logged. Anything earlier gets 409 `too_late`
 first open month, and become final when it closes. Pay each chaplain their `due`, which is the month's
 own total plus its arrears. If that's negative, payroll recovers it, since it isn't carried forward.
 
+### Claiming for a phone call
+For a call that's dealt with by phone, send `"by_phone": true` and 0 `miles`. `arrived_at` and `left_at`
+are when the conversation began and ended. It needs a slip and a shift, as any claim does:
+
+    api $ADMIN_TOKEN /slips --json '{"chaplain_id": 2, "called_at": "2026-01-05T19:00:00Z"}'
+    api $ANN /claims --json '{"called_at": "2026-01-05T19:00:00Z", "arrived_at": "2026-01-05T19:05:00Z", "left_at": "2026-01-05T19:25:00Z", "miles": 0, "by_phone": true}'
+
+**It earns callout pay for the minutes of the conversation, with no minimum and no mileage.** Here that's
+10.00 in place of 1.00 of standby, so her `due` for February rises to 68.40. The claim is shown with
+`"by_phone": true`, and other claims are shown without that field.
+
+A call has one claim, so a chaplain who talks and then comes in for the same call claims the visit. If
+they've sent the phone claim already, they delete it first.
+
 ## Routes
 An account is a `chaplain`, the `switchboard` or a `coordinator`. Times are RFC 3339, in whole
 minutes. Lists take `limit` and `after`. A write can be retried safely under an `Idempotency-Key`.
@@ -65,7 +79,7 @@ minutes. Lists take `limit` and `after`. A write can be retried safely under an 
 | `POST /swaps/:id/decline` | Its chaplains, coordinator | |
 | `GET /slips` | Its chaplain, switchboard, coordinator | By `chaplain_id`, `from`, `to` |
 | `POST /slips`, `DELETE /slips/:id` | Switchboard, coordinator | `chaplain_id`, `called_at` |
-| `POST /claims` | Chaplain | `called_at`, `arrived_at`, `left_at`, `miles` |
+| `POST /claims` | Chaplain | `called_at`, `arrived_at`, `left_at`, `miles`, and perhaps `by_phone` |
 | `GET /claims`, `DELETE /claims/:id` | Its chaplain, coordinator | By `chaplain_id`, `from`, `to` |
 | `GET /months/:month` | Coordinator | Pay and dues, unclaimed calls, unsupported claims and uncovered hours |
 | `POST /months/:month/close` | Coordinator | Makes that report final, from 48 hours after the month ends |
@@ -104,11 +118,12 @@ src/statements.stet). Here a closed month is as it was last reworked:
 
 **Also, if no claim is waiting in an earlier open month,** as when a month is closed. For a preview of
 a month after that, these are only tested:
-- Every minute on site or in a minimum, for a paid claim, earns callout pay. Every other minute on call
-  earns standby, and none earns both or is counted twice. That includes a visit that began in the
-  closed month.
-- Each call either joins the visit that NOTES.md says, or gets the whole minimum that was in force on
-  arrival. It earns its miles, less those already paid for its journey, and never below 0.
+- Every minute on site, on the phone or in a minimum, for a paid claim, earns callout pay. Every other
+  minute on call earns standby, and none earns both or is counted twice. That includes a visit or a
+  conversation that began in the closed month.
+- Each call that the chaplain came in for either joins the visit that NOTES.md says, or gets the whole
+  minimum that was in force on arrival. It earns its miles, less those already paid for its journey,
+  and never below 0. No phone call counts as part of that visit's paid time, or as time on site.
 - A journey's paid miles add up to exactly its largest supported claim's. That includes one that began
   in a closed month, so long as its closed calls add up, which an earlier release's may not. Finding
   those calls, however many months back the journey began, is only tested.
@@ -123,8 +138,8 @@ a month after that, these are only tested:
 - In each reworked month and the first open one, every claim is paid or listed as unsupported. A paid
   one has a slip and a shift, and shares that slip with no other there or in the month before.
 - In those months, a call within a minimum never starts another, even if the month before began it.
-  Every minute on site or in a minimum earns callout pay, every other minute on call earns standby, and
-  none earns both. Each month is priced by the terms that it's given.
+  Every minute on site, on the phone or in a minimum earns callout pay, every other minute on call earns
+  standby, and none earns both. Each month is priced by the terms that it's given.
 - The first open month lists exactly the correctable months' claims that are now unsupported, and their
   slips that no claim has, apart from those that a closed month listed. Their order is only tested.
 
@@ -135,7 +150,11 @@ a month after that, these are only tested:
 - A chaplain's acceptance counts only for themselves, and the step that exchanges a swap's shifts is
   only reached with both acceptances (src/swaps.stet). That it's given the real caller is only tested.
 
+### Checked on every paid call, as it's made or read back
+- A phone claim has no minimum and no paid miles (`PaidCall`, in src/visits.stet).
+
 ### Checked by the database on every write
+- A phone claim has 0 miles.
 - A shift changes hands only by its latest agreed swap, so a swap can't be used twice. A swap is
   agreed only with both acceptances. Its shifts and chaplains can't be edited, and nor can its
   outcome. The database can't tell who recorded an acceptance.
@@ -157,6 +176,8 @@ a month after that, these are only tested:
   until it's too old to correct.
 - That a chaplain's dues add up to what the same records would have earned on time, for any order of
   calls, corrections and closes. NOTES.md has the one exception.
+- That a chaplain with no phone claims is paid as before there were any, and that only phone claims are
+  shown with `by_phone`.
 - When a pending swap lapses, and how it's then listed.
 - That an upgrade leaves the months that are already closed as they were.
 - That months close in order and no sooner than they may, time zones, and the limits on a claim.
