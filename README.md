@@ -99,56 +99,62 @@ claims can still come late, and the first open month lists any that newly need c
 
 ## How sure it is
 ### Proved
-These hold for any records that the function is given, whenever it returns. Loading the right
-records from the database is only tested.
+The proofs are about working out pay from the records that are given, and not about whether an answer
+comes in time. Loading the right records and terms, picking out each month's, and showing the answer are
+only tested. So a record that was wrongly left out would break no proof.
 
-**Of every statement's own part,** without its arrears or the late records that it lists (`draw_up`, in
-src/statements.stet). Here a closed month is as it was last reworked:
+Below, a call's time is its slip's. To *rework* a closed month is to work it out again from today's
+records, and later months follow on from the reworked one.
+
+**In every statement,** apart from its arrears and the late records that it lists (`draw_up`, in
+src/statements.stet):
 - Each paid claim has a slip within 15 minutes of it, for a call that came while the chaplain was on
   call. No other paid claim has that slip, and the last closed month didn't use it.
 - A call within an earlier call's minimum never starts another, and no two minimums overlap. That
   goes for the month's own calls, and those of the last closed month.
-- Each of the month's claims is either paid or listed as unsupported. If the reason is that the
-  chaplain was off duty, they were.
+- Each of the month's claims is either paid or listed as unsupported.
 - A claim that was called before the month's end and arrived after it is in `unsupported_next_month`
-  if no slip and shift could support it. All that's listed there is from a call or a slip before the
-  end, and if the reason is that the chaplain was off duty, they were. That the list has exactly the
-  next month's unsupported claims of that kind is only tested.
+  if no slip and shift could support it. Each claim there has its call or its slip before the month's
+  end. That the list has all such claims that end up unsupported, and no others, is only tested.
+- If either list says `not_on_call`, the chaplain was off duty at the time of the slip that it shows.
 - Each amount is the month's rate times the minutes or miles, to the nearest penny.
 
-**Also, if no claim is waiting in an earlier open month,** as when a month is closed. For a preview of
-a month after that, these are only tested:
+**Also, when a month is closed,** and in a preview unless an earlier open month has claims. For other
+previews these are only tested:
 - Every minute on site, on the phone or in a minimum, for a paid claim, earns callout pay. Every other
   minute on call earns standby, and none earns both or is counted twice. That includes a visit or a
-  conversation that began in the closed month.
-- Each call that the chaplain came in for either joins the visit that NOTES.md says, or gets the whole
-  minimum that was in force on arrival. It earns its miles, less those already paid for its journey,
-  and never below 0. No phone call counts as part of that visit's paid time, or as time on site.
-- A journey's paid miles add up to exactly its largest supported claim's. That includes one that began
-  in a closed month, so long as its closed calls add up, which an earlier release's may not. Finding
-  those calls, however many months back the journey began, is only tested.
+  conversation that began in the last closed month.
+- Each call that the chaplain came in for either joins a visit, by the rules in NOTES.md, or gets the
+  whole minimum that was in force on arrival. It earns its miles, less those already paid for its
+  journey, and never below 0. A phone call never lengthens a visit or a journey.
+- A journey's paid miles add up to exactly its largest supported claim's. That includes a journey that
+  began in a closed month, unless an earlier release paid it short there. Finding its calls in the
+  closed months is only tested.
 - A claim is turned down for having no slip only if other claims took every slip near it.
-- A month's statement and the next one together pay once for each minute of their calls in those two
-  months, and share no slip (`months_join_up`). That assumes that no claim outlasts a whole month.
+- A visit that runs past a month's end is paid once for each minute, and the two months share no slip
+  (`months_join_up`). That assumes that no claim outlasts a whole month.
 
 **Of late records** (`reckon`, in src/arrears.stet):
-- In each of the seven figures, a correctable month's own pay and all its arrears, the first open
-  month's included, add up to exactly the reworked month's. The latest of them has its paid calls. No
-  later month has arrears. That the reworked month is just what would have been paid on time is only tested.
-- In each reworked month and the first open one, every claim is paid or listed as unsupported. A paid
-  one has a slip and a shift, and shares that slip with no other there or in the month before.
+- For a month that can still be corrected, its pay and all its arrears add up to exactly the reworked
+  month's, in minutes, miles and money. Its latest entry of arrears has the reworked month's paid calls.
+  That the reworked month is just what would have been paid on time is only tested.
+- Of the open months, only the first has arrears.
+- In each reworked month and the first open one, every claim is either paid or found to be unsupported.
+  A paid one has a slip and a shift, and shares that slip with no other there or in the month before.
 - In those months, a call within a minimum never starts another, even if the month before began it.
   Every minute on site, on the phone or in a minimum earns callout pay, every other minute on call earns
-  standby, and none earns both. Each month is priced by the terms that it's given.
-- The first open month lists exactly the correctable months' claims that are now unsupported, and their
-  slips that no claim has, apart from those that a closed month listed. Their order is only tested.
+  standby, and none earns both.
+- The first open month lists exactly the reworked months' unsupported claims and unclaimed slips that no
+  closed month has listed. So a claim that was listed once isn't listed again, even if it's paid and
+  then loses its slip. Their order is only tested.
 
 **Of single steps:**
 - A claim takes the nearest free slip, and the earlier on a tie (src/matching.stet). That claims
   choose in order of arrival is only tested.
-- A rota's gaps are exactly the minutes that none of its shifts cover (src/minutes.stet).
-- A chaplain's acceptance counts only for themselves, and the step that exchanges a swap's shifts is
-  only reached with both acceptances (src/swaps.stet). That it's given the real caller is only tested.
+- A rota's gaps are exactly the minutes that none of its shifts cover (src/minutes.stet). The total of
+  those minutes is only tested.
+- A chaplain's acceptance counts only for themselves, and a swap's shifts are exchanged only when both
+  have accepted (src/swaps.stet). That the acceptance is the real caller's is only tested.
 
 ### Checked on every paid call, as it's made or read back
 - A phone claim has no minimum and no paid miles (`PaidCall`, in src/visits.stet).
