@@ -47,3 +47,52 @@ Two oddities change nobody's pay:
   By NOTES.md it could be read as joining that visit.
 - Until December has terms, January's preview ignores a visit that began on 31 December, and can show a
   second minimum. January can't close until December has, and its figures are right by then.
+
+## 2027-01-09, a second look (5f15e92)
+**No bug found.**
+
+### What was tried
+This looked where the review above didn't, against the built server on Postgres.
+- **Upgrades.** 300 random histories of eight closes, each begun on one of three earlier releases (dfbcfbc,
+  ac13ddd and d285b74) and finished on this one. After each close on this one, a separate model agreed with
+  the dues, with each paid call's slip, minimum and miles, and with the lists to chase. No closed report
+  changed, and nothing was listed twice. The one difference is case 5 above, an unlisted slip from a month
+  too old to correct. That came up in 59 histories, whose calls were all near a month's end.
+- **Swaps that race.** Eight callers proposed, accepted, declined, split and cancelled through two copies of
+  the server, across a close, while the database's connections were cut. About 800 swaps were agreed. Each
+  had both acceptances, no retry made a second swap, and the roster and the standby pay followed from them.
+- **Five years of an office** with 30 chaplains, six rotas and 21,912 claims. The total was right to the
+  penny, and no close took over 0.1 s. A close that's repeated under its key gets the same report, or 409
+  `already_done` if that's very large.
+- **Eight months' starts in each of 598 time zones.** They matched Python's, apart from Morocco's and Western
+  Sahara's. The program has newer zone data than Python had here, and that also moves December 2026 in Cuba.
+- Shifts from 1970 to the year 9999, odd rates, huge ids, one key used by two chaplains, and a repeat with
+  a revoked token. A name in a key, a field or a query didn't reach the log, and the key was stored as a hash.
+
+### For the owner to decide
+None of these breaks a rule in NOTES.md. They have the same terms and shift as the cases above.
+
+7. **A close ends a pending swap for good, and the report doesn't warn of it.** Bob works Ann's night, and
+   has no calls. She proposes the swap afterward, and he hasn't accepted by the close. The report shows
+   nothing amiss, and pays her 48.00 and him 0.00. His acceptance then gets 409, and so does a new swap, so
+   arrears can't mend it. Only `GET /swaps?status=pending` showed it, and README.md's advice on closing
+   doesn't mention swaps. Should the report list the swaps that its close would end?
+8. **A late slip can seem to mend a claim, and not.** Ann claims 16:55, 17:30, 18:00 and 12 miles, and January
+   closes with it listed as `no_call_slip`. The switchboard then logs 16:55, just before her shift, and gets
+   201. She's paid nothing for it, and February lists neither the claim nor the slip. The only reason that she
+   ever sees is `no_call_slip`, which is no longer true. Should a claim be listed again if its reason changes?
+9. **Terms that are set for the wrong month can't be removed.** Callout of 35 is put under 2026-09 by mistake,
+   and then under 2026-06 as was meant. A rise to 40 from 2026-08 then lasts a month, and September goes back
+   to 35. Setting 2026-09 again mends it, but only before that closes. Should an open month's terms be deletable?
+10. **A second call that comes on the way in can earn a second minimum.** Ann claims 19:00, 19:30, 19:50 and
+    12 miles. She's called again at 19:29, and comes back for it from 21:30 to 21:50, with 12 miles. Her month
+    is 166.80. Had that call come at 19:30, it would be 121.80, and had she stayed for it, 107.40. Should a
+    call between the first call and the arrival count as within its minimum?
+11. **The release before phone claims still runs on this database, and pays them as visits.** Ann claims 19:00,
+    19:05 and 19:25 by phone, for 57.00. If d285b74 is then started, or a copy of it is still running, it gives
+    102.00, and can close January at that. This release takes back the 45.00 in February. Should the older
+    one refuse to run, or README.md warn against going back?
+
+These did as NOTES.md says, and the report shows their effect before the close: a true claim that loses its
+slip to a nearer one, a swap in mid-shift that leaves the first chaplain's visit `not_on_call`, cancelling one
+shift of an exchange, and a mistyped rota, which can't be removed and is uncovered in every month.
