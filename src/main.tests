@@ -1249,6 +1249,51 @@ test "the server pays what the model does, from before a month closes until it's
   with_server(() => replay.expect_agreement(before, after, later))
 }
 
+// ## Swaps that a close would end
+
+fn pending_swaps(month: Str) -> Text { admin().get("/months/{month}").json_at("pending_swaps") }
+
+test "a report lists a swap that its close would end, and keeps the list once it has closed" {
+  with_server(() => {
+    set_clock("01-07 12:00")
+    team = Office()
+    swap = propose(team.ann.client, team.add_shift(team.ann, "01-05 17:00", "01-06 09:00"), team.bo)
+    listed = admin().get("/swaps").json_at("items")
+    expect listed == "[{swap.body}]" and swap.text_at("status") == "pending"
+    expect pending_swaps("2027-01") == listed
+
+    is_accepted = each(true, false)
+    if is_accepted {
+      expect team.bo.accept(swap.int_at("id")).status() == 200
+      expect pending_swaps("2027-01") == "[]" and team.bo.total("2027-01") == "48.00"
+    } else {
+      set_clock("02-03 00:00")
+      expect close("2027-01").json_at("pending_swaps") == listed
+      kill()
+      start([])
+      expect pending_swaps("2027-01") == listed
+      expect swap_statuses() == ["lapsed"] and pending_swaps("2027-02") == "[]"
+    }
+  })
+}
+
+test "a swap is listed by each month that ends after either of its shifts starts" {
+  with_server(() => {
+    set_clock("01-20 12:00")
+    team = Office()
+    (ann, bo) = (team.ann, team.bo)
+    night = team.add_shift(ann, "01-05 17:00", "01-06 09:00")
+    first = propose(bo.client, team.add_shift(bo, "02-01 00:00", "02-01 09:00"), ann)
+    second = propose(bo.client, team.add_shift(bo, "02-10 17:00", "02-11 09:00"), ann, night)
+    set_clock("01-21 12:00")
+    expect pending_swaps("2027-01") == "[{second.body}]"
+    expect pending_swaps("2027-02") == "[{first.body},{second.body}]"
+
+    expect ann.client.post("/swaps/{second.int_at("id")}/decline", "").status() == 200
+    expect pending_swaps("2027-01") == "[]"
+  })
+}
+
 // ## Late records
 
 // Ann holds one night, which alone earns 48.00. Callout rises to 40 an hour in February, and the
