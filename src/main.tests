@@ -1294,6 +1294,75 @@ test "a swap is listed by each month that ends after either of its shifts starts
   })
 }
 
+// Each swap that's pending, as `GET /swaps` shows it.
+fn swaps_now_pending() -> List<Text> {
+  swaps = admin().get("/swaps?status=pending&limit=200")
+  List.filled_by(swaps.int_at("items.size"), i => swaps.json_at("items.{i}"))
+}
+
+// This doesn't know which swaps a close ends. It looks at what's pending before and after. The
+// offers are made on 2 February, so those for that evening's shift have lapsed by the close.
+test "wherever its shifts are, a swap is in a month's report just if that close ends it" {
+  set_time_limit(5m)
+  time_zone = each("UTC", "America/New_York", "Asia/Tokyo")
+  test_db.run(main, database.Migrations.steps, settings: ["TIME_ZONE={time_zone}"], () => {
+    set_clock("02-02 12:00")
+    team = Office()
+    (ann, bo) = (team.ann, team.bo)
+    var given = List<Int>(), taken = List<Int?>()
+    for starts in ["02-10 09:00", "01-10 09:00", "01-31 23:59", "02-01 00:00", "02-02 18:00"] {
+      for holder in [ann, bo] {
+        rota = add_rota("{holder.id} from {starts}", [ann.id, bo.id])
+        shift = post_shift(rota, holder, starts, "02-11 09:00").int_at("id")
+        if holder.id == ann.id { given.push(shift) } else { taken.push(shift) }
+      }
+    }
+
+    taken.push(none)
+    for shift in given {
+      for in_return in taken {
+        expect propose(ann.client, shift, bo, in_return).status() == 201
+      }
+
+      declined = propose(ann.client, shift, bo).int_at("id")
+      expect bo.client.post("/swaps/{declined}/decline", "").status() == 200
+    }
+
+    set_clock("02-04 00:00")
+    (before, preview) = (swaps_now_pending(), pending_swaps("2027-01"))
+    report = close("2027-01")
+    after = swaps_now_pending()
+    ended = before.filter(swap => not after.has(swap))
+    expect not ended.is_empty() and not after.is_empty()
+    for listed in [preview, report.json_at("pending_swaps"), pending_swaps("2027-01")] {
+      expect listed == "[{ended.join(",")}]"
+    }
+  })
+}
+
+test "a swap that races the close is listed just if the close ends it" {
+  with_server(() => {
+    team = Office()
+    (ann, bo) = (team.ann, team.bo)
+    offered = propose(ann.client, team.add_shift(ann, "01-05 17:00", "01-06 09:00"), bo)
+    shift = team.add_shift(ann, "01-07 17:00", "01-08 09:00")
+
+    lead = each(0ms, 50ms, 100ms, 150ms, 200ms, 400ms)
+    replies = tasks.map_index(3, i => {
+      if i == 0 { return close("2027-01") }
+      wait(lead)
+      if i == 1 { bo.accept(offered.int_at("id")) } else { propose(ann.client, shift, bo) }
+    })
+
+    expect replies[1].status() is 200 | 409 and replies[2].status() is 201 | 409
+    var ended = List<Text>()
+    if replies[1].status() == 409 { ended.push(offered.body) }
+    if replies[2].status() == 201 { ended.push(replies[2].body) }
+    expect replies[0].json_at("pending_swaps") == "[{ended.join(",")}]"
+    expect swaps_now_pending().is_empty()
+  })
+}
+
 // ## Late records
 
 // Ann holds one night, which alone earns 48.00. Callout rises to 40 an hour in February, and the
