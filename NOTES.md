@@ -25,6 +25,7 @@
 11. Rules 1 and 2 hold across a month and its arrears.
 12. A phone claim never earns a minimum or any mileage.
 13. A chaplain with no phone claims is paid just as before there were any.
+14. Every pending swap that a close ends is in that month's report.
 
 ## Other rules
 - Each claim takes the free slip nearest to its `called_at`, within 15 minutes, since the times can't
@@ -69,6 +70,9 @@
   service kept proposal times counts as proposed before its shifts began.
 - It also lapses if one of its shifts is swapped, split or cancelled, or began in a month that
   closes. Cancelling one shift of an agreed swap doesn't return the other.
+- A report's `pending_swaps` has each pending swap with a shift, or a return shift, that starts before
+  the month's end, in order of id. It doesn't stop the close. A closed month keeps the list as it stood
+  just before, and it's empty for one that closed before reports had it.
 - A month can't close until 48 hours after its end, by when anyone who arrived in it has left. The
   refusal says when it can, in UTC.
 - Months close in order, starting no later than the first with any record. A refusal names the month

@@ -81,7 +81,7 @@ minutes. Lists take `limit` and `after`. A write can be retried safely under an 
 | `POST /slips`, `DELETE /slips/:id` | Switchboard, coordinator | `chaplain_id`, `called_at` |
 | `POST /claims` | Chaplain | `called_at`, `arrived_at`, `left_at`, `miles`, and perhaps `by_phone` |
 | `GET /claims`, `DELETE /claims/:id` | Its chaplain, coordinator | By `chaplain_id`, `from`, `to` |
-| `GET /months/:month` | Coordinator | Pay and dues, unclaimed calls, unsupported claims and uncovered hours |
+| `GET /months/:month` | Coordinator | Pay and dues, unclaimed calls, unsupported claims, pending swaps and uncovered hours |
 | `POST /months/:month/close` | Coordinator | Makes that report final, from 48 hours after the month ends |
 | `GET /months/:month/statements/:chaplain_id` | That chaplain, coordinator | Their pay and arrears, call by call |
 
@@ -94,8 +94,10 @@ chaplain deletes the claims and sends them again with their slips' times, which 
 
 Before you close a month, chase its `unclaimed_calls`, and mend its `unsupported_claims` and its
 `unsupported_next_month`, which are the claims whose call came before the month's end and whose
-chaplain arrived after it. The close stops any shift or swap from being added to the month. Slips and
-claims can still come late, and the first open month lists any that newly need chasing, ahead of its own.
+chaplain arrived after it. **Have its `pending_swaps` accepted or declined too.** They don't stop the
+close, but it ends them for good, and arrears can't move their pay afterward. The close also stops any
+shift or swap from being added to the month. Slips and claims can still come late, and the first open
+month lists any that newly need chasing, ahead of its own.
 
 ## How sure it is
 ### Proved
@@ -184,7 +186,7 @@ previews these are only tested:
   calls, corrections and closes. NOTES.md has the one exception.
 - That a chaplain with no phone claims is paid as before there were any, and that only phone claims are
   shown with `by_phone`.
-- When a pending swap lapses, and how it's then listed.
+- When a pending swap lapses, and how it's then listed. That a report has just the swaps that its close ends.
 - That an upgrade leaves the months that are already closed as they were.
 - That months close in order and no sooner than they may, time zones, and the limits on a claim.
   slow/late_claims.py gives one month the most claims that it can get.

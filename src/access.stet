@@ -176,7 +176,13 @@ pub fn terms_to_edit(_: Coordinator) -> Editable<TermsByMonth> { TermsByMonth.ro
 pub type ClosedMonths {}
 ClosedMonths is tables.Shared { name = "closed_month" }
 
-pub fn closed_months() -> sql.Rows<ClosedMonths> { ClosedMonths.rows().read_only() }
+// This leaves out a month's pending swaps, which only a coordinator may read.
+pub data PublicMonth is Row { month: Text, ends_at: Moment, overview: json.AsText<json.RawJson> }
+
+pub fn closed_months() -> sql.Rows<PublicMonth> {
+  "select month, ends_at, overview from {ClosedMonths.rows()}"
+}
+
 pub fn closed_months_to_edit(_: Coordinator) -> Editable<ClosedMonths> { ClosedMonths.rows() }
 
 pub type ClosedStatements {}

@@ -398,5 +398,10 @@ pub Migrations is db.Schema {
         alter table claim add constraint phone_claim_has_no_miles check (not by_phone or miles = 0)
         """,
     ),
+    // It's beside the overview, since a swap is private to its chaplains and the coordinators.
+    db.step(
+      "add_pending_swaps",
+      "alter table closed_month add column pending_swaps jsonb not null default '[]'",
+    ),
   ]
 }

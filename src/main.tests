@@ -1085,6 +1085,7 @@ test "a month that an earlier release closed is as it was, with no arrears or wa
     expect ann.submit("01-31 23:30", "02-01 00:10", "02-01 01:00").status() == 201
     report = admin().get("/months/2027-01")
     expect report.json_at("unsupported_next_month") == "[]" and report.json_at("total") == "61.50"
+    expect report.json_at("pending_swaps") == "[]"
     expect report.json_at("payments.0.arrears_total") == "0.00"
       and report.json_at("payments.0.due") == "61.50"
     expect ann.statement("2027-01").body

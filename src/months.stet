@@ -6,6 +6,7 @@ import json { Json }
 import time { YearMonth }
 import server/db { Tx }
 import server/http { SignedIn }
+import server/row
 import server/verbs { Verbs }
 import ./access { Coordinator }
 import ./arrears { Arrears, Payslip }
@@ -15,7 +16,7 @@ import ./minutes { Minute, Month, Span }
 import ./pay { Money, Pay, Terms }
 import ./reports { OpenMonth, Uncovered }
 import ./statements { Statement, UnsupportedClaim }
-import ./swaps
+import ./swaps { Swap }
 
 pub fn add_routes(edit router: http.Router<Text>) {
   // These match every claim that's still open, which can take longer than the usual limit.
@@ -48,9 +49,14 @@ data Report is Json {
   unclaimed_calls: List<Slip>,
   unsupported_claims: List<UnsupportedClaim>,
   unsupported_next_month: List<UnsupportedClaim>,
+  pending_swaps: List<Swap>,
 }
 
-fn Report.new(take overview: Overview, payslips: [Payslip]) -> Report {
+fn Report.new(
+  take overview: Overview,
+  payslips: [Payslip],
+  take pending_swaps: List<Swap>,
+) -> Report {
   Report {
     overview: format.Flat(overview),
     total: payslips.sum(own => own.due()),
@@ -65,6 +71,7 @@ fn Report.new(take overview: Overview, payslips: [Payslip]) -> Report {
     unsupported_claims: payslips.flat_map(own => own.corrections.unsupported_claims)
       + payslips.flat_map(own => own.statement.unsupported_claims),
     unsupported_next_month: payslips.flat_map(own => own.unsupported_next_month),
+    pending_swaps,
   }
 }
 
@@ -103,12 +110,18 @@ fn open_overview(edit tx: Tx, month: Month, open: OpenMonth) -> Overview {
 fn show_report(coordinator: Coordinator, edit tx: Tx, month: Month) -> Report {
   user = http.caller_of_staff(coordinator)
   if closed_overview(edit tx, month) is some(overview) {
-    return Report(overview, reports.closed_payslips(edit tx, user, month))
+    ended = row.required(
+      tx.one<json.AsText<List<Swap>>>(
+        "select pending_swaps from {access.closed_months_to_edit(coordinator)} where month = {month}"
+      )
+    )
+    return Report(overview, reports.closed_payslips(edit tx, user, month), ended.value)
   }
 
   (open, ids) = (reports.open_month(edit tx, month), chaplain_ids(edit tx, user))
   payslips = reports.work_out(edit tx, user, open, ids).map(outcome => outcome.payslip)
-  Report(open_overview(edit tx, month, open), payslips)
+  pending_swaps = swaps.pending_before(edit tx, user, open.span.ends_at, Clock.now())
+  Report(open_overview(edit tx, month, open), payslips, pending_swaps)
 }
 
 fn show_statement(
@@ -150,12 +163,14 @@ fn close(coordinator: Coordinator, edit tx: Tx, month: Month) -> Report {
   }
 
   overview = Overview { ..open_overview(edit tx, month, open), closed_at: now }
+  pending_swaps = swaps.pending_before(edit tx, user, open.span.ends_at, now)
   outcomes = reports.work_out(edit tx, user, open, chaplain_ids(edit tx, user))
   tx.execute("""
     insert into {access.closed_months_to_edit(coordinator)}
-      (month, ends_at, closed_by, overview, statement_count)
+      (month, ends_at, closed_by, overview, pending_swaps, statement_count)
     values
-      ({month}, {open.span.ends_at}, {access.id_of(user)}, {json.AsText(overview)}, {outcomes.size})
+      ({month}, {open.span.ends_at}, {access.id_of(user)}, {json.AsText(overview)},
+        {json.AsText(pending_swaps)}, {outcomes.size})
     """)
   for outcome in outcomes {
     Payslip { statement, unsupported_next_month, corrections } = outcome.payslip
@@ -170,7 +185,7 @@ fn close(coordinator: Coordinator, edit tx: Tx, month: Month) -> Report {
   }
 
   swaps.lapse_before(edit tx, open.span.ends_at)
-  Report(overview, outcomes.map(outcome => outcome.payslip))
+  Report(overview, outcomes.map(outcome => outcome.payslip), pending_swaps)
 }
 
 // Months close in order, and nothing may be on record from before the first.

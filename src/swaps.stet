@@ -19,10 +19,10 @@ pub fn add_routes(edit router: http.Router<Text>) {
   router.change("POST /swaps/:id/decline", decline)
 }
 
-type Status = pending | agreed | declined | lapsed
-Status is Row
+pub type Status = pending | agreed | declined | lapsed
+pub Status is Row
 
-data Swap is Row {
+pub data Swap is Row {
   id: Int,
   shift_id: Int,
   return_shift_id: Int?,
@@ -33,7 +33,10 @@ data Swap is Row {
   status: Status,
 }
 
-Swap is Json { writes_null = true }
+pub Swap is Json {
+  is_saved = true
+  writes_null = true
+}
 
 fn Swap.is_accepted_by_both(self) -> Bool {
   @from_accepted_at is not none and @to_accepted_at is not none
@@ -160,11 +163,21 @@ pub fn lapse_for_shift(edit tx: Tx, shift_id: Int) {
     """)
 }
 
+fn has_shift_before<T: sql.Named>(minute: Minute) -> sql.Where<T> {
+  """
+    exists (select 1 from {access.shifts()}
+      where shift.id in (swap.shift_id, swap.return_shift_id) and shift.starts_at < {minute})
+    """
+}
+
+// The swaps that `lapse_before` would end.
+pub fn pending_before(edit tx: Tx, user: SignedIn<Text>, until: Minute, now: Moment) -> List<Swap> {
+  rows = swaps_at(user, now).where("status = 'pending'").where(has_shift_before(until))
+  tx.all<Swap>("select * from {rows} order by id")
+}
+
 // Call this when a month closes, since the shifts that began by then can't change hands any more.
 pub fn lapse_before(edit tx: Tx, closed_until: Minute) {
-  tx.execute("""
-    update {access.swaps_to_lapse()} set status = 'lapsed' where exists (
-      select 1 from {access.shifts()}
-      where shift.id in (swap.shift_id, swap.return_shift_id) and shift.starts_at < {closed_until})
-    """)
+  rows = access.swaps_to_lapse().where(has_shift_before(closed_until))
+  tx.execute("update {rows} set status = 'lapsed'")
 }
