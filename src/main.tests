@@ -1531,6 +1531,68 @@ test "a claim that was listed isn't listed again if it takes another slip, but t
   })
 }
 
+// A list of one unsupported claim, from the replies that made it and the slip that it takes.
+fn only_unsupported(entry: Reply, reason: Str, slip: Str = "null") -> Text {
+  "[\{\"claim\":{entry.body},\"reason\":\"{reason}\",\"slip\":{slip}}]"
+}
+
+test "a claim that was listed and then paid is listed again by the month that takes its pay back" {
+  with_server(() => {
+    Office { ann, desk, .. } = january_night()
+    visit = ann.submit("01-05 19:00", "01-05 19:40", "01-05 20:00", miles: 12)
+    listed = only_unsupported(visit, "no_call_slip")
+    expect close("2027-01").json_at("unsupported_claims") == listed
+    _ = desk.ring(ann, "01-05 19:00")
+    expect close("2027-02").json_at("payments.0.due") == "59.40"
+
+    _ = ann.submit_by_phone("01-05 19:10", "01-05 19:10", "01-05 19:15")
+    for is_closed in [false, true] {
+      if is_closed { close_all(["2027-03"]) }
+      expect ann.due("2027-03") == "-57.15"
+      expect to_chase(ann, "2027-03", "unsupported_claims") == listed
+    }
+
+    expect to_chase(ann, "2027-04", "unsupported_claims") == "[]"
+  })
+}
+
+test "a claim is listed again if its reason changes" {
+  with_server(() => {
+    Office { ann, desk, .. } = january_night()
+    entry = ann.submit("01-05 16:55", "01-05 17:30", "01-05 18:00", miles: 12)
+    close_all(["2027-01"])
+    expect to_chase(ann, "2027-02", "unsupported_claims") == "[]"
+
+    slip = desk.ring(ann, "01-05 16:55")
+    expect to_chase(ann, "2027-02", "unsupported_claims")
+      == only_unsupported(entry, "not_on_call", slip.body)
+    expect ann.due("2027-02") == "0.00"
+    close_all(["2027-02"])
+    expect to_chase(ann, "2027-03", "unsupported_claims") == "[]"
+    expect to_chase(ann, "2027-01", "unsupported_claims") == only_unsupported(entry, "no_call_slip")
+  })
+}
+
+test "a call from a month that's too old to correct is listed if its claim is deleted" {
+  with_server(() => {
+    set_clock("06-03 00:00")
+    team = Office()
+    ann = team.ann
+    _ = team.add_shift(ann, "01-31 17:00", "02-01 09:00")
+    slip = team.desk.ring(ann, "01-31 23:50")
+    id = ann.submit("01-31 23:50", "02-01 00:20", "02-01 00:50", miles: 12).int_at("id")
+    close_all(["2027-01", "2027-02", "2027-03", "2027-04"])
+    expect ann.client.delete("/claims/{id}").status() == 204
+    for is_closed in [false, true] {
+      if is_closed { close_all(["2027-05"]) }
+      expect ann.due("2027-05") == "-59.40"
+      expect to_chase(ann, "2027-05", "unclaimed_calls") == "[{slip.body}]"
+    }
+
+    expect to_chase(ann, "2027-06", "unclaimed_calls") == "[]"
+  })
+}
+
 test "a report lists everyone's late records ahead of its own" {
   with_server(() => {
     Office { ann, bo, desk, .. } = january_night()
