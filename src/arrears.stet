@@ -7,7 +7,7 @@ import ./matching { Slip }
 import ./minutes { Minute, Month, Span, covers }
 import ./pay { Money, Pay, Terms, is_callout }
 import ./statements {
-  Closed, DatedTerms, Records, Statement, UnsupportedClaim, has_no_second_minimum,
+  Closed, DatedTerms, Reason, Records, Statement, UnsupportedClaim, has_no_second_minimum,
 }
 import ./visits { PaidCall }
 
@@ -241,6 +241,31 @@ spec fn lists_claim(months: [Correctable], id: Int) -> Bool {
   }
 }
 
+spec fn Payslip.lists(self, id: Int, reason: Reason) -> Bool {
+  any refused in @corrections.unsupported_claims + @statement.unsupported_claims {
+    refused.entry.id == id and refused.reason == reason
+  }
+}
+
+// Whether it pays the claim, as its own or in arrears, or lists it for any reason.
+spec fn Payslip.has_news_of(self, id: Int) -> Bool {
+  (any call in @statement.paid_calls { call.entry.id == id })
+    or (any owed in @corrections.arrears {
+      any call in owed.paid_calls { call.entry.id == id }
+    })
+    or any refused in @corrections.unsupported_claims + @statement.unsupported_claims {
+      refused.entry.id == id
+    }
+}
+
+// Whether the closed months last listed the claim with this reason, and none has paid it since.
+spec fn stands_listed(months: [Correctable], id: Int, reason: Reason) -> Bool {
+  any i in 0..months.size {
+    months[i].payslip.lists(id, reason)
+      and every later in i + 1..months.size { not months[later].payslip.has_news_of(id) }
+  }
+}
+
 fn listed_claims(months: [Correctable]) -> Set<Int> {
   claim every id: Int { result.has(id) == lists_claim(months, id) }
 
@@ -258,7 +283,7 @@ spec fn is_newly_unsupported(
   reworked: [Closed],
 ) -> Bool {
   (any month in reworked { month.statement.unsupported_claims.has(refused) })
-    and not lists_claim(months, refused.entry.id)
+    and not stands_listed(months, refused.entry.id, refused.reason)
 }
 
 fn newly_unsupported(months: [Correctable], reworked: [Closed]) -> List<UnsupportedClaim> {
@@ -310,6 +335,8 @@ fn taken_slip_times(before: Closed?, reworked: [Closed], own: Statement) -> Set<
   times
 }
 
+// A claim that arrives in a correctable month can have its call up to 47 hours and 59 minutes
+// earlier, and its slip 15 minutes before that.
 spec fn is_newly_unclaimed(
   slip: Slip,
   months: [Correctable],
@@ -319,7 +346,7 @@ spec fn is_newly_unclaimed(
 ) -> Bool {
   records.slips.has(slip)
     and (any month in months {
-      month.period.starts_at <= slip.called_at < month.period.ends_at
+      month.period.starts_at - (47 * 60 + 59) - 15 <= slip.called_at < month.period.ends_at
     })
     and not is_taken(slip.called_at, records.last_closed, reworked, own)
     and not lists_call(months, slip)
@@ -390,7 +417,7 @@ pub fn reckon(
     )
   }
 
-  // No call or claim is hidden from the coordinator, and none is listed again.
+  // No call or claim is hidden from the coordinator, and none is listed again without cause.
   claim every slip: Slip {
     corrected.unclaimed_calls.has(slip)
       == (month.starts_at == open_since

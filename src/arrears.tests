@@ -6,6 +6,9 @@ import ./model { Books, Event }
 // 60 minutes. The rest have one of 90, and twice the rates.
 const month_minutes = 300
 
+// The server loads slips from as far back as a claim can reach, which is never a whole month.
+const longest_claim = 200
+
 fn period(month: Int) -> Span {
   Span { starts_at: Minute(month * month_minutes), ends_at: Minute((month + 1) * month_minutes) }
 }
@@ -25,7 +28,13 @@ fn always_on_call() -> Ledger {
 }
 
 fn Ledger.outcome(self, month: Int) -> Outcome {
-  reckon(1, period(month), period(@closes).starts_at, history(), @months, @records)
+  since = period(@closes - @months.size).starts_at - Minute(longest_claim) - matching.tolerance
+  loaded = Records {
+    ..copy @records,
+    slips: @records.slips.filter(slip => slip.called_at >= since),
+  }
+
+  reckon(1, period(month), period(@closes).starts_at, history(), @months, loaded)
 }
 
 fn Ledger.payslip(self) -> Payslip { @outcome(@closes).payslip }
@@ -261,6 +270,29 @@ fn Game.expect_lateness_to_cost_nothing(self) {
   expect @paid + @ledger.payslip().due() == earned
 }
 
+// This knows nothing of when a record is listed again. If a call's pay is taken back, its claim has
+// to be listed unless it was deleted, and its slip unless it was deleted, is paid or was listed.
+fn Game.expect_nothing_taken_back_unseen(self) {
+  outcome = @ledger.outcome(@ledger.closes)
+  (payslip, records) = (outcome.payslip, @ledger.records)
+  paid_now =
+    outcome.reworked.flat_map(month => month.statement.paid_calls) + payslip.statement.paid_calls
+  made_final = @ledger.months.flat_map(month => month.payslip.corrections.arrears)
+  for month in @ledger.months {
+    last = made_final.last_where(entry => entry.month == month.month)
+    for call in last?.paid_calls else month.payslip.statement.paid_calls {
+      if records.claims.has(call.entry) and paid_now.all(other => other.entry != call.entry) {
+        expect payslip.unsupported_claims().any(refused => refused.entry == call.entry)
+      }
+
+      if records.slips.has(call.slip) and paid_now.all(other => other.slip != call.slip) {
+        expect payslip.unclaimed_calls().has(call.slip)
+          or @books.closed.any(closed => closed.unclaimed.has(Int(call.slip.called_at)))
+      }
+    }
+  }
+}
+
 // The chaplain is off duty for some minutes around each month's end.
 test "however late records come, the dues are the model's, and add up to what's earned on time" (
   moves: Moves,
@@ -273,13 +305,14 @@ test "however late records come, the dues are the model's, and add up to what's 
   spans = shifts.map(((from, to)) => Span { starts_at: Minute(from), ends_at: Minute(to) })
   var game = Game {
     ledger: Ledger { records: Records { shifts: spans } },
-    books: Books { bounds, shifts },
+    books: Books { bounds, longest_claim, shifts },
   }
 
   // Closes are drawn too rarely for many months to get too old, so some come at a steady pace too.
   pace = each(2, 4, 100)
   for id, move in moves {
     game.play(id, if id % pace == 1 { Move { ..move, change: :close } } else { move })
+    game.expect_nothing_taken_back_unseen()
     game.expect_what_the_model_shows()
     game.expect_lateness_to_cost_nothing()
   }

@@ -10,6 +10,7 @@ pub data Judged { entry: Entry, slip: Int?, is_supported: Bool }
 
 pub data Books {
   bounds: List<Int>,  // Where each month begins.
+  longest_claim: Int = 48 * 60,
   shifts: List<(Int, Int)> = [],
   slips: List<Int> = [],
   entries: List<Entry> = [],
@@ -174,23 +175,41 @@ fn Books.arrears_for(self, month: Int) -> Earned? {
   if owed == (Earned { paid: final[final.size - 1].paid }) { none } else { owed }
 }
 
+// Whether the last that a closed month said of this claim was that it's unsupported, and for the
+// same reason.
+fn Books.has_said(self, id: Int, slip: Int?) -> Bool {
+  for closed in reverse @closed {
+    paid = closed.own.paid + closed.arrears.flat_map(((_, owed)) => owed.paid)
+    if paid.any(call => call.id == id) { return false }
+    for (listed, taken) in closed.unsupported {
+      if listed == id { return (taken is none) == (slip is none) }
+    }
+  }
+
+  false
+}
+
 // What a month's statement shows.
 pub fn Books.statement(self, month: Int) -> Summary {
   if month < @closed.size { return @closed[month] }
   var statement = @summary(month)
   if month > @closed.size { return statement }
 
-  listed_claims = @closed.flat_map(closed => closed.unsupported.map(((id, _)) => id))
-  listed_slips = @closed.flat_map(closed => closed.unclaimed)
   for earlier in reverse @first_correctable()..month {
     if @arrears_for(earlier) is some(owed) { statement.arrears.insert(0, (earlier, owed)) }
-    now = @summary(earlier)
     statement.unsupported =
-      now.unsupported.filter(((id, _)) => not listed_claims.has(id)) + statement.unsupported
-    statement.unclaimed =
-      now.unclaimed.filter(slip => not listed_slips.has(slip)) + statement.unclaimed
+      @summary(earlier).unsupported.filter(((id, slip)) => not @has_said(id, slip))
+        + statement.unsupported
   }
 
+  // The earliest call that can still be claimed is for a one-minute stay, as correcting begins.
+  earliest_call = @bounds[@first_correctable()] + 1 - @longest_claim
+  listed_slips = @closed.flat_map(closed => closed.unclaimed)
+  judged = @judge()
+  statement.unclaimed = @slips.sorted()
+    .filter(slip => earliest_call - 15 <= slip < @bounds[month] and not listed_slips.has(slip))
+    .filter(slip => not judged.any(other => other.slip == some(slip)))
+    + statement.unclaimed
   statement
 }
 
