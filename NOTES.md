@@ -26,6 +26,7 @@
 12. A phone claim never earns a minimum or any mileage.
 13. A chaplain with no phone claims is paid just as before there were any.
 14. Every pending swap that a close ends is in that month's report.
+15. If a claim that was paid becomes unsupported, the month that takes its pay back lists it.
 
 ## Other rules
 - Each claim takes the free slip nearest to its `called_at`, within 15 minutes, since the times can't
@@ -101,8 +102,12 @@
   correctable month whose reworked pay or paid calls differ from those last made final. So a claim
   that's deleted and sent again unchanged gives an entry of zeros, since its id is new.
 - A negative `due` is for payroll to recover, and isn't carried forward.
-- The first open month also lists a correctable month's claims that are now unsupported, and its slips
-  that no claim now takes, unless a closed month has listed them so. They come ahead of the month's
-  own. In a report, every chaplain's come first, by chaplain and then by time.
-- So a claim isn't listed again if its reason or its slip changes. A slip that it takes then, for a
-  call when the chaplain was off duty, is in no statement.
+- The first open month also lists a correctable month's claim that's now unsupported, unless the closed
+  months last listed it in `unsupported_claims` with the same reason, and none has paid it since.
+- So a `not_on_call` claim isn't listed again if only its slip changes, and its new slip is then in no
+  statement.
+- It also lists a closed month's slip that no claim takes, so long as one still could, unless a closed
+  month has listed it as unclaimed. That's any slip from less than 48 hours and 15 minutes before the
+  correctable months, or from within them.
+- These claims and slips come ahead of the month's own. In a report, every chaplain's come first, by
+  chaplain and then by time.

@@ -146,9 +146,11 @@ previews these are only tested:
 - In those months, a call within a minimum never starts another, even if the month before began it.
   Every minute on site, on the phone or in a minimum earns callout pay, every other minute on call earns
   standby, and none earns both.
-- The first open month lists exactly the reworked months' unsupported claims and unclaimed slips that no
-  closed month has listed. So a claim that was listed once isn't listed again, even if it's paid and
-  then loses its slip. Their order is only tested.
+- The first open month lists exactly the reworked months' unsupported claims, apart from those that the
+  closed months last listed with the same reason and haven't paid since. That a claim is therefore
+  listed whenever its pay is taken back is only tested.
+- It lists exactly the closed months' slips that no claim takes, that one still could, and that no closed
+  month has listed. The order of both lists is only tested.
 
 **Of single steps:**
 - A claim takes the nearest free slip, and the earlier on a tie (src/matching.stet). That claims

@@ -234,13 +234,6 @@ fn find_arrears(months: [Correctable], reworked: [Closed]) -> List<Arrears> {
 
 // ## What still needs chasing
 
-spec fn lists_claim(months: [Correctable], id: Int) -> Bool {
-  any month in months {
-    (any refused in month.payslip.corrections.unsupported_claims { refused.entry.id == id })
-      or any refused in month.payslip.statement.unsupported_claims { refused.entry.id == id }
-  }
-}
-
 spec fn Payslip.lists(self, id: Int, reason: Reason) -> Bool {
   any refused in @corrections.unsupported_claims + @statement.unsupported_claims {
     refused.entry.id == id and refused.reason == reason
@@ -258,6 +251,15 @@ spec fn Payslip.has_news_of(self, id: Int) -> Bool {
     }
 }
 
+fn Payslip.claims_with_news(self) -> Set<Int> {
+  claim every id: Int { result.has(id) == @has_news_of(id) }
+
+  var ids = Set.of(@unsupported_claims().map(refused => refused.entry.id))
+  ids.extend(@statement.paid_calls.map(call => call.entry.id))
+  for owed in @corrections.arrears { ids.extend(owed.paid_calls.map(call => call.entry.id)) }
+  ids
+}
+
 // Whether the closed months last listed the claim with this reason, and none has paid it since.
 spec fn stands_listed(months: [Correctable], id: Int, reason: Reason) -> Bool {
   any i in 0..months.size {
@@ -266,15 +268,30 @@ spec fn stands_listed(months: [Correctable], id: Int, reason: Reason) -> Bool {
   }
 }
 
-fn listed_claims(months: [Correctable]) -> Set<Int> {
-  claim every id: Int { result.has(id) == lists_claim(months, id) }
-
-  var ids = Set<Int>()
-  for month in months {
-    ids.extend(month.payslip.unsupported_claims().map(refused => refused.entry.id))
+// The id and reason of each claim that stands listed.
+fn listed_claims(months: [Correctable]) -> Set<(Int, Reason)> {
+  claim every id: Int {
+    every reason: Reason {
+      result.has((id, reason)) == stands_listed(months, id, reason)
+    }
   }
 
-  ids
+  var listed = Set<(Int, Reason)>()
+  for i, month in months {
+    invariant every id: Int {
+      every reason: Reason {
+        listed.has((id, reason)) == stands_listed(months[..i], id, reason)
+      }
+    }
+
+    with_news = month.payslip.claims_with_news()
+    listed.retain(((id, _)) => not with_news.has(id))
+    listed.extend(
+      month.payslip.unsupported_claims().map(refused => (refused.entry.id, refused.reason))
+    )
+  }
+
+  listed
 }
 
 spec fn is_newly_unsupported(
@@ -295,7 +312,9 @@ fn newly_unsupported(months: [Correctable], reworked: [Closed]) -> List<Unsuppor
   var found = List<UnsupportedClaim>()
   for month in reworked {
     found.append(
-      month.statement.unsupported_claims.filter(refused => not listed.has(refused.entry.id))
+      month.statement.unsupported_claims.filter(
+        refused => not listed.has((refused.entry.id, refused.reason))
+      )
     )
   }
 
@@ -340,6 +359,7 @@ fn taken_slip_times(before: Closed?, reworked: [Closed], own: Statement) -> Set<
 spec fn is_newly_unclaimed(
   slip: Slip,
   months: [Correctable],
+  listed_before: [Slip],
   records: Records,
   reworked: [Closed],
   own: Statement,
@@ -350,22 +370,29 @@ spec fn is_newly_unclaimed(
     })
     and not is_taken(slip.called_at, records.last_closed, reworked, own)
     and not lists_call(months, slip)
+    and not listed_before.has(slip)
 }
 
 // `own` is the first open month's statement, whose claims can have the last closed month's slips.
 fn newly_unclaimed(
   months: [Correctable],
+  listed_before: [Slip],
   records: Records,
   reworked: [Closed],
   own: Statement,
 ) -> List<Slip> {
   claim every slip: Slip {
-    result.has(slip) == is_newly_unclaimed(slip, months, records, reworked, own)
+    result.has(slip) == is_newly_unclaimed(slip, months, listed_before, records, reworked, own)
   }
 
-  (listed, taken) = (listed_calls(months), taken_slip_times(records.last_closed, reworked, own))
+  listed = listed_calls(months).union(Set.of(listed_before))
+  taken = taken_slip_times(records.last_closed, reworked, own)
   records.slips
-    .filter(slip => months.any(month => month.period.has(slip.called_at)))
+    .filter(
+      slip => months.any(
+        month => month.period.starts_at - reach < slip.called_at < month.period.ends_at
+      )
+    )
     .filter(slip => not taken.has(slip.called_at) and not listed.has(slip))
     .sorted_by(slip => slip.called_at)
 }
@@ -381,13 +408,15 @@ pub fn Outcome.settled(self) -> Statement? {
 }
 
 // `months` are oldest first. `records` begin with the first of them, and their `last_closed` is the
-// month before that. `open_since` is where the last ends, or where records begin if there's none.
+// month before that, whose close listed `listed_before` as unclaimed. `open_since` is where the
+// last ends, or where records begin if there's none.
 pub fn reckon(
   chaplain_id: Int,
   month: Span,
   open_since: Minute,
   history: [DatedTerms],
   months: [Correctable],
+  listed_before: [Slip],
   records: Records,
 ) -> Outcome {
   spec corrected = result.payslip.corrections
@@ -421,7 +450,9 @@ pub fn reckon(
   claim every slip: Slip {
     corrected.unclaimed_calls.has(slip)
       == (month.starts_at == open_since
-        and is_newly_unclaimed(slip, months, records, result.reworked, result.payslip.statement))
+        and is_newly_unclaimed(
+          slip, months, listed_before, records, result.reworked, result.payslip.statement,
+        ))
   }
 
   claim every refused: UnsupportedClaim {
@@ -438,7 +469,7 @@ pub fn reckon(
     Corrections {
       arrears: find_arrears(months, reworked),
       unsupported_claims: newly_unsupported(months, reworked),
-      unclaimed_calls: newly_unclaimed(months, records, reworked, own.statement),
+      unclaimed_calls: newly_unclaimed(months, listed_before, records, reworked, own.statement),
     }
   } else {
     Corrections {}

@@ -21,7 +21,12 @@ fn history() -> List<DatedTerms> {
 }
 
 // One chaplain's records, and the months that can be corrected.
-type Ledger { records: Records, months: List<Correctable> = [], closes: Int = 0 }
+type Ledger {
+  records: Records,
+  months: List<Correctable> = [],
+  listed_before: List<Slip> = [],
+  closes: Int = 0,
+}
 
 fn always_on_call() -> Ledger {
   Ledger { records: Records { shifts: [Span { starts_at: 0, ends_at: 3000 }] } }
@@ -34,7 +39,7 @@ fn Ledger.outcome(self, month: Int) -> Outcome {
     slips: @records.slips.filter(slip => slip.called_at >= since),
   }
 
-  reckon(1, period(month), period(@closes).starts_at, history(), @months, loaded)
+  reckon(1, period(month), period(@closes).starts_at, history(), @months, @listed_before, loaded)
 }
 
 fn Ledger.payslip(self) -> Payslip { @outcome(@closes).payslip }
@@ -42,7 +47,7 @@ fn Ledger.payslip(self) -> Payslip { @outcome(@closes).payslip }
 fn Ledger.close(edit self) {
   (outcome, closing) = (@outcome(@closes), period(@closes))
   if outcome.settled() is not none {
-    @months.remove(0)
+    @listed_before = @months.remove(0).payslip.statement.unclaimed_calls
     @records.last_closed = outcome.reworked[0]
   }
 
@@ -162,6 +167,16 @@ test "a paid claim that loses its slip to a late one is listed as unsupported" {
   ledger.close()
   ledger.submit(95, 110)
   expect ledger.to_chase() == ([100], [])
+}
+
+test "a slip from a month that's too old to correct is listed only if a claim could still take it" {
+  var ledger = always_on_call()
+  for _ in 0..4 { ledger.close() }
+
+  // A claim that arrives at 300 and leaves at 301 can be called at -2579.
+  records = Records { ..copy ledger.records, slips: [slip_at(-2595), slip_at(-2594)] }
+  outcome = reckon(1, period(4), period(4).starts_at, history(), ledger.months, [], records)
+  expect outcome.payslip.unclaimed_calls() == [slip_at(-2594)]
 }
 
 // ## Any order of calls, corrections and closes

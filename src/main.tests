@@ -1519,7 +1519,7 @@ test "a late claim and a late slip that don't match are each listed once, and ca
   })
 }
 
-test "a claim that was listed isn't listed again if it takes another slip, but the one it left is" {
+test "a claim isn't listed again for the same reason if it takes another slip, but the one it left is" {
   with_server(() => {
     Office { bo, desk, .. } = january_night()
     left = desk.ring(bo, "01-31 23:25")
@@ -1590,6 +1590,25 @@ test "a call from a month that's too old to correct is listed if its claim is de
     }
 
     expect to_chase(ann, "2027-06", "unclaimed_calls") == "[]"
+  })
+}
+
+// Her slip is as early as a claim that arrives in February can reach.
+test "a call that's too old to correct isn't listed again, whichever closed month listed it" {
+  with_server(() => {
+    Office { ann, desk, .. } = january_night("01-29 17:00", "01-30 09:00")
+    slip = desk.ring(ann, "01-29 23:46")
+
+    // She has a claim for it at every close but one, or at all four.
+    lister = each("2027-01", "2027-02", "2027-04", "2027-05")
+    for month in ["2027-01", "2027-02", "2027-03", "2027-04", "2027-05"] {
+      is_claimed = month != lister and month != "2027-05"
+      entry = ann.submit("01-30 00:01", "02-01 00:00", "02-01 00:01").int_at("id")
+      if not is_claimed { expect ann.client.delete("/claims/{entry}").status() == 204 }
+      expect close(month).json_at("unclaimed_calls")
+        == if month == lister { "[{slip.body}]" } else { "[]" }
+      if is_claimed { expect ann.client.delete("/claims/{entry}").status() == 204 }
+    }
   })
 }
 

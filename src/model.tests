@@ -197,9 +197,9 @@ pub fn Books.statement(self, month: Int) -> Summary {
 
   for earlier in reverse @first_correctable()..month {
     if @arrears_for(earlier) is some(owed) { statement.arrears.insert(0, (earlier, owed)) }
-    statement.unsupported =
-      @summary(earlier).unsupported.filter(((id, slip)) => not @has_said(id, slip))
-        + statement.unsupported
+    statement.unsupported = @summary(earlier).unsupported
+        .filter(((id, slip)) => not @has_said(id, slip))
+      + statement.unsupported
   }
 
   // The earliest call that can still be claimed is for a one-minute stay, as correcting begins.
@@ -207,8 +207,8 @@ pub fn Books.statement(self, month: Int) -> Summary {
   listed_slips = @closed.flat_map(closed => closed.unclaimed)
   judged = @judge()
   statement.unclaimed = @slips.sorted()
-    .filter(slip => earliest_call - 15 <= slip < @bounds[month] and not listed_slips.has(slip))
-    .filter(slip => not judged.any(other => other.slip == some(slip)))
+      .filter(slip => earliest_call - 15 <= slip < @bounds[month] and not listed_slips.has(slip))
+      .filter(slip => not judged.any(other => other.slip == some(slip)))
     + statement.unclaimed
   statement
 }

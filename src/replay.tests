@@ -149,11 +149,10 @@ fn Replay.expect_every_call_shown(self) {
     january = json.decode<Statement>(person.statement("2027-01").body)
     for slip in @books[who].slips {
       is_off_duty = @books[who].shifts.all(((from, to)) => not (from <= slip < to))
-      is_near_listed_claim =
-        january.unsupported_claims.any(
-          refused => refused.reason is :not_on_call
-            and (Int(refused.entry.called_at) - slip).abs() <= 15
-        )
+      is_near_listed_claim = january.unsupported_claims.any(
+        refused => refused.reason is :not_on_call
+          and (Int(refused.entry.called_at) - slip).abs() <= 15
+      )
       expect claimed.has(slip) or unclaimed.has(slip) or (is_off_duty and is_near_listed_claim)
       expect unclaimed.count(other => other == slip) <= 1
     }

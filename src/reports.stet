@@ -117,6 +117,16 @@ fn settled_statements(
     .map(saved => saved.value)
 }
 
+// The calls of a closed month that it listed as unclaimed. Its reworked statement can't say, since
+// a claim may have come or gone since the close.
+fn calls_listed_by(edit tx: Tx, user: SignedIn<Text>, month: Month, ids: [Int]) -> List<Slip> {
+  tx.all<json.AsText<List<Slip>>>("""
+    select statement->'unclaimed_calls' from {access.closed_statements_of(user)}
+    where chaplain_id = any({ids}) and month = {month}
+    """)
+    .flat_map(saved => saved.value)
+}
+
 // Overlapping claims can make one journey of a whole month, and its miles are still paid only once.
 // So if the chaplain was on site as the last settled month ended, this returns the paid calls of
 // the months before, for as far back as that was so of each.
@@ -143,7 +153,12 @@ fn calls_leading_into(
 // Works the month out for each of these chaplains, whose pay the user has to be allowed to see.
 pub fn work_out(edit tx: Tx, user: SignedIn<Text>, month: OpenMonth, ids: [Int]) -> List<Outcome> {
   var records = Map.of(ids, id => (id, Records {}))
+  var listed_before = Map.of(ids, id => (id, List<Slip>()))
   if last_settled(edit tx) is some(last) {
+    for slip in calls_listed_by(edit tx, user, last.month, ids) {
+      listed_before[slip.chaplain_id].push(slip)
+    }
+
     for statement in settled_statements(edit tx, user, last.month, ids) {
       earlier_calls = calls_leading_into(edit tx, user, last, statement)
       records[statement.chaplain_id].last_closed = Closed {
@@ -187,6 +202,7 @@ pub fn work_out(edit tx: Tx, user: SignedIn<Text>, month: OpenMonth, ids: [Int])
       month.open_since,
       month.history,
       correctable[id],
+      listed_before[id],
       own,
     )
   )
