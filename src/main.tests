@@ -1843,6 +1843,23 @@ test "a phone claim has no miles, is checked as any other is, and is its call's 
   })
 }
 
+test "a conversation can last four hours, so a mistyped day isn't paid" {
+  with_server(() => {
+    Office { ann, desk, .. } = january_night()
+    _ = desk.ring(ann, "01-05 19:00")
+    for ended in ["01-06 19:25", "01-05 23:06"] {
+      expect ann.submit_by_phone("01-05 19:00", "01-05 19:05", ended).status() == 400
+    }
+
+    if each(true, false) {
+      expect ann.submit_by_phone("01-05 19:00", "01-05 19:05", "01-05 23:05").status() == 201
+      expect ann.total("2027-01") == "156.00"
+    } else {
+      expect ann.submit("01-05 19:00", "01-05 19:05", "01-05 23:06", miles: 0).status() == 201
+    }
+  })
+}
+
 test "an unsupported phone claim earns nothing, and is listed as by phone" {
   with_server(() => {
     Office { ann, desk, .. } = january_night()
