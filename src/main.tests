@@ -1860,6 +1860,42 @@ test "a conversation can last four hours, so a mistyped day isn't paid" {
   })
 }
 
+test "however long the wait and the stay, a claim is taken just if it's within its kind's limits" {
+  with_server(() => {
+    ann = add_person("ann")
+    by_phone = each(true, false)
+    var called = midnight("01-01")
+    for waited in [0m, 5m, 4h, 44h, 44h + 1m] {
+      for stayed in [1m, 4h - 1m, 4h, 4h + 1m, 24h + 20m, 48h, 48h + 1m, 31 * 24h] {
+        called += 1m
+        times = [called, called + waited, called + waited + stayed].map(
+          time => zone.format("%m-%d %H:%M", time)
+        )
+        reply = ann.submit_by_phone(times[0], times[1], times[2], by_phone: "{by_phone}")
+        if by_phone and stayed > 4h {
+          expect reply.status() == 400 and reply.contains("four hours")
+        } else {
+          expect reply.status() == if waited + stayed > 48h { 400 } else { 201 }
+        }
+      }
+    }
+  })
+}
+
+test "a longer conversation that's already stored is shown and paid as before" {
+  with_server(() => {
+    Office { ann, desk, .. } = january_night()
+    _ = desk.ring(ann, "01-05 19:00")
+    expect not is_refused("""
+      insert into claim (chaplain_id, called_at, arrived_at, left_at, miles, by_phone)
+      values ({ann.id}, '2027-01-05 19:00Z', '2027-01-05 19:05Z', '2027-01-06 19:25Z', 0, true)
+      """)
+    expect ann.client.get("/claims").text_at("items.0.left_at") == at("01-06 19:25")
+    expect close("2027-01").json_at("total") == "736.25"
+    expect ann.total("2027-01") == "736.25" and ann.arrears("2027-02").is_empty()
+  })
+}
+
 test "an unsupported phone claim earns nothing, and is listed as by phone" {
   with_server(() => {
     Office { ann, desk, .. } = january_night()
