@@ -88,6 +88,8 @@
   own claim's id.
 - A conversation's minutes earn nothing more if a visit or another conversation already pays for them.
 - A `by_phone` of null gets 400.
+- A new phone claim's conversation lasts at most four hours, within the 48 from its call. A longer one
+  that's already stored is shown and paid in full.
 
 ### Late records and arrears
 - The last three closed months are correctable. A claim that arrived in one can be sent or deleted,

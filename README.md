@@ -46,7 +46,8 @@ own total plus its arrears. If that's negative, payroll recovers it, since it is
 
 ### Claiming for a phone call
 For a call that's dealt with by phone, send `"by_phone": true` and 0 `miles`. `arrived_at` and `left_at`
-are when the conversation began and ended. It needs a slip and a shift, as any claim does:
+are when the conversation began and ended, and it gets 400 if they're over four hours apart. It needs a
+slip and a shift, as any claim does:
 
     api $ADMIN_TOKEN /slips --json '{"chaplain_id": 2, "called_at": "2026-01-05T19:00:00Z"}'
     api $ANN /claims --json '{"called_at": "2026-01-05T19:00:00Z", "arrived_at": "2026-01-05T19:05:00Z", "left_at": "2026-01-05T19:25:00Z", "miles": 0, "by_phone": true}'

@@ -68,6 +68,9 @@ fn delete_slip(desk: Switchboard, edit tx: Tx, id: Int) {
 // ends its calls can reach.
 pub const longest_claim: Minute = 48 * 60
 
+// From a conversation's start to its end, which catches a mistyped day. A stored one may be longer.
+const longest_conversation: Minute = 4 * 60
+
 data NewClaim is Json {
   called_at: Minute,
   arrived_at: Minute,
@@ -85,6 +88,10 @@ fn add_claim(chaplain: Chaplain, edit tx: Tx, new: NewClaim) -> Created<Claim> {
   error.check(
     new.called_at <= new.arrived_at < new.left_at,
     "The times have to be in order: the call, the arrival and then the departure.",
+  )
+  error.check(
+    not new.by_phone or new.left_at - new.arrived_at <= longest_conversation,
+    "A phone claim can't last over four hours (240 minutes), from arrived_at to left_at.",
   )
   error.check(new.left_at - new.called_at <= longest_claim, "A claim can't span over 48 hours.")
   error.check(not new.by_phone or new.miles == 0, "A phone claim's miles have to be 0.")
