@@ -119,6 +119,23 @@ test "a chaplain splits their own shift, and nobody else's" {
   })
 }
 
+fn post_last_shift(rota: Int, chaplain: Person, ends: Str) -> Reply {
+  body = json.object().put("rota_id", rota).put("chaplain_id", chaplain.id)
+  admin()
+    .post("/shifts", body.put("starts_at", "9999-12-31T00:00:00Z").put("ends_at", ends).finish())
+}
+
+test "a shift can't end after the year 9999 in UTC" {
+  with_server(() => {
+    Office { ann, rota, .. } = Office()
+    for ends in ["9999-12-31T23:59:00-23:00", "9999-12-31T23:59:00-00:01"] {
+      expect post_last_shift(rota, ann, ends).status() == 400
+    }
+
+    expect post_last_shift(rota, ann, "9999-12-31T23:59:00Z").status() == 201
+  })
+}
+
 // ## Swaps
 
 test "shifts change hands only when both chaplains have accepted" {
