@@ -136,6 +136,51 @@ test "a shift can't end after the year 9999 in UTC" {
   })
 }
 
+// An earlier release accepted this shift, which ends in the year 10000. Returns its id.
+fn store_overlong_shift(rota: Int, chaplain: Person) -> Int {
+  expect not is_refused("""
+    insert into shift (rota_id, chaplain_id, starts_at, ends_at)
+    values ({rota}, {chaplain.id}, '9999-12-31 00:00Z', '10000-01-01 23:59Z')
+    """)
+  admin().get("/shifts").int_at("items.0.id")
+}
+
+test "no route takes a time that's after the year 9999 in UTC, whatever its offset" {
+  with_server(() => {
+    Office { ann, rota, .. } = Office()
+    shift = store_overlong_shift(rota, ann)
+    (time, is_in_9999) = each(
+      ("9999-12-31T23:59:00Z", true),
+      ("9999-12-31T23:59:00+23:00", true),
+      ("9999-12-31T00:59:00-23:00", true),
+      ("9999-12-31T01:00:00-23:00", false),
+      ("9999-12-31T23:59:00-00:01", false),
+      ("9999-12-31T23:59:00-23:00", false),
+    )
+
+    // These are the only two that take a time which is still to come.
+    expect admin().post("/shifts/{shift}/split", json.object().put("at", time).finish()).status()
+      == if is_in_9999 { 200 } else { 400 }
+    expect post_last_shift(add_rota("Sikh", [ann.id]), ann, time).status()
+      == if is_in_9999 { 201 } else { 400 }
+
+    slip = json.object().put("chaplain_id", ann.id).put("called_at", time)
+    expect admin().post("/slips", slip.finish()).status() == 400
+    times = json.object().put("called_at", "9999-12-31T00:00:00Z").put("left_at", time)
+    entry = times.put("arrived_at", "9999-12-31T00:00:00Z").put("miles", 0)
+    expect ann.client.post("/claims", entry.finish()).status() == 400
+  })
+}
+
+test "a stored shift that ends after the year 9999 can still be listed and cancelled" {
+  with_server(() => {
+    Office { ann, rota, .. } = Office()
+    shift = store_overlong_shift(rota, ann)
+    expect holders() == [ann.id]
+    expect admin().delete("/shifts/{shift}").status() == 204 and holders().is_empty()
+  })
+}
+
 // ## Swaps
 
 test "shifts change hands only when both chaplains have accepted" {
