@@ -79,6 +79,7 @@
 - Months close in order, starting no later than the first with any record. A refusal names the month
   after the last closed one or, if none is closed, that of the earliest shift, slip or arrival.
 - A shift that began in a closed month can only be split, at or after that month's end.
+- A stored shift that ends after the year 9999 is still listed, with the year +010000, and can be cancelled.
 - A chaplain who is taken off a rota keeps the shifts that they hold.
 
 ### Phone claims

@@ -61,7 +61,8 @@ they've sent the phone claim already, they delete it first.
 
 ## Routes
 An account is a `chaplain`, the `switchboard` or a `coordinator`. Times are RFC 3339, in whole
-minutes. Lists take `limit` and `after`. A write can be retried safely under an `Idempotency-Key`.
+minutes, and one in a body gets 400 unless it's from 1970 to 9999 in UTC. Lists take `limit` and `after`.
+A write can be retried safely under an `Idempotency-Key`.
 
 | Route | Who | What |
 |-|-|-|

@@ -12,7 +12,7 @@ import ./access { Chaplain, Switchboard }
 import ./accounts
 import ./late
 import ./matching { Claim, Miles, Slip }
-import ./minutes { Minute, Span }
+import ./minutes { Minute, SentMinute, Span }
 
 pub fn add_routes(edit router: http.Router<Text>) {
   router.read("GET /slips", list_slips)
@@ -40,7 +40,7 @@ fn check_is_past(minute: Minute) {
 
 // ## Slips
 
-data NewSlip is Json { chaplain_id: Int, called_at: Minute }
+data NewSlip is Json { chaplain_id: Int, called_at: SentMinute }
 
 fn list_slips(user: SignedIn<Text>, filter: Filter, paging: owned.Wanted<200>) -> Page<Slip> {
   db.page<Slip>(filter.narrow(access.slips_of(user)), "called_at, id", paging.page())
@@ -72,9 +72,9 @@ pub const longest_claim: Minute = 48 * 60
 const longest_conversation: Minute = 4 * 60
 
 data NewClaim is Json {
-  called_at: Minute,
-  arrived_at: Minute,
-  left_at: Minute,
+  called_at: SentMinute,
+  arrived_at: SentMinute,
+  left_at: SentMinute,
   miles: Miles,
   by_phone: Bool = false,
 }

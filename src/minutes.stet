@@ -22,6 +22,11 @@ pub fn Minute.moment(self) -> Moment { Moment.from_seconds(Int(self) * 60) }
 // Returns the minute that `moment` falls in.
 pub fn minute_of(moment: Moment) -> Minute { Minute(moment.micros().floor_div(60_000_000)) }
 
+const start_of_year_10000: Minute = 253_402_300_800 / 60
+
+// A time in a request's body, which RFC 3339 can give back in UTC. A stored shift's may be later.
+pub type SentMinute = Minute where it < start_of_year_10000, "can't be after the year 9999 in UTC"
+
 // Every such month's bounds are Minutes, in any time zone.
 pub type Month = YearMonth where 1971 <= it.year <= 9998
 

@@ -8,7 +8,7 @@ import server/owned
 import server/row
 import server/verbs { Verbs }
 import ./access { Coordinator }
-import ./minutes { Minute, Span }
+import ./minutes { Minute, SentMinute, Span }
 import ./rotas
 import ./swaps
 
@@ -29,7 +29,7 @@ pub data Shift is Json, Row {
 
 pub fn Shift.span(self) -> Span { Span { starts_at: @starts_at, ends_at: @ends_at } }
 
-data NewShift is Json { rota_id: Int, chaplain_id: Int, starts_at: Minute, ends_at: Minute }
+data NewShift is Json { rota_id: Int, chaplain_id: Int, starts_at: SentMinute, ends_at: SentMinute }
 
 data Filter is http.Query { rota_id: Int?, chaplain_id: Int?, from: Moment?, to: Moment? }
 
@@ -61,7 +61,7 @@ fn cancel_shift(coordinator: Coordinator, edit tx: Tx, id: Int) {
   swaps.lapse_for_shift(edit tx, id)
 }
 
-data Split is Json { at: Minute }
+data Split is Json { at: SentMinute }
 data Halves is Json { first: Shift, second: Shift }
 
 // Splitting changes nobody's hours. It lets one part of a shift be swapped or cancelled.
