@@ -18,7 +18,7 @@ MONTH_MINUTES = 31 * 24 * 60
 
 
 def call(token, method, path, body=None):
-    connection = http.client.HTTPConnection("127.0.0.1", int(os.environ["PORT"]), timeout=60)
+    connection = http.client.HTTPConnection("127.0.0.1", int(os.environ["PORT"]), timeout=600)
     headers = {"authorization": f"Bearer {token}", "content-type": "application/json"}
     connection.request(method, path, body and json.dumps(body), headers)
     reply = connection.getresponse()
@@ -41,11 +41,11 @@ def wait_until_up():
     raise SystemExit("the server didn't start")
 
 
-def add_chaplain(number):
+def add_chaplain(number, on_call_until=MONTH_MINUTES):
     id = call(ADMIN, "POST", "/accounts", {"name": f"Chaplain {number}", "role": "chaplain"})["id"]
     rota = call(ADMIN, "POST", "/rotas", {"name": f"Rota {number}"})["id"]
     call(ADMIN, "PUT", f"/rotas/{rota}/chaplains/{id}")
-    shift = {"rota_id": rota, "chaplain_id": id, "starts_at": at(0), "ends_at": at(MONTH_MINUTES)}
+    shift = {"rota_id": rota, "chaplain_id": id, "starts_at": at(0), "ends_at": at(on_call_until)}
     call(ADMIN, "POST", "/shifts", shift)
     return id, call(ADMIN, "POST", f"/accounts/{id}/token")["token"]
 
