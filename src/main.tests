@@ -1706,6 +1706,36 @@ test "a chaplain who joined after a close can have arrears for that month" {
   })
 }
 
+// Each chaplain has their own miles, so that nobody's pay can pass for another's.
+test "everyone in a large office is paid once, as a month gets too old to correct" {
+  set_time_limit(5m)
+  with_server(() => {
+    set_clock("06-03 00:00")
+    team = Office()
+    chaplains = [team.ann, team.bo] + List.filled_by(19, i => add_person("chaplain {i}"))
+    for chaplain in chaplains {
+      rota = add_rota("Rota {chaplain.id}", [chaplain.id])
+      _ = post_shift(rota, chaplain, "01-31 17:00", "02-01 09:00")
+    }
+
+    close_all(["2027-01", "2027-02", "2027-03"])
+    for i, chaplain in chaplains {
+      _ = team.call_out(chaplain, "01-31 23:00", "01-31 23:30", "02-01 00:10", Miles(20 * i))
+    }
+
+    for (month, is_owed) in [("2027-04", true), ("2027-05", false)] {
+      path = "/months/{month}"
+      for report in [admin().get(path), close(month), admin().get(path)] {
+        expect report.int_at("payments.size") == chaplains.size
+        for i, chaplain in chaplains {
+          expect report.int_at("payments.{i}.chaplain_id") == chaplain.id
+          expect report.json_at("payments.{i}.due") == "{if is_owed { 54 + 9 * i } else { 0 }}.00"
+        }
+      }
+    }
+  })
+}
+
 test "a month is reworked over the period that it closed with, if the time zone is changed" {
   with_server(() => {
     team = january_night("01-31 12:00", "02-01 12:00")

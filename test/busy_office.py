@@ -1,7 +1,8 @@
 #!/usr/bin/env python3
-"""Gives ten chaplains 5,000 supported claims a month, and has the built server close six months.
+"""Gives ten chaplains 5,000 supported claims a month, and has the built server close the first three.
 
-The slips and claims go straight into the database, since 600,000 requests would take too long.
+The slips and claims go straight into the database, since a request for each would take too long.
+slow/largest_office.py goes on to June, for an office of any size.
 """
 import os
 import subprocess
@@ -41,9 +42,9 @@ def report_and_close(month):
     return closed
 
 
-def close_six_months(size):
+def close_months(size, count):
     chaplains = open_office(size)
-    for number, earned in enumerate(EARNINGS, start=1):
+    for number, earned in enumerate(EARNINGS[:count], start=1):
         month = f"2024-{number:02}"
         call_everyone_out(month)
         report = report_and_close(month)
@@ -53,4 +54,4 @@ def close_six_months(size):
 
 
 if __name__ == "__main__":
-    with_server(lambda: close_six_months(10))
+    with_server(lambda: close_months(10, 3))
