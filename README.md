@@ -101,6 +101,17 @@ close, but it ends them for good, and arrears can't move their pay afterward. Th
 shift or swap from being added to the month. Slips and claims can still come late, and the first open
 month lists any that newly need chasing, ahead of its own.
 
+### How large an office can be
+There's no limit on chaplains. **The largest office that's been seen to close has 100 chaplains, each with
+5,000 supported claims a month,** for six months running (slow/largest_office.py). On a four-core machine
+its slowest close took 38 s, and the server used 170 MB. Ten such chaplains take 4 s, and 500 with 30
+claims a month take under 1 s. Eleven with the most claims and slips that the limits allow took 38 s.
+
+A larger office takes longer in proportion. A report or a close has 10 minutes, and 1 GiB, which is mostly
+for its lists to chase. Past that time the report gets 504 and the close 503, and past that memory they get
+507 and 500. The month then stays open, with nothing saved, and no later one can close. Each chaplain's
+statement can still be read. To go on, use a faster machine or raise those limits in src/months.stet.
+
 ## How sure it is
 ### Proved
 The proofs are about working out pay from the records that are given, and not about whether an answer
@@ -194,6 +205,7 @@ previews these are only tested:
 - That an upgrade leaves the months that are already closed as they were.
 - That months close in order and no sooner than they may, time zones, and the limits on a claim.
   slow/late_claims.py gives one month the most claims that it can get.
+- That a very busy office gets its report and closes (test/busy_office.py, and the scripts in slow/).
 - Races, lost replies and crashes.
 - That a slip or a claim can't name anyone.
 - Who may see and change what, on every route. Scenes are also played with and without a claim or a

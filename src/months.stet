@@ -9,7 +9,7 @@ import server/http { SignedIn }
 import server/row
 import server/verbs { Verbs }
 import ./access { Coordinator }
-import ./arrears { Arrears, Payslip }
+import ./arrears { Arrears, Outcome, Payslip }
 import ./calls
 import ./matching { Slip }
 import ./minutes { Minute, Month, Span }
@@ -21,11 +21,18 @@ import ./swaps { Swap }
 pub fn add_routes(edit router: http.Router<Text>) {
   // These match every claim that's still open, which can take longer than the usual limit.
   router.with(http.Options { cpu: 10s }, group => {
-    group.query("GET /months/:month", show_report)
     group.query("GET /months/:month/statements/:chaplain_id", show_statement)
-    group.change("POST /months/:month/close", close)
+
+    // These do that for the whole office. With a time limit, `cpu` is for each chaplain.
+    group.with(http.Options { time_limit: 10m, memory: 1 << 30 }, whole_office => {
+      whole_office.query("GET /months/:month", show_report)
+      whole_office.change("POST /months/:month/close", close)
+    })
   })
 }
+
+// How many chaplains' records are in memory at once.
+const batch_size = 10
 
 data Overview {
   month: Month,
@@ -52,25 +59,43 @@ data Report is Json {
   pending_swaps: List<Swap>,
 }
 
-fn Report.new(
-  take overview: Overview,
-  payslips: [Payslip],
-  take pending_swaps: List<Swap>,
-) -> Report {
+// A chaplain's part of a report, which is small enough to keep since it has no paid calls.
+data Share {
+  payment: Payment,
+  late_calls: List<Slip>,
+  late_claims: List<UnsupportedClaim>,
+  own_calls: List<Slip>,
+  own_claims: List<UnsupportedClaim>,
+  unsupported_next_month: List<UnsupportedClaim>,
+}
+
+fn Share.new(payslip: Payslip) -> Share {
+  Payslip { statement, unsupported_next_month, corrections } = payslip
+  Share {
+    payment: Payment {
+      chaplain_id: statement.chaplain_id,
+      pay: statement.pay,
+      arrears_total: payslip.arrears_total(),
+      due: payslip.due(),
+    },
+    late_calls: corrections.unclaimed_calls,
+    late_claims: corrections.unsupported_claims,
+    own_calls: statement.unclaimed_calls,
+    own_claims: statement.unsupported_claims,
+    unsupported_next_month,
+  }
+}
+
+fn Report.new(take overview: Overview, shares: [Share], take pending_swaps: List<Swap>) -> Report {
   Report {
     overview: format.Flat(overview),
-    total: payslips.sum(own => own.due()),
-    payments: payslips.map(own => Payment {
-      chaplain_id: own.statement.chaplain_id,
-      pay: own.statement.pay,
-      arrears_total: own.arrears_total(),
-      due: own.due(),
-    }),
-    unclaimed_calls: payslips.flat_map(own => own.corrections.unclaimed_calls)
-      + payslips.flat_map(own => own.statement.unclaimed_calls),
-    unsupported_claims: payslips.flat_map(own => own.corrections.unsupported_claims)
-      + payslips.flat_map(own => own.statement.unsupported_claims),
-    unsupported_next_month: payslips.flat_map(own => own.unsupported_next_month),
+    total: shares.sum(share => share.payment.due),
+    payments: shares.map(share => share.payment),
+    unclaimed_calls: shares.flat_map(share => share.late_calls)
+      + shares.flat_map(share => share.own_calls),
+    unsupported_claims: shares.flat_map(share => share.late_claims)
+      + shares.flat_map(share => share.own_claims),
+    unsupported_next_month: shares.flat_map(share => share.unsupported_next_month),
     pending_swaps,
   }
 }
@@ -108,20 +133,37 @@ fn open_overview(edit tx: Tx, month: Month, open: OpenMonth) -> Overview {
 }
 
 fn show_report(coordinator: Coordinator, edit tx: Tx, month: Month) -> Report {
-  user = http.caller_of_staff(coordinator)
   if closed_overview(edit tx, month) is some(overview) {
-    ended = row.required(
-      tx.one<json.AsText<List<Swap>>>(
-        "select pending_swaps from {access.closed_months_to_edit(coordinator)} where month = {month}"
-      )
-    )
-    return Report(overview, reports.closed_payslips(edit tx, user, month), ended.value)
+    return closed_report(edit tx, coordinator, overview)
   }
 
-  (open, ids) = (reports.open_month(edit tx, month), chaplain_ids(edit tx, user))
-  payslips = reports.work_out(edit tx, user, open, ids).map(outcome => outcome.payslip)
+  (user, open) = (http.caller_of_staff(coordinator), reports.open_month(edit tx, month))
+  var shares = List<Share>()
+  for ids in chaplain_ids(edit tx, user).chunks(batch_size) {
+    shares.append(reports.work_out(edit tx, user, open, ids).map(outcome => Share(outcome.payslip)))
+  }
+
   pending_swaps = swaps.pending_before(edit tx, user, open.span.ends_at, Clock.now())
-  Report(open_overview(edit tx, month, open), payslips, pending_swaps)
+  Report(open_overview(edit tx, month, open), shares, pending_swaps)
+}
+
+// This doesn't ask who is a chaplain now, since that could change what a closed month shows.
+fn closed_report(edit tx: Tx, coordinator: Coordinator, take overview: Overview) -> Report {
+  (user, month) = (http.caller_of_staff(coordinator), overview.month)
+  payees = tx.all<Int>(
+    "select chaplain_id from {access.closed_statements_of(user)} where month = {month} order by 1"
+  )
+  var shares = List<Share>()
+  for ids in payees.chunks(batch_size) {
+    shares.append(reports.closed_payslips(edit tx, user, month, ids).map(payslip => Share(payslip)))
+  }
+
+  ended = row.required(
+    tx.one<json.AsText<List<Swap>>>(
+      "select pending_swaps from {access.closed_months_to_edit(coordinator)} where month = {month}"
+    )
+  )
+  Report(overview, shares, ended.value)
 }
 
 fn show_statement(
@@ -164,28 +206,36 @@ fn close(coordinator: Coordinator, edit tx: Tx, month: Month) -> Report {
 
   overview = Overview { ..open_overview(edit tx, month, open), closed_at: now }
   pending_swaps = swaps.pending_before(edit tx, user, open.span.ends_at, now)
-  outcomes = reports.work_out(edit tx, user, open, chaplain_ids(edit tx, user))
+  payees = chaplain_ids(edit tx, user)
   tx.execute("""
     insert into {access.closed_months_to_edit(coordinator)}
       (month, ends_at, closed_by, overview, pending_swaps, statement_count)
     values
       ({month}, {open.span.ends_at}, {access.id_of(user)}, {json.AsText(overview)},
-        {json.AsText(pending_swaps)}, {outcomes.size})
+        {json.AsText(pending_swaps)}, {payees.size})
     """)
-  for outcome in outcomes {
-    Payslip { statement, unsupported_next_month, corrections } = outcome.payslip
-    settled = outcome.settled().map(last => json.AsText(last))
-    tx.execute("""
-      insert into {access.closed_statements_to_edit(coordinator)}
-        (month, chaplain_id, statement, unsupported_next_month, corrections, settled)
-      values
-        ({month}, {statement.chaplain_id}, {json.AsText(statement)},
-          {json.AsText(unsupported_next_month)}, {json.AsText(corrections)}, {settled})
-      """)
+  var shares = List<Share>()
+  for ids in payees.chunks(batch_size) {
+    for outcome in reports.work_out(edit tx, user, open, ids) {
+      save_statement(edit tx, coordinator, month, outcome)
+      shares.push(Share(outcome.payslip))
+    }
   }
 
   swaps.lapse_before(edit tx, open.span.ends_at)
-  Report(overview, outcomes.map(outcome => outcome.payslip), pending_swaps)
+  Report(overview, shares, pending_swaps)
+}
+
+fn save_statement(edit tx: Tx, coordinator: Coordinator, month: Month, outcome: Outcome) {
+  Payslip { statement, unsupported_next_month, corrections } = outcome.payslip
+  settled = outcome.settled().map(last => json.AsText(last))
+  tx.execute("""
+    insert into {access.closed_statements_to_edit(coordinator)}
+      (month, chaplain_id, statement, unsupported_next_month, corrections, settled)
+    values
+      ({month}, {statement.chaplain_id}, {json.AsText(statement)},
+        {json.AsText(unsupported_next_month)}, {json.AsText(corrections)}, {settled})
+    """)
 }
 
 // Months close in order, and nothing may be on record from before the first.

@@ -49,6 +49,7 @@ pub data OpenMonth {
   history: List<DatedTerms>,
   closed: LastClosed?,
   correctable: List<ClosedMonth>,
+  settled: LastClosed?,
   open_since: Minute,  // Claims from here on can lead into the month, so they're all read.
 }
 
@@ -70,7 +71,7 @@ pub fn open_month(edit tx: Tx, month: Month) -> OpenMonth {
   }
 
   open_since = closed?.ends_at else history[0].starts_at
-  OpenMonth { span, history, closed, correctable, open_since }
+  OpenMonth { span, history, closed, correctable, settled: last_settled(edit tx), open_since }
 }
 
 data SavedReckoning is Row {
@@ -79,16 +80,14 @@ data SavedReckoning is Row {
   corrections: json.AsText<Corrections>,
 }
 
-// Returns all that the user may see, or only some chaplains'. It doesn't ask who is a chaplain now,
-// since that could change what a closed month shows.
+// Returns those of these chaplains' that the user may see.
 pub fn closed_payslips(
   edit tx: Tx,
   user: SignedIn<Text>,
   month: Month,
-  only: [Int]? = none,
+  ids: [Int],
 ) -> List<Payslip> {
-  var rows = access.closed_statements_of(user).where("month = {month}")
-  if only is some(ids) { rows = rows.where("chaplain_id = any({ids})") }
+  rows = access.closed_statements_of(user).where("month = {month} and chaplain_id = any({ids})")
   tx.all<SavedReckoning>(
     "select statement, unsupported_next_month, corrections from {rows} order by chaplain_id"
   )
@@ -154,7 +153,7 @@ fn calls_leading_into(
 pub fn work_out(edit tx: Tx, user: SignedIn<Text>, month: OpenMonth, ids: [Int]) -> List<Outcome> {
   var records = Map.of(ids, id => (id, Records {}))
   var listed_before = Map.of(ids, id => (id, List<Slip>()))
-  if last_settled(edit tx) is some(last) {
+  if month.settled is some(last) {
     for slip in calls_listed_by(edit tx, user, last.month, ids) {
       listed_before[slip.chaplain_id].push(slip)
     }
@@ -195,17 +194,30 @@ pub fn work_out(edit tx: Tx, user: SignedIn<Text>, month: OpenMonth, ids: [Int])
   }
 
   correctable = correctable_by_chaplain(edit tx, user, month.correctable, ids)
-  records.map(
-    (id, own) => arrears.reckon(
-      id,
-      month.span,
-      month.open_since,
-      month.history,
-      correctable[id],
-      listed_before[id],
-      own,
+  var outcomes = List<Outcome>()
+  for id, own in records {
+    ask_for_time(edit tx)
+    outcomes.push(
+      arrears.reckon(
+        id,
+        month.span,
+        month.open_since,
+        month.history,
+        correctable[id],
+        listed_before[id],
+        own,
+      )
     )
-  )
+  }
+
+  outcomes
+}
+
+// Postgres ends a transaction that sends nothing for 3 s, and one chaplain's pay can take longer to
+// work out. This gives just this transaction longer than the route's CPU limit. The wait for the
+// reply starts both afresh, and lets other requests run.
+fn ask_for_time(edit tx: Tx) {
+  _ = tx.one<Text>("select set_config('idle_in_transaction_session_timeout', '30s', true)")
 }
 
 fn correctable_by_chaplain(
