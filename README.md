@@ -107,6 +107,10 @@ There's no limit on chaplains. **The largest office that's been seen to close ha
 its slowest close took 38 s, and the server used 170 MB. Ten such chaplains take 4 s, and 500 with 30
 claims a month take under 1 s. Eleven with the most claims and slips that the limits allow took 38 s.
 
+A close starts again if a slip, a claim or another record is saved meanwhile. If that keeps happening, other
+writes wait for up to 10 s while it runs alone. A close that takes longer than that, as it would for about
+25 such chaplains, can get 503 instead. Send it again when the office is quiet.
+
 A larger office takes longer in proportion. A report or a close has 10 minutes, and 1 GiB, which is mostly
 for its lists to chase. Past that time the report gets 504 and the close 503, and past that memory they get
 507 and 500. The month then stays open, with nothing saved, and no later one can close. Each chaplain's

@@ -52,6 +52,9 @@ fn main() {
   // Transactions behave as if they ran one at a time, across all copies of the server. So what a
   // handler has checked is still true when it commits.
   var opened = db.open_from_settings(db.all_serializable())
+
+  // A close that keeps losing to other writes runs alone, but only if it takes less than this.
+  opened.max_write_pause = 10s
   opened.migrate<database.Migrations>()
 
   cores.each(config.core_count(port), _ => {
