@@ -1,10 +1,7 @@
 # Notes
 
 ## Open questions
-- **Does a phone call keep a visit going?** Say a minimum ends at midnight, the chaplain is on the phone
-  from 23:50 to 00:20, and at 00:10 they're called in. The ticket doesn't say. Here the phone call
-  doesn't lengthen the visit, so the 00:10 call gets a minimum of its own. Otherwise claiming for the
-  conversation would cost the chaplain that minimum.
+None.
 
 ## Rules that must always hold
 1. A second call within a minimum period that's already paid never starts another minimum.
@@ -43,6 +40,8 @@
 - The minimum is a period at the callout rate. It runs from arrival, with the length in force then.
 - A call joins a visit if it came during that visit's paid time, or if the chaplain arrived for it
   during that time or just as they finished the last. A call just as the paid time ends is a new visit.
+- A call that comes before the chaplain has arrived isn't within that visit's minimum. If they leave,
+  and come back for it once the paid time is over, it gets a minimum of its own.
 - A call that could join two visits joins the one that the chaplain last arrived for.
 - A call that comes within a minimum, and is attended after it has run out, earns its minutes on site.
   The wait in between earns standby.
@@ -85,6 +84,7 @@
 ### Phone claims
 - A phone call never starts or lengthens a visit or a journey. So a chaplain who is called in during a
   conversation, or arrives as it ends, gets the minimum and the miles that they would without it.
+  That's so even if the conversation began within a minimum, and outlasted it.
 - A phone call that joins a visit, by the rules above, has that visit's `visit_id`. Any other has its
   own claim's id.
 - A conversation's minutes earn nothing more if a visit or another conversation already pays for them.

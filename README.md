@@ -14,7 +14,13 @@ in DATABASE_URL:
 
 ADMIN_TOKEN signs in as the first coordinator. No route can replace or revoke it, so to end it, change
 the setting and restart. TIME_ZONE says when months begin, and is UTC if it isn't set. The server
-listens on HOST and PORT, or 127.0.0.1:8080. This pays Ann for one night:
+listens on HOST and PORT, or 127.0.0.1:8080.
+
+**Never run an earlier release on this database,** and stop every copy of one before you upgrade. It
+would still start, but one from before phone claims would pay them as visits, with a minimum, and
+could close a month at that.
+
+This pays Ann for one night:
 
     api() { token=$1 path=$2; shift 2; curl -s "127.0.0.1:8080$path" -H "Authorization: Bearer $token" "$@"; }
     api $ADMIN_TOKEN /terms/2026-01 -X PUT --json '{"standby_per_hour": 3, "callout_per_hour": 30, "per_mile": 0.45, "minimum_minutes": 120}'

@@ -1,4 +1,6 @@
 # Reviews
+The owner has since decided the cases below. Cases 2, 4, 5, 6, 7 and 8 are mended, README.md warns of 11,
+and the rest stay as they are.
 
 ## 2027-01-09, after phone claims (98055dd)
 **No bug found.**

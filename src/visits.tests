@@ -48,6 +48,11 @@ test "two calls that both came before the chaplain arrived form one visit" {
   expect visit_ids([(80, 100, 300), (85, 300, 310)]) == [1, 1]
 }
 
+test "a call that comes before the chaplain has arrived isn't within that visit's minimum" {
+  expect visit_ids([(70, 100, 120), (99, 220, 240)]) == [1, 2]
+  expect visit_ids([(70, 100, 120), (100, 220, 240)]) == [1, 1]
+}
+
 test "a call to come in later has its own minimum, though another visit came between" {
   expect visit_ids([(80, 100, 110), (10, 600, 610)]) == [1, 2]
 }
