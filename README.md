@@ -172,8 +172,9 @@ previews these are only tested:
 - The first open month lists exactly the reworked months' unsupported claims, apart from those that the
   closed months last listed with the same reason and haven't paid since. That a claim is therefore
   listed whenever its pay is taken back is only tested.
-- It lists exactly the closed months' slips that no claim takes, that one still could, and that no closed
-  month has listed. The order of both lists is only tested.
+- It lists exactly the slips that no claim takes and no closed month has listed, from the reworked months
+  or less than 48 hours and 15 minutes before them. Finding what the month before them listed is only
+  tested, and so is the order of both lists.
 
 **Of single steps:**
 - A claim takes the nearest free slip, and the earlier on a tie (src/matching.stet). That claims
