@@ -4,113 +4,115 @@
 None.
 
 ## Rules that must always hold
-1. A second call within a minimum period that's already paid never starts another minimum.
-2. No minute earns both standby and callout pay, and no minute is paid twice.
-3. A chaplain who is called in is paid for every minute on site, and for at least the minimum.
+1. A second call within a minimum period that's already paid never starts another minimum, even
+   across a month and its arrears.
+2. No minute earns both standby and callout pay, and no minute is paid twice, even across a month and
+   its arrears.
+3. A chaplain who is called in is paid for every minute on site, and for at least the minimum. A phone
+   claim never earns a minimum or any mileage.
 4. A swap moves the standby pay only after both chaplains have accepted it.
-5. A claim is paid only if the switchboard logged the call and the chaplain was on call, and one
+5. An offer made before a shift began never moves it once it has begun.
+6. A claim is paid only if the switchboard logged the call and the chaplain was on call, and one
    call slip never supports two claims.
-6. A closed month's report and statements never change, their arrears included, even if the rules of
+7. A closed month's report and statements never change, their arrears included, even if the rules of
    pay do.
-7. Nothing about anyone visited is stored, and a chaplain sees only their own claims and pay.
-8. An offer made before a shift began never moves it once it has begun.
+8. Nothing about anyone visited is stored, and a chaplain sees only their own claims and pay.
 9. A journey's paid miles add up to exactly its largest supported claim's, even across a close. The
    exception is one that an earlier release paid short, in a month that's no longer correctable.
 10. A correctable month's pay and all its arrears add up to exactly what it would have paid had today's
     claims and slips come on time. Being late gains nothing and loses nothing, and nothing is paid twice.
     The exception is a late slip that a claim from a month too old to correct would have taken.
-11. Rules 1 and 2 hold across a month and its arrears.
-12. A phone claim never earns a minimum or any mileage.
-13. A chaplain with no phone claims is paid just as before there were any.
-14. Every pending swap that a close ends is in that month's report.
-15. If a claim that was paid becomes unsupported, the month that takes its pay back lists it.
+11. Every pending swap that a close ends is in that month's report.
+12. If a claim that was paid becomes unsupported, the month that takes its pay back lists it.
 
 ## Other rules
-- Each claim takes the free slip nearest to its `called_at`, within 15 minutes, since the times can't
-  say which call was meant. That's so even if another pairing would pay more claims. Claims choose in
-  order of arrival, and the earlier slip wins a tie. The slip's time says who was on call.
+These are the ones that neither SPEC.md nor README.md gives.
+
+### The roster and swaps
+- A coordinator changes the roster without a swap by cancelling a shift and adding another.
+- A chaplain who is taken off a rota keeps the shifts that they hold.
+- A shift that began in a closed month can only be split, at or after that month's end.
+- A stored shift that ends after the year 9999 is still listed, with the year +010000, and can be cancelled.
+- A chaplain who proposes a swap has accepted it. A coordinator can't accept for anyone.
+- A swap can be proposed during or after a shift, to record what happened.
+- A pending swap lapses the first time, after it was proposed, that either of its shifts begins or ends.
+  It also lapses if one of them is swapped, split or cancelled, or began in a month that closes. One from
+  before the service kept proposal times counts as proposed before its shifts began.
+- Cancelling one shift of an agreed swap doesn't return the other.
+
+### Slips and claims
+- Slips and claims can't be in the future, and a chaplain has one of each for any minute of call. To
+  correct one, delete it and send it again.
+- Slips and claims have random ids, so that a chaplain can't count other people's.
+- A claim spans at most 48 hours, from call to departure, and so does a phone claim. A stored
+  conversation of over four hours is shown and paid in full. A `by_phone` of null gets 400.
+- A chaplain can have 5,000 claims that are in open months, or came late since the last close.
+- Claims choose their slips in order of arrival, and then of call. Each takes the free slip nearest to its
+  `called_at`, within 15 minutes, and the earlier on a tie. That's so even if another pairing would pay
+  more claims, since the times can't say which call was meant. The slip's time says who was on call.
 - A slip that no claim took is an unclaimed call, even if it came during a visit. So a chaplain claims
   for each call, and those claims may overlap.
 - An unsupported claim earns nothing, and leaves the standby pay as it was. Only evidence mends it,
   such as the missing slip or shift, so a coordinator can't approve it.
-- A report's `unsupported_next_month` has each unsupported claim that arrived at or after the month's
-  end, and whose `called_at` or slip is from before it. It doesn't stop the close, and the claim is
-  still in its own month's `unsupported_claims`. A closed month keeps the list as it stood then, and
-  it's empty for one that closed before reports had it.
-- The minimum is a period at the callout rate. It runs from arrival, with the length in force then.
-- A call joins a visit if it came during that visit's paid time, or if the chaplain arrived for it
-  during that time or just as they finished the last. A call just as the paid time ends is a new visit.
-- A call that comes before the chaplain has arrived isn't within that visit's minimum. If they leave,
-  and come back for it once the paid time is over, it gets a minimum of its own.
-- A call that could join two visits joins the one that the chaplain last arrived for.
-- A call that comes within a minimum, and is attended after it has run out, earns its minutes on site.
+- A closed month's slip can be deleted only if it came late, and then only until the next close. Nor can
+  one that a closed month paid for, even if it's from the next month's first minutes. That refusal tells
+  the switchboard that the call was claimed.
+
+### Pay
+- Callout pay runs from arrival, so travel is paid by the mile only. The minimum is a period at the
+  callout rate, with the length in force on arrival.
+- A visit's paid time is its minimum and its minutes on site. A call joins the visit if it came during
+  that time, or if the chaplain arrived for it during that time or just as they finished the last call.
+  So a call that comes just as the paid time ends, or before the chaplain has first arrived, gets a minimum
+  of its own if they leave and come back for it once the paid time is over. A call that could join two
+  visits joins the one that the chaplain last arrived for.
+- A call that joins a visit, and is attended after the minimum has run out, earns its minutes on site.
   The wait in between earns standby.
-- Travel is paid by the mile only. Callout pay runs from arrival.
 - A supported claim shares a journey with the one before if the chaplain hadn't left. In order of
   arrival, its `paid_miles` are its miles less those already paid for the journey, and never below 0.
-- A chaplain who is on two rotas at once earns standby once.
+- A phone call can join a visit, and then has its `visit_id`. Any other has its own claim's id. It never
+  starts or lengthens a visit or a journey, even if it began within a minimum and outlasted it. So a
+  chaplain who is called in during a conversation, or arrives as it ends, gets the minimum and the miles
+  that they would without it.
+- A minute is paid once, even if it's in two conversations, or in a conversation and a visit, or the
+  chaplain is on two rotas.
 - A claim and its paid miles belong to the month of arrival. Each minute is paid in the month that it
   falls in, at that month's rate. Each of a month's three amounts is rounded once, with a half going up.
+
+### Reports and closing
+- An open month's figures include the standby that's rostered for the rest of it. They leave out any visit
+  that began before the first month with terms.
 - Every rota needs cover at all hours, so any minute without a shift is reported, even from before the
   rota was added or after it fell out of use.
-- An open month's figures include the standby that's rostered for the rest of it.
-- Slips and claims can't be in the future, and a chaplain has one of each for any minute of call. To
-  correct one, delete it and send it again.
-- A closed month's slip can be deleted only if it came late, and then only until the next close.
-- A slip that a closed month paid for can't be deleted, even if it's from the next month's first
-  minutes. That refusal tells the switchboard that the call was claimed.
-- Slips and claims have random ids, so that a chaplain can't count other people's.
-- A claim spans at most 48 hours, from call to departure. A chaplain can have 5,000 that are in open
-  months, or came late since the last close.
-- A chaplain who proposes a swap has accepted it. A coordinator can't accept for anyone.
-- Coordinators are trusted with tokens, so nothing stops one from signing in as a chaplain.
-- A coordinator changes the roster without a swap by cancelling a shift and adding another.
-- A pending swap lapses the first time, after it was proposed, that either of its shifts begins or
-  ends. It can be proposed during or after a shift, to record what happened. One from before the
-  service kept proposal times counts as proposed before its shifts began.
-- It also lapses if one of its shifts is swapped, split or cancelled, or began in a month that
-  closes. Cancelling one shift of an agreed swap doesn't return the other.
+- A report's `unsupported_next_month` has each unsupported claim that arrived at or after the month's
+  end, and whose `called_at` or slip is from before it. The claim is still in its own month's
+  `unsupported_claims`.
 - A report's `pending_swaps` has each pending swap with a shift, or a return shift, that starts before
-  the month's end, in order of id. It doesn't stop the close. A closed month keeps the list as it stood
-  just before, and it's empty for one that closed before reports had it.
-- A month can't close until 48 hours after its end, by when anyone who arrived in it has left. The
-  refusal says when it can, in UTC.
+  the month's end, in order of id.
+- Neither list stops the close. A closed month keeps both as they stood just before it, and each is empty
+  for a month that closed before reports had it.
+- A close is refused until 48 hours after the month's end, by when anyone who arrived in it has left. The
+  refusal says when it can close, in UTC.
 - Months close in order, starting no later than the first with any record. A refusal names the month
   after the last closed one or, if none is closed, that of the earliest shift, slip or arrival.
-- A shift that began in a closed month can only be split, at or after that month's end.
-- A stored shift that ends after the year 9999 is still listed, with the year +010000, and can be cancelled.
-- A chaplain who is taken off a rota keeps the shifts that they hold.
-
-### Phone claims
-- A phone call never starts or lengthens a visit or a journey. So a chaplain who is called in during a
-  conversation, or arrives as it ends, gets the minimum and the miles that they would without it.
-  That's so even if the conversation began within a minimum, and outlasted it.
-- A phone call that joins a visit, by the rules above, has that visit's `visit_id`. Any other has its
-  own claim's id.
-- A conversation's minutes earn nothing more if a visit or another conversation already pays for them.
-- A `by_phone` of null gets 400.
-- A new phone claim's conversation lasts at most four hours, within the 48 from its call. A longer one
-  that's already stored is shown and paid in full.
 
 ### Late records and arrears
-- The last three closed months are correctable. A claim that arrived in one can be sent or deleted,
-  and a slip from one can be logged. Anything earlier gets 409 `too_late`, even if it's a duplicate,
-  or is from before the first month that closed.
+- A record from before the correctable months gets `too_late` even if it's a duplicate, or is from before
+  the first month that closed.
 - The correctable months are worked out again from today's records, each with the period and terms
   that it closed with. Open months follow on from them. So a change to a slip or a shift in an open
   month's first minutes can cause arrears too, as can a journey that an earlier release paid short.
-- An earlier month stands as it was last reworked, and its claims keep the slips that they had then.
-  So a late slip that one of them would have taken can go to a later claim. The call is still paid once.
-- Only the first open month has `arrears`, and its close makes them final. There's an entry for each
-  correctable month whose reworked pay or paid calls differ from those last made final. So a claim
-  that's deleted and sent again unchanged gives an entry of zeros, since its id is new.
-- A negative `due` is for payroll to recover, and isn't carried forward.
-- The first open month also lists a correctable month's claim that's now unsupported, unless the closed
-  months last listed it in `unsupported_claims` with the same reason, and none has paid it since.
-- So a `not_on_call` claim isn't listed again if only its slip changes, and its new slip is then in no
-  statement.
+- A month that's too old to correct stands as it was last reworked, and its claims keep the slips that they
+  had then. So a late slip that one of them would have taken can go to a later claim. The call is still
+  paid once.
+- `arrears` have an entry for each correctable month whose reworked pay or paid calls differ from those
+  last made final. So a claim that's deleted and sent again unchanged gives an entry of zeros, since its
+  id is new.
+- The first open month lists a correctable month's claim that's now unsupported, unless the closed months
+  last listed it in `unsupported_claims` with the same reason, and none has paid it since. So a
+  `not_on_call` claim isn't listed again if only its slip changes, and its new slip is then in no statement.
 - It also lists a closed month's slip that no claim takes, so long as one still could, unless a closed
   month has listed it as unclaimed. That's any slip from less than 48 hours and 15 minutes before the
   correctable months, or from within them.
-- These claims and slips come ahead of the month's own. In a report, every chaplain's come first, by
-  chaplain and then by time.
+- In a report, every chaplain's late claims and slips come ahead of the month's own, by chaplain and
+  then by time.
