@@ -10,10 +10,11 @@ import server/two_worlds
 import ./access { Role }
 import ./matching { Miles }
 import ./pay { Money }
-import ./replay
-import ./office {
+import ./scenes/replay
+import ./scenes/office {
   Office, Person, add_person, add_rota, admin, at, close, february_can_close, holders, midnight,
-  moment, post_shift, propose, set_clock, split, swap_statuses, usual_terms,
+  moment, post_shift, propose, set_clock, split, swap_statuses, usual_terms, close_all, is_refused,
+  january_night, to_chase, usual_claim,
 }
 
 with scenarios
@@ -371,19 +372,6 @@ test "whenever its shifts are, an offer can be answered just until one of them b
       expect status == if offers[i].has_lapsed(now) { "lapsed" } else { outcome }
     }
   })
-}
-
-// Sends a statement past the routes, as a faulty new route might, and says whether it was refused.
-fn is_refused(statement: Sql) -> Bool {
-  with db.Pool = db.new_pool(), db.Db = test_db.of_scene() {
-    db.transaction(tx => tx.execute(db.unchecked(statement))) catch e {
-      // These codes are for a broken rule or constraint, so a mistyped statement doesn't count.
-      expect e.code.starts_with("23")
-      return true
-    }
-  }
-
-  false
 }
 
 test "the database itself refuses to move a shift that one chaplain hasn't accepted" {
@@ -1428,24 +1416,6 @@ test "a swap that races the close is listed just if the close ends it" {
 
 // ## Late records
 
-// Ann holds one night, which alone earns 48.00. Callout rises to 40 an hour in February, and the
-// clock is late enough for any month up to May to close.
-fn january_night(starts: Str = "01-05 17:00", ends: Str = "01-06 09:00") -> Office {
-  set_clock("06-03 00:00")
-  team = Office()
-  expect admin().put("/terms/2027-02", usual_terms.replace("30.00", "40.00")).status() == 204
-  _ = team.add_shift(team.ann, starts, ends)
-  team
-}
-
-fn usual_claim(ann: Person, miles: Miles = 12) -> Reply {
-  ann.submit("01-05 23:00", "01-05 23:30", "01-06 00:10", miles)
-}
-
-fn close_all(months: [Str]) {
-  for month in months { expect close(month).status() == 200 }
-}
-
 test "a late claim is paid as arrears, and so is a correction to it" {
   with_server(() => {
     Office { ann, bo, desk, .. } = january_night()
@@ -1551,13 +1521,6 @@ test "a late visit that runs into the next month is paid there, or in that month
       expect (ann.total("2027-02"), ann.due("2027-02")) == ("82.50", "101.40")
     }
   })
-}
-
-// A list that a statement has, which is the same in the report if nobody else has anything in it.
-fn to_chase(chaplain: Person, month: Str, list: Str) -> Text {
-  listed = chaplain.statement(month).json_at(list)
-  expect admin().get("/months/{month}").json_at(list) == listed
-  listed
 }
 
 test "a late claim and a late slip that don't match are each listed once, and can still be mended" {

@@ -2,9 +2,14 @@
 // with a clock that starts on Monday 2027-03-01 just after 09:00 UTC.
 import json
 import keys { FakeKeys }
+import sql
 import time
+import server/db
 import server/scenarios { Reply, TestClient, as_user, move_clock }
-import ./matching { Miles }
+import server/test_db
+import ../matching { Miles }
+
+// ## People
 
 const admin_token: Str = "the admin's token for tests"
 
@@ -30,14 +35,7 @@ pub fn sign_in(name: Str, id: Int) -> Person {
   Person { id, client: with_token(name, admin().post("/accounts/{id}/token", "").text_at("token")) }
 }
 
-pub fn add_rota(name: Str, members: [Int]) -> Int {
-  id = admin().post("/rotas", json.object().put("name", name).finish()).int_at("id")
-  for member in members {
-    expect admin().put("/rotas/{id}/chaplains/{member}", "").status() == 204
-  }
-
-  id
-}
+// ## Times
 
 // Scenes write a time in 2027 as "02-01 09:00", in UTC.
 pub fn at(time: Str) -> Text { "2027-{time.replace(" ", "T")}:00.000Z" }
@@ -50,6 +48,12 @@ pub fn midnight(day: Str) -> Moment { moment("{day} 00:00") }
 
 pub fn set_clock(when: Str) { move_clock(moment(when) - Clock.now()) }
 
+// ## The office
+
+// Standby earns 0.05 a minute, and a callout 0.50.
+pub const usual_terms: Str =
+  `{"standby_per_hour":3.00,"callout_per_hour":30.00,"per_mile":0.450,"minimum_minutes":120}`
+
 // Ann and Bo are chaplains on one rota, and the desk is the switchboard.
 pub data Office { ann: Person, bo: Person, desk: Person, rota: Int }
 
@@ -58,6 +62,27 @@ pub fn Office.new() -> Office {
   rota = add_rota("Any faith", [ann.id, bo.id])
   expect admin().put("/terms/2027-01", usual_terms).status() == 204
   Office { ann, bo, desk, rota }
+}
+
+// Ann holds one night, which alone earns 48.00. Callout rises to 40 an hour in February, and the
+// clock is late enough for any month up to May to close.
+pub fn january_night(starts: Str = "01-05 17:00", ends: Str = "01-06 09:00") -> Office {
+  set_clock("06-03 00:00")
+  team = Office()
+  expect admin().put("/terms/2027-02", usual_terms.replace("30.00", "40.00")).status() == 204
+  _ = team.add_shift(team.ann, starts, ends)
+  team
+}
+
+// ## The roster and swaps
+
+pub fn add_rota(name: Str, members: [Int]) -> Int {
+  id = admin().post("/rotas", json.object().put("name", name).finish()).int_at("id")
+  for member in members {
+    expect admin().put("/rotas/{id}/chaplains/{member}", "").status() == 204
+  }
+
+  id
 }
 
 pub fn post_shift(rota: Int, chaplain: Person, starts: Str, ends: Str) -> Reply {
@@ -93,6 +118,8 @@ pub fn holders() -> List<Int> {
   List.filled_by(shifts.int_at("items.size"), i => shifts.int_at("items.{i}.chaplain_id"))
 }
 
+// ## Slips and claims
+
 pub fn Person.ring(self, chaplain: Person, time: Str) -> Reply {
   body = json.object().put("chaplain_id", chaplain.id).put("called_at", at(time))
   @client.post("/slips", body.finish())
@@ -118,10 +145,6 @@ pub fn Person.submit_by_phone(
   @client.post("/claims", body.put("by_phone", value).finish())
 }
 
-// Standby earns 0.05 a minute, and a callout 0.50.
-pub const usual_terms: Str =
-  `{"standby_per_hour":3.00,"callout_per_hour":30.00,"per_mile":0.450,"minimum_minutes":120}`
-
 // The switchboard logs a call, and the chaplain claims for it. Returns the claim's id.
 pub fn Office.call_out(
   self,
@@ -134,6 +157,13 @@ pub fn Office.call_out(
   expect @desk.ring(chaplain, called).status() == 201
   chaplain.submit(called, arrived, left, miles).int_at("id")
 }
+
+// With a slip at 23:00, it adds 59.40 to the pay for `january_night`.
+pub fn usual_claim(ann: Person, miles: Miles = 12) -> Reply {
+  ann.submit("01-05 23:00", "01-05 23:30", "01-06 00:10", miles)
+}
+
+// ## Statements
 
 pub fn Person.statement(self, month: Str) -> Reply {
   @client.get("/months/{month}/statements/{@id}")
@@ -173,7 +203,35 @@ pub fn Person.arrears(self, month: Str) -> List<Text> {
   })
 }
 
+// A list that a statement has, which is the same in the report if nobody else has anything in it.
+pub fn to_chase(chaplain: Person, month: Str, list: Str) -> Text {
+  listed = chaplain.statement(month).json_at(list)
+  expect admin().get("/months/{month}").json_at(list) == listed
+  listed
+}
+
+// ## Closing
+
 // The clock starts too soon after February's end for that month to close.
 pub const february_can_close: Str = "03-03 00:00"
 
 pub fn close(month: Str) -> Reply { admin().post("/months/{month}/close", "") }
+
+pub fn close_all(months: [Str]) {
+  for month in months { expect close(month).status() == 200 }
+}
+
+// ## The database
+
+// Sends a statement past the routes, as a faulty new route might, and says whether it was refused.
+pub fn is_refused(statement: Sql) -> Bool {
+  with db.Pool = db.new_pool(), db.Db = test_db.of_scene() {
+    db.transaction(tx => tx.execute(db.unchecked(statement))) catch e {
+      // These codes are for a broken rule or constraint, so a mistyped statement doesn't count.
+      expect e.code.starts_with("23")
+      return true
+    }
+  }
+
+  false
+}

@@ -1,12 +1,12 @@
 // Takes the server and the model through the same actions, around the end of January.
 import json
 import time
-import ./arrears { Arrears }
-import ./minutes { Minute }
-import ./model { Books, Event, Step }
+import ../arrears { Arrears }
+import ../minutes { Minute }
+import ../model { Books, Event, Step }
 import ./office { Office, Person, add_rota, admin, close, midnight, propose }
-import ./pay
-import ./statements { Statement, UnsupportedClaim }
+import ../pay
+import ../statements { Statement, UnsupportedClaim }
 
 pub type Who = ann | bo
 pub type Few = Int where 0 <= it <= 7
