@@ -4,7 +4,7 @@ import tasks
 import zone
 import server/access_test { Customer }
 import server/db { Schema }
-import server/scenarios { Reply, anonymous, becomes_true, checkpoint, kill, start, wait }
+import server/scenarios { Reply, anonymous, becomes_true, checkpoint, kill, start }
 import server/test_db
 import server/two_worlds
 import ./access { Role }
@@ -14,13 +14,24 @@ import ./scenes/replay
 import ./scenes/office {
   Office, Person, add_person, add_rota, admin, at, close, february_can_close, holders, midnight,
   moment, post_shift, propose, set_clock, split, swap_statuses, usual_terms, close_all, is_refused,
-  january_night, to_chase, usual_claim,
+  january_night, race_close, to_chase, usual_claim,
 }
 
 with scenarios
 with Keys, KeyChecks = office.test_keys()
 
-fn with_server(scene: fn()) { test_db.run(main, database.Migrations.steps, scene) }
+pub fn with_server(scene: fn()) { test_db.run(main, database.Migrations.steps, scene) }
+
+pub fn with_server_in(time_zone: Str, scene: fn()) {
+  test_db.run(main, database.Migrations.steps, settings: ["TIME_ZONE={time_zone}"], scene)
+}
+
+const steps_in_first_release = 23
+
+// Starts the server on the first release's tables, once `inserts` have filled them.
+pub fn with_upgraded_server(inserts: [Sql], scene: fn()) {
+  test_db.run(main, database.Migrations.steps[..steps_in_first_release], inserts: inserts, scene)
+}
 
 test "only a coordinator hands out tokens, and a new token ends the last one" {
   with_server(() => {
@@ -634,7 +645,7 @@ test "a chaplain sees only their own statement" {
 }
 
 test "months follow the office's clocks, even when those change" {
-  test_db.run(main, database.Migrations.steps, settings: ["TIME_ZONE=Europe/London"], () => {
+  with_server_in("Europe/London", () => {
     team = Office()
     _ = team.add_shift(team.ann, "02-01 00:00", "05-01 00:00")
     expect admin().get("/months/2027-03").text_at("period.ends_at") == at("03-31 23:00")
@@ -689,7 +700,7 @@ test "however soon a coordinator tries to close, a chaplain can claim as they le
     ("America/New_York", "02-01 04:59", "02-03 04:59"),
     ("Asia/Tokyo", "01-31 14:59", "02-02 14:59"),
   )
-  test_db.run(main, database.Migrations.steps, settings: ["TIME_ZONE={time_zone}"], () => {
+  with_server_in(time_zone, () => {
     team = Office()
     _ = team.add_shift(team.ann, "01-30 09:00", "02-01 09:00")
     _ = team.desk.ring(team.ann, arrived)
@@ -740,7 +751,7 @@ test "whatever record is earliest, each refusal names the month that has to clos
     ("Asia/Tokyo", "01-31 15:00", ["2027-02", "2027-03"]),
     ("America/New_York", "02-01 04:59", ["2027-01", "2027-02", "2027-03"]),
   )
-  test_db.run(main, database.Migrations.steps, settings: ["TIME_ZONE={time_zone}"], () => {
+  with_server_in(time_zone, () => {
     set_clock("05-10 00:00")
     team = Office()
 
@@ -1026,59 +1037,44 @@ test "the database itself refuses any change to a closed month, or to its record
   })
 }
 
-const steps_in_first_release = 23
-
 test "a token that an earlier release stored for the admin is revoked" {
-  test_db.run(
-    main,
-    database.Migrations.steps[..steps_in_first_release],
-    inserts: [
-      "insert into account (name, role) values ('ann', 'chaplain')",
-      "update account set token_hash = name::bytea",
-    ],
-    () => {
-      holding = test_db.rows("select name from account where token_hash is not null")
-      expect holding.map(row => row[0] else "") == ["ann"]
-      expect is_refused("update account set token_hash = 'another' where id = 1")
-    },
-  )
+  inserts: List<Sql> = [
+    "insert into account (name, role) values ('ann', 'chaplain')",
+    "update account set token_hash = name::bytea",
+  ]
+  with_upgraded_server(inserts, () => {
+    holding = test_db.rows("select name from account where token_hash is not null")
+    expect holding.map(row => row[0] else "") == ["ann"]
+    expect is_refused("update account set token_hash = 'another' where id = 1")
+  })
 }
 
 test "a swap that's pending at the upgrade counts as proposed before its shifts began" {
-  test_db.run(
-    main,
-    database.Migrations.steps[..steps_in_first_release],
-    inserts: [
-      "insert into account (name, role) values ('ann', 'chaplain'), ('bo', 'chaplain')",
-      "insert into rota (name) values ('Any faith')",
-      """
-        insert into shift (rota_id, chaplain_id, starts_at, ends_at) values
-          (1, 2, '2027-02-01Z', '2027-02-02Z'),
-          (1, 2, '2027-03-01Z', '2027-03-02Z'),
-          (1, 2, '2027-03-05Z', '2027-03-06Z')
-        """,
-      "insert into swap (shift_id, from_chaplain_id, to_chaplain_id) select id, 2, 3 from shift order by id",
-    ],
-    () => {
-      expect swap_statuses() == ["lapsed", "lapsed", "pending"]
-      set_clock("03-05 00:00")
-      expect swap_statuses() == ["lapsed", "lapsed", "lapsed"]
-    },
-  )
+  inserts: List<Sql> = [
+    "insert into account (name, role) values ('ann', 'chaplain'), ('bo', 'chaplain')",
+    "insert into rota (name) values ('Any faith')",
+    """
+      insert into shift (rota_id, chaplain_id, starts_at, ends_at) values
+        (1, 2, '2027-02-01Z', '2027-02-02Z'),
+        (1, 2, '2027-03-01Z', '2027-03-02Z'),
+        (1, 2, '2027-03-05Z', '2027-03-06Z')
+      """,
+    "insert into swap (shift_id, from_chaplain_id, to_chaplain_id) select id, 2, 3 from shift order by id",
+  ]
+  with_upgraded_server(inserts, () => {
+    expect swap_statuses() == ["lapsed", "lapsed", "pending"]
+    set_clock("03-05 00:00")
+    expect swap_statuses() == ["lapsed", "lapsed", "lapsed"]
+  })
 }
 
 test "a month that an earlier release closed can't be given another statement" {
-  test_db.run(
-    main,
-    database.Migrations.steps[..steps_in_first_release],
-    inserts: [old_month(1)],
-    () => {
-      set_clock(february_can_close)
-      expect is_refused("insert into closed_statement values ('2027-01', 1, '1')")
-      expect admin().put("/terms/2027-02", usual_terms).status() == 204
-      expect add_person("ann").id == close("2027-02").int_at("payments.0.chaplain_id")
-    },
-  )
+  with_upgraded_server([old_month(1)], () => {
+    set_clock(february_can_close)
+    expect is_refused("insert into closed_statement values ('2027-01', 1, '1')")
+    expect admin().put("/terms/2027-02", usual_terms).status() == 204
+    expect add_person("ann").id == close("2027-02").int_at("payments.0.chaplain_id")
+  })
 }
 
 // Ann made one journey for two calls, and that release paid her only the first claim's 0 miles.
@@ -1122,12 +1118,7 @@ fn with_old_january(later: [Sql] = [], scene: fn(Person)) {
     old_month(1),
     "insert into closed_statement values ('2027-01', 2, {old_statement}::jsonb)",
   ]
-  test_db.run(
-    main,
-    database.Migrations.steps[..steps_in_first_release],
-    inserts: january + later,
-    () => scene(office.sign_in("ann", 2)),
-  )
+  with_upgraded_server(january + later, () => scene(office.sign_in("ann", 2)))
 }
 
 test "a month that an earlier release closed is as it was, with no arrears or warnings" {
@@ -1221,24 +1212,16 @@ test "what races the close is counted, or else a claim is late and an acceptance
     swap = propose(ann.client, team.add_shift(ann, "02-03 17:00", "02-03 18:00"), bo).int_at("id")
     _ = team.desk.ring(ann, "02-01 23:00")
 
-    // How long the close has been going when the others are sent.
-    lead = each(0ms, 50ms, 100ms, 150ms, 200ms)
-    statuses = tasks.map_index(3, i => {
-      if i == 0 { return close("2027-02").status() }
-      wait(lead)
-      if i == 1 {
-        ann.submit("02-01 23:00", "02-01 23:20", "02-01 23:50").status()
-      } else {
-        bo.accept(swap).status()
-      }
-    })
-
-    (closed, claimed, accepted) = (statuses[0], statuses[1], statuses[2])
-    expect closed == 200 and claimed == 201 and accepted is 200 | 409
+    (closed, claimed, accepted) = race_close(
+      "2027-02",
+      () => ann.submit("02-01 23:00", "02-01 23:20", "02-01 23:50"),
+      () => bo.accept(swap),
+    )
+    expect closed.status() == 200 and claimed.status() == 201 and accepted.status() is 200 | 409
     was_in_time = ann.paid_minutes("2027-02").1 == 120
     expect was_in_time or ann.paid_minutes("2027-02").1 == 0
     expect ann.due("2027-03") == if was_in_time { "0.00" } else { "58.50" }
-    expect bo.paid_minutes("2027-02").0 == if accepted == 200 { 60 } else { 0 }
+    expect bo.paid_minutes("2027-02").0 == if accepted.status() == 200 { 60 } else { 0 }
   })
 }
 
@@ -1255,14 +1238,20 @@ test "whatever fails, a month is closed whole or not at all" {
   })
 }
 
+// They go straight into the database, a minute apart, since a request for each would take too long.
+fn store_4999_claims(chaplain: Person, first_day: Str) {
+  expect not is_refused("""
+    insert into claim (chaplain_id, called_at, arrived_at, left_at, miles)
+    select {chaplain.id}, at, at, at + interval '1 minute', 0
+    from generate_series(1, 4999) n,
+      lateral (select {midnight(first_day)}::timestamptz + n * interval '1 minute' as at) call
+    """)
+}
+
 test "a chaplain can have 5,000 claims open, and closing a month makes room" {
   with_server(() => {
     team = Office()
-    expect not is_refused("""
-      insert into claim (chaplain_id, called_at, arrived_at, left_at, miles)
-      select {team.ann.id}, at, at, at + interval '1 minute', 0
-      from generate_series(1, 4999) n, lateral (select '2027-01-01Z'::timestamptz + n * interval '1 minute' as at) call
-      """)
+    store_4999_claims(team.ann, "01-01")
     expect team.ann.submit("02-01 23:00", "02-01 23:20", "02-01 23:50").status() == 201
     expect team.ann.submit("02-02 23:00", "02-02 23:20", "02-02 23:50").text_at("code")
       == "too_many_claims"
@@ -1356,7 +1345,7 @@ fn swaps_now_pending() -> List<Text> {
 test "wherever its shifts are, a swap is in a month's report just if that close ends it" {
   set_time_limit(5m)
   time_zone = each("UTC", "America/New_York", "Asia/Tokyo")
-  test_db.run(main, database.Migrations.steps, settings: ["TIME_ZONE={time_zone}"], () => {
+  with_server_in(time_zone, () => {
     set_clock("02-02 12:00")
     team = Office()
     (ann, bo) = (team.ann, team.bo)
@@ -1398,18 +1387,16 @@ test "a swap that races the close is listed just if the close ends it" {
     offered = propose(ann.client, team.add_shift(ann, "01-05 17:00", "01-06 09:00"), bo)
     shift = team.add_shift(ann, "01-07 17:00", "01-08 09:00")
 
-    lead = each(0ms, 50ms, 100ms, 150ms, 200ms, 400ms)
-    replies = tasks.map_index(3, i => {
-      if i == 0 { return close("2027-01") }
-      wait(lead)
-      if i == 1 { bo.accept(offered.int_at("id")) } else { propose(ann.client, shift, bo) }
-    })
-
-    expect replies[1].status() is 200 | 409 and replies[2].status() is 201 | 409
+    (report, accepted, proposed) = race_close(
+      "2027-01",
+      () => bo.accept(offered.int_at("id")),
+      () => propose(ann.client, shift, bo),
+    )
+    expect accepted.status() is 200 | 409 and proposed.status() is 201 | 409
     var ended = List<Text>()
-    if replies[1].status() == 409 { ended.push(offered.body) }
-    if replies[2].status() == 201 { ended.push(replies[2].body) }
-    expect replies[0].json_at("pending_swaps") == "[{ended.join(",")}]"
+    if accepted.status() == 409 { ended.push(offered.body) }
+    if proposed.status() == 201 { ended.push(proposed.body) }
+    expect report.json_at("pending_swaps") == "[{ended.join(",")}]"
     expect swaps_now_pending().is_empty()
   })
 }
@@ -1771,7 +1758,7 @@ test "a late claim that's unsupported keeps its slip when its month gets too old
 }
 
 test "a claim or a slip from before the first month that closed is too late" {
-  test_db.run(main, database.Migrations.steps, settings: ["TIME_ZONE=America/New_York"], () => {
+  with_server_in("America/New_York", () => {
     Office { ann, desk, .. } = Office()
     close_all(["2027-01"])
     expect desk.ring(ann, "01-01 04:59").text_at("code") == "too_late"
@@ -1810,23 +1797,18 @@ test "late records that race the last close to correct their month are each paid
     _ = ann.submit("01-06 04:00", "01-06 04:30", "01-06 05:00", miles: 0)
     close_all(["2027-01", "2027-02", "2027-03"])
 
-    lead = each(0ms, 50ms, 100ms, 150ms, 200ms, 400ms)
-    replies = tasks.map_index(3, i => {
-      if i == 0 { return close("2027-04") }
-      wait(lead)
-      if i == 1 { usual_claim(ann) } else { desk.ring(ann, "01-06 04:00") }
-    })
-
+    (report, claimed, logged) =
+      race_close("2027-04", () => usual_claim(ann), () => desk.ring(ann, "01-06 04:00"))
     var pennies = 0
-    for (i, worth) in [(1, 5940), (2, 5400)] {
-      if replies[i].status() == 201 {
+    for (reply, worth) in [(claimed, 5940), (logged, 5400)] {
+      if reply.status() == 201 {
         pennies += worth
       } else {
-        expect replies[i].text_at("code") == "too_late"
+        expect reply.text_at("code") == "too_late"
       }
     }
 
-    expect replies[0].json_at("total") == Money.units(pennies).text()
+    expect report.json_at("total") == Money.units(pennies).text()
     expect ann.due("2027-05") == "0.00"
   })
 }
@@ -1836,11 +1818,7 @@ test "a late claim counts toward the 5,000 until the next close" {
     ann = january_night().ann
     _ = ann.submit("01-20 23:00", "01-20 23:20", "01-20 23:50")
     close_all(["2027-01"])
-    expect not is_refused("""
-      insert into claim (chaplain_id, called_at, arrived_at, left_at, miles)
-      select {ann.id}, at, at, at + interval '1 minute', 0
-      from generate_series(1, 4999) n, lateral (select '2027-03-01Z'::timestamptz + n * interval '1 minute' as at) call
-      """)
+    store_4999_claims(ann, "03-01")
     expect usual_claim(ann).status() == 201
     for day in ["01-10", "02-10"] {
       expect ann.submit("{day} 23:00", "{day} 23:20", "{day} 23:50").text_at("code")

@@ -3,9 +3,10 @@
 import json
 import keys { FakeKeys }
 import sql
+import tasks
 import time
 import server/db
-import server/scenarios { Reply, TestClient, as_user, move_clock }
+import server/scenarios { Reply, TestClient, as_user, move_clock, wait }
 import server/test_db
 import ../matching { Miles }
 
@@ -219,6 +220,23 @@ pub fn close(month: Str) -> Reply { admin().post("/months/{month}/close", "") }
 
 pub fn close_all(months: [Str]) {
   for month in months { expect close(month).status() == 200 }
+}
+
+// Sends a month's close, and two other requests while it's under way. The test is run for each of
+// several head starts that the close has. Returns the three replies.
+pub fn race_close(
+  month: Str,
+  first: concurrent fn() -> Reply,
+  second: concurrent fn() -> Reply,
+) -> (Reply, Reply, Reply) {
+  head_start = each(0ms, 50ms, 100ms, 150ms, 200ms, 400ms)
+  replies = tasks.map_index(3, i => {
+    if i == 0 { return close(month) }
+    wait(head_start)
+    if i == 1 { first() } else { second() }
+  })
+
+  (replies[0], replies[1], replies[2])
 }
 
 // ## The database
