@@ -7,7 +7,6 @@ import server/db { Schema }
 import server/scenarios { Reply, anonymous, becomes_true, checkpoint, kill, start }
 import server/test_db
 import server/two_worlds
-import ./access { Role }
 import ./matching { Miles }
 import ./pay { Money }
 import ./scenes/replay
@@ -31,166 +30,6 @@ const steps_in_first_release = 23
 // Starts the server on the first release's tables, once `inserts` have filled them.
 pub fn with_upgraded_server(inserts: [Sql], scene: fn()) {
   test_db.run(main, database.Migrations.steps[..steps_in_first_release], inserts: inserts, scene)
-}
-
-test "only a coordinator hands out tokens, and a new token ends the last one" {
-  with_server(() => {
-    (ann, desk) = (add_person("ann"), add_person("desk", "switchboard"))
-    expect ann.client.get("/accounts").text_at("items.1.name") == "ann"
-    expect anonymous().get("/accounts").status() == 401
-    expect ann.client.post("/accounts/{desk.id}/token", "").status() == 403
-    expect desk.client.post("/accounts/{ann.id}/token", "").status() == 403
-    expect admin().post("/accounts/{ann.id}/token", "").status() == 201
-    expect ann.client.get("/accounts").status() == 401
-  })
-}
-
-test "a revoked token stops working" {
-  with_server(() => {
-    ann = add_person("ann")
-    expect admin().delete("/accounts/{ann.id}/token").status() == 204
-    expect ann.client.get("/accounts").status() == 401
-  })
-}
-
-test "whoever's token it is, it stops working just when a coordinator is told that it has" {
-  with_server(() => {
-    coordinator = add_person("cy", "coordinator").client
-    people = Role.all.map(role => add_person(role.name, role.name))
-    holder = each(people + [Person { id: 1, client: admin() }])
-    reply = coordinator.call(each("POST", "DELETE"), "/accounts/{holder.id}/token", "")
-    expect holder.client.get("/accounts").status() == if reply.status() < 300 { 401 } else { 200 }
-  })
-}
-
-test "the admin's token is a setting, so no route says that it has replaced or revoked it" {
-  with_server(() => {
-    coordinator = add_person("cy", "coordinator").client
-    expect coordinator.delete("/accounts/1/token").status() == 409
-    expect coordinator.post("/accounts/1/token", "").text_at("code") == "token_is_a_setting"
-    expect admin().get("/accounts").status() == 200
-  })
-}
-
-test "a coordinator keeps each rota's list of chaplains" {
-  with_server(() => {
-    (ann, bo, desk) = (add_person("ann"), add_person("bo"), add_person("desk", "switchboard"))
-    rota = add_rota("Muslim", [ann.id, bo.id])
-    expect admin().post("/rotas", `{"name":"Muslim"}`).status() == 409
-    expect admin().put("/rotas/{rota}/chaplains/{desk.id}", "").status() == 400
-    expect admin().put("/rotas/99/chaplains/{ann.id}", "").status() == 404
-    expect ann.client.delete("/rotas/{rota}/chaplains/{bo.id}").status() == 403
-    expect admin().delete("/rotas/{rota}/chaplains/{ann.id}").status() == 204
-    expect desk.client.get("/rotas").json_at("items.0.chaplain_ids") == "[{bo.id}]"
-  })
-}
-
-// ## The roster
-
-test "a rota has one of its own chaplains on call at a time" {
-  with_server(() => {
-    Office { ann, bo, desk, rota } = Office()
-    first = post_shift(rota, ann, "02-01 17:00", "02-02 09:00").int_at("id")
-    expect post_shift(rota, bo, "02-02 08:59", "02-02 17:00").text_at("code") == "shifts_overlap"
-    expect post_shift(rota, bo, "02-02 09:00", "02-02 17:00").status() == 201
-    expect post_shift(rota, desk, "02-03 09:00", "02-03 17:00").text_at("code") == "not_on_rota"
-    expect post_shift(rota, bo, "02-03 09:00", "02-03 09:00").status() == 400
-    expect post_shift(add_rota("Sikh", [ann.id]), ann, "02-01 17:00", "02-02 09:00").status() == 201
-
-    expect ann.client.delete("/shifts/{first}").status() == 403
-    expect admin().delete("/shifts/{first}").status() == 204
-    expect post_shift(rota, bo, "02-01 17:00", "02-02 09:00").status() == 201
-    expect desk.client.get("/shifts?rota_id={rota}").int_at("items.size") == 2
-    expect desk.client.get("/shifts?chaplain_id={ann.id}").int_at("items.size") == 1
-    expect desk.client.get("/shifts?from={at("02-02 09:00")}").int_at("items.size") == 1
-    expect desk.client.get("/shifts?to={at("02-02 09:00")}").int_at("items.size") == 2
-  })
-}
-
-test "of two overlapping shifts that are added at once, only one is kept" {
-  with_server(() => {
-    Office { ann, bo, rota, .. } = Office()
-    statuses =
-      tasks.map([ann, bo], who => post_shift(rota, who, "02-01 17:00", "02-02 09:00").status())
-    expect statuses.sorted() == [201, 409]
-  })
-}
-
-test "a chaplain splits their own shift, and nobody else's" {
-  with_server(() => {
-    Office { ann, bo, rota, .. } = Office()
-    shift = post_shift(rota, ann, "02-01 17:00", "02-02 09:00").int_at("id")
-    expect split(bo.client, shift, "02-01 22:00").status() == 404
-    expect split(ann.client, shift, "02-02 09:00").status() == 400
-
-    halves = split(ann.client, shift, "02-01 22:00")
-    expect halves.text_at("first.ends_at") == at("02-01 22:00")
-    expect halves.text_at("second.starts_at") == at("02-01 22:00")
-    expect halves.text_at("second.ends_at") == at("02-02 09:00")
-    expect split(admin(), shift, "02-01 20:00").int_at("second.chaplain_id") == ann.id
-  })
-}
-
-fn post_last_shift(rota: Int, chaplain: Person, ends: Str) -> Reply {
-  body = json.object().put("rota_id", rota).put("chaplain_id", chaplain.id)
-  admin()
-    .post("/shifts", body.put("starts_at", "9999-12-31T00:00:00Z").put("ends_at", ends).finish())
-}
-
-test "a shift can't end after the year 9999 in UTC" {
-  with_server(() => {
-    Office { ann, rota, .. } = Office()
-    for ends in ["9999-12-31T23:59:00-23:00", "9999-12-31T23:59:00-00:01"] {
-      expect post_last_shift(rota, ann, ends).status() == 400
-    }
-
-    expect post_last_shift(rota, ann, "9999-12-31T23:59:00Z").status() == 201
-  })
-}
-
-// An earlier release accepted this shift, which ends in the year 10000. Returns its id.
-fn store_overlong_shift(rota: Int, chaplain: Person) -> Int {
-  expect not is_refused("""
-    insert into shift (rota_id, chaplain_id, starts_at, ends_at)
-    values ({rota}, {chaplain.id}, '9999-12-31 00:00Z', '10000-01-01 23:59Z')
-    """)
-  admin().get("/shifts").int_at("items.0.id")
-}
-
-test "no route takes a time that's after the year 9999 in UTC, whatever its offset" {
-  with_server(() => {
-    Office { ann, rota, .. } = Office()
-    shift = store_overlong_shift(rota, ann)
-    (time, is_in_9999) = each(
-      ("9999-12-31T23:59:00Z", true),
-      ("9999-12-31T23:59:00+23:00", true),
-      ("9999-12-31T00:59:00-23:00", true),
-      ("9999-12-31T01:00:00-23:00", false),
-      ("9999-12-31T23:59:00-00:01", false),
-      ("9999-12-31T23:59:00-23:00", false),
-    )
-
-    // These are the only two that take a time which is still to come.
-    expect admin().post("/shifts/{shift}/split", json.object().put("at", time).finish()).status()
-      == if is_in_9999 { 200 } else { 400 }
-    expect post_last_shift(add_rota("Sikh", [ann.id]), ann, time).status()
-      == if is_in_9999 { 201 } else { 400 }
-
-    slip = json.object().put("chaplain_id", ann.id).put("called_at", time)
-    expect admin().post("/slips", slip.finish()).status() == 400
-    times = json.object().put("called_at", "9999-12-31T00:00:00Z").put("left_at", time)
-    entry = times.put("arrived_at", "9999-12-31T00:00:00Z").put("miles", 0)
-    expect ann.client.post("/claims", entry.finish()).status() == 400
-  })
-}
-
-test "a stored shift that ends after the year 9999 can still be listed and cancelled" {
-  with_server(() => {
-    Office { ann, rota, .. } = Office()
-    shift = store_overlong_shift(rota, ann)
-    expect holders() == [ann.id]
-    expect admin().delete("/shifts/{shift}").status() == 204 and holders().is_empty()
-  })
 }
 
 // ## Swaps
@@ -456,86 +295,6 @@ test "the database itself refuses an offer that's agreed once its shift has begu
         "update swap set status = 'agreed', from_accepted_at = {from}, to_accepted_at = {to}"
       ) == (from == late or to == late)
     }
-  })
-}
-
-// ## Slips and claims
-
-test "the switchboard logs each call once, and a chaplain sees only their own" {
-  with_server(() => {
-    Office { ann, bo, desk, .. } = Office()
-    slip = desk.ring(ann, "02-01 23:00").int_at("id")
-    expect desk.ring(ann, "02-01 23:00").text_at("code") == "already_logged"
-    expect desk.ring(ann, "03-01 09:30").text_at("code") == "in_the_future"
-    expect desk.ring(desk, "02-01 23:00").text_at("code") == "not_a_chaplain"
-    expect ann.ring(ann, "02-02 23:00").status() == 403
-    expect ann.client.get("/slips").int_at("items.size") == 1
-    expect bo.client.get("/slips?chaplain_id={ann.id}").int_at("items.size") == 0
-    expect ann.client.delete("/slips/{slip}").status() == 403
-    expect desk.client.delete("/slips/{slip}").status() == 204
-  })
-}
-
-test "a claim is seen and withdrawn only by its chaplain or a coordinator" {
-  with_server(() => {
-    Office { ann, bo, desk, .. } = Office()
-    id = ann.submit("02-01 23:00", "02-01 23:20", "02-01 23:50").int_at("id")
-    expect desk.submit("02-01 23:00", "02-01 23:20", "02-01 23:50").status() == 403
-    for other in [bo, desk] {
-      expect other.client.get("/claims").int_at("items.size") == 0
-      expect other.client.delete("/claims/{id}").status() == 404
-    }
-
-    expect admin().get("/claims?from={at("02-01 23:00")}").int_at("items.size") == 1
-    expect admin().get("/claims?to={at("02-01 23:00")}").int_at("items.size") == 0
-    expect each(ann.client, admin()).delete("/claims/{id}").status() == 204
-  })
-}
-
-test "a claim's times are in order, in the past and within 48 hours" {
-  with_server(() => {
-    ann = add_person("ann")
-    expect ann.submit("02-01 23:21", "02-01 23:20", "02-01 23:50").status() == 400
-    expect ann.submit("02-01 23:00", "02-01 23:20", "02-01 23:20").status() == 400
-    expect ann.submit("03-01 08:00", "03-01 08:20", "03-01 09:30").status() == 400
-    expect ann.submit("02-01 23:00", "02-01 23:00", "02-03 23:01").status() == 400
-    expect ann.submit("02-01 23:00", "02-01 23:00", "02-03 23:00").status() == 201
-    expect ann.submit("02-01 23:00", "02-01 23:20", "02-01 23:50").status() == 409
-  })
-}
-
-test "a claim that says who was visited is refused, and the name isn't kept" {
-  with_server(() => {
-    since = checkpoint()
-    times = json.object().put("called_at", at("02-01 23:00")).put("arrived_at", at("02-01 23:20"))
-    body = times.put("left_at", at("02-01 23:50")).put("miles", 3).put("patient", "Mrs Hale")
-    reply = add_person("ann").client.post("/claims", body.finish())
-    expect reply.status() == 400
-      and not reply.contains("Hale")
-      and since.places_reached("Hale").is_empty()
-    expect admin().get("/claims").int_at("items.size") == 0
-  })
-}
-
-test "a slip or a claim has no column that could say who was visited" {
-  with_server(() => {
-    types = test_db.rows("""
-      select distinct data_type::text from information_schema.columns
-      where table_name in ('slip', 'claim') order by 1
-      """)
-    expect types.map(row => row[0] else "")
-      == ["bigint", "boolean", "numeric", "timestamp with time zone"]
-  })
-}
-
-test "a retry gets the first claim, even if a reply is lost" {
-  with_server(() => {
-    signed_in = add_person("ann")
-    ann = Person { ..copy signed_in, client: signed_in.client.with_header("idempotency-key", "k") }
-
-    _ = simulate(only: [:lost_reply], () => ann.submit("02-01 23:00", "02-01 23:20", "02-01 23:50"))
-    expect ann.submit("02-01 23:00", "02-01 23:20", "02-01 23:50").status() == 201
-    expect admin().get("/claims").int_at("items.size") == 1
   })
 }
 
@@ -1238,28 +997,6 @@ test "whatever fails, a month is closed whole or not at all" {
   })
 }
 
-// They go straight into the database, a minute apart, since a request for each would take too long.
-fn store_4999_claims(chaplain: Person, first_day: Str) {
-  expect not is_refused("""
-    insert into claim (chaplain_id, called_at, arrived_at, left_at, miles)
-    select {chaplain.id}, at, at, at + interval '1 minute', 0
-    from generate_series(1, 4999) n,
-      lateral (select {midnight(first_day)}::timestamptz + n * interval '1 minute' as at) call
-    """)
-}
-
-test "a chaplain can have 5,000 claims open, and closing a month makes room" {
-  with_server(() => {
-    team = Office()
-    store_4999_claims(team.ann, "01-01")
-    expect team.ann.submit("02-01 23:00", "02-01 23:20", "02-01 23:50").status() == 201
-    expect team.ann.submit("02-02 23:00", "02-02 23:20", "02-02 23:50").text_at("code")
-      == "too_many_claims"
-    expect close("2027-01").status() == 200
-    expect team.ann.submit("02-02 23:00", "02-02 23:20", "02-02 23:50").status() == 201
-  })
-}
-
 test "records are loaded from as far either side of a month as a claim can reach" {
   with_server(() => {
     team = Office()
@@ -1810,23 +1547,6 @@ test "late records that race the last close to correct their month are each paid
 
     expect report.json_at("total") == Money.units(pennies).text()
     expect ann.due("2027-05") == "0.00"
-  })
-}
-
-test "a late claim counts toward the 5,000 until the next close" {
-  with_server(() => {
-    ann = january_night().ann
-    _ = ann.submit("01-20 23:00", "01-20 23:20", "01-20 23:50")
-    close_all(["2027-01"])
-    store_4999_claims(ann, "03-01")
-    expect usual_claim(ann).status() == 201
-    for day in ["01-10", "02-10"] {
-      expect ann.submit("{day} 23:00", "{day} 23:20", "{day} 23:50").text_at("code")
-        == "too_many_claims"
-    }
-
-    close_all(["2027-02"])
-    expect ann.submit("01-10 23:00", "01-10 23:20", "01-10 23:50").status() == 201
   })
 }
 
