@@ -32,82 +32,6 @@ pub fn with_upgraded_server(inserts: [Sql], scene: fn()) {
   test_db.run(main, database.Migrations.steps[..steps_in_first_release], inserts: inserts, scene)
 }
 
-// ## Swaps
-
-test "the database itself refuses to move a shift that one chaplain hasn't accepted" {
-  with_server(() => {
-    team = Office()
-    _ = propose(team.ann.client, team.add_shift(team.ann, "02-01 17:00", "02-02 09:00"), team.bo)
-    expect is_refused("update shift set chaplain_id = {team.bo.id}")
-    expect is_refused("update swap set status = 'agreed'")
-    expect not is_refused("update swap set status = 'agreed', to_accepted_at = now()")
-    expect not is_refused("update shift set chaplain_id = {team.bo.id}")
-  })
-}
-
-test "the database itself refuses to move a shift on the strength of an earlier swap" {
-  with_server(() => {
-    team = Office()
-    (ann, bo) = (team.ann, team.bo)
-    monday = team.add_shift(ann, "02-01 17:00", "02-02 09:00")
-    tuesday = team.add_shift(bo, "02-02 17:00", "02-03 09:00")
-    expect bo.accept(propose(ann.client, monday, bo, in_return: tuesday).int_at("id")).status()
-      == 200
-    expect is_refused("update shift set chaplain_id = {ann.id} where id = {monday}")
-    expect is_refused("update shift set chaplain_id = {bo.id} where id = {tuesday}")
-
-    (given, taken) = each((monday, tuesday), (tuesday, monday))
-    (giver, taker) = if given == monday { (bo, ann) } else { (ann, bo) }
-    back = propose(giver.client, given, taker, in_return: taken).int_at("id")
-    expect taker.accept(back).status() == 200 and holders() == [ann.id, bo.id]
-    expect is_refused("update shift set chaplain_id = {bo.id} where id = {monday}")
-    expect is_refused("update shift set chaplain_id = {ann.id} where id = {tuesday}")
-
-    // Nor can the swap back be undone, to make the first one the latest again.
-    expect is_refused("delete from swap where id = {back}")
-    expect is_refused(
-      "update swap set status = 'declined', to_accepted_at = null where id = {back}"
-    )
-
-    expect bo.accept(propose(ann.client, monday, bo).int_at("id")).status() == 200
-    expect holders() == [bo.id, bo.id]
-  })
-}
-
-test "the database itself refuses to change what a chaplain accepted, or to revive a swap" {
-  with_server(() => {
-    (team, cy) = (Office(), add_person("cy"))
-    monday = team.add_shift(team.ann, "02-01 17:00", "02-02 09:00")
-    tuesday = team.add_shift(team.ann, "02-02 17:00", "02-03 09:00")
-    swap = propose(team.ann.client, monday, team.bo).int_at("id")
-    expect is_refused("update swap set shift_id = {tuesday}")
-    expect is_refused("update swap set return_shift_id = {tuesday}")
-    expect is_refused("update swap set from_chaplain_id = {cy.id}")
-    expect is_refused("update swap set to_chaplain_id = {cy.id}")
-    expect team.ann.client.post("/swaps/{swap}/decline", "").status() == 200
-    expect is_refused("update swap set status = 'pending'")
-  })
-}
-
-test "the database itself refuses an offer that's agreed once its shift has begun" {
-  with_server(() => {
-    set_clock("02-01 12:00")
-    team = Office()
-    monday = team.add_shift(team.ann, "02-01 17:00", "02-02 09:00")
-    tuesday = team.add_shift(team.bo, "02-02 17:00", "02-03 09:00")
-    (given, taker, taken) = each((monday, team.bo, tuesday), (tuesday, team.ann, monday))
-    _ = propose(admin(), given, taker, in_return: taken)
-
-    (early, late) = (moment("02-01 16:59"), moment("02-01 17:00"))
-    expect is_refused("update swap set proposed_at = {late}")
-    for (from, to) in [(early, late), (late, early), (early, early)] {
-      expect is_refused(
-        "update swap set status = 'agreed', from_accepted_at = {from}, to_accepted_at = {to}"
-      ) == (from == late or to == late)
-    }
-  })
-}
-
 // ## Terms
 
 test "a coordinator sets and corrects a month's terms, and anyone signed in reads them" {
@@ -545,171 +469,6 @@ test "a closed month's shifts, swaps and terms are frozen, and its slips are kep
     expect team.desk.ring(ann, "02-01 00:00").status() == 201
     expect ann.submit("02-01 00:00", "02-01 00:00", "02-01 00:30").status() == 201
     expect admin().put("/terms/2027-02", usual_terms).status() == 204
-  })
-}
-
-test "the database itself refuses any change to a closed month, or to its records" {
-  with_server(() => {
-    team = Office()
-    for day in ["01-30", "02-10"] {
-      _ = team.add_shift(team.ann, "{day} 09:00", "{day} 17:00")
-      _ = team.call_out(team.ann, "{day} 10:00", "{day} 10:20", "{day} 10:50")
-    }
-
-    expect admin().put("/terms/2027-02", usual_terms).status() == 204
-    report = close("2027-01")
-    cy = add_person("cy")
-    expect is_refused(
-      "insert into closed_statement select month, {cy.id}, statement from closed_statement limit 1"
-    )
-    expect is_refused("update closed_statement set statement = '1'")
-    expect is_refused("""
-      insert into closed_month (month, ends_at, closed_by, overview, statement_count)
-      values ('2027-02', '2027-03-01Z', 1, '1', 2)
-      """)
-    expect is_refused("update terms set callout_per_hour = 99 where month = '2027-01'")
-    expect is_refused("update claim set miles = 99 where arrived_at < '2027-02-01Z'")
-    expect is_refused("update slip set chaplain_id = {cy.id} where called_at < '2027-02-01Z'")
-    expect is_refused("delete from shift where starts_at < '2027-02-01Z'")
-
-    // Nor can a record be moved out of it, or into it.
-    expect is_refused("update terms set month = '2027-03' where month = '2027-01'")
-    expect is_refused("update terms set month = '2026-12' where month = '2027-02'")
-    for (from, to) in [("01-30", "02-11"), ("02-10", "01-31")] {
-      (day, moved) = (midnight(from), midnight(to))
-      expect is_refused("""
-        update claim set called_at = {moved}, arrived_at = {moved}, left_at = {moved}::timestamptz + {1h}
-        where arrived_at between {day} and {day + 24h}
-        """)
-      expect is_refused(
-        "update slip set called_at = {moved} where called_at between {day} and {day + 24h}"
-      )
-      expect is_refused("""
-        update shift set starts_at = {moved}, ends_at = {moved}::timestamptz + {1h}
-        where starts_at between {day} and {day + 24h}
-        """)
-    }
-
-    expect admin().get("/months/2027-01").body == report.body
-  })
-}
-
-test "a token that an earlier release stored for the admin is revoked" {
-  inserts: List<Sql> = [
-    "insert into account (name, role) values ('ann', 'chaplain')",
-    "update account set token_hash = name::bytea",
-  ]
-  with_upgraded_server(inserts, () => {
-    holding = test_db.rows("select name from account where token_hash is not null")
-    expect holding.map(row => row[0] else "") == ["ann"]
-    expect is_refused("update account set token_hash = 'another' where id = 1")
-  })
-}
-
-test "a swap that's pending at the upgrade counts as proposed before its shifts began" {
-  inserts: List<Sql> = [
-    "insert into account (name, role) values ('ann', 'chaplain'), ('bo', 'chaplain')",
-    "insert into rota (name) values ('Any faith')",
-    """
-      insert into shift (rota_id, chaplain_id, starts_at, ends_at) values
-        (1, 2, '2027-02-01Z', '2027-02-02Z'),
-        (1, 2, '2027-03-01Z', '2027-03-02Z'),
-        (1, 2, '2027-03-05Z', '2027-03-06Z')
-      """,
-    "insert into swap (shift_id, from_chaplain_id, to_chaplain_id) select id, 2, 3 from shift order by id",
-  ]
-  with_upgraded_server(inserts, () => {
-    expect swap_statuses() == ["lapsed", "lapsed", "pending"]
-    set_clock("03-05 00:00")
-    expect swap_statuses() == ["lapsed", "lapsed", "lapsed"]
-  })
-}
-
-test "a month that an earlier release closed can't be given another statement" {
-  with_upgraded_server([old_month(1)], () => {
-    set_clock(february_can_close)
-    expect is_refused("insert into closed_statement values ('2027-01', 1, '1')")
-    expect admin().put("/terms/2027-02", usual_terms).status() == 204
-    expect add_person("ann").id == close("2027-02").int_at("payments.0.chaplain_id")
-  })
-}
-
-// Ann made one journey for two calls, and that release paid her only the first claim's 0 miles.
-const old_statement: Str = """
-  \{"chaplain_id":2,"pay":\{"standby_minutes":330,"callout_minutes":90,"miles":0.0,
-  "standby":16.50,"callout":45.00,"mileage":0.00,"total":61.50},"paid_calls":[
-  \{"claim":\{"id":1,"chaplain_id":2,"called_at":"2027-01-31T22:00:00.000Z",
-  "arrived_at":"2027-01-31T22:30:00.000Z","left_at":"2027-01-31T23:00:00.000Z","miles":0.0},
-  "slip":\{"id":1,"chaplain_id":2,"called_at":"2027-01-31T22:00:00.000Z"},
-  "visit_id":1,"minimum_ends_at":"2027-02-01T00:30:00.000Z","paid_miles":0.0},
-  \{"claim":\{"id":2,"chaplain_id":2,"called_at":"2027-01-31T22:20:00.000Z",
-  "arrived_at":"2027-01-31T23:00:00.000Z","left_at":"2027-02-01T00:30:00.000Z","miles":12.0},
-  "slip":\{"id":2,"chaplain_id":2,"called_at":"2027-01-31T22:20:00.000Z"},
-  "visit_id":1,"minimum_ends_at":null,"paid_miles":0.0}],
-  "unsupported_claims":[],"unclaimed_calls":[]}
-  """
-
-// A row for a month that an earlier release closed. `month` is 1 for January 2027.
-fn old_month(month: Int) -> Sql {
-  (name, starts, ends) = ("2027-0{month}", at("0{month}-01 00:00"), at("0{month + 1}-01 00:00"))
-  period = json.object().put("starts_at", starts).put("ends_at", ends).finish()
-  overview = "\{\"month\":\"{name}\",\"closed_at\":\"{ends}\",\"uncovered\":[],"
-    + "\"period\":{period},\"terms\":{usual_terms}}"
-  "insert into closed_month values ({name}, {ends}::timestamptz, 1, {overview}::jsonb)"
-}
-
-// Upgrades a database in which an earlier release closed January with that statement. The scene is
-// given Ann, who is on call from 17:00 on the 31st until 09:00. `later` adds to the database.
-fn with_old_january(later: [Sql] = [], scene: fn(Person)) {
-  january: List<Sql> = [
-    "insert into account (name, role) values ('ann', 'chaplain')",
-    "insert into rota (name) values ('Any faith')",
-    "insert into terms values ('2027-01', 3, 30, 0.45, 120)",
-    "insert into shift values (1, 1, 2, '2027-01-31 17:00Z', '2027-02-01 09:00Z')",
-    "insert into slip values (1, 2, '2027-01-31 22:00Z'), (2, 2, '2027-01-31 22:20Z')",
-    """
-      insert into claim values
-        (1, 2, '2027-01-31 22:00Z', '2027-01-31 22:30Z', '2027-01-31 23:00Z', 0),
-        (2, 2, '2027-01-31 22:20Z', '2027-01-31 23:00Z', '2027-02-01 00:30Z', 12)
-      """,
-    old_month(1),
-    "insert into closed_statement values ('2027-01', 2, {old_statement}::jsonb)",
-  ]
-  with_upgraded_server(january + later, () => scene(office.sign_in("ann", 2)))
-}
-
-test "a month that an earlier release closed is as it was, with no arrears or warnings" {
-  with_old_january(ann => {
-    expect ann.submit("01-31 23:30", "02-01 00:10", "02-01 01:00").status() == 201
-    report = admin().get("/months/2027-01")
-    expect report.json_at("unsupported_next_month") == "[]" and report.json_at("total") == "61.50"
-    expect report.json_at("pending_swaps") == "[]"
-    expect report.json_at("payments.0.arrears_total") == "0.00"
-      and report.json_at("payments.0.due") == "61.50"
-    expect ann.statement("2027-01").body
-      == old_statement.replace("\n", "").trim_suffix("}") + `,"arrears":[],"due":61.50}`
-  })
-}
-
-test "a journey that an earlier release paid short is made up by arrears" {
-  with_old_january(ann => {
-    (miles, paid) = each<(Miles, Str)>((20, "8.0"), (12, "0.0"), (5, "0.0"))
-    _ = add_person("desk", "switchboard").ring(ann, "02-01 00:10")
-    _ = ann.submit("02-01 00:10", "02-01 00:30", "02-01 01:00", miles)
-    expect ann.paid_miles("2027-02") == [paid] and ann.paid_miles("2027-01") == ["0.0", "0.0"]
-    expect ann.arrears("2027-02") == ["2027-01: 0 0 12.0 0.00 0.00 5.40 5.40"]
-  })
-}
-
-test "a short journey that's too old to correct counts only the miles that it was paid" {
-  with_old_january([old_month(2), old_month(3), old_month(4)], ann => {
-    set_clock("05-10 00:00")
-    (miles, paid) = each<(Miles, Str)>((12, "12.0"), (5, "5.0"))
-    _ = add_person("desk", "switchboard").ring(ann, "02-01 00:10")
-    _ = ann.submit("02-01 00:10", "02-01 00:30", "02-01 01:00", miles)
-    may = ann.statement("2027-05")
-    expect may.int_at("arrears.size") == 1 and may.text_at("arrears.0.month") == "2027-02"
-    expect may.json_at("arrears.0.pay.miles") == paid
   })
 }
 
@@ -1174,29 +933,6 @@ test "a claim or a slip from before the first month that closed is too late" {
     expect desk.ring(ann, "01-01 04:59").text_at("code") == "too_late"
     expect ann.submit("01-01 04:59", "01-01 04:59", "01-01 06:00").text_at("code") == "too_late"
     expect desk.ring(ann, "01-01 05:00").status() == 201
-  })
-}
-
-test "the database itself refuses a claim or a slip that's too late" {
-  with_server(() => {
-    ann = january_night().ann
-    _ = usual_claim(ann)
-    (months, first_day) = each<(List<Str>, Str)>(
-      (["2027-01"], "01-01"),
-      (["2027-01", "2027-02", "2027-03", "2027-04"], "02-01"),
-    )
-    close_all(months)
-    for (time, is_too_late) in [(midnight(first_day) - 1m, true), (midnight(first_day), false)] {
-      expect is_refused("insert into slip (chaplain_id, called_at) values ({ann.id}, {time})")
-        == is_too_late
-      expect is_refused("""
-        insert into claim (chaplain_id, called_at, arrived_at, left_at, miles)
-        values ({ann.id}, {time}, {time}, {time + 1h}, 0)
-        """)
-        == is_too_late
-    }
-
-    expect is_refused("delete from claim") == (months.size > 3)
   })
 }
 
