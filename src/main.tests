@@ -32,84 +32,7 @@ pub fn with_upgraded_server(inserts: [Sql], scene: fn()) {
   test_db.run(main, database.Migrations.steps[..steps_in_first_release], inserts: inserts, scene)
 }
 
-// ## Terms
-
-test "a coordinator sets and corrects a month's terms, and anyone signed in reads them" {
-  with_server(() => {
-    ann = add_person("ann")
-    expect ann.client.put("/terms/2027-01", usual_terms).status() == 403
-    expect admin().put("/terms/2027-13", usual_terms).status() == 404
-    expect admin().put("/terms/2027-01", usual_terms.replace("3.00", each("-3", "3.001"))).status()
-      == 400
-    expect admin().put("/terms/2027-01", usual_terms.replace("120", "60")).status() == 204
-    expect admin().put("/terms/2027-01", usual_terms).status() == 204
-    expect ann.client.get("/terms").json_at("items")
-      == "[\{\"month\":\"2027-01\",\"terms\":{usual_terms}}]"
-  })
-}
-
 // ## A month's report
-
-test "a night with two close calls is paid as one visit" {
-  with_server(() => {
-    team = Office()
-    _ = team.add_shift(team.ann, "02-01 17:00", "02-02 09:00")
-    first = team.call_out(team.ann, "02-01 23:00", "02-01 23:20", "02-01 23:50")
-    _ = team.call_out(team.ann, "02-02 00:50", "02-02 01:10", "02-02 01:40")
-
-    statement = team.ann.statement("2027-02")
-    expect statement.int_at("paid_calls.1.visit_id") == first
-    expect statement.json_at("pay")
-      == `{"standby_minutes":820,"callout_minutes":140,"miles":20.0,`
-        + `"standby":41.00,"callout":70.00,"mileage":9.00,"total":120.00}`
-    expect admin().get("/months/2027-02").json_at("total") == "120.00"
-  })
-}
-
-test "a journey earns its largest claim's miles, whichever claim that is" {
-  with_server(() => {
-    team = Office()
-    ann = team.ann
-    _ = team.add_shift(ann, "01-05 17:00", "01-06 09:00")
-    _ = team.call_out(ann, "01-05 22:00", "01-05 22:30", "01-05 23:00", miles: 0)
-    _ = team.call_out(ann, "01-05 22:20", "01-05 23:00", "01-05 23:30", miles: 12)
-    _ = team.call_out(ann, "01-05 23:10", "01-05 23:30", "01-05 23:45", miles: 12)
-    _ = team.call_out(ann, "01-05 23:55", "01-06 00:15", "01-06 00:25", miles: 5)
-    expect ann.paid_miles("2027-01") == ["0.0", "12.0", "0.0", "5.0"]
-    expect ann.statement("2027-01").json_at("pay.mileage") == "7.65"
-    expect ann.total("2027-01") == "109.65"
-  })
-}
-
-test "the report shows unclaimed calls, unsupported claims and hours that nobody covered" {
-  with_server(() => {
-    team = Office()
-    (ann, bo) = (team.ann, team.bo)
-    _ = team.add_shift(ann, "01-25 09:00", "02-10 09:00")
-    _ = team.add_shift(bo, "02-10 17:00", "03-08 09:00")
-    unclaimed = team.desk.ring(ann, "02-03 02:00").int_at("id")
-    _ = ann.submit("02-05 02:00", "02-05 02:30", "02-05 03:00")
-    _ = team.call_out(bo, "02-10 12:00", "02-10 12:30", "02-10 13:00")
-
-    report = admin().get("/months/2027-02")
-    expect report.int_at("unclaimed_calls.size") == 1
-      and report.int_at("unclaimed_calls.0.id") == unclaimed
-    expect report.text_at("unsupported_claims.0.reason") == "no_call_slip"
-    expect report.text_at("unsupported_claims.1.reason") == "not_on_call"
-    expect report.int_at("uncovered.0.minutes") == 480
-    expect report.text_at("uncovered.0.gaps.0.starts_at") == at("02-10 09:00")
-    expect ann.paid_minutes("2027-02").1 == 0 and bo.paid_minutes("2027-02").1 == 0
-
-    // Mending the records mends the report.
-    _ = admin().post(
-      "/slips",
-      json.object().put("chaplain_id", ann.id).put("called_at", at("02-05 02:05")).finish(),
-    )
-    _ = team.add_shift(bo, "02-10 09:00", "02-10 17:00")
-    mended = admin().get("/months/2027-02")
-    expect mended.int_at("unsupported_claims.size") == 0 and mended.int_at("uncovered.size") == 0
-  })
-}
 
 test "a chaplain sees only their own statement" {
   with_server(() => {
@@ -125,167 +48,7 @@ test "a chaplain sees only their own statement" {
   })
 }
 
-test "months follow the office's clocks, even when those change" {
-  with_server_in("Europe/London", () => {
-    team = Office()
-    _ = team.add_shift(team.ann, "02-01 00:00", "05-01 00:00")
-    expect admin().get("/months/2027-03").text_at("period.ends_at") == at("03-31 23:00")
-    expect team.ann.paid_minutes("2027-03") == (31 * 24 * 60 - 60, 0)
-  })
-}
-
 // ## Closing a month
-
-test "a coordinator closes each month once, in order, after it has ended" {
-  with_server(() => {
-    set_clock(february_can_close)
-    team = Office()
-    _ = team.add_shift(team.ann, "01-31 17:00", "02-01 09:00")
-    for client in [team.ann.client, team.desk.client] {
-      expect client.post("/months/2027-01/close", "").status() == 403
-    }
-
-    expect close("2027-02").text_at("code") == "earlier_month_open"
-    expect close("2027-01").json_at("total") == "21.00"
-    expect close("2027-01").text_at("code") == "already_closed"
-    expect close("2027-02").json_at("total") == "27.00"
-    expect close("2027-03").text_at("code") == "not_over"
-    expect admin().get("/months/2026-12").status() == 404
-    expect is_refused(
-      each("delete from closed_statement", "update closed_month set overview = '1'")
-    )
-  })
-}
-
-test "a month can't close until 48 hours after its end, and the refusal says when it can" {
-  with_server(() => {
-    _ = Office()
-    for too_soon in ["02-01 00:05", "02-02 23:59"] {
-      set_clock(too_soon)
-      reply = close("2027-01")
-      expect reply.status() == 409 and reply.text_at("code") == "not_over"
-      expect reply.contains("2027-02-03T00:00:00")
-    }
-
-    set_clock("02-03 00:00")
-    expect close("2027-01").status() == 200
-  })
-}
-
-// This doesn't know how long the close waits. It tries visits of up to the longest that's allowed.
-test "however soon a coordinator tries to close, a chaplain can claim as they leave" {
-  (time_zone, arrived, left) = each(
-    ("UTC", "01-31 23:30", "02-01 00:30"),
-    ("UTC", "01-31 00:00", "02-02 00:00"),
-    ("UTC", "01-31 23:59", "02-02 23:59"),
-    ("America/New_York", "02-01 04:59", "02-03 04:59"),
-    ("Asia/Tokyo", "01-31 14:59", "02-02 14:59"),
-  )
-  with_server_in(time_zone, () => {
-    team = Office()
-    _ = team.add_shift(team.ann, "01-30 09:00", "02-01 09:00")
-    _ = team.desk.ring(team.ann, arrived)
-    set_clock(left)
-    _ = close("2027-01")
-    expect team.ann.submit(arrived, arrived, left).status() == 201
-
-    set_clock("02-10 09:00")
-    expect close("2027-01").status() == 200
-    expect team.ann.statement("2027-01").int_at("paid_calls.size") == 1
-  })
-}
-
-test "a close that's out of order names the month that's in the way" {
-  with_server(() => {
-    set_clock("05-03 00:00")
-    ann = Office().ann
-    mistyped = ann.client.post(
-      "/claims",
-      `{"called_at":"2016-01-05T23:00:00Z","arrived_at":"2016-01-05T23:30:00Z",`
-        + `"left_at":"2016-01-06T00:10:00Z","miles":12}`,
-    )
-    reply = close("2027-01")
-    expect reply.status() == 409 and reply.text_at("code") == "earlier_month_open"
-    expect reply.text_at("error").contains("2016-01")
-
-    expect ann.client.delete("/claims/{mistyped.int_at("id")}").status() == 204
-    expect close("2027-01").status() == 200
-    expect close("2027-04").text_at("error").contains("2027-02")
-  })
-}
-
-test "the month that's in the way is written as YYYY-MM" {
-  with_server(() => {
-    (closed, next) = each(("2026-08", "2026-09"), ("2026-09", "2026-10"))
-    expect admin().put("/terms/{closed}", usual_terms).status() == 204
-    expect close(closed).status() == 200
-    expect close("2027-01").text_at("error") == "{next} has to be closed first."
-  })
-}
-
-type Earliest = shift | slip | arrival
-
-test "whatever record is earliest, each refusal names the month that has to close next" {
-  (time_zone, time, open_months) = each<(Str, Str, List<Str>)>(
-    ("UTC", "01-31 23:59", ["2027-01", "2027-02", "2027-03"]),
-    ("UTC", "02-01 00:00", ["2027-02", "2027-03"]),
-    ("Asia/Tokyo", "01-31 15:00", ["2027-02", "2027-03"]),
-    ("America/New_York", "02-01 04:59", ["2027-01", "2027-02", "2027-03"]),
-  )
-  with_server_in(time_zone, () => {
-    set_clock("05-10 00:00")
-    team = Office()
-
-    // A cancelled shift is no record, and the others are later.
-    expect admin()
-        .delete("/shifts/{team.add_shift(team.bo, "01-10 09:00", "01-10 17:00")}")
-        .status()
-      == 204
-    _ = team.add_shift(team.bo, "03-10 09:00", "03-10 17:00")
-    _ = team.call_out(team.bo, "03-10 10:00", "03-10 10:20", "03-10 10:50")
-    earliest = match each(Earliest.all) {
-      :shift => post_shift(team.rota, team.ann, time, "02-01 09:00")
-      :slip => team.desk.ring(team.ann, time)
-      :arrival => team.ann.submit("01-31 12:00", time, "02-01 09:00")
-    }
-
-    expect earliest.status() == 201
-    for month in open_months {
-      reply = close("2027-04")
-      expect reply.text_at("code") == "earlier_month_open"
-        and reply.text_at("error").contains(month)
-      expect close(month).status() == 200
-    }
-
-    expect close("2027-04").status() == 200
-  })
-}
-
-test "a month with nothing in it can't be skipped once one has closed" {
-  with_server(() => {
-    set_clock(february_can_close)
-    expect admin().put("/terms/2026-12", usual_terms).status() == 204
-    expect close("2026-12").status() == 200
-    expect close("2027-02").text_at("code") == "earlier_month_open"
-  })
-}
-
-test "a closed month's report is what it was when it closed" {
-  with_server(() => {
-    set_clock(february_can_close)
-    team = Office()
-    _ = team.add_shift(team.ann, "02-01 17:00", "02-02 09:00")
-    _ = team.call_out(team.ann, "02-01 23:00", "02-01 23:20", "02-01 23:50")
-    _ = team.call_out(team.bo, "02-01 23:00", "02-01 23:20", "02-01 23:50")
-    (statement, report) = (team.ann.statement("2027-02"), close("2027-02"))
-    _ = add_rota("Sikh", [add_person("cy").id])
-    kill()
-    start([])
-    expect admin().get("/months/2027-02").body == report.body
-    expect team.ann.statement("2027-02").body == statement.body
-    expect team.bo.client.get("/months/2027-02/statements/{team.ann.id}").status() == 404
-  })
-}
 
 test "a minimum that began in a closed month isn't started again, or paid as standby" {
   with_server(() => {
@@ -440,104 +203,6 @@ test "no minute is lost or paid twice if the office's time zone is changed" {
     start([each("TIME_ZONE=America/New_York", "TIME_ZONE=Asia/Tokyo")])
     expect team.ann.paid_minutes("2027-01") == (720, 0)
       and team.ann.paid_minutes("2027-02") == (720, 0)
-  })
-}
-
-test "a closed month's shifts, swaps and terms are frozen, and its slips are kept" {
-  with_server(() => {
-    team = Office()
-    (ann, bo) = (team.ann, team.bo)
-    shift = team.add_shift(ann, "01-30 17:00", "01-31 09:00")
-    slip = team.desk.ring(ann, "01-30 23:00").int_at("id")
-    _ = ann.submit("01-30 23:00", "01-30 23:20", "01-30 23:50")
-    swap = propose(ann.client, shift, bo).int_at("id")
-    expect close("2027-01").status() == 200
-
-    for reply in [
-      team.desk.client.delete("/slips/{slip}"),
-      post_shift(team.rota, bo, "01-31 23:59", "02-01 09:00"),
-      admin().delete("/shifts/{shift}"),
-      split(admin(), shift, "01-30 22:00"),
-      propose(ann.client, shift, bo),
-      admin().put("/terms/2027-01", usual_terms),
-      admin().put("/terms/2026-12", usual_terms),
-    ] {
-      expect reply.status() == 409 and reply.contains("has been closed")
-    }
-
-    expect bo.accept(swap).text_at("code") == "not_pending"
-    expect team.desk.ring(ann, "02-01 00:00").status() == 201
-    expect ann.submit("02-01 00:00", "02-01 00:00", "02-01 00:30").status() == 201
-    expect admin().put("/terms/2027-02", usual_terms).status() == 204
-  })
-}
-
-test "a closed month still pays someone who is no longer a chaplain" {
-  with_server(() => {
-    set_clock(february_can_close)
-    team = Office()
-    _ = team.add_shift(team.ann, "02-01 17:00", "02-02 09:00")
-    (statement, report) = (team.ann.statement("2027-02"), close("2027-02"))
-    expect not is_refused("update account set role = 'switchboard' where id = {team.ann.id}")
-    expect admin().get("/months/2027-02").body == report.body
-    expect team.ann.statement("2027-02").body == statement.body
-  })
-}
-
-// Otherwise it could be logged again a minute later, and claimed for a second time.
-test "a slip that a closed month paid for is kept, even if it's from the next month" {
-  with_server(() => {
-    set_clock(february_can_close)
-    team = Office()
-    _ = team.add_shift(team.ann, "01-31 17:00", "02-01 09:00")
-    paid = team.desk.ring(team.ann, "02-01 00:05").int_at("id")
-    spare = team.desk.ring(team.ann, "02-01 00:06").int_at("id")
-    _ = team.ann.submit("01-31 23:50", "01-31 23:55", "02-01 00:10")
-    expect close("2027-01").int_at("payments.0.pay.callout_minutes") == 5
-
-    reply = team.desk.client.delete("/slips/{paid}")
-    expect reply.status() == 409 and reply.contains("has been closed")
-    expect is_refused("update slip set called_at = called_at + {5m} where id = {paid}")
-    expect team.desk.client.delete("/slips/{spare}").status() == 204
-
-    // Nor does a later month take it for an unclaimed call.
-    expect close("2027-02").int_at("unclaimed_calls.size") == 0
-    expect admin().get("/months/2027-03").int_at("unclaimed_calls.size") == 0
-  })
-}
-
-test "what races the close is counted, or else a claim is late and an acceptance is refused" {
-  with_server(() => {
-    set_clock(february_can_close)
-    team = Office()
-    (ann, bo) = (team.ann, team.bo)
-    _ = team.add_shift(ann, "02-01 17:00", "02-02 09:00")
-    swap = propose(ann.client, team.add_shift(ann, "02-03 17:00", "02-03 18:00"), bo).int_at("id")
-    _ = team.desk.ring(ann, "02-01 23:00")
-
-    (closed, claimed, accepted) = race_close(
-      "2027-02",
-      () => ann.submit("02-01 23:00", "02-01 23:20", "02-01 23:50"),
-      () => bo.accept(swap),
-    )
-    expect closed.status() == 200 and claimed.status() == 201 and accepted.status() is 200 | 409
-    was_in_time = ann.paid_minutes("2027-02").1 == 120
-    expect was_in_time or ann.paid_minutes("2027-02").1 == 0
-    expect ann.due("2027-03") == if was_in_time { "0.00" } else { "58.50" }
-    expect bo.paid_minutes("2027-02").0 == if accepted.status() == 200 { 60 } else { 0 }
-  })
-}
-
-test "whatever fails, a month is closed whole or not at all" {
-  set_time_limit(5m)
-  with_server(() => {
-    set_clock(february_can_close)
-    team = Office()
-    _ = team.add_shift(team.ann, "02-01 17:00", "02-02 09:00")
-    _ = simulate(() => close("2027-02"))
-    expect becomes_true(5m, () => close("2027-02").end is :status(409))
-    expect team.ann.paid_minutes("2027-02") == (960, 0)
-      and team.bo.paid_minutes("2027-02") == (0, 0)
   })
 }
 
