@@ -1,25 +1,31 @@
 // Takes the server and the model through the same actions, around the end of January.
 import json
+import keys { KeyChecks }
 import time
+import server/scenarios
 import ../arrears { Arrears }
+import ../main { with_server }
 import ../minutes { Minute }
 import ../model { Books, Event, Step }
-import ./office { Office, Person, add_rota, admin, close, midnight, propose }
 import ../pay
 import ../statements { Statement, UnsupportedClaim }
+import ./office { Office, Person, add_rota, admin, close, midnight, propose }
 
-pub type Who = ann | bo
-pub type Few = Int where 0 <= it <= 7
+with scenarios
+with Keys, KeyChecks = office.test_keys()
 
-pub type Change =
+type Who = ann | bo
+type Few = Int where 0 <= it <= 7
+
+type Change =
   | add_shift(Step, Step)
   | give_away_shift(Few, Bool)  // The Bool says whether the other chaplain accepts.
   | withdraw_claim(Few)
   | delete_slip(Few)
 
 // Every action has a call, since few would meet another if they were drawn as rarely as changes.
-pub data Action { who: Who, call: Event, change: Change? }
-pub type Actions = List<Action> where 3 <= it.size <= 10
+data Action { who: Who, call: Event, change: Change? }
+type Actions = List<Action> where 3 <= it.size <= 10
 
 // Sends requests to the server, and keeps each chaplain's books in step with them. `late_slips` has
 // the chaplain and the time of each that has come late since the last close.
@@ -202,7 +208,7 @@ fn Replay.close_next(edit self) -> Text {
 // January is closed between the first two lists of actions, and then February. The later actions
 // are spread over the next three closes, so January gets too old to correct before the last of
 // them.
-pub fn expect_agreement(before: [Action], after: [Action], later: [Action]) {
+fn expect_agreement(before: [Action], after: [Action], later: [Action]) {
   office.set_clock("06-03 00:00")
   team = Office()
   expect admin().put("/terms/2027-01", model.first_terms).status() == 204
@@ -231,4 +237,13 @@ pub fn expect_agreement(before: [Action], after: [Action], later: [Action]) {
   for month, report in reports {
     expect admin().get("/months/{name_of(month)}").body == report
   }
+}
+
+test "the server pays what the model does, from before a month closes until it's too old to correct" (
+  before: Actions,
+  after: Actions,
+  later: Actions,
+) {
+  set_time_limit(5m)
+  with_server(() => expect_agreement(before, after, later))
 }
