@@ -2,7 +2,9 @@
 import keys { KeyChecks }
 import server/scenarios { Reply }
 import ../main { with_server }
-import ./office { Office, at, close, close_all, january_night, set_clock, to_chase, usual_claim }
+import ./office {
+  Office, add_person, admin, at, close, close_all, january_night, set_clock, to_chase, usual_claim,
+}
 
 with scenarios
 with Keys, KeyChecks = office.test_keys()
@@ -135,6 +137,22 @@ test "a report lists everyone's late records ahead of its own" {
     for i, (_, day) in in_order {
       expect report.text_at("unclaimed_calls.{i}.called_at") == at("{day} 09:00")
       expect report.text_at("unsupported_claims.{i}.claim.called_at") == at("{day} 12:00")
+    }
+  })
+}
+
+// Twelve chaplains are more than are worked out at once.
+test "the last chaplain's late slip is listed ahead of the first's own, in a large office" {
+  with_server(() => {
+    Office { ann, desk, .. } = january_night()
+    others = List.filled_by(10, i => add_person("chaplain {i}"))
+    close_all(["2027-01"])
+    own = desk.ring(ann, "02-03 10:00")
+    late = desk.ring(others[9], "01-20 10:00")
+    path = "/months/2027-02"
+    for report in [admin().get(path), close("2027-02"), admin().get(path)] {
+      expect report.int_at("payments.size") == 12
+      expect report.json_at("unclaimed_calls") == "[{late.body},{own.body}]"
     }
   })
 }

@@ -3,8 +3,8 @@ import keys { KeyChecks }
 import server/scenarios { becomes_true, kill, start }
 import ../main { with_server, with_server_in }
 import ./office {
-  Office, add_person, add_rota, admin, close, february_can_close, is_refused, post_shift, propose,
-  race_close, set_clock, split, usual_terms,
+  Office, add_person, add_rota, admin, close, february_can_close, is_refused, january_night,
+  post_shift, propose, race_close, set_clock, split, usual_terms,
 }
 
 with scenarios
@@ -228,7 +228,19 @@ test "a slip that a closed month paid for is kept, even if it's from the next mo
   })
 }
 
-// ## Races and failures
+// ## Repeats, races and failures
+
+test "a close that's sent again under its key gets the same report" {
+  with_server(() => {
+    _ = january_night()
+    keyed = admin().with_header("idempotency-key", "k")
+    first = keyed.post("/months/2027-01/close", "")
+    second = keyed.post("/months/2027-01/close", "")
+    expect first.status() == 200 and second.status() == 200 and second.body == first.body
+    third = close("2027-01")
+    expect third.status() == 409 and third.text_at("code") == "already_closed"
+  })
+}
 
 test "what races the close is counted, or else a claim is late and an acceptance is refused" {
   with_server(() => {

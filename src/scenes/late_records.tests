@@ -46,6 +46,25 @@ test "a late claim is paid as arrears, and so is a correction to it" {
   })
 }
 
+test "a paid claim that's deleted and sent again unchanged gives one entry of zeros" {
+  with_server(() => {
+    Office { ann, desk, .. } = january_night()
+    _ = desk.ring(ann, "01-05 23:00")
+    first = usual_claim(ann).int_at("id")
+    expect close("2027-01").json_at("total") == "107.40"
+    expect ann.client.delete("/claims/{first}").status() == 204
+    second = usual_claim(ann).int_at("id")
+
+    expect ann.arrears("2027-02") == ["2027-01: 0 0 0.0 0.00 0.00 0.00 0.00"]
+    february = ann.statement("2027-02")
+    expect february.int_at("arrears.0.paid_calls.size") == 1
+      and february.int_at("arrears.0.paid_calls.0.claim.id") == second
+    expect ann.due("2027-02") == "0.00"
+    close_all(["2027-02"])
+    expect ann.arrears("2027-03").is_empty()
+  })
+}
+
 test "a late slip supports a claim, and can be deleted until the next close" {
   with_server(() => {
     Office { ann, desk, .. } = january_night()

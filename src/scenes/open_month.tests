@@ -3,7 +3,7 @@ import json
 import keys { KeyChecks }
 import server/scenarios
 import ../main { with_server, with_server_in }
-import ./office { Office, add_person, admin, at, usual_terms }
+import ./office { Office, add_person, admin, at, january_night, usual_claim, usual_terms }
 
 with scenarios
 with Keys, KeyChecks = office.test_keys()
@@ -35,6 +35,17 @@ test "a night with two close calls is paid as one visit" {
       == `{"standby_minutes":820,"callout_minutes":140,"miles":20.0,`
         + `"standby":41.00,"callout":70.00,"mileage":9.00,"total":120.00}`
     expect admin().get("/months/2027-02").json_at("total") == "120.00"
+  })
+}
+
+test "with a minimum of 0, a visit earns just its minutes on site" {
+  with_server(() => {
+    Office { ann, desk, .. } = january_night()
+    expect admin().put("/terms/2027-01", usual_terms.replace("120", "0")).status() == 204
+    _ = desk.ring(ann, "01-05 23:00")
+    _ = usual_claim(ann)
+    expect ann.total("2027-01") == "71.40"
+    expect ann.statement("2027-01").text_at("paid_calls.0.minimum_ends_at") == at("01-05 23:30")
   })
 }
 

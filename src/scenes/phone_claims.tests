@@ -40,6 +40,18 @@ test "a phone claim earns just its conversation, and a visit that night earns it
   })
 }
 
+test "conversations that overlap are paid once for each minute, and aren't one visit" {
+  with_server(() => {
+    Office { ann, desk, .. } = january_night()
+    for time in ["01-05 19:00", "01-05 19:20"] { _ = desk.ring(ann, time) }
+    claims = [phone_claim(ann), ann.submit_by_phone("01-05 19:20", "01-05 19:20", "01-05 19:35")]
+    expect ann.paid_minutes("2027-01").1 == 30 and ann.total("2027-01") == "61.50"
+    for i, entry in claims {
+      expect ann.statement("2027-01").int_at("paid_calls.{i}.visit_id") == entry.int_at("id")
+    }
+  })
+}
+
 test "a phone claim has no miles, is checked as any other is, and is its call's one claim" {
   with_server(() => {
     ann = january_night().ann

@@ -5,7 +5,8 @@ import tasks
 import server/scenarios { Reply }
 import ../main { with_server }
 import ./office {
-  Office, Person, add_person, add_rota, admin, at, holders, is_refused, post_shift, split,
+  Office, Person, add_person, add_rota, admin, at, holders, is_refused, january_night, post_shift,
+  split, usual_claim,
 }
 
 with scenarios
@@ -82,6 +83,17 @@ test "a chaplain splits their own shift, and nobody else's" {
     expect halves.text_at("second.starts_at") == at("02-01 22:00")
     expect halves.text_at("second.ends_at") == at("02-02 09:00")
     expect split(admin(), shift, "02-01 20:00").int_at("second.chaplain_id") == ann.id
+  })
+}
+
+test "a chaplain who is taken off a rota is paid for the shifts that they hold, and gets no more" {
+  with_server(() => {
+    Office { ann, desk, rota, .. } = january_night()
+    expect admin().delete("/rotas/{rota}/chaplains/{ann.id}").status() == 204
+    _ = desk.ring(ann, "01-05 23:00")
+    expect usual_claim(ann).status() == 201 and ann.total("2027-01") == "107.40"
+    reply = post_shift(rota, ann, "01-10 17:00", "01-11 09:00")
+    expect reply.status() == 409 and reply.text_at("code") == "not_on_rota"
   })
 }
 

@@ -95,6 +95,21 @@ test "the rest of a shift that began in a closed month can be split off and swap
   })
 }
 
+test "cancelling one shift of an agreed swap doesn't return the other" {
+  with_server(() => {
+    set_clock("01-12 12:00")
+    team = Office()
+    (ann, bo) = (team.ann, team.bo)
+    night = team.add_shift(ann, "01-05 17:00", "01-06 09:00")
+    evening = team.add_shift(bo, "01-10 17:00", "01-10 21:00")
+    expect bo.accept(propose(ann.client, night, bo, in_return: evening).int_at("id")).status()
+      == 200
+    expect admin().delete("/shifts/{evening}").status() == 204
+    expect (ann.total("2027-01"), bo.total("2027-01")) == ("0.00", "48.00")
+    expect swap_statuses() == ["agreed"]
+  })
+}
+
 // ## Lapsing
 
 type Setback = declined | split | cancelled
