@@ -1,46 +1,13 @@
 // Works the correctable months out again from one chaplain's records as they now stand, and carries
 // what has changed into the first open month. The closed months themselves never change.
-import json { Json }
 import ./calls
 import ./late
 import ./matching { Slip }
 import ./minutes { Minute, Month, Span, covers }
-import ./pay { Money, Pay, Terms, is_callout }
-import ./statements {
-  Closed, DatedTerms, Reason, Records, Statement, UnsupportedClaim, has_no_second_minimum,
-}
+import ./pay { Terms, is_callout }
+import ./payslips { Arrears, Corrections, Payslip, Reason, Statement, UnsupportedClaim }
+import ./statements { Closed, DatedTerms, Records, has_no_second_minimum }
 import ./visits { PaidCall }
-
-// `pay` is what's still owed for the month, and `paid_calls` are all of its calls, as reworked.
-pub data Arrears is Json { month: Month, pay: Pay, paid_calls: List<PaidCall> }
-
-// What a month settles for those before it, and what still needs chasing in them.
-pub data Corrections {
-  arrears: List<Arrears> = [],
-  unsupported_claims: List<UnsupportedClaim> = [],
-  unclaimed_calls: List<Slip> = [],
-}
-
-pub Corrections is Json { is_saved = true }
-
-// All that a month has for one chaplain. `statement` is just the month's own part.
-pub data Payslip {
-  statement: Statement,
-  unsupported_next_month: List<UnsupportedClaim> = [],
-  corrections: Corrections = Corrections {},
-}
-
-pub fn Payslip.arrears_total(self) -> Money { @corrections.arrears.sum(entry => entry.pay.total) }
-
-pub fn Payslip.due(self) -> Money { @statement.pay.total + @arrears_total() }
-
-pub fn Payslip.unsupported_claims(self) -> List<UnsupportedClaim> {
-  @corrections.unsupported_claims + @statement.unsupported_claims
-}
-
-pub fn Payslip.unclaimed_calls(self) -> List<Slip> {
-  @corrections.unclaimed_calls + @statement.unclaimed_calls
-}
 
 // A closed month that can still be corrected, with the chaplain's payslip as it closed.
 pub data Correctable { month: Month, period: Span, terms: Terms, payslip: Payslip }
@@ -234,37 +201,38 @@ fn find_arrears(months: [Correctable], reworked: [Closed]) -> List<Arrears> {
 
 // ## What still needs chasing
 
-spec fn Payslip.lists(self, id: Int, reason: Reason) -> Bool {
-  any refused in @corrections.unsupported_claims + @statement.unsupported_claims {
+spec fn lists_claim(payslip: Payslip, id: Int, reason: Reason) -> Bool {
+  any refused in payslip.corrections.unsupported_claims + payslip.statement.unsupported_claims {
     refused.entry.id == id and refused.reason == reason
   }
 }
 
 // Whether it pays the claim, as its own or in arrears, or lists it for any reason.
-spec fn Payslip.has_news_of(self, id: Int) -> Bool {
-  (any call in @statement.paid_calls { call.entry.id == id })
-    or (any owed in @corrections.arrears {
+spec fn has_news_of(payslip: Payslip, id: Int) -> Bool {
+  (any call in payslip.statement.paid_calls { call.entry.id == id })
+    or (any owed in payslip.corrections.arrears {
       any call in owed.paid_calls { call.entry.id == id }
     })
-    or any refused in @corrections.unsupported_claims + @statement.unsupported_claims {
-      refused.entry.id == id
-    }
+    or any refused in payslip.corrections.unsupported_claims
+        + payslip.statement.unsupported_claims {
+          refused.entry.id == id
+        }
 }
 
-fn Payslip.claims_with_news(self) -> Set<Int> {
-  claim every id: Int { result.has(id) == @has_news_of(id) }
+fn claims_with_news(payslip: Payslip) -> Set<Int> {
+  claim every id: Int { result.has(id) == has_news_of(payslip, id) }
 
-  var ids = Set.of(@unsupported_claims().map(refused => refused.entry.id))
-  ids.extend(@statement.paid_calls.map(call => call.entry.id))
-  for owed in @corrections.arrears { ids.extend(owed.paid_calls.map(call => call.entry.id)) }
+  var ids = Set.of(payslip.unsupported_claims().map(refused => refused.entry.id))
+  ids.extend(payslip.statement.paid_calls.map(call => call.entry.id))
+  for owed in payslip.corrections.arrears { ids.extend(owed.paid_calls.map(call => call.entry.id)) }
   ids
 }
 
 // Whether the closed months last listed the claim with this reason, and none has paid it since.
 spec fn stands_listed(months: [Correctable], id: Int, reason: Reason) -> Bool {
   any i in 0..months.size {
-    months[i].payslip.lists(id, reason)
-      and every later in i + 1..months.size { not months[later].payslip.has_news_of(id) }
+    lists_claim(months[i].payslip, id, reason)
+      and every later in i + 1..months.size { not has_news_of(months[later].payslip, id) }
   }
 }
 
@@ -284,7 +252,7 @@ fn listed_claims(months: [Correctable]) -> Set<(Int, Reason)> {
       }
     }
 
-    with_news = month.payslip.claims_with_news()
+    with_news = claims_with_news(month.payslip)
     listed.retain(((id, _)) => not with_news.has(id))
     listed.extend(
       month.payslip.unsupported_claims().map(refused => (refused.entry.id, refused.reason))
@@ -400,10 +368,10 @@ fn newly_unclaimed(
 // ## An open month
 
 // `reworked` has each correctable month as it now stands, oldest first.
-pub data Outcome { payslip: Payslip, reworked: List<Closed> }
+pub data Reckoning { payslip: Payslip, reworked: List<Closed> }
 
 // The statement of the month, if any, that can't be corrected once this one has closed.
-pub fn Outcome.settled(self) -> Statement? {
+pub fn Reckoning.settled(self) -> Statement? {
   if @reworked.size == late.correctable_count { @reworked[0].statement } else { none }
 }
 
@@ -418,7 +386,7 @@ pub fn reckon(
   months: [Correctable],
   listed_before: [Slip],
   records: Records,
-) -> Outcome {
+) -> Reckoning {
   spec corrected = result.payslip.corrections
 
   claim result.reworked.size == months.size and are_sound(result.reworked, months, records)
@@ -475,11 +443,5 @@ pub fn reckon(
     Corrections {}
   }
 
-  payslip = Payslip {
-    statement: own.statement,
-    unsupported_next_month: own.unsupported_next_month,
-    corrections,
-  }
-
-  Outcome { payslip, reworked }
+  Reckoning { payslip: Payslip { ..own, corrections }, reworked }
 }

@@ -1,6 +1,8 @@
+import json
 import time { YearMonth }
 import ./matching { Claim, Miles }
 import ./model { Books, Event }
+import ./pay { Money }
 
 // Months are 300 minutes long here, so that much happens as they turn. The first has a minimum of
 // 60 minutes. The rest have one of 90, and twice the rates.
@@ -32,7 +34,7 @@ fn always_on_call() -> Ledger {
   Ledger { records: Records { shifts: [Span { starts_at: 0, ends_at: 3000 }] } }
 }
 
-fn Ledger.outcome(self, month: Int) -> Outcome {
+fn Ledger.reckon(self, month: Int) -> Reckoning {
   since = period(@closes - @months.size).starts_at - Minute(longest_claim) - matching.tolerance
   loaded = Records {
     ..copy @records,
@@ -42,20 +44,20 @@ fn Ledger.outcome(self, month: Int) -> Outcome {
   reckon(1, period(month), period(@closes).starts_at, history(), @months, @listed_before, loaded)
 }
 
-fn Ledger.payslip(self) -> Payslip { @outcome(@closes).payslip }
+fn Ledger.payslip(self) -> Payslip { @reckon(@closes).payslip }
 
 fn Ledger.close(edit self) {
-  (outcome, closing) = (@outcome(@closes), period(@closes))
-  if outcome.settled() is not none {
+  (reckoning, closing) = (@reckon(@closes), period(@closes))
+  if reckoning.settled() is not none {
     @listed_before = @months.remove(0).payslip.statement.unclaimed_calls
-    @records.last_closed = outcome.reworked[0]
+    @records.last_closed = reckoning.reworked[0]
   }
 
   @months.push(Correctable {
     month: YearMonth { year: 2027, month: @closes + 1 },
     period: closing,
     terms: statements.terms_at(history(), closing.starts_at),
-    payslip: outcome.payslip,
+    payslip: reckoning.payslip,
   })
 
   @closes += 1
@@ -91,7 +93,7 @@ test "a late call is paid once, at its own month's terms, in the first open mont
   ledger.close()
   ledger.call_out(100, 110)
   expect ledger.arrears() == [(1, 60, 29)] and ledger.payslip().due() == 59
-  expect ledger.outcome(2).payslip.corrections.arrears.is_empty()
+  expect ledger.reckon(2).payslip.corrections.arrears.is_empty()
 
   ledger.close()
   expect ledger.arrears().is_empty()
@@ -156,7 +158,7 @@ test "what a correctable month has newly to chase is listed once, ahead of the m
   }
 
   expect ledger.to_chase() == ([110, 310, 610], [150, 350, 650])
-  expect ledger.outcome(3).payslip.corrections == Corrections {}
+  expect ledger.reckon(3).payslip.corrections == Corrections {}
   ledger.close()
   expect ledger.to_chase() == ([], [])
 }
@@ -175,8 +177,8 @@ test "a slip from a month that's too old to correct is listed only if a claim co
 
   // A claim that arrives at 300 and leaves at 301 can be called at -2579.
   records = Records { ..copy ledger.records, slips: [slip_at(-2595), slip_at(-2594)] }
-  outcome = reckon(1, period(4), period(4).starts_at, history(), ledger.months, [], records)
-  expect outcome.payslip.unclaimed_calls() == [slip_at(-2594)]
+  reckoning = reckon(1, period(4), period(4).starts_at, history(), ledger.months, [], records)
+  expect reckoning.payslip.unclaimed_calls() == [slip_at(-2594)]
 }
 
 // ## Any order of calls, corrections and closes
@@ -261,7 +263,7 @@ fn Game.update_claims(edit self) {
 
 fn Game.expect_what_the_model_shows(self) {
   for month in @ledger.closes..@ledger.closes + 2 {
-    payslip = @ledger.outcome(month).payslip
+    payslip = @ledger.reckon(month).payslip
     shown = Statement {
       ..copy payslip.statement,
       unsupported_claims: payslip.unsupported_claims(),
@@ -288,10 +290,10 @@ fn Game.expect_lateness_to_cost_nothing(self) {
 // This knows nothing of when a record is listed again. If a call's pay is taken back, its claim has
 // to be listed unless it was deleted, and its slip unless it was deleted, is paid or was listed.
 fn Game.expect_nothing_taken_back_unseen(self) {
-  outcome = @ledger.outcome(@ledger.closes)
-  (payslip, records) = (outcome.payslip, @ledger.records)
+  reckoning = @ledger.reckon(@ledger.closes)
+  (payslip, records) = (reckoning.payslip, @ledger.records)
   paid_now =
-    outcome.reworked.flat_map(month => month.statement.paid_calls) + payslip.statement.paid_calls
+    reckoning.reworked.flat_map(month => month.statement.paid_calls) + payslip.statement.paid_calls
   made_final = @ledger.months.flat_map(month => month.payslip.corrections.arrears)
   for month in @ledger.months {
     last = made_final.last_where(entry => entry.month == month.month)

@@ -16,5 +16,3 @@ const steps_in_first_release = 23
 pub fn with_upgraded_server(inserts: [Sql], scene: fn()) {
   test_db.run(main, database.Migrations.steps[..steps_in_first_release], inserts: inserts, scene)
 }
-
-// ## Closing a month

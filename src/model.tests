@@ -1,8 +1,7 @@
 // A plain model of one chaplain's pay, written from NOTES.md. It marks single minutes, and shares
 // no code with the service. Months are numbered from 0, and the terms change as the first one ends.
-import ./arrears { Arrears }
 import ./pay { Pay }
-import ./statements { Statement }
+import ./payslips { Arrears, Statement }
 import ./visits { PaidCall }
 
 pub data Entry { id: Int, called: Int, arrived: Int, left: Int, miles: Int, by_phone: Bool }

@@ -9,13 +9,13 @@ import server/http { SignedIn }
 import server/row
 import server/verbs { Verbs }
 import ./access { Coordinator }
-import ./arrears { Arrears, Outcome, Payslip }
+import ./arrears { Reckoning }
 import ./calls
 import ./matching { Slip }
 import ./minutes { Minute, Month, Span }
 import ./pay { Money, Pay, Terms }
+import ./payslips { Arrears, Payslip, Statement, UnsupportedClaim }
 import ./reports { OpenMonth, Uncovered }
-import ./statements { Statement, UnsupportedClaim }
 import ./swaps { Swap }
 
 pub fn add_routes(edit router: http.Router<Text>) {
@@ -140,7 +140,9 @@ fn show_report(coordinator: Coordinator, edit tx: Tx, month: Month) -> Report {
   (user, open) = (http.caller_of_staff(coordinator), reports.open_month(edit tx, month))
   var shares = List<Share>()
   for ids in chaplain_ids(edit tx, user).chunks(batch_size) {
-    shares.append(reports.work_out(edit tx, user, open, ids).map(outcome => Share(outcome.payslip)))
+    shares.append(
+      reports.work_out(edit tx, user, open, ids).map(reckoning => Share(reckoning.payslip))
+    )
   }
 
   pending_swaps = swaps.pending_before(edit tx, user, open.span.ends_at, Clock.now())
@@ -216,9 +218,9 @@ fn close(coordinator: Coordinator, edit tx: Tx, month: Month) -> Report {
     """)
   var shares = List<Share>()
   for ids in payees.chunks(batch_size) {
-    for outcome in reports.work_out(edit tx, user, open, ids) {
-      save_statement(edit tx, coordinator, month, outcome)
-      shares.push(Share(outcome.payslip))
+    for reckoning in reports.work_out(edit tx, user, open, ids) {
+      save_statement(edit tx, coordinator, month, reckoning)
+      shares.push(Share(reckoning.payslip))
     }
   }
 
@@ -226,9 +228,9 @@ fn close(coordinator: Coordinator, edit tx: Tx, month: Month) -> Report {
   Report(overview, shares, pending_swaps)
 }
 
-fn save_statement(edit tx: Tx, coordinator: Coordinator, month: Month, outcome: Outcome) {
-  Payslip { statement, unsupported_next_month, corrections } = outcome.payslip
-  settled = outcome.settled().map(last => json.AsText(last))
+fn save_statement(edit tx: Tx, coordinator: Coordinator, month: Month, reckoning: Reckoning) {
+  Payslip { statement, unsupported_next_month, corrections } = reckoning.payslip
+  settled = reckoning.settled().map(last => json.AsText(last))
   tx.execute("""
     insert into {access.closed_statements_to_edit(coordinator)}
       (month, chaplain_id, statement, unsupported_next_month, corrections, settled)

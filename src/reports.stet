@@ -8,14 +8,15 @@ import zone { Zone }
 import server/db { Tx }
 import server/http { SignedIn }
 import ./access
-import ./arrears { Correctable, Corrections, Outcome, Payslip }
+import ./arrears { Correctable, Reckoning }
 import ./late { ClosedMonth }
 import ./matching { Claim, Slip }
 import ./minutes { Minute, Month, Span }
 import ./pay { Terms }
+import ./payslips { Corrections, Payslip, Statement, UnsupportedClaim }
 import ./rates { TermsFrom }
 import ./roster { Shift }
-import ./statements { Closed, DatedTerms, Records, Statement, UnsupportedClaim }
+import ./statements { Closed, DatedTerms, Records }
 import ./visits { PaidCall }
 
 pub data LastClosed is Row { month: Month, ends_at: Minute }
@@ -74,7 +75,7 @@ pub fn open_month(edit tx: Tx, month: Month) -> OpenMonth {
   OpenMonth { span, history, closed, correctable, settled: last_settled(edit tx), open_since }
 }
 
-data SavedReckoning is Row {
+data SavedPayslip is Row {
   statement: json.AsText<Statement>,
   unsupported_next_month: json.AsText<List<UnsupportedClaim>>,
   corrections: json.AsText<Corrections>,
@@ -88,7 +89,7 @@ pub fn closed_payslips(
   ids: [Int],
 ) -> List<Payslip> {
   rows = access.closed_statements_of(user).where("month = {month} and chaplain_id = any({ids})")
-  tx.all<SavedReckoning>(
+  tx.all<SavedPayslip>(
     "select statement, unsupported_next_month, corrections from {rows} order by chaplain_id"
   )
     .map(saved => Payslip {
@@ -150,7 +151,12 @@ fn calls_leading_into(
 }
 
 // Works the month out for each of these chaplains, whose pay the user has to be allowed to see.
-pub fn work_out(edit tx: Tx, user: SignedIn<Text>, month: OpenMonth, ids: [Int]) -> List<Outcome> {
+pub fn work_out(
+  edit tx: Tx,
+  user: SignedIn<Text>,
+  month: OpenMonth,
+  ids: [Int],
+) -> List<Reckoning> {
   var records = Map.of(ids, id => (id, Records {}))
   var listed_before = Map.of(ids, id => (id, List<Slip>()))
   if month.settled is some(last) {
@@ -194,10 +200,10 @@ pub fn work_out(edit tx: Tx, user: SignedIn<Text>, month: OpenMonth, ids: [Int])
   }
 
   correctable = correctable_by_chaplain(edit tx, user, month.correctable, ids)
-  var outcomes = List<Outcome>()
+  var reckonings = List<Reckoning>()
   for id, own in records {
     ask_for_time(edit tx)
-    outcomes.push(
+    reckonings.push(
       arrears.reckon(
         id,
         month.span,
@@ -210,7 +216,7 @@ pub fn work_out(edit tx: Tx, user: SignedIn<Text>, month: OpenMonth, ids: [Int])
     )
   }
 
-  outcomes
+  reckonings
 }
 
 // Postgres ends a transaction that sends nothing for 3 s, and one chaplain's pay can take longer to
@@ -235,7 +241,7 @@ fn correctable_by_chaplain(
 
     for id in ids {
       // A chaplain who joined after the close has no statement, and was paid nothing.
-      payslip = saved.swap_remove(id) else Payslip { statement: statements.blank(id) }
+      payslip = saved.swap_remove(id) else Payslip { statement: Statement.blank(id) }
       by_chaplain[id].push(Correctable { month, period: period.value, terms: terms.value, payslip })
     }
   }

@@ -1,55 +1,14 @@
-// One chaplain's statement for a month: their claims are matched, joined into visits and priced.
+// Draws up one chaplain's statement for a month: their claims are matched, joined into visits and
+// priced.
 //
 // A claim belongs to the month in which the chaplain arrived, but each minute is paid in the month
 // that it falls in. So a visit can run on into the next month, whose statement starts from this
 // one.
-import json { Json }
 import ./matching { Claim, Slip, Verdict, is_near }
 import ./minutes { Minute, Span, covers }
-import ./pay { Pay, Terms, is_callout }
+import ./pay { Terms, is_callout }
+import ./payslips { Payslip, Statement, UnsupportedClaim }
 import ./visits { Call, PaidCall }
-
-pub type Reason = no_call_slip | not_on_call
-
-pub data UnsupportedClaim { entry: Claim, reason: Reason, slip: Slip? }
-
-pub UnsupportedClaim is Json {
-  entry as "claim"
-  writes_null = true
-}
-
-pub data Statement {
-  chaplain_id: Int,
-  pay: Pay,
-  paid_calls: List<PaidCall>,
-  unsupported_claims: List<UnsupportedClaim>,
-  unclaimed_calls: List<Slip>,
-}
-
-pub Statement is Json { is_saved = true }
-
-pub fn blank(chaplain_id: Int) -> Statement {
-  Statement {
-    chaplain_id,
-    pay: pay.nothing,
-    paid_calls: [],
-    unsupported_claims: [],
-    unclaimed_calls: [],
-  }
-}
-
-pub fn Statement.was_on_site_until(self, minute: Minute) -> Bool {
-  @paid_calls.any(call => not call.entry.by_phone and call.entry.left_at >= minute)
-}
-
-// What a month has for one chaplain: their statement, and the later claims that are unsupported for
-// want of a slip or a shift which may belong in this month. Its close stops such a shift being
-// added.
-pub data Reckoning { statement: Statement, unsupported_next_month: List<UnsupportedClaim> }
-
-fn UnsupportedClaim.was_called_before(self, minute: Minute) -> Bool {
-  @entry.called_at < minute or (@slip is some(slip) and slip.called_at < minute)
-}
 
 pub data Closed {
   ends_at: Minute,
@@ -84,27 +43,6 @@ pub fn terms_at(history: [DatedTerms], minute: Minute) -> Terms {
 
 // ## Matching a chaplain's records
 
-// Slips are known here by their time, since one could be deleted and logged again under a new id.
-fn Statement.has_used(self, slip: Slip) -> Bool {
-  @paid_calls.any(call => call.slip.called_at == slip.called_at)
-    or @unsupported_claims.any(refused => refused.slip?.called_at == some(slip.called_at))
-}
-
-pub spec fn Statement.names(self, called_at: Minute) -> Bool {
-  (any call in @paid_calls { call.slip.called_at == called_at })
-    or any refused in @unsupported_claims {
-      refused.slip is some(slip) and slip.called_at == called_at
-    }
-}
-
-// The times of the slips that its claims took.
-pub fn Statement.slip_times(self) -> List<Minute> {
-  claim every minute: Minute { result.has(minute) == @names(minute) }
-
-  @paid_calls.map(call => call.slip.called_at)
-    + @unsupported_claims.filter_map(refused => refused.slip?.called_at)
-}
-
 // Whether the switchboard logged this call, and no claim in the closed month took it.
 spec fn Records.offers(self, slip: Slip) -> Bool {
   @slips.has(slip) and not (@last_closed is some(closed) and closed.statement.names(slip.called_at))
@@ -115,7 +53,11 @@ fn Records.free_slips(self) -> List<Slip> {
   claim every slip: Slip { result.has(slip) == @offers(slip) }
 
   var slips = @slips.sorted_by(slip => slip.called_at)
-  if @last_closed is some(closed) { slips.retain(slip => not closed.statement.has_used(slip)) }
+  if @last_closed is some(closed) {
+    taken = Set.of(closed.statement.slip_times())
+    slips.retain(slip => not taken.has(slip.called_at))
+  }
+
   slips
 }
 
@@ -310,12 +252,8 @@ pub spec fn has_no_second_minimum(first: PaidCall, later: PaidCall) -> Bool {
     }
 }
 
-pub fn draw_up(
-  chaplain_id: Int,
-  month: Span,
-  history: [DatedTerms],
-  records: Records,
-) -> Reckoning {
+// Returns the month's payslip, before any corrections to earlier months.
+pub fn draw_up(chaplain_id: Int, month: Span, history: [DatedTerms], records: Records) -> Payslip {
   require month.starts_at <= month.ends_at
   spec start = month.starts_at
   spec all = range_list(0, month.minutes())
@@ -461,7 +399,7 @@ pub fn draw_up(
     filter_all(matches.unsupported_claims, refused => month.has(refused.entry.arrived_at))
   }
 
-  Reckoning {
+  Payslip {
     statement: Statement {
       chaplain_id,
       pay: pay.price(time, miles, terms_at(history, month.starts_at)),

@@ -1,3 +1,4 @@
+import json
 import ./model { Books, Event, Step }
 
 // These use two short months, of 300 minutes each, so that much happens at the turn of the month.

@@ -3,12 +3,11 @@ import json
 import keys { KeyChecks }
 import time
 import server/scenarios
-import ../arrears { Arrears }
 import ../main { with_server }
 import ../minutes { Minute }
 import ../model { Books, Event, Step }
 import ../pay
-import ../statements { Statement, UnsupportedClaim }
+import ../payslips { Arrears, Statement, UnsupportedClaim }
 import ./office { Office, Person, add_rota, admin, close, midnight, propose }
 
 with scenarios
