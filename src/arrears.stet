@@ -1,13 +1,13 @@
 // Works the correctable months out again from one chaplain's records as they now stand, and carries
 // what has changed into the first open month. The closed months themselves never change.
 import ./calls
+import ./carryover { Carryover, carried_from }
 import ./late
 import ./matching { Slip }
 import ./minutes { Minute, Month, Span, covers }
 import ./pay { Terms, is_callout }
 import ./payslips { Arrears, Corrections, Payslip, Reason, Statement, UnsupportedClaim }
-import ./statements { Closed, DatedTerms, Records, has_no_second_minimum }
-import ./visits { PaidCall }
+import ./statements { DatedTerms, Records, has_no_second_minimum }
 
 // A closed month that can still be corrected, with the chaplain's payslip as it closed.
 pub data Correctable { month: Month, period: Span, terms: Terms, payslip: Payslip }
@@ -19,7 +19,7 @@ pub const reach: Minute = calls.longest_claim + matching.tolerance
 
 // Keeps what bears on the claims that arrived in `period`. A call in its last hours may be answered
 // by a claim from after it.
-fn bearing_on(period: Span, records: Records, last_closed: Closed?) -> Records {
+fn bearing_on(period: Span, records: Records, last_closed: Carryover?) -> Records {
   until = period.ends_at + reach
   Records {
     shifts: records.shifts,
@@ -31,28 +31,12 @@ fn bearing_on(period: Span, records: Records, last_closed: Closed?) -> Records {
   }
 }
 
-// What the next month starts from, once `statement` has followed `before`.
-fn follow(before: Closed?, ends_at: Minute, statement: Statement) -> Closed {
-  var closed = Closed { ends_at, statement }
-  if before is some(last)
-      and last.statement.was_on_site_until(last.ends_at)
-      and statement.was_on_site_until(ends_at) {
-    closed.earlier_calls = last.earlier_calls + last.statement.paid_calls
-  }
-
-  closed
-}
-
-spec fn carried_from(before: Closed?) -> [PaidCall] {
-  if before is some(closed) { closed.earlier_calls + closed.statement.paid_calls } else { [] }
-}
-
 // Whether `statement` does no harm as the month's, given today's records and the month before.
 spec fn is_sound(
   statement: Statement,
   period: Span,
   terms: Terms,
-  before: Closed?,
+  before: Carryover?,
   records: Records,
 ) -> Bool {
   paid = statement.paid_calls
@@ -94,7 +78,7 @@ spec fn is_sound(
 }
 
 // Draws the month up as its close would have, had all the records come on time.
-fn redraw(chaplain_id: Int, month: Correctable, before: Closed?, records: Records) -> Statement {
+fn redraw(chaplain_id: Int, month: Correctable, before: Carryover?, records: Records) -> Statement {
   claim is_sound(result, month.period, month.terms, before, records)
 
   history = [DatedTerms { starts_at: month.period.starts_at, terms: month.terms }]
@@ -102,20 +86,21 @@ fn redraw(chaplain_id: Int, month: Correctable, before: Closed?, records: Record
   statements.draw_up(chaplain_id, month.period, history, own).statement
 }
 
-spec fn are_sound(reworked: [Closed], months: [Correctable], records: Records) -> Bool {
+spec fn are_sound(reworked: [Carryover], months: [Correctable], records: Records) -> Bool {
   reworked.size <= months.size and every i in 0..reworked.size {
     before = if i == 0 { records.last_closed } else { some(reworked[i - 1]) }
     is_sound(reworked[i].statement, months[i].period, months[i].terms, before, records)
   }
 }
 
-fn rework(chaplain_id: Int, months: [Correctable], records: Records) -> List<Closed> {
+fn rework(chaplain_id: Int, months: [Correctable], records: Records) -> List<Carryover> {
   claim result.size == months.size and are_sound(result, months, records)
 
-  var reworked = List<Closed>()
+  var reworked = List<Carryover>()
   for month in months {
     before = reworked.last() else records.last_closed
-    reworked.push(follow(before, month.period.ends_at, redraw(chaplain_id, month, before, records)))
+    statement = redraw(chaplain_id, month, before, records)
+    reworked.push(Carryover(month.period.ends_at, statement, () => before))
   }
 
   reworked
@@ -171,7 +156,7 @@ spec fn is_made_up(
   adds_up(month.payslip.statement, entries, reworked)
 }
 
-fn find_arrears(months: [Correctable], reworked: [Closed]) -> List<Arrears> {
+fn find_arrears(months: [Correctable], reworked: [Carryover]) -> List<Arrears> {
   require reworked.size == months.size
   claim if are_distinct(months) {
     every i in 0..months.size { is_made_up(months[i], months, result, reworked[i].statement) }
@@ -265,13 +250,13 @@ fn listed_claims(months: [Correctable]) -> Set<(Int, Reason)> {
 spec fn is_newly_unsupported(
   refused: UnsupportedClaim,
   months: [Correctable],
-  reworked: [Closed],
+  reworked: [Carryover],
 ) -> Bool {
   (any month in reworked { month.statement.unsupported_claims.has(refused) })
     and not stands_listed(months, refused.entry.id, refused.reason)
 }
 
-fn newly_unsupported(months: [Correctable], reworked: [Closed]) -> List<UnsupportedClaim> {
+fn newly_unsupported(months: [Correctable], reworked: [Carryover]) -> List<UnsupportedClaim> {
   claim every refused: UnsupportedClaim {
     result.has(refused) == is_newly_unsupported(refused, months, reworked)
   }
@@ -305,13 +290,18 @@ fn listed_calls(months: [Correctable]) -> Set<Slip> {
 }
 
 // Whether a claim has the slip from this minute, in the month `before`, a reworked one or `own`.
-spec fn is_taken(minute: Minute, before: Closed?, reworked: [Closed], own: Statement) -> Bool {
+spec fn is_taken(
+  minute: Minute,
+  before: Carryover?,
+  reworked: [Carryover],
+  own: Statement,
+) -> Bool {
   (before is some(closed) and closed.statement.names(minute))
     or (any month in reworked { month.statement.names(minute) })
     or own.names(minute)
 }
 
-fn taken_slip_times(before: Closed?, reworked: [Closed], own: Statement) -> Set<Minute> {
+fn taken_slip_times(before: Carryover?, reworked: [Carryover], own: Statement) -> Set<Minute> {
   claim every minute: Minute {
     result.has(minute) == is_taken(minute, before, reworked, own)
   }
@@ -329,7 +319,7 @@ spec fn is_newly_unclaimed(
   months: [Correctable],
   listed_before: [Slip],
   records: Records,
-  reworked: [Closed],
+  reworked: [Carryover],
   own: Statement,
 ) -> Bool {
   records.slips.has(slip)
@@ -346,7 +336,7 @@ fn newly_unclaimed(
   months: [Correctable],
   listed_before: [Slip],
   records: Records,
-  reworked: [Closed],
+  reworked: [Carryover],
   own: Statement,
 ) -> List<Slip> {
   claim every slip: Slip {
@@ -368,7 +358,7 @@ fn newly_unclaimed(
 // ## An open month
 
 // `reworked` has each correctable month as it now stands, oldest first.
-pub data Reckoning { payslip: Payslip, reworked: List<Closed> }
+pub data Reckoning { payslip: Payslip, reworked: List<Carryover> }
 
 // The statement of the month, if any, that can't be corrected once this one has closed.
 pub fn Reckoning.settled(self) -> Statement? {

@@ -50,10 +50,6 @@ pub fn Statement.blank(chaplain_id: Int) -> Statement {
   }
 }
 
-pub fn Statement.was_on_site_until(self, minute: Minute) -> Bool {
-  @paid_calls.any(call => not call.entry.by_phone and call.entry.left_at >= minute)
-}
-
 pub spec fn Statement.names(self, called_at: Minute) -> Bool {
   (any call in @paid_calls { call.slip.called_at == called_at })
     or any refused in @unsupported_claims {

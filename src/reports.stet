@@ -9,6 +9,7 @@ import server/db { Tx }
 import server/http { SignedIn }
 import ./access
 import ./arrears { Correctable, Reckoning }
+import ./carryover { Carryover }
 import ./late { ClosedMonth }
 import ./matching { Claim, Slip }
 import ./minutes { Minute, Month, Span }
@@ -16,8 +17,7 @@ import ./pay { Terms }
 import ./payslips { Corrections, Payslip, Statement, UnsupportedClaim }
 import ./rates { TermsFrom }
 import ./roster { Shift }
-import ./statements { Closed, DatedTerms, Records }
-import ./visits { PaidCall }
+import ./statements { DatedTerms, Records }
 
 pub data LastClosed is Row { month: Month, ends_at: Minute }
 
@@ -127,27 +127,22 @@ fn calls_listed_by(edit tx: Tx, user: SignedIn<Text>, month: Month, ids: [Int]) 
     .flat_map(saved => saved.value)
 }
 
-// Overlapping claims can make one journey of a whole month, and its miles are still paid only once.
-// So if the chaplain was on site as the last settled month ended, this returns the paid calls of
-// the months before, for as far back as that was so of each.
-fn calls_leading_into(
+// What a settled month hands on, given a chaplain's statement for it.
+fn load_carryover(
   edit tx: Tx,
   user: SignedIn<Text>,
-  last: LastClosed,
-  statement: Statement,
-) -> List<PaidCall> {
-  var paid = List<PaidCall>()
-  if not statement.was_on_site_until(last.ends_at) { return paid }
-  for closed in tx.all<LastClosed>(
-    "select month, ends_at from {access.closed_months()} where month < {last.month} order by month desc"
-  ) {
-    own = settled_statements(edit tx, user, closed.month, [statement.chaplain_id]).first()
-      else break
-    if not own.was_on_site_until(closed.ends_at) { break }
-    paid = own.paid_calls + paid
-  }
-
-  paid
+  settled: LastClosed,
+  take statement: Statement,
+) -> Carryover {
+  id = statement.chaplain_id
+  Carryover(settled.ends_at, statement, () => {
+    earlier = try tx.one<LastClosed>("""
+      select month, ends_at from {access.closed_months()}
+      where month < {settled.month} order by month desc limit 1
+      """)
+    own = try settled_statements(edit tx, user, earlier.month, [id]).first()
+    load_carryover(edit tx, user, earlier, own)
+  })
 }
 
 // Works the month out for each of these chaplains, whose pay the user has to be allowed to see.
@@ -165,12 +160,7 @@ pub fn work_out(
     }
 
     for statement in settled_statements(edit tx, user, last.month, ids) {
-      earlier_calls = calls_leading_into(edit tx, user, last, statement)
-      records[statement.chaplain_id].last_closed = Closed {
-        ends_at: last.ends_at,
-        statement,
-        earlier_calls,
-      }
+      records[statement.chaplain_id].last_closed = load_carryover(edit tx, user, last, statement)
     }
   }
 

@@ -4,18 +4,12 @@
 // A claim belongs to the month in which the chaplain arrived, but each minute is paid in the month
 // that it falls in. So a visit can run on into the next month, whose statement starts from this
 // one.
+import ./carryover { Carryover, carried_from }
 import ./matching { Claim, Slip, Verdict, is_near }
 import ./minutes { Minute, Span, covers }
 import ./pay { Terms, is_callout }
 import ./payslips { Payslip, Statement, UnsupportedClaim }
 import ./visits { Call, PaidCall }
-
-pub data Closed {
-  ends_at: Minute,
-  statement: Statement,
-  // From the months before, if a journey may have outlasted it.
-  earlier_calls: List<PaidCall> = [],
-}
 
 // What's on record for a chaplain, in any order. It has every claim since `last_closed`, and none
 // from before.
@@ -23,7 +17,7 @@ pub data Records {
   shifts: List<Span> = [],
   slips: List<Slip> = [],
   claims: List<Claim> = [],
-  last_closed: Closed? = none,
+  last_closed: Carryover? = none,
 }
 
 pub data DatedTerms { starts_at: Minute, terms: Terms }
@@ -59,11 +53,6 @@ fn Records.free_slips(self) -> List<Slip> {
   }
 
   slips
-}
-
-// The calls that closed months paid for, whose visit or journey may run on past the last one's end.
-spec fn Records.carried(self) -> [PaidCall] {
-  if @last_closed is some(closed) { closed.earlier_calls + closed.statement.paid_calls } else { [] }
 }
 
 spec fn Records.supports(self, entry: Claim, slip: Slip) -> Bool {
@@ -259,7 +248,7 @@ pub fn draw_up(chaplain_id: Int, month: Span, history: [DatedTerms], records: Re
   spec all = range_list(0, month.minutes())
   spec statement = result.statement
   spec calls = statement.paid_calls
-  spec with_carried = records.carried() + statement.paid_calls
+  spec with_carried = carried_from(records.last_closed) + statement.paid_calls
 
   // Each paid claim has a slip of its own, for a call that came while the chaplain was on call.
   claim every call in calls {
@@ -272,7 +261,7 @@ pub fn draw_up(chaplain_id: Int, month: Span, history: [DatedTerms], records: Re
 
   // A call within a minimum never starts another, even if a closed month began the first.
   claim every later in calls {
-    every first in records.carried() { has_no_second_minimum(first, later) }
+    every first in carried_from(records.last_closed) { has_no_second_minimum(first, later) }
   }
 
   claim every j in 0..calls.size {
@@ -287,13 +276,15 @@ pub fn draw_up(chaplain_id: Int, month: Span, history: [DatedTerms], records: Re
   claim if records.lead_into(month) {
     every j, call in calls {
       minimum_minutes = terms_at(history, call.entry.arrived_at).minimum_minutes
-      earlier = records.carried() + calls[..j]
+      earlier = carried_from(records.last_closed) + calls[..j]
       visits.is_right(call, Call { entry: call.entry, slip: call.slip, minimum_minutes }, earlier)
     }
   }
 
   // No journey is paid short or twice, even if a closed month paid for its first calls.
-  claim if records.lead_into(month) { visits.journeys_add_up(with_carried, records.carried().size) }
+  claim if records.lead_into(month) {
+    visits.journeys_add_up(with_carried, carried_from(records.last_closed).size)
+  }
 
   // Each minute on site, on the phone or in a minimum earns callout pay once, and each other minute
   // on call earns standby once.
@@ -373,13 +364,12 @@ pub fn draw_up(chaplain_id: Int, month: Span, history: [DatedTerms], records: Re
   claim pay.is_priced(statement.pay, terms_at(history, start))
 
   matches = match_records(month, history, records)
-  carried =
-    records.last_closed.map(closed => closed.earlier_calls + closed.statement.paid_calls) else []
+  carried = records.last_closed?.calls() else []
   all_paid = visits.pay_calls(carried, matches.calls)
   from_earlier_months =
     matches.calls.partition_point(call => call.entry.arrived_at < month.starts_at)
   paid_calls = all_paid[carried.size + from_earlier_months..]
-  prove if records.lead_into(month) { all_paid == records.carried() + paid_calls }
+  prove if records.lead_into(month) { all_paid == carried_from(records.last_closed) + paid_calls }
   prove every k in from_earlier_months..matches.calls.size {
     paid_calls[k - from_earlier_months].entry == matches.calls[k].entry
       and paid_calls[k - from_earlier_months].slip == matches.calls[k].slip
@@ -429,41 +419,50 @@ pub fn months_join_up(
   proved require records.lead_into(month) and later_records.lead_into(next_month)
 
   // A claim spans at most 48 hours, so no call runs on through the whole of a month.
-  proved require every call in records.carried() {
+  proved require every call in carried_from(records.last_closed) {
     every minute: Minute { minute < month.ends_at or not call.pays_for(minute) }
   }
 
   claim result
 
   first = draw_up(chaplain_id, month, history, records).statement
-  closed = Closed { ends_at: month.ends_at, statement: copy first }
+  closed = Carryover { ends_at: month.ends_at, statement: copy first }
   next_records = Records { ..copy later_records, last_closed: closed }
   second = draw_up(chaplain_id, next_month, next_history, next_records).statement
 
-  spec calls = records.carried() + first.paid_calls + second.paid_calls
-  prove next_records.carried() == first.paid_calls and next_records.lead_into(next_month)
+  spec calls = carried_from(records.last_closed) + first.paid_calls + second.paid_calls
+  prove carried_from(next_records.last_closed) == first.paid_calls
+    and next_records.lead_into(next_month)
   prove every call in second.paid_calls { call.entry.arrived_at >= month.ends_at }
   prove every minute: Minute {
     if minute < month.ends_at {
-      is_callout(calls, minute) == is_callout(records.carried() + first.paid_calls, minute)
+      is_callout(calls, minute)
+        == is_callout(carried_from(records.last_closed) + first.paid_calls, minute)
     }
   }
 
   prove every minute: Minute {
     if minute >= month.ends_at {
-      is_callout(calls, minute) == is_callout(next_records.carried() + second.paid_calls, minute)
+      is_callout(calls, minute)
+        == is_callout(carried_from(next_records.last_closed) + second.paid_calls, minute)
     }
   }
 
   proof count_same(
     range_list(0, month.minutes()),
     i => is_callout(calls, month.starts_at + Minute(i)),
-    i => is_callout(records.carried() + first.paid_calls, month.starts_at + Minute(i)),
+    i => is_callout(
+      carried_from(records.last_closed) + first.paid_calls,
+      month.starts_at + Minute(i),
+    ),
   )
   proof count_same(
     range_list(0, next_month.minutes()),
     i => is_callout(calls, next_month.starts_at + Minute(i)),
-    i => is_callout(next_records.carried() + second.paid_calls, next_month.starts_at + Minute(i)),
+    i => is_callout(
+      carried_from(next_records.last_closed) + second.paid_calls,
+      next_month.starts_at + Minute(i),
+    ),
   )
   proof_only(
     first.pay.callout_minutes

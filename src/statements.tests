@@ -24,7 +24,7 @@ fn both_months(records: Records) -> (Statement, Statement) {
   first = draw_up(1, first_month, history(), records).statement
   claims = records.claims.filter(entry => entry.arrived_at >= 300)
   slips = records.slips.filter(slip => slip.called_at >= 0)
-  last_closed = Closed { ends_at: 300, statement: copy first }
+  last_closed = Carryover { ends_at: 300, statement: copy first }
   later_records = Records { ..copy records, claims, slips, last_closed }
   (first, draw_up(1, second_month, history(), later_records).statement)
 }
