@@ -2,15 +2,12 @@
 // what has changed into the first open month. The closed months themselves never change.
 import ./calls
 import ./carryover { Carryover, carried_from }
-import ./late
 import ./matching { Slip }
 import ./minutes { Minute, Month, Span, covers }
+import ./past { CorrectableMonth, Past, correctable_count }
 import ./pay { Terms, is_callout }
 import ./payslips { Arrears, Corrections, Payslip, Reason, Statement, UnsupportedClaim }
 import ./statements { DatedTerms, Records, has_no_second_minimum }
-
-// A closed month that can still be corrected, with the chaplain's payslip as it closed.
-pub data Correctable { month: Month, period: Span, terms: Terms, payslip: Payslip }
 
 // ## Reworking
 
@@ -19,7 +16,7 @@ pub const reach: Minute = calls.longest_claim + matching.tolerance
 
 // Keeps what bears on the claims that arrived in `period`. A call in its last hours may be answered
 // by a claim from after it.
-fn bearing_on(period: Span, records: Records, last_closed: Carryover?) -> Records {
+fn bearing_on(period: Span, records: Records) -> Records {
   until = period.ends_at + reach
   Records {
     shifts: records.shifts,
@@ -27,7 +24,6 @@ fn bearing_on(period: Span, records: Records, last_closed: Carryover?) -> Record
       slip => period.starts_at - reach <= slip.called_at < until + matching.tolerance
     ),
     claims: records.claims.filter(entry => period.starts_at <= entry.arrived_at < until),
-    last_closed,
   }
 }
 
@@ -78,27 +74,34 @@ spec fn is_sound(
 }
 
 // Draws the month up as its close would have, had all the records come on time.
-fn redraw(chaplain_id: Int, month: Correctable, before: Carryover?, records: Records) -> Statement {
+fn redraw(
+  chaplain_id: Int,
+  month: CorrectableMonth,
+  before: Carryover?,
+  records: Records,
+) -> Statement {
   claim is_sound(result, month.period, month.terms, before, records)
 
   history = [DatedTerms { starts_at: month.period.starts_at, terms: month.terms }]
-  own = bearing_on(month.period, records, before)
-  statements.draw_up(chaplain_id, month.period, history, own).statement
+  own = bearing_on(month.period, records)
+  statements.draw_up(chaplain_id, month.period, history, before, own).statement
 }
 
-spec fn are_sound(reworked: [Carryover], months: [Correctable], records: Records) -> Bool {
+spec fn are_sound(reworked: [Carryover], past: Past, records: Records) -> Bool {
+  months = past.correctable
   reworked.size <= months.size and every i in 0..reworked.size {
-    before = if i == 0 { records.last_closed } else { some(reworked[i - 1]) }
+    before = if i == 0 { past.last_settled.carryover } else { some(reworked[i - 1]) }
     is_sound(reworked[i].statement, months[i].period, months[i].terms, before, records)
   }
 }
 
-fn rework(chaplain_id: Int, months: [Correctable], records: Records) -> List<Carryover> {
-  claim result.size == months.size and are_sound(result, months, records)
+// Returns each correctable month as it now stands, oldest first.
+fn rework(chaplain_id: Int, past: Past, records: Records) -> List<Carryover> {
+  claim result.size == past.correctable.size and are_sound(result, past, records)
 
   var reworked = List<Carryover>()
-  for month in months {
-    before = reworked.last() else records.last_closed
+  for month in past.correctable {
+    before = reworked.last() else past.last_settled.carryover
     statement = redraw(chaplain_id, month, before, records)
     reworked.push(Carryover(month.period.ends_at, statement, () => before))
   }
@@ -122,7 +125,7 @@ spec fn adds_up(own: Statement, entries: [Arrears], reworked: Statement) -> Bool
 }
 
 // `made_final` is the arrears that the month has had in months since closed, oldest first.
-fn still_owed(month: Correctable, made_final: [Arrears], reworked: Statement) -> Arrears? {
+fn still_owed(month: CorrectableMonth, made_final: [Arrears], reworked: Statement) -> Arrears? {
   claim (result is none) == adds_up(month.payslip.statement, made_final, reworked)
   claim if result is some(entry) {
     entry.month == month.month and adds_up(month.payslip.statement, made_final + [entry], reworked)
@@ -137,7 +140,7 @@ fn still_owed(month: Correctable, made_final: [Arrears], reworked: Statement) ->
   Arrears { month: month.month, pay: rest, paid_calls: reworked.paid_calls }
 }
 
-spec fn are_distinct(months: [Correctable]) -> Bool {
+spec fn are_distinct(months: [CorrectableMonth]) -> Bool {
   every j in 0..months.size {
     every i in 0..j { months[i].month != months[j].month }
   }
@@ -145,8 +148,8 @@ spec fn are_distinct(months: [Correctable]) -> Bool {
 
 // Whether the month comes to `reworked`, with its entries in the closed months and in `new`.
 spec fn is_made_up(
-  month: Correctable,
-  months: [Correctable],
+  month: CorrectableMonth,
+  months: [CorrectableMonth],
   new: [Arrears],
   reworked: Statement,
 ) -> Bool {
@@ -156,7 +159,7 @@ spec fn is_made_up(
   adds_up(month.payslip.statement, entries, reworked)
 }
 
-fn find_arrears(months: [Correctable], reworked: [Carryover]) -> List<Arrears> {
+fn find_arrears(months: [CorrectableMonth], reworked: [Carryover]) -> List<Arrears> {
   require reworked.size == months.size
   claim if are_distinct(months) {
     every i in 0..months.size { is_made_up(months[i], months, result, reworked[i].statement) }
@@ -214,7 +217,7 @@ fn claims_with_news(payslip: Payslip) -> Set<Int> {
 }
 
 // Whether the closed months last listed the claim with this reason, and none has paid it since.
-spec fn stands_listed(months: [Correctable], id: Int, reason: Reason) -> Bool {
+spec fn stands_listed(months: [CorrectableMonth], id: Int, reason: Reason) -> Bool {
   any i in 0..months.size {
     lists_claim(months[i].payslip, id, reason)
       and every later in i + 1..months.size { not has_news_of(months[later].payslip, id) }
@@ -222,7 +225,7 @@ spec fn stands_listed(months: [Correctable], id: Int, reason: Reason) -> Bool {
 }
 
 // The id and reason of each claim that stands listed.
-fn listed_claims(months: [Correctable]) -> Set<(Int, Reason)> {
+fn listed_claims(months: [CorrectableMonth]) -> Set<(Int, Reason)> {
   claim every id: Int {
     every reason: Reason {
       result.has((id, reason)) == stands_listed(months, id, reason)
@@ -249,14 +252,14 @@ fn listed_claims(months: [Correctable]) -> Set<(Int, Reason)> {
 
 spec fn is_newly_unsupported(
   refused: UnsupportedClaim,
-  months: [Correctable],
+  months: [CorrectableMonth],
   reworked: [Carryover],
 ) -> Bool {
   (any month in reworked { month.statement.unsupported_claims.has(refused) })
     and not stands_listed(months, refused.entry.id, refused.reason)
 }
 
-fn newly_unsupported(months: [Correctable], reworked: [Carryover]) -> List<UnsupportedClaim> {
+fn newly_unsupported(months: [CorrectableMonth], reworked: [Carryover]) -> List<UnsupportedClaim> {
   claim every refused: UnsupportedClaim {
     result.has(refused) == is_newly_unsupported(refused, months, reworked)
   }
@@ -274,14 +277,14 @@ fn newly_unsupported(months: [Correctable], reworked: [Carryover]) -> List<Unsup
   found
 }
 
-spec fn lists_call(months: [Correctable], slip: Slip) -> Bool {
+spec fn lists_call(months: [CorrectableMonth], slip: Slip) -> Bool {
   any month in months {
     month.payslip.corrections.unclaimed_calls.has(slip)
       or month.payslip.statement.unclaimed_calls.has(slip)
   }
 }
 
-fn listed_calls(months: [Correctable]) -> Set<Slip> {
+fn listed_calls(months: [CorrectableMonth]) -> Set<Slip> {
   claim every slip: Slip { result.has(slip) == lists_call(months, slip) }
 
   var slips = Set<Slip>()
@@ -316,38 +319,36 @@ fn taken_slip_times(before: Carryover?, reworked: [Carryover], own: Statement) -
 // earlier, and its slip 15 minutes before that.
 spec fn is_newly_unclaimed(
   slip: Slip,
-  months: [Correctable],
-  listed_before: [Slip],
+  past: Past,
   records: Records,
   reworked: [Carryover],
   own: Statement,
 ) -> Bool {
   records.slips.has(slip)
-    and (any month in months {
+    and (any month in past.correctable {
       month.period.starts_at - (47 * 60 + 59) - 15 <= slip.called_at < month.period.ends_at
     })
-    and not is_taken(slip.called_at, records.last_closed, reworked, own)
-    and not lists_call(months, slip)
-    and not listed_before.has(slip)
+    and not is_taken(slip.called_at, past.last_settled.carryover, reworked, own)
+    and not lists_call(past.correctable, slip)
+    and not past.last_settled.listed_calls.has(slip)
 }
 
 // `own` is the first open month's statement, whose claims can have the last closed month's slips.
 fn newly_unclaimed(
-  months: [Correctable],
-  listed_before: [Slip],
+  past: Past,
   records: Records,
   reworked: [Carryover],
   own: Statement,
 ) -> List<Slip> {
   claim every slip: Slip {
-    result.has(slip) == is_newly_unclaimed(slip, months, listed_before, records, reworked, own)
+    result.has(slip) == is_newly_unclaimed(slip, past, records, reworked, own)
   }
 
-  listed = listed_calls(months).union(Set.of(listed_before))
-  taken = taken_slip_times(records.last_closed, reworked, own)
+  listed = listed_calls(past.correctable).union(Set.of(past.last_settled.listed_calls))
+  taken = taken_slip_times(past.last_settled.carryover, reworked, own)
   records.slips
     .filter(
-      slip => months.any(
+      slip => past.correctable.any(
         month => month.period.starts_at - reach < slip.called_at < month.period.ends_at
       )
     )
@@ -361,25 +362,24 @@ fn newly_unclaimed(
 pub data Reckoning { payslip: Payslip, reworked: List<Carryover> }
 
 // The statement of the month, if any, that can't be corrected once this one has closed.
-pub fn Reckoning.settled(self) -> Statement? {
-  if @reworked.size == late.correctable_count { @reworked[0].statement } else { none }
+pub fn Reckoning.newly_settled(self) -> Statement? {
+  if @reworked.size == correctable_count { @reworked[0].statement } else { none }
 }
 
-// `months` are oldest first. `records` begin with the first of them, and their `last_closed` is the
-// month before that, whose close listed `listed_before` as unclaimed. `open_since` is where the
-// last ends, or where records begin if there's none.
+// Works out an open month for one chaplain. `records` begin with the first correctable month.
+// `open_since` is where the last one ends, or where records begin if there's none.
 pub fn reckon(
   chaplain_id: Int,
   month: Span,
   open_since: Minute,
   history: [DatedTerms],
-  months: [Correctable],
-  listed_before: [Slip],
+  past: Past,
   records: Records,
 ) -> Reckoning {
+  spec months = past.correctable
   spec corrected = result.payslip.corrections
 
-  claim result.reworked.size == months.size and are_sound(result.reworked, months, records)
+  claim result.reworked.size == months.size and are_sound(result.reworked, past, records)
 
   // Being late gains nothing and loses nothing, and nothing is paid twice.
   claim if month.starts_at == open_since and are_distinct(months) {
@@ -399,7 +399,7 @@ pub fn reckon(
       result.payslip.statement,
       month,
       terms,
-      result.reworked.last() else records.last_closed,
+      result.reworked.last() else past.last_settled.carryover,
       records,
     )
   }
@@ -408,9 +408,7 @@ pub fn reckon(
   claim every slip: Slip {
     corrected.unclaimed_calls.has(slip)
       == (month.starts_at == open_since
-        and is_newly_unclaimed(
-          slip, months, listed_before, records, result.reworked, result.payslip.statement,
-        ))
+        and is_newly_unclaimed(slip, past, records, result.reworked, result.payslip.statement))
   }
 
   claim every refused: UnsupportedClaim {
@@ -418,16 +416,22 @@ pub fn reckon(
       == (month.starts_at == open_since and is_newly_unsupported(refused, months, result.reworked))
   }
 
-  reworked = rework(chaplain_id, months, records)
+  reworked = rework(chaplain_id, past, records)
   open_months = Span { starts_at: open_since, ends_at: month.ends_at }
-  open_records = bearing_on(open_months, records, reworked.last() else records.last_closed)
-  own = statements.draw_up(chaplain_id, month, history, open_records)
+  last_closed = reworked.last() else past.last_settled.carryover
+  own = statements.draw_up(
+    chaplain_id,
+    month,
+    history,
+    last_closed,
+    bearing_on(open_months, records),
+  )
 
   corrections = if month.starts_at == open_since {
     Corrections {
-      arrears: find_arrears(months, reworked),
-      unsupported_claims: newly_unsupported(months, reworked),
-      unclaimed_calls: newly_unclaimed(months, listed_before, records, reworked, own.statement),
+      arrears: find_arrears(past.correctable, reworked),
+      unsupported_claims: newly_unsupported(past.correctable, reworked),
+      unclaimed_calls: newly_unclaimed(past, records, reworked, own.statement),
     }
   } else {
     Corrections {}

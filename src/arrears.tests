@@ -2,6 +2,7 @@ import json
 import time { YearMonth }
 import ./matching { Claim, Miles }
 import ./model { Books, Event }
+import ./past { SettledMonth }
 import ./pay { Money }
 
 // Months are 300 minutes long here, so that much happens as they turn. The first has a minimum of
@@ -22,38 +23,34 @@ fn history() -> List<DatedTerms> {
   ]
 }
 
-// One chaplain's records, and the months that can be corrected.
-type Ledger {
-  records: Records,
-  months: List<Correctable> = [],
-  listed_before: List<Slip> = [],
-  closes: Int = 0,
-}
+// One chaplain's records, and their closed months.
+type Ledger { records: Records, past: Past = Past {}, closes: Int = 0 }
 
 fn always_on_call() -> Ledger {
   Ledger { records: Records { shifts: [Span { starts_at: 0, ends_at: 3000 }] } }
 }
 
 fn Ledger.reckon(self, month: Int) -> Reckoning {
-  since = period(@closes - @months.size).starts_at - Minute(longest_claim) - matching.tolerance
+  since =
+    period(@closes - @past.correctable.size).starts_at - Minute(longest_claim) - matching.tolerance
   loaded = Records {
     ..copy @records,
     slips: @records.slips.filter(slip => slip.called_at >= since),
   }
 
-  reckon(1, period(month), period(@closes).starts_at, history(), @months, @listed_before, loaded)
+  reckon(1, period(month), period(@closes).starts_at, history(), @past, loaded)
 }
 
 fn Ledger.payslip(self) -> Payslip { @reckon(@closes).payslip }
 
 fn Ledger.close(edit self) {
   (reckoning, closing) = (@reckon(@closes), period(@closes))
-  if reckoning.settled() is not none {
-    @listed_before = @months.remove(0).payslip.statement.unclaimed_calls
-    @records.last_closed = reckoning.reworked[0]
+  if reckoning.newly_settled() is not none {
+    listed_calls = @past.correctable.remove(0).payslip.statement.unclaimed_calls
+    @past.last_settled = SettledMonth { carryover: reckoning.reworked[0], listed_calls }
   }
 
-  @months.push(Correctable {
+  @past.correctable.push(CorrectableMonth {
     month: YearMonth { year: 2027, month: @closes + 1 },
     period: closing,
     terms: statements.terms_at(history(), closing.starts_at),
@@ -177,7 +174,7 @@ test "a slip from a month that's too old to correct is listed only if a claim co
 
   // A claim that arrives at 300 and leaves at 301 can be called at -2579.
   records = Records { ..copy ledger.records, slips: [slip_at(-2595), slip_at(-2594)] }
-  reckoning = reckon(1, period(4), period(4).starts_at, history(), ledger.months, [], records)
+  reckoning = reckon(1, period(4), period(4).starts_at, history(), ledger.past, records)
   expect reckoning.payslip.unclaimed_calls() == [slip_at(-2594)]
 }
 
@@ -278,10 +275,10 @@ fn Game.expect_what_the_model_shows(self) {
 // had closed.
 fn Game.expect_lateness_to_cost_nothing(self) {
   if @moved_too_late { return }
-  on_time = Records { ..copy @ledger.records, last_closed: none }
   var earned: Money = 0
   for month in 0..=@ledger.closes {
-    earned += statements.draw_up(1, period(month), history(), on_time).statement.pay.total
+    on_time = statements.draw_up(1, period(month), history(), none, @ledger.records)
+    earned += on_time.statement.pay.total
   }
 
   expect @paid + @ledger.payslip().due() == earned
@@ -294,8 +291,8 @@ fn Game.expect_nothing_taken_back_unseen(self) {
   (payslip, records) = (reckoning.payslip, @ledger.records)
   paid_now =
     reckoning.reworked.flat_map(month => month.statement.paid_calls) + payslip.statement.paid_calls
-  made_final = @ledger.months.flat_map(month => month.payslip.corrections.arrears)
-  for month in @ledger.months {
+  made_final = @ledger.past.correctable.flat_map(month => month.payslip.corrections.arrears)
+  for month in @ledger.past.correctable {
     last = made_final.last_where(entry => entry.month == month.month)
     for call in last?.paid_calls else month.payslip.statement.paid_calls {
       if records.claims.has(call.entry) and paid_now.all(other => other.entry != call.entry) {

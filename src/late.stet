@@ -5,9 +5,8 @@ import sql { Row }
 import server/db { Tx }
 import ./access
 import ./minutes { Minute, Month, Span }
+import ./past { correctable_count }
 import ./pay { Terms }
-
-pub const correctable_count = 3
 
 pub data ClosedMonth is Row { month: Month, period: json.AsText<Span>, terms: json.AsText<Terms> }
 

@@ -230,7 +230,7 @@ fn close(coordinator: Coordinator, edit tx: Tx, month: Month) -> Report {
 
 fn save_statement(edit tx: Tx, coordinator: Coordinator, month: Month, reckoning: Reckoning) {
   Payslip { statement, unsupported_next_month, corrections } = reckoning.payslip
-  settled = reckoning.settled().map(last => json.AsText(last))
+  settled = reckoning.newly_settled().map(last => json.AsText(last))
   tx.execute("""
     insert into {access.closed_statements_to_edit(coordinator)}
       (month, chaplain_id, statement, unsupported_next_month, corrections, settled)

@@ -8,11 +8,12 @@ import zone { Zone }
 import server/db { Tx }
 import server/http { SignedIn }
 import ./access
-import ./arrears { Correctable, Reckoning }
+import ./arrears { Reckoning }
 import ./carryover { Carryover }
 import ./late { ClosedMonth }
 import ./matching { Claim, Slip }
 import ./minutes { Minute, Month, Span }
+import ./past { CorrectableMonth, Past, correctable_count }
 import ./pay { Terms }
 import ./payslips { Corrections, Payslip, Statement, UnsupportedClaim }
 import ./rates { TermsFrom }
@@ -25,7 +26,7 @@ pub data LastClosed is Row { month: Month, ends_at: Minute }
 fn last_settled(edit tx: Tx) -> LastClosed? {
   tx.one<LastClosed>("""
     select month, ends_at from {access.closed_months()}
-    order by month desc limit 1 offset {late.correctable_count}
+    order by month desc limit 1 offset {correctable_count}
     """)
 }
 
@@ -107,7 +108,7 @@ fn settled_statements(
   month: Month,
   ids: [Int],
 ) -> List<Statement> {
-  settling = month.plus_months(late.correctable_count) else panic("that month has closed")
+  settling = month.plus_months(correctable_count) else panic("that month has closed")
   tx.all<json.AsText<Statement>>("""
     select distinct on (chaplain_id) case when month = {month} then statement else settled end
     from {access.closed_statements_of(user)}
@@ -135,6 +136,8 @@ fn load_carryover(
   take statement: Statement,
 ) -> Carryover {
   id = statement.chaplain_id
+
+  // allow(may-not-terminate): each call goes back one closed month
   Carryover(settled.ends_at, statement, () => {
     earlier = try tx.one<LastClosed>("""
       select month, ends_at from {access.closed_months()}
@@ -152,17 +155,27 @@ pub fn work_out(
   month: OpenMonth,
   ids: [Int],
 ) -> List<Reckoning> {
-  var records = Map.of(ids, id => (id, Records {}))
-  var listed_before = Map.of(ids, id => (id, List<Slip>()))
-  if month.settled is some(last) {
-    for slip in calls_listed_by(edit tx, user, last.month, ids) {
-      listed_before[slip.chaplain_id].push(slip)
-    }
-
-    for statement in settled_statements(edit tx, user, last.month, ids) {
-      records[statement.chaplain_id].last_closed = load_carryover(edit tx, user, last, statement)
-    }
+  records = load_records(edit tx, user, month, ids)
+  pasts = load_pasts(edit tx, user, month, ids)
+  var reckonings = List<Reckoning>()
+  for id in ids {
+    ask_for_time(edit tx)
+    reckonings.push(
+      arrears.reckon(id, month.span, month.open_since, month.history, pasts[id], records[id])
+    )
   }
+
+  reckonings
+}
+
+// Each chaplain's records that bear on the month, or on the correctable and open months before it.
+fn load_records(
+  edit tx: Tx,
+  user: SignedIn<Text>,
+  month: OpenMonth,
+  ids: [Int],
+) -> Map<Int, Records> {
+  var records = Map.of(ids, id => (id, Records {}))
 
   // A call in the month's last hours may be answered by a claim from the next.
   since = month.correctable.first()?.period.value.starts_at else month.open_since
@@ -189,24 +202,7 @@ pub fn work_out(
     records[shift.chaplain_id].shifts.push(shift.span())
   }
 
-  correctable = correctable_by_chaplain(edit tx, user, month.correctable, ids)
-  var reckonings = List<Reckoning>()
-  for id, own in records {
-    ask_for_time(edit tx)
-    reckonings.push(
-      arrears.reckon(
-        id,
-        month.span,
-        month.open_since,
-        month.history,
-        correctable[id],
-        listed_before[id],
-        own,
-      )
-    )
-  }
-
-  reckonings
+  records
 }
 
 // Postgres ends a transaction that sends nothing for 3 s, and one chaplain's pay can take longer to
@@ -216,14 +212,20 @@ fn ask_for_time(edit tx: Tx) {
   _ = tx.one<Text>("select set_config('idle_in_transaction_session_timeout', '30s', true)")
 }
 
-fn correctable_by_chaplain(
-  edit tx: Tx,
-  user: SignedIn<Text>,
-  months: [ClosedMonth],
-  ids: [Int],
-) -> Map<Int, List<Correctable>> {
-  var by_chaplain = Map.of(ids, id => (id, List<Correctable>()))
-  for ClosedMonth { month, period, terms } in months {
+fn load_pasts(edit tx: Tx, user: SignedIn<Text>, open: OpenMonth, ids: [Int]) -> Map<Int, Past> {
+  var pasts = Map.of(ids, id => (id, Past {}))
+  if open.settled is some(last) {
+    for slip in calls_listed_by(edit tx, user, last.month, ids) {
+      pasts[slip.chaplain_id].last_settled.listed_calls.push(slip)
+    }
+
+    for statement in settled_statements(edit tx, user, last.month, ids) {
+      id = statement.chaplain_id
+      pasts[id].last_settled.carryover = load_carryover(edit tx, user, last, statement)
+    }
+  }
+
+  for ClosedMonth { month, period, terms } in open.correctable {
     var saved = Map<Int, Payslip>()
     for payslip in closed_payslips(edit tx, user, month, ids) {
       saved[payslip.statement.chaplain_id] = payslip
@@ -232,11 +234,16 @@ fn correctable_by_chaplain(
     for id in ids {
       // A chaplain who joined after the close has no statement, and was paid nothing.
       payslip = saved.swap_remove(id) else Payslip { statement: Statement.blank(id) }
-      by_chaplain[id].push(Correctable { month, period: period.value, terms: terms.value, payslip })
+      pasts[id].correctable.push(CorrectableMonth {
+        month,
+        period: period.value,
+        terms: terms.value,
+        payslip,
+      })
     }
   }
 
-  by_chaplain
+  pasts
 }
 
 pub data Uncovered is Json { rota_id: Int, minutes: Int, gaps: List<Span> }

@@ -11,14 +11,8 @@ import ./pay { Terms, is_callout }
 import ./payslips { Payslip, Statement, UnsupportedClaim }
 import ./visits { Call, PaidCall }
 
-// What's on record for a chaplain, in any order. It has every claim since `last_closed`, and none
-// from before.
-pub data Records {
-  shifts: List<Span> = [],
-  slips: List<Slip> = [],
-  claims: List<Claim> = [],
-  last_closed: Carryover? = none,
-}
+// What's on record for a chaplain, in any order.
+pub data Records { shifts: List<Span> = [], slips: List<Slip> = [], claims: List<Claim> = [] }
 
 pub data DatedTerms { starts_at: Minute, terms: Terms }
 
@@ -38,16 +32,16 @@ pub fn terms_at(history: [DatedTerms], minute: Minute) -> Terms {
 // ## Matching a chaplain's records
 
 // Whether the switchboard logged this call, and no claim in the closed month took it.
-spec fn Records.offers(self, slip: Slip) -> Bool {
-  @slips.has(slip) and not (@last_closed is some(closed) and closed.statement.names(slip.called_at))
+spec fn Records.offers(self, before: Carryover?, slip: Slip) -> Bool {
+  @slips.has(slip) and not (before is some(closed) and closed.statement.names(slip.called_at))
 }
 
-fn Records.free_slips(self) -> List<Slip> {
+fn Records.free_slips(self, before: Carryover?) -> List<Slip> {
   claim matching.is_in_order(result)
-  claim every slip: Slip { result.has(slip) == @offers(slip) }
+  claim every slip: Slip { result.has(slip) == @offers(before, slip) }
 
   var slips = @slips.sorted_by(slip => slip.called_at)
-  if @last_closed is some(closed) {
+  if before is some(closed) {
     taken = Set.of(closed.statement.slip_times())
     slips.retain(slip => not taken.has(slip.called_at))
   }
@@ -55,15 +49,18 @@ fn Records.free_slips(self) -> List<Slip> {
   slips
 }
 
-spec fn Records.supports(self, entry: Claim, slip: Slip) -> Bool {
-  @claims.has(entry) and @offers(slip) and is_near(slip, entry) and covers(@shifts, slip.called_at)
+spec fn Records.supports(self, before: Carryover?, entry: Claim, slip: Slip) -> Bool {
+  @claims.has(entry)
+    and @offers(before, slip)
+    and is_near(slip, entry)
+    and covers(@shifts, slip.called_at)
 }
 
 // Whether the reason that's given is true.
-spec fn Records.turns_down(self, refused: UnsupportedClaim) -> Bool {
+spec fn Records.turns_down(self, before: Carryover?, refused: UnsupportedClaim) -> Bool {
   @claims.has(refused.entry) and match refused.slip {
     some(slip) => refused.reason is :not_on_call
-      and @offers(slip)
+      and @offers(before, slip)
       and is_near(slip, refused.entry)
       and not covers(@shifts, slip.called_at)
     none => refused.reason is :no_call_slip
@@ -71,8 +68,13 @@ spec fn Records.turns_down(self, refused: UnsupportedClaim) -> Bool {
 }
 
 // Whether a slip and a shift could support the claim, or else it's listed as unsupported.
-spec fn Records.backs_or_lists(self, entry: Claim, unsupported: [UnsupportedClaim]) -> Bool {
-  (any slip in @slips { @supports(entry, slip) })
+spec fn Records.backs_or_lists(
+  self,
+  before: Carryover?,
+  entry: Claim,
+  unsupported: [UnsupportedClaim],
+) -> Bool {
+  (any slip in @slips { @supports(before, entry, slip) })
     or any refused in unsupported { refused.entry == entry }
 }
 
@@ -95,9 +97,14 @@ data Matches {
   unclaimed_calls: List<Slip>,
 }
 
-fn match_records(month: Span, history: [DatedTerms], records: Records) -> Matches {
+fn match_records(
+  month: Span,
+  history: [DatedTerms],
+  before: Carryover?,
+  records: Records,
+) -> Matches {
   claim every call in result.calls {
-    records.supports(call.entry, call.slip)
+    records.supports(before, call.entry, call.slip)
       and call.entry.arrived_at < month.ends_at
       and call.minimum_minutes == terms_at(history, call.entry.arrived_at).minimum_minutes
   }
@@ -110,7 +117,7 @@ fn match_records(month: Span, history: [DatedTerms], records: Records) -> Matche
   }
 
   claim every refused in result.unsupported_claims {
-    records.turns_down(refused) and refused.entry.arrived_at < month.ends_at
+    records.turns_down(before, refused) and refused.entry.arrived_at < month.ends_at
   }
 
   claim every entry in records.claims {
@@ -122,33 +129,34 @@ fn match_records(month: Span, history: [DatedTerms], records: Records) -> Matche
 
   claim every refused in result.unsupported_claims {
     every slip in records.slips {
-      if refused.slip is none and records.offers(slip) and is_near(slip, refused.entry) {
+      if refused.slip is none and records.offers(before, slip) and is_near(slip, refused.entry) {
         takes(result.calls, result.unsupported_claims, slip)
       }
     }
   }
 
   claim every refused in result.unsupported_later {
-    records.turns_down(refused) and refused.entry.arrived_at >= month.ends_at
+    records.turns_down(before, refused) and refused.entry.arrived_at >= month.ends_at
   }
 
   claim every entry in records.claims {
-    entry.arrived_at < month.ends_at or records.backs_or_lists(entry, result.unsupported_later)
+    entry.arrived_at < month.ends_at
+      or records.backs_or_lists(before, entry, result.unsupported_later)
   }
 
   claim every slip in result.unclaimed_calls {
-    records.offers(slip) and not takes(result.calls, result.unsupported_claims, slip)
+    records.offers(before, slip) and not takes(result.calls, result.unsupported_claims, slip)
   }
 
   claim every slip in records.slips {
-    if records.offers(slip) and not result.unclaimed_calls.has(slip) {
+    if records.offers(before, slip) and not result.unclaimed_calls.has(slip) {
       takes(result.calls, result.unsupported_claims, slip) or any entry in records.claims {
         entry.arrived_at >= month.ends_at and is_near(slip, entry)
       }
     }
   }
 
-  slips = records.free_slips()
+  slips = records.free_slips(before)
   claims = records.claims.sorted_by(entry => (entry.arrived_at, entry.called_at))
   verdicts = matching.match_claims(claims, slips, records.shifts)
 
@@ -241,18 +249,25 @@ pub spec fn has_no_second_minimum(first: PaidCall, later: PaidCall) -> Bool {
     }
 }
 
-// Returns the month's payslip, before any corrections to earlier months.
-pub fn draw_up(chaplain_id: Int, month: Span, history: [DatedTerms], records: Records) -> Payslip {
+// Returns the month's payslip, without corrections to earlier months. `before` is from the last
+// closed month before this one. `records` have every claim since that ended, and none from earlier.
+pub fn draw_up(
+  chaplain_id: Int,
+  month: Span,
+  history: [DatedTerms],
+  before: Carryover?,
+  records: Records,
+) -> Payslip {
   require month.starts_at <= month.ends_at
   spec start = month.starts_at
   spec all = range_list(0, month.minutes())
   spec statement = result.statement
   spec calls = statement.paid_calls
-  spec with_carried = carried_from(records.last_closed) + statement.paid_calls
+  spec with_carried = carried_from(before) + statement.paid_calls
 
   // Each paid claim has a slip of its own, for a call that came while the chaplain was on call.
   claim every call in calls {
-    records.supports(call.entry, call.slip) and month.has(call.entry.arrived_at)
+    records.supports(before, call.entry, call.slip) and month.has(call.entry.arrived_at)
   }
 
   claim every j in 0..calls.size {
@@ -261,7 +276,7 @@ pub fn draw_up(chaplain_id: Int, month: Span, history: [DatedTerms], records: Re
 
   // A call within a minimum never starts another, even if a closed month began the first.
   claim every later in calls {
-    every first in carried_from(records.last_closed) { has_no_second_minimum(first, later) }
+    every first in carried_from(before) { has_no_second_minimum(first, later) }
   }
 
   claim every j in 0..calls.size {
@@ -276,14 +291,14 @@ pub fn draw_up(chaplain_id: Int, month: Span, history: [DatedTerms], records: Re
   claim if records.lead_into(month) {
     every j, call in calls {
       minimum_minutes = terms_at(history, call.entry.arrived_at).minimum_minutes
-      earlier = carried_from(records.last_closed) + calls[..j]
+      earlier = carried_from(before) + calls[..j]
       visits.is_right(call, Call { entry: call.entry, slip: call.slip, minimum_minutes }, earlier)
     }
   }
 
   // No journey is paid short or twice, even if a closed month paid for its first calls.
   claim if records.lead_into(month) {
-    visits.journeys_add_up(with_carried, carried_from(records.last_closed).size)
+    visits.journeys_add_up(with_carried, carried_from(before).size)
   }
 
   // Each minute on site, on the phone or in a minimum earns callout pay once, and each other minute
@@ -313,13 +328,13 @@ pub fn draw_up(chaplain_id: Int, month: Span, history: [DatedTerms], records: Re
   }
 
   claim every refused in statement.unsupported_claims {
-    records.turns_down(refused) and month.has(refused.entry.arrived_at)
+    records.turns_down(before, refused) and month.has(refused.entry.arrived_at)
   }
 
   claim if records.lead_into(month) {
     every refused in statement.unsupported_claims {
       every slip in records.slips {
-        if refused.slip is none and records.offers(slip) and is_near(slip, refused.entry) {
+        if refused.slip is none and records.offers(before, slip) and is_near(slip, refused.entry) {
           statement.names(slip.called_at)
         }
       }
@@ -328,14 +343,14 @@ pub fn draw_up(chaplain_id: Int, month: Span, history: [DatedTerms], records: Re
 
   // The unclaimed calls are the month's slips that no claim took.
   claim every slip in statement.unclaimed_calls {
-    records.offers(slip)
+    records.offers(before, slip)
       and month.has(slip.called_at)
       and (every call in calls { call.slip != slip })
   }
 
   claim if records.lead_into(month) {
     every slip in records.slips {
-      if records.offers(slip)
+      if records.offers(before, slip)
           and month.has(slip.called_at)
           and not statement.unclaimed_calls.has(slip) {
         statement.names(slip.called_at) or any entry in records.claims {
@@ -348,12 +363,12 @@ pub fn draw_up(chaplain_id: Int, month: Span, history: [DatedTerms], records: Re
   // The close gives warning of a later claim for one of its calls, if nothing could support it.
   claim every entry in records.claims {
     if entry.called_at < month.ends_at <= entry.arrived_at {
-      records.backs_or_lists(entry, result.unsupported_next_month)
+      records.backs_or_lists(before, entry, result.unsupported_next_month)
     }
   }
 
   claim every refused in result.unsupported_next_month {
-    records.turns_down(refused)
+    records.turns_down(before, refused)
       and refused.entry.arrived_at >= month.ends_at
       and min(refused.entry.called_at, refused.slip?.called_at else refused.entry.called_at)
         < month.ends_at
@@ -363,13 +378,13 @@ pub fn draw_up(chaplain_id: Int, month: Span, history: [DatedTerms], records: Re
   claim statement.pay.miles == calls.sum(call => call.paid_miles)
   claim pay.is_priced(statement.pay, terms_at(history, start))
 
-  matches = match_records(month, history, records)
-  carried = records.last_closed?.calls() else []
+  matches = match_records(month, history, before, records)
+  carried = before?.calls() else []
   all_paid = visits.pay_calls(carried, matches.calls)
   from_earlier_months =
     matches.calls.partition_point(call => call.entry.arrived_at < month.starts_at)
   paid_calls = all_paid[carried.size + from_earlier_months..]
-  prove if records.lead_into(month) { all_paid == carried_from(records.last_closed) + paid_calls }
+  prove if records.lead_into(month) { all_paid == carried_from(before) + paid_calls }
   prove every k in from_earlier_months..matches.calls.size {
     paid_calls[k - from_earlier_months].entry == matches.calls[k].entry
       and paid_calls[k - from_earlier_months].slip == matches.calls[k].slip
@@ -410,59 +425,50 @@ pub fn months_join_up(
   chaplain_id: Int,
   month: Span,
   history: [DatedTerms],
+  before: Carryover?,
   records: Records,
   next_month: Span,
   next_history: [DatedTerms],
-  later_records: Records,
+  next_records: Records,
 ) -> ProofOnly<Bool> {
   proved require month.ends_at == next_month.starts_at
-  proved require records.lead_into(month) and later_records.lead_into(next_month)
+  proved require records.lead_into(month) and next_records.lead_into(next_month)
 
   // A claim spans at most 48 hours, so no call runs on through the whole of a month.
-  proved require every call in carried_from(records.last_closed) {
+  proved require every call in carried_from(before) {
     every minute: Minute { minute < month.ends_at or not call.pays_for(minute) }
   }
 
   claim result
 
-  first = draw_up(chaplain_id, month, history, records).statement
-  closed = Carryover { ends_at: month.ends_at, statement: copy first }
-  next_records = Records { ..copy later_records, last_closed: closed }
-  second = draw_up(chaplain_id, next_month, next_history, next_records).statement
+  first = draw_up(chaplain_id, month, history, before, records).statement
+  between = some(Carryover { ends_at: month.ends_at, statement: copy first })
+  second = draw_up(chaplain_id, next_month, next_history, between, next_records).statement
 
-  spec calls = carried_from(records.last_closed) + first.paid_calls + second.paid_calls
-  prove carried_from(next_records.last_closed) == first.paid_calls
-    and next_records.lead_into(next_month)
+  spec calls = carried_from(before) + first.paid_calls + second.paid_calls
+  prove carried_from(between) == first.paid_calls and next_records.lead_into(next_month)
   prove every call in second.paid_calls { call.entry.arrived_at >= month.ends_at }
   prove every minute: Minute {
     if minute < month.ends_at {
-      is_callout(calls, minute)
-        == is_callout(carried_from(records.last_closed) + first.paid_calls, minute)
+      is_callout(calls, minute) == is_callout(carried_from(before) + first.paid_calls, minute)
     }
   }
 
   prove every minute: Minute {
     if minute >= month.ends_at {
-      is_callout(calls, minute)
-        == is_callout(carried_from(next_records.last_closed) + second.paid_calls, minute)
+      is_callout(calls, minute) == is_callout(carried_from(between) + second.paid_calls, minute)
     }
   }
 
   proof count_same(
     range_list(0, month.minutes()),
     i => is_callout(calls, month.starts_at + Minute(i)),
-    i => is_callout(
-      carried_from(records.last_closed) + first.paid_calls,
-      month.starts_at + Minute(i),
-    ),
+    i => is_callout(carried_from(before) + first.paid_calls, month.starts_at + Minute(i)),
   )
   proof count_same(
     range_list(0, next_month.minutes()),
     i => is_callout(calls, next_month.starts_at + Minute(i)),
-    i => is_callout(
-      carried_from(next_records.last_closed) + second.paid_calls,
-      next_month.starts_at + Minute(i),
-    ),
+    i => is_callout(carried_from(between) + second.paid_calls, next_month.starts_at + Minute(i)),
   )
   proof_only(
     first.pay.callout_minutes

@@ -21,12 +21,12 @@ fn claim_for(called_at: Minute, arrived_at: Minute, left_at: Minute) -> Claim {
 
 // Closes the first month, and draws up the second from what that leaves.
 fn both_months(records: Records) -> (Statement, Statement) {
-  first = draw_up(1, first_month, history(), records).statement
+  first = draw_up(1, first_month, history(), none, records).statement
   claims = records.claims.filter(entry => entry.arrived_at >= 300)
   slips = records.slips.filter(slip => slip.called_at >= 0)
-  last_closed = Carryover { ends_at: 300, statement: copy first }
-  later_records = Records { ..copy records, claims, slips, last_closed }
-  (first, draw_up(1, second_month, history(), later_records).statement)
+  before = Carryover { ends_at: 300, statement: copy first }
+  later_records = Records { ..copy records, claims, slips }
+  (first, draw_up(1, second_month, history(), before, later_records).statement)
 }
 
 fn always_on_call(slips: [Minute], claims: [Claim]) -> Records {
@@ -85,7 +85,7 @@ test "a later claim is warned of if it's unsupported, and its call or its slip i
     shifts: [Span { starts_at: 0, ends_at: 290 }],
   }
 
-  warned = draw_up(1, first_month, history(), records).unsupported_next_month
+  warned = draw_up(1, first_month, history(), none, records).unsupported_next_month
   expect warned == if is_listed { both_months(records).1.unsupported_claims } else { [] }
   expect warned.size == if is_listed { 1 } else { 0 }
 }
@@ -120,9 +120,9 @@ test "statements agree with the model, whether or not the month before is closed
   }
 
   (first, second) = both_months(records)
-  expect second == draw_up(1, second_month, history(), records).statement
+  expect second == draw_up(1, second_month, history(), none, records).statement
   expect model.summary_of(first) == books.summary(0)
   expect model.summary_of(second) == books.summary(1)
-  warned = draw_up(1, first_month, history(), records).unsupported_next_month
+  warned = draw_up(1, first_month, history(), none, records).unsupported_next_month
   expect warned.map(refused => refused.entry.id) == books.unsupported_next_month()
 }
