@@ -11,7 +11,7 @@ import server/verbs { Verbs }
 import ./access { Chaplain, Switchboard }
 import ./accounts
 import ./late
-import ./matching { Claim, Miles, Slip }
+import ./matching { Claim, Miles, Slip, longest_claim }
 import ./minutes { Minute, SentMinute, Span }
 
 pub fn add_routes(edit router: http.Router<Text>) {
@@ -63,10 +63,6 @@ fn delete_slip(desk: Switchboard, edit tx: Tx, id: Int) {
 }
 
 // ## Claims
-
-// From the call to the departure. This catches a mistyped date, and says how far past a month's
-// ends its calls can reach.
-pub const longest_claim: Minute = 48 * 60
 
 // From a conversation's start to its end, which catches a mistyped day. A stored one may be longer.
 const longest_conversation: Minute = 4 * 60

@@ -25,6 +25,13 @@ pub data Slip is Json, Row { id: Int, chaplain_id: Int, called_at: Minute }
 // How far a chaplain's memory of a call's time may be from the switchboard's.
 pub const tolerance: Minute = 15
 
+// From the call to the departure. This catches a mistyped date, and says how far past a month's
+// ends its calls can reach.
+pub const longest_claim: Minute = 48 * 60
+
+// How far a claim's arrival can be from its slip.
+pub const reach: Minute = longest_claim + tolerance
+
 pub type Verdict = supported(Slip) | not_on_call(Slip) | no_call_slip
 
 pub fn Verdict.slip(self) -> Slip? {

@@ -9,12 +9,11 @@ import server/http { SignedIn }
 import server/row
 import server/verbs { Verbs }
 import ./access { Coordinator }
-import ./arrears { Reckoning }
-import ./calls
 import ./matching { Slip }
 import ./minutes { Minute, Month, Span }
 import ./pay { Money, Pay, Terms }
 import ./payslips { Arrears, Payslip, Statement, UnsupportedClaim }
+import ./reckoning { Reckoning }
 import ./reports { OpenMonth, Uncovered }
 import ./swaps { Swap }
 
@@ -193,7 +192,7 @@ fn close(coordinator: Coordinator, edit tx: Tx, month: Month) -> Report {
   open = reports.open_month(edit tx, month)
 
   // A chaplain claims after leaving, which has to be possible before the month of arrival closes.
-  all_have_left = (open.span.ends_at + calls.longest_claim).moment()
+  all_have_left = (open.span.ends_at + matching.longest_claim).moment()
   if now < all_have_left {
     fail error.conflict("That month can't be closed until {all_have_left}.", code: "not_over")
   }

@@ -8,7 +8,6 @@ import zone { Zone }
 import server/db { Tx }
 import server/http { SignedIn }
 import ./access
-import ./arrears { Reckoning }
 import ./carryover { Carryover }
 import ./late { ClosedMonth }
 import ./matching { Claim, Slip }
@@ -17,6 +16,7 @@ import ./past { CorrectableMonth, Past, correctable_count }
 import ./pay { Terms }
 import ./payslips { Corrections, Payslip, Statement, UnsupportedClaim }
 import ./rates { TermsFrom }
+import ./reckoning { Reckoning, reckon }
 import ./roster { Shift }
 import ./statements { DatedTerms, Records }
 
@@ -160,9 +160,7 @@ pub fn work_out(
   var reckonings = List<Reckoning>()
   for id in ids {
     ask_for_time(edit tx)
-    reckonings.push(
-      arrears.reckon(id, month.span, month.open_since, month.history, pasts[id], records[id])
-    )
+    reckonings.push(reckon(id, month.span, month.open_since, month.history, pasts[id], records[id]))
   }
 
   reckonings
@@ -179,7 +177,7 @@ fn load_records(
 
   // A call in the month's last hours may be answered by a claim from the next.
   since = month.correctable.first()?.period.value.starts_at else month.open_since
-  until = month.span.ends_at + arrears.reach
+  until = month.span.ends_at + matching.reach
   for entry in tx.all<Claim>("""
     select * from {access.claims_of(user)}
     where chaplain_id = any({ids}) and arrived_at >= {since} and arrived_at < {until}
@@ -187,7 +185,7 @@ fn load_records(
     records[entry.chaplain_id].claims.push(entry)
   }
 
-  (from, to) = (since - arrears.reach, until + matching.tolerance)
+  (from, to) = (since - matching.reach, until + matching.tolerance)
   for slip in tx.all<Slip>("""
     select * from {access.slips_of(user)}
     where chaplain_id = any({ids}) and called_at >= {from} and called_at < {to}

@@ -5,7 +5,7 @@
 // that it falls in. So a visit can run on into the next month, whose statement starts from this
 // one.
 import ./carryover { Carryover, carried_from }
-import ./matching { Claim, Slip, Verdict, is_near }
+import ./matching { Claim, Slip, Verdict, is_near, reach }
 import ./minutes { Minute, Span, covers }
 import ./pay { Terms, is_callout }
 import ./payslips { Payslip, Statement, UnsupportedClaim }
@@ -13,6 +13,19 @@ import ./visits { Call, PaidCall }
 
 // What's on record for a chaplain, in any order.
 pub data Records { shifts: List<Span> = [], slips: List<Slip> = [], claims: List<Claim> = [] }
+
+// Keeps what bears on the claims that arrived in `period`. A call in its last hours may be answered
+// by a claim from after it.
+pub fn Records.bearing_on(self, period: Span) -> Records {
+  until = period.ends_at + reach
+  Records {
+    shifts: @shifts,
+    slips: @slips.filter(
+      slip => period.starts_at - reach <= slip.called_at < until + matching.tolerance
+    ),
+    claims: @claims.filter(entry => period.starts_at <= entry.arrived_at < until),
+  }
+}
 
 pub data DatedTerms { starts_at: Minute, terms: Terms }
 

@@ -2,8 +2,8 @@ import json
 import time { YearMonth }
 import ./matching { Claim, Miles }
 import ./model { Books, Event }
-import ./past { SettledMonth }
-import ./pay { Money }
+import ./past { CorrectableMonth, SettledMonth }
+import ./pay { Money, Terms }
 
 // Months are 300 minutes long here, so that much happens as they turn. The first has a minimum of
 // 60 minutes. The rest have one of 90, and twice the rates.
