@@ -3,7 +3,7 @@
 import ./carryover { Carryover, carried_from }
 import ./matching
 import ./minutes { Minute, Span, covers }
-import ./past { CorrectableMonth, Past }
+import ./past { ClosedMonth, CorrectableMonth, Past }
 import ./pay { Terms, is_callout }
 import ./payslips { Arrears, Statement }
 import ./statements { DatedTerms, Records, has_no_second_minimum }
@@ -57,12 +57,7 @@ pub spec fn is_sound(
 }
 
 // Draws the month up as its close would have, had all the records come on time.
-fn redraw(
-  chaplain_id: Int,
-  month: CorrectableMonth,
-  before: Carryover?,
-  records: Records,
-) -> Statement {
+fn redraw(chaplain_id: Int, month: ClosedMonth, before: Carryover?, records: Records) -> Statement {
   claim is_sound(result, month.period, month.terms, before, records)
 
   history = [DatedTerms { starts_at: month.period.starts_at, terms: month.terms }]
@@ -71,10 +66,10 @@ fn redraw(
 }
 
 pub spec fn are_sound(reworked: [Carryover], past: Past, records: Records) -> Bool {
-  months = past.correctable
-  reworked.size <= months.size and every i in 0..reworked.size {
+  reworked.size <= past.correctable.size and every i in 0..reworked.size {
     before = if i == 0 { past.last_settled.carryover } else { some(reworked[i - 1]) }
-    is_sound(reworked[i].statement, months[i].period, months[i].terms, before, records)
+    month = past.correctable[i].closed
+    is_sound(reworked[i].statement, month.period, month.terms, before, records)
   }
 }
 
@@ -85,8 +80,8 @@ pub fn rework(chaplain_id: Int, past: Past, records: Records) -> List<Carryover>
   var reworked = List<Carryover>()
   for month in past.correctable {
     before = reworked.last() else past.last_settled.carryover
-    statement = redraw(chaplain_id, month, before, records)
-    reworked.push(Carryover(month.period.ends_at, statement, () => before))
+    statement = redraw(chaplain_id, month.closed, before, records)
+    reworked.push(Carryover(month.closed.period.ends_at, statement, () => before))
   }
 
   reworked
@@ -111,7 +106,8 @@ spec fn adds_up(own: Statement, entries: [Arrears], reworked: Statement) -> Bool
 fn still_owed(month: CorrectableMonth, made_final: [Arrears], reworked: Statement) -> Arrears? {
   claim (result is none) == adds_up(month.payslip.statement, made_final, reworked)
   claim if result is some(entry) {
-    entry.month == month.month and adds_up(month.payslip.statement, made_final + [entry], reworked)
+    entry.month == month.closed.month
+      and adds_up(month.payslip.statement, made_final + [entry], reworked)
   }
 
   own = month.payslip.statement
@@ -120,12 +116,12 @@ fn still_owed(month: CorrectableMonth, made_final: [Arrears], reworked: Statemen
 
   final_calls = made_final.last()?.paid_calls else own.paid_calls
   if rest == pay.nothing and reworked.paid_calls == final_calls { return none }
-  Arrears { month: month.month, pay: rest, paid_calls: reworked.paid_calls }
+  Arrears { month: month.closed.month, pay: rest, paid_calls: reworked.paid_calls }
 }
 
 pub spec fn are_distinct(months: [CorrectableMonth]) -> Bool {
   every j in 0..months.size {
-    every i in 0..j { months[i].month != months[j].month }
+    every i in 0..j { months[i].closed.month != months[j].closed.month }
   }
 }
 
@@ -137,8 +133,8 @@ pub spec fn is_made_up(
   reworked: Statement,
 ) -> Bool {
   closed = months.flat_map(other => other.payslip.corrections.arrears)
-  entries = closed.filter(entry => entry.month == month.month)
-    + new.filter(entry => entry.month == month.month)
+  entries = closed.filter(entry => entry.month == month.closed.month)
+    + new.filter(entry => entry.month == month.closed.month)
   adds_up(month.payslip.statement, entries, reworked)
 }
 
@@ -149,21 +145,21 @@ pub fn find_arrears(months: [CorrectableMonth], reworked: [Carryover]) -> List<A
   }
 
   claim every entry in result {
-    any month in months { month.month == entry.month }
+    any month in months { month.closed.month == entry.month }
   }
 
   all_final = months.flat_map(month => month.payslip.corrections.arrears)
   var found = List<Arrears>()
   for i, month in months {
     invariant every entry in found {
-      any k in 0..i { months[k].month == entry.month }
+      any k in 0..i { months[k].closed.month == entry.month }
     }
 
     invariant if are_distinct(months) {
       every k in 0..i { is_made_up(months[k], months, found, reworked[k].statement) }
     }
 
-    made_final = all_final.filter(entry => entry.month == month.month)
+    made_final = all_final.filter(entry => entry.month == month.closed.month)
     if still_owed(month, made_final, reworked[i].statement) is some(entry) { found.push(entry) }
   }
 

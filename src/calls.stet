@@ -10,7 +10,7 @@ import server/row
 import server/verbs { Verbs }
 import ./access { Chaplain, Switchboard }
 import ./accounts
-import ./late
+import ./closed_months
 import ./matching { Claim, Miles, Slip, longest_claim }
 import ./minutes { Minute, SentMinute, Span }
 
@@ -38,6 +38,18 @@ fn check_is_past(minute: Minute) {
   error.check(minute.moment() <= Clock.now(), "That time is still to come.", code: "in_the_future")
 }
 
+// Refuses a record from before the correctable months, and otherwise returns the time that they
+// cover. That's none until a month has closed.
+fn check_in_time(edit tx: Tx, minute: Minute) -> Span? {
+  months = closed_months.correctable(edit tx)
+  starts_at = (try months.first()).period.starts_at
+  if minute < starts_at {
+    fail error.conflict("That's from before the months that can be corrected.", code: "too_late")
+  }
+
+  Span { starts_at, ends_at: months[months.size - 1].period.ends_at }
+}
+
 // ## Slips
 
 data NewSlip is Json { chaplain_id: Int, called_at: SentMinute }
@@ -49,7 +61,7 @@ fn list_slips(user: SignedIn<Text>, filter: Filter, paging: owned.Wanted<200>) -
 fn add_slip(desk: Switchboard, edit tx: Tx, new: NewSlip) -> Created<Slip> {
   check_is_past(new.called_at)
   accounts.check_is_chaplain(edit tx, new.chaplain_id)
-  correctable = late.check_in_time(edit tx, new.called_at)
+  correctable = check_in_time(edit tx, new.called_at)
   added = tx.execute_one<Slip>("""
     insert into {access.slips_to_edit(desk)} (chaplain_id, called_at, came_after)
     values ({new.chaplain_id}, {new.called_at}, {correctable?.ends_at})
@@ -94,7 +106,7 @@ fn add_claim(chaplain: Chaplain, edit tx: Tx, new: NewClaim) -> Created<Claim> {
   check_is_past(new.left_at)
 
   chaplain_id = access.id_of(chaplain.user)
-  correctable = late.check_in_time(edit tx, new.arrived_at)
+  correctable = check_in_time(edit tx, new.arrived_at)
   check_quota(edit tx, chaplain, correctable)
   added = tx.execute_one<Claim>("""
     insert into {access.claims_of(chaplain.user)}
@@ -129,6 +141,6 @@ fn check_quota(edit tx: Tx, chaplain: Chaplain, correctable: Span?) {
 fn withdraw_claim(user: SignedIn<Text>, edit tx: Tx, id: Int) {
   claims = access.claims_of(user)
   entry = error.found(tx.find<Claim>(claims, id))
-  _ = late.check_in_time(edit tx, entry.arrived_at)
+  _ = check_in_time(edit tx, entry.arrived_at)
   tx.delete(claims, entry)
 }

@@ -151,7 +151,9 @@ pub spec fn is_newly_unclaimed(
 ) -> Bool {
   records.slips.has(slip)
     and (any month in past.correctable {
-      month.period.starts_at - (47 * 60 + 59) - 15 <= slip.called_at < month.period.ends_at
+      month.closed.period.starts_at - (47 * 60 + 59) - 15
+        <= slip.called_at
+        < month.closed.period.ends_at
     })
     and not is_taken(slip.called_at, past.last_settled.carryover, reworked, own)
     and not lists_call(past.correctable, slip)
@@ -174,7 +176,9 @@ pub fn newly_unclaimed(
   records.slips
     .filter(
       slip => past.correctable.any(
-        month => month.period.starts_at - reach < slip.called_at < month.period.ends_at
+        month => month.closed.period.starts_at - reach
+          < slip.called_at
+          < month.closed.period.ends_at
       )
     )
     .filter(slip => not taken.has(slip.called_at) and not listed.has(slip))

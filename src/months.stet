@@ -9,6 +9,7 @@ import server/http { SignedIn }
 import server/row
 import server/verbs { Verbs }
 import ./access { Coordinator }
+import ./closed_months
 import ./matching { Slip }
 import ./minutes { Minute, Month, Span }
 import ./pay { Money, Pay, Terms }
@@ -156,7 +157,7 @@ fn closed_report(edit tx: Tx, coordinator: Coordinator, take overview: Overview)
   )
   var shares = List<Share>()
   for ids in payees.chunks(batch_size) {
-    shares.append(reports.closed_payslips(edit tx, user, month, ids).map(payslip => Share(payslip)))
+    shares.append(closed_months.payslips(edit tx, user, month, ids).map(payslip => Share(payslip)))
   }
 
   ended = row.required(
@@ -174,7 +175,7 @@ fn show_statement(
   chaplain_id: Int,
 ) -> FullStatement {
   if closed_overview(edit tx, month) is not none {
-    saved = reports.closed_payslips(edit tx, user, month, [chaplain_id])
+    saved = closed_months.payslips(edit tx, user, month, [chaplain_id])
     return FullStatement(error.found(saved.first()))
   }
 
@@ -242,8 +243,8 @@ fn save_statement(edit tx: Tx, coordinator: Coordinator, month: Month, reckoning
 // Months close in order, and nothing may be on record from before the first.
 fn month_in_the_way(edit tx: Tx, user: SignedIn<Text>, open: OpenMonth) -> YearMonth? {
   start = open.span.starts_at
-  if open.closed is some(last) {
-    return if last.ends_at == start { none } else { reports.month_after(last.month) }
+  if open.last_closed() is some(last) {
+    return if last.period.ends_at == start { none } else { reports.month_after(last.month) }
   }
 
   earliest = try tx.one<Minute>("""

@@ -9,6 +9,9 @@ import ./payslips { Payslip }
 
 pub const correctable_count = 3
 
+// It has the period and terms that it closed with, whatever the time zone is now.
+pub data ClosedMonth { month: Month, period: Span, terms: Terms }
+
 // All that one chaplain's open months need of the closed ones. `correctable` is oldest first.
 pub data Past {
   last_settled: SettledMonth = SettledMonth {},
@@ -16,7 +19,7 @@ pub data Past {
 }
 
 // `payslip` is the chaplain's as the month closed.
-pub data CorrectableMonth { month: Month, period: Span, terms: Terms, payslip: Payslip }
+pub data CorrectableMonth { closed: ClosedMonth, payslip: Payslip }
 
 // `listed_calls` are those that its close listed as unclaimed. The carryover's statement can't say,
 // since a claim may have come or gone since. Both are empty if the chaplain has no such month.

@@ -40,7 +40,7 @@ pub fn reckon(
   }
 
   claim every entry in corrected.arrears {
-    month.starts_at == open_since and any closed in months { closed.month == entry.month }
+    month.starts_at == open_since and any earlier in months { earlier.closed.month == entry.month }
   }
 
   // The first open month follows on from the reworked ones.

@@ -2,7 +2,7 @@ import json
 import time { YearMonth }
 import ./matching { Claim, Miles }
 import ./model { Books, Event }
-import ./past { CorrectableMonth, SettledMonth }
+import ./past { ClosedMonth, CorrectableMonth, SettledMonth }
 import ./pay { Money, Terms }
 
 // Months are 300 minutes long here, so that much happens as they turn. The first has a minimum of
@@ -50,13 +50,13 @@ fn Ledger.close(edit self) {
     @past.last_settled = SettledMonth { carryover: reckoning.reworked[0], listed_calls }
   }
 
-  @past.correctable.push(CorrectableMonth {
+  closed = ClosedMonth {
     month: YearMonth { year: 2027, month: @closes + 1 },
     period: closing,
     terms: statements.terms_at(history(), closing.starts_at),
-    payslip: reckoning.payslip,
-  })
+  }
 
+  @past.correctable.push(CorrectableMonth { closed, payslip: reckoning.payslip })
   @closes += 1
 }
 
@@ -293,7 +293,7 @@ fn Game.expect_nothing_taken_back_unseen(self) {
     reckoning.reworked.flat_map(month => month.statement.paid_calls) + payslip.statement.paid_calls
   made_final = @ledger.past.correctable.flat_map(month => month.payslip.corrections.arrears)
   for month in @ledger.past.correctable {
-    last = made_final.last_where(entry => entry.month == month.month)
+    last = made_final.last_where(entry => entry.month == month.closed.month)
     for call in last?.paid_calls else month.payslip.statement.paid_calls {
       if records.claims.has(call.entry) and paid_now.all(other => other.entry != call.entry) {
         expect payslip.unsupported_claims().any(refused => refused.entry == call.entry)

@@ -2,38 +2,27 @@
 import error
 import json { Json }
 import settings
-import sql { Row }
 import time { YearMonth }
 import zone { Zone }
 import server/db { Tx }
 import server/http { SignedIn }
 import ./access
 import ./carryover { Carryover }
-import ./late { ClosedMonth }
+import ./closed_months
 import ./matching { Claim, Slip }
 import ./minutes { Minute, Month, Span }
-import ./past { CorrectableMonth, Past, correctable_count }
+import ./past { ClosedMonth, CorrectableMonth, Past }
 import ./pay { Terms }
-import ./payslips { Corrections, Payslip, Statement, UnsupportedClaim }
+import ./payslips { Payslip, Statement }
 import ./rates { TermsFrom }
 import ./reckoning { Reckoning, reckon }
 import ./roster { Shift }
 import ./statements { DatedTerms, Records }
 
-pub data LastClosed is Row { month: Month, ends_at: Minute }
-
-// The last month that's too old to correct.
-fn last_settled(edit tx: Tx) -> LastClosed? {
-  tx.one<LastClosed>("""
-    select month, ends_at from {access.closed_months()}
-    order by month desc limit 1 offset {correctable_count}
-    """)
-}
-
 // Months begin at midnight in the office's time zone. But the first open one begins where the last
 // closed one ended, so that no minute is lost or paid twice if the zone is changed.
-fn start_of(month: YearMonth, closed: LastClosed?) -> Minute {
-  if closed is some(last) and month == month_after(last.month) { return last.ends_at }
+fn start_of(month: YearMonth, last_closed: ClosedMonth?) -> Minute {
+  if last_closed is some(last) and month == month_after(last.month) { return last.period.ends_at }
   minutes.minute_of(settings.Given<Zone>.get().start_of_day(month.first_day()))
 }
 
@@ -49,101 +38,56 @@ pub fn month_after(month: Month) -> YearMonth {
 pub data OpenMonth {
   span: Span,
   history: List<DatedTerms>,
-  closed: LastClosed?,
-  correctable: List<ClosedMonth>,
-  settled: LastClosed?,
+  last_settled: ClosedMonth?,
+  correctable: List<ClosedMonth>,  // Oldest first.
   open_since: Minute,  // Claims from here on can lead into the month, so they're all read.
 }
 
 pub fn OpenMonth.terms(self) -> Terms { statements.terms_at(@history, @span.starts_at) }
 
+pub fn OpenMonth.last_closed(self) -> ClosedMonth? { @correctable.last() }
+
 pub fn open_month(edit tx: Tx, month: Month) -> OpenMonth {
-  correctable = late.correctable_months(edit tx)
-  closed = correctable.last()
-    .map(last => LastClosed { month: last.month, ends_at: last.period.value.ends_at })
-  if closed is some(last) and month <= last.month {
+  correctable = closed_months.correctable(edit tx)
+  last_closed = correctable.last()
+  if last_closed is some(last) and month <= last.month {
     fail error.not_found("That month is from before the first that was closed.")
   }
 
   history = tx.all<TermsFrom>("select * from {access.terms()} order by month")
-    .map(row => DatedTerms { starts_at: start_of(row.month, closed), terms: row.terms })
-  span = Span { starts_at: start_of(month, closed), ends_at: start_of(month_after(month), closed) }
+    .map(row => DatedTerms { starts_at: start_of(row.month, last_closed), terms: row.terms })
+  span = Span {
+    starts_at: start_of(month, last_closed),
+    ends_at: start_of(month_after(month), last_closed),
+  }
+
   if history.is_empty() or history[0].starts_at > span.starts_at {
     fail error.conflict("No terms are in force in that month.", code: "no_terms")
   }
 
-  open_since = closed?.ends_at else history[0].starts_at
-  OpenMonth { span, history, closed, correctable, settled: last_settled(edit tx), open_since }
-}
+  last_settled = if correctable.first() is some(oldest) {
+    closed_months.last_before(edit tx, oldest.month)
+  } else {
+    none
+  }
 
-data SavedPayslip is Row {
-  statement: json.AsText<Statement>,
-  unsupported_next_month: json.AsText<List<UnsupportedClaim>>,
-  corrections: json.AsText<Corrections>,
-}
-
-// Returns those of these chaplains' that the user may see.
-pub fn closed_payslips(
-  edit tx: Tx,
-  user: SignedIn<Text>,
-  month: Month,
-  ids: [Int],
-) -> List<Payslip> {
-  rows = access.closed_statements_of(user).where("month = {month} and chaplain_id = any({ids})")
-  tx.all<SavedPayslip>(
-    "select statement, unsupported_next_month, corrections from {rows} order by chaplain_id"
-  )
-    .map(saved => Payslip {
-      statement: saved.statement.value,
-      unsupported_next_month: saved.unsupported_next_month.value,
-      corrections: saved.corrections.value,
-    })
-}
-
-// The statements of a month that's too old to correct, as they were last reworked. The third close
-// after it saved them, unless that was an earlier release's.
-fn settled_statements(
-  edit tx: Tx,
-  user: SignedIn<Text>,
-  month: Month,
-  ids: [Int],
-) -> List<Statement> {
-  settling = month.plus_months(correctable_count) else panic("that month has closed")
-  tx.all<json.AsText<Statement>>("""
-    select distinct on (chaplain_id) case when month = {month} then statement else settled end
-    from {access.closed_statements_of(user)}
-    where chaplain_id = any({ids}) and (month = {month} or month = {settling} and settled is not null)
-    order by chaplain_id, month desc
-    """)
-    .map(saved => saved.value)
-}
-
-// The calls of a closed month that it listed as unclaimed. Its reworked statement can't say, since
-// a claim may have come or gone since the close.
-fn calls_listed_by(edit tx: Tx, user: SignedIn<Text>, month: Month, ids: [Int]) -> List<Slip> {
-  tx.all<json.AsText<List<Slip>>>("""
-    select statement->'unclaimed_calls' from {access.closed_statements_of(user)}
-    where chaplain_id = any({ids}) and month = {month}
-    """)
-    .flat_map(saved => saved.value)
+  open_since = last_closed?.period.ends_at else history[0].starts_at
+  OpenMonth { span, history, last_settled, correctable, open_since }
 }
 
 // What a settled month hands on, given a chaplain's statement for it.
 fn load_carryover(
   edit tx: Tx,
   user: SignedIn<Text>,
-  settled: LastClosed,
+  settled: ClosedMonth,
   take statement: Statement,
 ) -> Carryover {
   id = statement.chaplain_id
 
   // allow(may-not-terminate): each call goes back one closed month
-  Carryover(settled.ends_at, statement, () => {
-    earlier = try tx.one<LastClosed>("""
-      select month, ends_at from {access.closed_months()}
-      where month < {settled.month} order by month desc limit 1
-      """)
-    own = try settled_statements(edit tx, user, earlier.month, [id]).first()
+  Carryover(settled.period.ends_at, statement, () => {
+    earlier = try closed_months.last_before(edit tx, settled.month)
+    own = try closed_months.settled_statements(edit tx, user, earlier.month, [id]).first()
     load_carryover(edit tx, user, earlier, own)
   })
 }
@@ -176,7 +120,7 @@ fn load_records(
   var records = Map.of(ids, id => (id, Records {}))
 
   // A call in the month's last hours may be answered by a claim from the next.
-  since = month.correctable.first()?.period.value.starts_at else month.open_since
+  since = month.correctable.first()?.period.starts_at else month.open_since
   until = month.span.ends_at + matching.reach
   for entry in tx.all<Claim>("""
     select * from {access.claims_of(user)}
@@ -212,32 +156,27 @@ fn ask_for_time(edit tx: Tx) {
 
 fn load_pasts(edit tx: Tx, user: SignedIn<Text>, open: OpenMonth, ids: [Int]) -> Map<Int, Past> {
   var pasts = Map.of(ids, id => (id, Past {}))
-  if open.settled is some(last) {
-    for slip in calls_listed_by(edit tx, user, last.month, ids) {
+  if open.last_settled is some(last) {
+    for slip in closed_months.calls_listed_by(edit tx, user, last.month, ids) {
       pasts[slip.chaplain_id].last_settled.listed_calls.push(slip)
     }
 
-    for statement in settled_statements(edit tx, user, last.month, ids) {
+    for statement in closed_months.settled_statements(edit tx, user, last.month, ids) {
       id = statement.chaplain_id
       pasts[id].last_settled.carryover = load_carryover(edit tx, user, last, statement)
     }
   }
 
-  for ClosedMonth { month, period, terms } in open.correctable {
+  for closed in open.correctable {
     var saved = Map<Int, Payslip>()
-    for payslip in closed_payslips(edit tx, user, month, ids) {
+    for payslip in closed_months.payslips(edit tx, user, closed.month, ids) {
       saved[payslip.statement.chaplain_id] = payslip
     }
 
     for id in ids {
       // A chaplain who joined after the close has no statement, and was paid nothing.
       payslip = saved.swap_remove(id) else Payslip { statement: Statement.blank(id) }
-      pasts[id].correctable.push(CorrectableMonth {
-        month,
-        period: period.value,
-        terms: terms.value,
-        payslip,
-      })
+      pasts[id].correctable.push(CorrectableMonth { closed, payslip })
     }
   }
 
