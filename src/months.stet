@@ -9,13 +9,15 @@ import server/http { SignedIn }
 import server/row
 import server/verbs { Verbs }
 import ./access { Coordinator }
+import ./calendar
 import ./closed_months
 import ./matching { Slip }
 import ./minutes { Minute, Month, Span }
+import ./open_months { OpenMonth }
 import ./pay { Money, Pay, Terms }
 import ./payslips { Arrears, Payslip, Statement, UnsupportedClaim }
 import ./reckoning { Reckoning }
-import ./reports { OpenMonth, Uncovered }
+import ./roster { Uncovered }
 import ./swaps { Swap }
 
 pub fn add_routes(edit router: http.Router<Text>) {
@@ -128,7 +130,7 @@ fn closed_overview(edit tx: Tx, month: Month) -> Overview? {
 }
 
 fn open_overview(edit tx: Tx, month: Month, open: OpenMonth) -> Overview {
-  uncovered = reports.find_uncovered(edit tx, open.span)
+  uncovered = roster.find_uncovered(edit tx, open.span)
   Overview { month, period: open.span, closed_at: none, terms: open.terms(), uncovered }
 }
 
@@ -137,11 +139,11 @@ fn show_report(coordinator: Coordinator, edit tx: Tx, month: Month) -> Report {
     return closed_report(edit tx, coordinator, overview)
   }
 
-  (user, open) = (http.caller_of_staff(coordinator), reports.open_month(edit tx, month))
+  (user, open) = (http.caller_of_staff(coordinator), open_months.find(edit tx, month))
   var shares = List<Share>()
   for ids in chaplain_ids(edit tx, user).chunks(batch_size) {
     shares.append(
-      reports.work_out(edit tx, user, open, ids).map(reckoning => Share(reckoning.payslip))
+      open_months.work_out(edit tx, user, open, ids).map(reckoning => Share(reckoning.payslip))
     )
   }
 
@@ -180,8 +182,10 @@ fn show_statement(
   }
 
   if not chaplain_ids(edit tx, user).has(chaplain_id) { fail error.not_found() }
-  open = reports.open_month(edit tx, month)
-  FullStatement(error.found(reports.work_out(edit tx, user, open, [chaplain_id]).first()).payslip)
+  open = open_months.find(edit tx, month)
+  FullStatement(
+    error.found(open_months.work_out(edit tx, user, open, [chaplain_id]).first()).payslip
+  )
 }
 
 fn close(coordinator: Coordinator, edit tx: Tx, month: Month) -> Report {
@@ -190,7 +194,7 @@ fn close(coordinator: Coordinator, edit tx: Tx, month: Month) -> Report {
   }
 
   (user, now) = (http.caller_of_staff(coordinator), Clock.now())
-  open = reports.open_month(edit tx, month)
+  open = open_months.find(edit tx, month)
 
   // A chaplain claims after leaving, which has to be possible before the month of arrival closes.
   all_have_left = (open.span.ends_at + matching.longest_claim).moment()
@@ -218,7 +222,7 @@ fn close(coordinator: Coordinator, edit tx: Tx, month: Month) -> Report {
     """)
   var shares = List<Share>()
   for ids in payees.chunks(batch_size) {
-    for reckoning in reports.work_out(edit tx, user, open, ids) {
+    for reckoning in open_months.work_out(edit tx, user, open, ids) {
       save_statement(edit tx, coordinator, month, reckoning)
       shares.push(Share(reckoning.payslip))
     }
@@ -244,7 +248,7 @@ fn save_statement(edit tx: Tx, coordinator: Coordinator, month: Month, reckoning
 fn month_in_the_way(edit tx: Tx, user: SignedIn<Text>, open: OpenMonth) -> YearMonth? {
   start = open.span.starts_at
   if open.last_closed() is some(last) {
-    return if last.period.ends_at == start { none } else { reports.month_after(last.month) }
+    return if last.period.ends_at == start { none } else { calendar.month_after(last.month) }
   }
 
   earliest = try tx.one<Minute>("""
@@ -253,5 +257,5 @@ fn month_in_the_way(edit tx: Tx, user: SignedIn<Text>, open: OpenMonth) -> YearM
     union all select arrived_at from {access.claims_of(user)} where arrived_at < {start}
     order by 1 limit 1
     """)
-  reports.month_of(earliest)
+  calendar.month_of(earliest)
 }

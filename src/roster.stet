@@ -79,3 +79,20 @@ fn split_shift(user: SignedIn<Text>, edit tx: Tx, id: Int, split: Split) -> Halv
     """))
   Halves { first, second }
 }
+
+pub data Uncovered is Json { rota_id: Int, minutes: Int, gaps: List<Span> }
+
+// Lists the rotas that had nobody on call at some time in the month.
+pub fn find_uncovered(edit tx: Tx, month: Span) -> List<Uncovered> {
+  shifts = tx.all<Shift>("""
+    select * from {access.shifts()} where ends_at > {month.starts_at} and starts_at < {month.ends_at}
+    """)
+  tx.all<Int>("select id from {access.rotas()} order by id").filter_map(rota_id => {
+    gaps = minutes.gaps(
+      shifts.filter(shift => shift.rota_id == rota_id).map(shift => shift.span()),
+      month,
+    )
+    if gaps.is_empty() { return none }
+    Uncovered { rota_id, minutes: gaps.sum(gap => gap.minutes()), gaps }
+  })
+}
