@@ -8,4 +8,5 @@ limits src/main.stet
   // One file says which rows a statement can reach. Plain SQL can reach any (stet doc POSTGRES).
   only src/access may use server/tables
   only src/swaps may use src/access.shifts_to_hand_over, src/access.swaps_to_lapse
+  only src/closed_months may use src/access.closed_months_to_edit, src/access.closed_statements_to_edit
   nobody may use db.unchecked

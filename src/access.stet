@@ -183,6 +183,10 @@ pub fn closed_months() -> sql.Rows<PublicMonth> {
   "select month, ends_at, overview from {ClosedMonths.rows()}"
 }
 
+pub fn closed_months_in_full(_: Coordinator) -> sql.Rows<ClosedMonths> {
+  ClosedMonths.rows().read_only()
+}
+
 pub fn closed_months_to_edit(_: Coordinator) -> Editable<ClosedMonths> { ClosedMonths.rows() }
 
 pub type ClosedStatements {}

@@ -3,12 +3,16 @@ import json
 import sql { Row }
 import server/db { Tx }
 import server/http { SignedIn }
-import ./access
+import server/row
+import ./access { Coordinator }
 import ./matching { Slip }
 import ./minutes { Month, Span }
 import ./past { ClosedMonth, correctable_count }
 import ./pay { Terms }
 import ./payslips { Corrections, Payslip, Statement, UnsupportedClaim }
+import ./reckoning { Reckoning }
+import ./reports { Overview }
+import ./swaps { Swap }
 
 // ## Which months are closed
 
@@ -35,8 +39,30 @@ fn latest(edit tx: Tx, rows: sql.Rows<access.PublicMonth>, count: Int) -> List<C
     })
 }
 
-// ## Payslips
+// ## Their reports
+
+pub fn overview(edit tx: Tx, month: Month) -> Overview? {
+  saved = tx.one<json.AsText<Overview>>(
+    "select overview from {access.closed_months()} where month = {month}"
+  )
+  saved?.value
+}
+
+// The swaps that were pending when a closed month closed, and that its close ended.
+pub fn ended_swaps(edit tx: Tx, coordinator: Coordinator, month: Month) -> List<Swap> {
+  rows = access.closed_months_in_full(coordinator).where("month = {month}")
+  row.required(tx.one<json.AsText<List<Swap>>>("select pending_swaps from {rows}")).value
+}
+
+// ## Their payslips
 // These return only what the user may see, whichever chaplains are asked for.
+
+// This doesn't ask who is a chaplain now, since that could change what a closed month shows.
+pub fn payees(edit tx: Tx, user: SignedIn<Text>, month: Month) -> List<Int> {
+  tx.all<Int>(
+    "select chaplain_id from {access.closed_statements_of(user)} where month = {month} order by 1"
+  )
+}
 
 data PayslipRow is Row {
   statement: json.AsText<Statement>,
@@ -56,8 +82,8 @@ pub fn payslips(edit tx: Tx, user: SignedIn<Text>, month: Month, ids: [Int]) -> 
     })
 }
 
-// The statements of a month that's too old to correct, as they were last reworked. The third close
-// after it saved them, unless that was an earlier release's.
+// A settled month's statements, as they were last reworked. The close that settled it saved them,
+// unless that was an earlier release's.
 pub fn settled_statements(
   edit tx: Tx,
   user: SignedIn<Text>,
@@ -81,4 +107,37 @@ pub fn calls_listed_by(edit tx: Tx, user: SignedIn<Text>, month: Month, ids: [In
     where chaplain_id = any({ids}) and month = {month}
     """)
     .flat_map(saved => saved.value)
+}
+
+// ## Closing a month
+
+// The database refuses the close unless it then saves exactly `payslip_count` payslips.
+pub fn save_month(
+  edit tx: Tx,
+  coordinator: Coordinator,
+  overview: Overview,
+  pending_swaps: List<Swap>,
+  payslip_count: Int,
+) {
+  closed_by = access.id_of(http.caller_of_staff(coordinator))
+  tx.execute("""
+    insert into {access.closed_months_to_edit(coordinator)}
+      (month, ends_at, closed_by, overview, pending_swaps, statement_count)
+    values
+      ({overview.month}, {overview.period.ends_at}, {closed_by}, {json.AsText(overview)},
+        {json.AsText(pending_swaps)}, {payslip_count})
+    """)
+}
+
+// The same row keeps the chaplain's statement for the month that this close settles.
+pub fn save_payslip(edit tx: Tx, coordinator: Coordinator, month: Month, reckoning: Reckoning) {
+  Payslip { statement, unsupported_next_month, corrections } = reckoning.payslip
+  settled = reckoning.newly_settled().map(last => json.AsText(last))
+  tx.execute("""
+    insert into {access.closed_statements_to_edit(coordinator)}
+      (month, chaplain_id, statement, unsupported_next_month, corrections, settled)
+    values
+      ({month}, {statement.chaplain_id}, {json.AsText(statement)},
+        {json.AsText(unsupported_next_month)}, {json.AsText(corrections)}, {settled})
+    """)
 }
