@@ -2,6 +2,53 @@
 import server/db
 import server/db_rules
 import server/idempotency_sql
+import ./past { correctable_count }
+
+// The steps below are a history, and some of their rules were later dropped. These are the ones
+// that hold today, besides the tables' own constraints. A test compares this list with the
+// database.
+pub const rules_in_force: List<Text> = [
+  // A shift changes hands only by its latest agreed swap. A swap's shifts and chaplains are fixed,
+  // and so is its outcome. An offer made before a shift began can't be agreed once it has begun.
+  "shift_moves_by_its_latest_swap",
+  "swap_is_what_was_accepted",
+  "agreed_swap_is_kept",
+  "swap_is_agreed_in_time",
+  // A month closes with all of its statements. Afterward none can be added, edited or deleted.
+  "month_closes_whole",
+  "statement_is_saved_at_the_close",
+  "closed_month_is_final",
+  "closed_month_is_kept",
+  "closed_statement_is_final",
+  "closed_statement_is_kept",
+  // A closed month's terms, shifts and swaps can't be added to, and its terms and shifts can't be
+  // edited or deleted, apart from where a shift ends after that month.
+  "new_terms_in_open_month",
+  "closed_terms_are_final",
+  "closed_terms_are_kept",
+  "new_shift_in_open_month",
+  "closed_shift_is_final",
+  "closed_shift_stays_put",
+  "closed_shift_is_kept",
+  "new_swap_in_open_month",
+  // A closed month's claims can't be edited, and can be added or deleted only while it's
+  // correctable.
+  "closed_claim_is_final",
+  "new_claim_is_in_time",
+  "settled_claim_is_kept",
+  // Its slips can't be edited, and can be added only while it's correctable. One can be deleted
+  // only if it came late, since the last close. One that a closed month paid for is never edited or
+  // deleted.
+  "closed_slip_is_final",
+  "new_slip_is_in_time",
+  "slip_is_kept_after_a_close",
+  "paid_slip_is_final",
+  "paid_slip_is_kept",
+]
+
+// new_claim_is_in_time, settled_claim_is_kept and new_slip_is_in_time have this number in their
+// SQL. To change it, add steps that replace all three.
+claim correctable_count == 3
 
 const month_is_closed: Literal = "That would change a month that has been closed."
 
@@ -15,7 +62,7 @@ const slip_is_unpaid: Literal = """
 pub type Migrations {}
 
 // At startup the server runs any of these that it hasn't run before. To change a table, add a step
-// at the end, and never edit one that has run.
+// at the end, and never edit one that has run. If it adds or drops a rule, update `rules_in_force`.
 pub Migrations is db.Schema {
   steps = [
     db.app_id("a9535754461940c6"),
@@ -80,6 +127,7 @@ pub Migrations is db.Schema {
         create index swap_by_return_shift on swap (return_shift_id)
         """,
     ),
+    // This was dropped for shift_moves_by_its_latest_swap.
     db_rules.on_update(
       "shift_moves_by_agreed_swap",
       "shift",
@@ -143,7 +191,7 @@ pub Migrations is db.Schema {
     db_rules.on_delete("closed_month_is_kept", "closed_month", "false"),
     db_rules.on_update("closed_statement_is_final", "closed_statement", "false"),
     db_rules.on_delete("closed_statement_is_kept", "closed_statement", "false"),
-    // What a closed month was worked out from can't be added to, changed or removed.
+    // These first four were dropped further down, when claims and slips were allowed to come late.
     db_rules.on_insert(
       "new_claim_in_open_month",
       "claim",
@@ -168,6 +216,7 @@ pub Migrations is db.Schema {
       "not exists (select 1 from closed_month where ends_at > old.called_at)",
       message: month_is_closed,
     ),
+    // A closed month's terms and roster stay as they were.
     db_rules.on_insert(
       "new_terms_in_open_month",
       "terms",

@@ -1,23 +1,9 @@
-fn slip_at(minute: Int) -> Slip {
-  Slip { id: minute, chaplain_id: 1, called_at: Minute(minute) }
-}
-
-fn claim_called_at(minute: Int) -> Claim {
-  called_at = Minute(minute)
-  Claim {
-    id: minute,
-    chaplain_id: 1,
-    called_at,
-    arrived_at: called_at + 20,
-    left_at: called_at + 50,
-    miles: 0,
-  }
-}
+import ./samples { claim_for, slip_at, span }
 
 // The chaplain is on call from minute 100 until minute 500.
-fn verdicts(claimed: [Int], logged: [Int]) -> List<Verdict> {
-  shift = Span { starts_at: 100, ends_at: 500 }
-  match_claims(claimed.map(at => claim_called_at(at)), logged.map(at => slip_at(at)), [shift])
+fn verdicts(claimed: [Minute], logged: [Minute]) -> List<Verdict> {
+  claims = claimed.map(at => claim_for(at, at + 20, at + 50, miles: 0))
+  match_claims(claims, logged.map(at => slip_at(at)), [span(100, 500)])
 }
 
 test "a slip supports a claim that's up to 15 minutes off, either way" {

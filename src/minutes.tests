@@ -1,6 +1,4 @@
-fn span(starts_at: Int, ends_at: Int) -> Span {
-  Span { starts_at: Minute(starts_at), ends_at: Minute(ends_at) }
-}
+import ./samples { span }
 
 test "a minute is read with any offset, and written in UTC" {
   minute = json.decode<Minute>(`"2027-03-28T02:30:00+01:00"`)

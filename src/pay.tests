@@ -1,6 +1,5 @@
 import ./matching { Claim, Slip }
-
-fn span(starts_at: Minute, ends_at: Minute) -> Span { Span { starts_at, ends_at } }
+import ./samples { span }
 
 fn call(arrived_at: Minute, left_at: Minute, minimum_ends_at: Minute?) -> PaidCall {
   PaidCall {

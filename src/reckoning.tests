@@ -1,12 +1,11 @@
-import json
 import time { YearMonth }
-import ./matching { Claim, Miles }
+import ./matching { Miles }
 import ./model { Books, Event }
 import ./past { ClosedMonth, CorrectableMonth, SettledMonth }
-import ./pay { Money, Terms }
+import ./pay { Money }
+import ./samples { claim_for, history, records_of, slip_at }
 
-// Months are 300 minutes long here, so that much happens as they turn. The first has a minimum of
-// 60 minutes. The rest have one of 90, and twice the rates.
+// Months are 300 minutes long here, so that much happens as they turn.
 const month_minutes = 300
 
 // The server loads slips from as far back as a claim can reach, which is never a whole month.
@@ -14,13 +13,6 @@ const longest_claim = 200
 
 fn period(month: Int) -> Span {
   Span { starts_at: Minute(month * month_minutes), ends_at: Minute((month + 1) * month_minutes) }
-}
-
-fn history() -> List<DatedTerms> {
-  [
-    DatedTerms { starts_at: 0, terms: json.decode<Terms>(model.first_terms) },
-    DatedTerms { starts_at: 300, terms: json.decode<Terms>(model.second_terms) },
-  ]
 }
 
 // One chaplain's records, and their closed months.
@@ -60,18 +52,8 @@ fn Ledger.close(edit self) {
   @closes += 1
 }
 
-fn slip_at(called_at: Minute) -> Slip { Slip { id: Int(called_at), chaplain_id: 1, called_at } }
-
 fn Ledger.submit(edit self, called_at: Minute, left_at: Minute, miles: Miles = 4) {
-  id = Int(called_at)
-  @records.claims.push(Claim {
-    id,
-    chaplain_id: 1,
-    called_at,
-    arrived_at: called_at,
-    left_at,
-    miles,
-  })
+  @records.claims.push(claim_for(called_at, called_at, left_at, miles))
 }
 
 fn Ledger.call_out(edit self, called_at: Minute, left_at: Minute, miles: Miles = 4) {
@@ -203,8 +185,6 @@ fn Game.toggle_slip(edit self, minute: Int) {
   } else {
     @books.slips.push(minute)
   }
-
-  @ledger.records.slips = @books.slips.map(at => slip_at(Minute(at)))
 }
 
 fn Game.play(edit self, id: Int, move: Move) {
@@ -219,7 +199,7 @@ fn Game.play(edit self, id: Int, move: Move) {
 
   match move.change {
     some(:close) if @ledger.closes < most_closes => {
-      @update_claims()
+      @ledger.records = records_of(@books)
       @paid += @ledger.payslip().due()
       @ledger.close()
       @books.close()
@@ -238,24 +218,12 @@ fn Game.play(edit self, id: Int, move: Move) {
     else => {}
   }
 
-  @update_claims()
+  @ledger.records = records_of(@books)
 }
 
 // The server keeps these slips, and others too.
 fn Game.is_final(self, minute: Int) -> Bool {
   @books.settled.any(judged => judged.slip == some(minute))
-}
-
-fn Game.update_claims(edit self) {
-  @ledger.records.claims = @books.entries.map(entry => Claim {
-    id: entry.id,
-    chaplain_id: 1,
-    called_at: Minute(entry.called),
-    arrived_at: Minute(entry.arrived),
-    left_at: Minute(entry.left),
-    miles: matching.TotalMiles(entry.miles),
-    by_phone: entry.by_phone,
-  })
 }
 
 fn Game.expect_what_the_model_shows(self) {
@@ -316,11 +284,8 @@ test "however late records come, the dues are the model's, and add up to what's 
   bounds = List.filled_by(most_closes + 3, month => month * month_minutes)
   (leaves, returns) = (5 * min(off_duty.0, off_duty.1), 5 * max(off_duty.0, off_duty.1))
   shifts = bounds.map(start => (start + returns, start + month_minutes + leaves))
-  spans = shifts.map(((from, to)) => Span { starts_at: Minute(from), ends_at: Minute(to) })
-  var game = Game {
-    ledger: Ledger { records: Records { shifts: spans } },
-    books: Books { bounds, longest_claim, shifts },
-  }
+  books = Books { bounds, longest_claim, shifts }
+  var game = Game { ledger: Ledger { records: records_of(books) }, books }
 
   // Closes are drawn too rarely for many months to get too old, so some come at a steady pace too.
   pace = each(2, 4, 100)

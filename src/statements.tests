@@ -1,23 +1,9 @@
-import json
 import ./model { Books, Event, Step }
+import ./samples { claim_for, history, records_of, slip_at }
 
 // These use two short months, of 300 minutes each, so that much happens at the turn of the month.
 const first_month = Span { starts_at: 0, ends_at: 300 }
 const second_month = Span { starts_at: 300, ends_at: 600 }
-
-// The minimum is 60 minutes in the first month, and 90 in the second, whose rates are doubled.
-fn history() -> List<DatedTerms> {
-  [
-    DatedTerms { starts_at: 0, terms: json.decode<Terms>(model.first_terms) },
-    DatedTerms { starts_at: 300, terms: json.decode<Terms>(model.second_terms) },
-  ]
-}
-
-fn slip_at(called_at: Minute) -> Slip { Slip { id: Int(called_at), chaplain_id: 1, called_at } }
-
-fn claim_for(called_at: Minute, arrived_at: Minute, left_at: Minute) -> Claim {
-  Claim { id: Int(called_at), chaplain_id: 1, called_at, arrived_at, left_at, miles: 4 }
-}
 
 // Closes the first month, and draws up the second from what that leaves.
 fn both_months(records: Records) -> (Statement, Statement) {
@@ -109,16 +95,7 @@ test "statements agree with the model, whether or not the month before is closed
     }
   }
 
-  records = Records {
-    shifts: books.shifts.map(((from, to)) => Span { starts_at: Minute(from), ends_at: Minute(to) }),
-    slips: books.slips.map(slip => slip_at(Minute(slip))),
-    claims: books.entries.map(entry => Claim {
-      ..claim_for(Minute(entry.called), Minute(entry.arrived), Minute(entry.left)),
-      miles: matching.TotalMiles(entry.miles),
-      by_phone: entry.by_phone,
-    }),
-  }
-
+  records = records_of(books)
   (first, second) = both_months(records)
   expect second == draw_up(1, second_month, history(), none, records).statement
   expect model.summary_of(first) == books.summary(0)

@@ -1,6 +1,8 @@
 // The rules that the database keeps by itself, tried with statements that no route sends.
 import keys { KeyChecks }
 import server/scenarios
+import server/test_db
+import ../database
 import ../main { with_server }
 import ./office {
   Office, add_person, admin, close, close_all, holders, is_refused, january_night, midnight, moment,
@@ -9,6 +11,17 @@ import ./office {
 
 with scenarios
 with Keys, KeyChecks = office.test_keys()
+
+// Each rule is a few triggers, named as in st_rule_closed_month_is_final_1.
+test "the rules that are listed as in force are just those that the database has" {
+  with_server(() => {
+    names = test_db.rows("""
+      select distinct substring(tgname::text from '^st_rule_(.*)_[0-9]+$') from pg_trigger
+      where starts_with(tgname::text, 'st_rule_')
+      """)
+    expect names.filter_map(row => row[0]).sorted() == database.rules_in_force.sorted()
+  })
+}
 
 // ## Swaps
 
@@ -88,7 +101,7 @@ test "the database itself refuses an offer that's agreed once its shift has begu
 
 // ## Closed months
 
-test "the database itself refuses any change to a closed month, or to its records" {
+test "the database itself refuses to edit a closed month or its records, or to move one in or out" {
   with_server(() => {
     team = Office()
     for day in ["01-30", "02-10"] {

@@ -168,8 +168,8 @@ fn listed_in(month: Str, list: Str) -> List<UnsupportedClaim> {
   json.decode<List<UnsupportedClaim>>(admin().get("/months/{month}").json_at(list))
 }
 
-// Closing January stops a slip or a shift from being added there. So its report has to show each of
-// February's unsupported claims that might need one.
+// Closing January stops a shift from being added there, though a slip can still come late. Its
+// report has to show each of February's unsupported claims that might need either.
 fn expect_fair_warning(turn: Minute) {
   at_risk = listed_in("2027-02", "unsupported_claims").filter(
     refused => refused.entry.called_at < turn
