@@ -12,8 +12,8 @@ from concurrent.futures import ThreadPoolExecutor
 from pathlib import Path
 
 sys.path.insert(0, str(Path(__file__).resolve().parent.parent / "test"))
-from busy_month import ADMIN, at, call, timed, with_server
-from busy_office import EARNINGS, call_everyone_out, close_months
+from harness import ADMIN, at, call, timed, with_server
+from large_office import EARNINGS, call_everyone_out, close_months
 
 JUNE = 152 * 24 * 60
 

@@ -10,8 +10,8 @@ import sys
 from pathlib import Path
 
 sys.path.insert(0, str(Path(__file__).resolve().parent.parent / "test"))
-from busy_month import timed, with_server
-from busy_office import open_office, report_and_close, sql
+from harness import report_and_close, sql, timed, with_server
+from large_office import open_office
 
 
 def main():

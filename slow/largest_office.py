@@ -9,7 +9,7 @@ import sys
 from pathlib import Path
 
 sys.path.insert(0, str(Path(__file__).resolve().parent.parent / "test"))
-from busy_month import with_server
-from busy_office import close_months
+from harness import with_server
+from large_office import close_months
 
 with_server(lambda: close_months(int(sys.argv[1]), 6))

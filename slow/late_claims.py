@@ -10,7 +10,7 @@ from concurrent.futures import ThreadPoolExecutor
 from pathlib import Path
 
 sys.path.insert(0, str(Path(__file__).resolve().parent.parent / "test"))
-from busy_month import ADMIN, add_chaplain, call, call_out, timed, wait_until_up, with_server
+from harness import add_chaplain, call_out, set_terms, timed, with_server
 
 
 def send_claims(chaplain, batch):
@@ -21,9 +21,7 @@ def send_claims(chaplain, batch):
 
 
 def main():
-    wait_until_up()
-    terms = {"standby_per_hour": 3, "callout_per_hour": 30, "per_mile": 0.5, "minimum_minutes": 80}
-    call(ADMIN, "PUT", "/terms/2024-01", terms)
+    set_terms(per_mile=0.5, minimum_minutes=80)
     chaplain = add_chaplain(0)
     send_claims(chaplain, 0)
     assert timed("POST", "/months/2024-01/close")["payments"][0]["pay"]["miles"] == 999
