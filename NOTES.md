@@ -26,7 +26,8 @@ None.
 12. If a claim that was paid becomes unsupported, the month that takes its pay back lists it.
 
 ## Other rules
-These are the ones that neither SPEC.md nor README.md gives.
+These are the ones that neither SPEC.md nor README.md gives. A month is *correctable* while it's one of
+the last three to have closed.
 
 ### The roster and swaps
 - A coordinator changes the roster without a swap by cancelling a shift and adding another.
@@ -47,16 +48,14 @@ These are the ones that neither SPEC.md nor README.md gives.
 - A claim spans at most 48 hours, from call to departure, and so does a phone claim. A stored
   conversation of over four hours is shown and paid in full. A `by_phone` of null gets 400.
 - A chaplain can have 5,000 claims that are in open months, or came late since the last close.
-- Claims choose their slips in order of arrival, and then of call. Each takes the free slip nearest to its
-  `called_at`, within 15 minutes, and the earlier on a tie. That's so even if another pairing would pay
-  more claims, since the times can't say which call was meant. The slip's time says who was on call.
+- Claims choose their slips in order of arrival, and then of call. Each takes its nearest free slip even
+  if another pairing would pay more claims, since the times can't say which call was meant.
 - A slip that no claim took is an unclaimed call, even if it came during a visit. So a chaplain claims
   for each call, and those claims may overlap.
 - An unsupported claim earns nothing, and leaves the standby pay as it was. Only evidence mends it,
   such as the missing slip or shift, so a coordinator can't approve it.
-- A closed month's slip can be deleted only if it came late, and then only until the next close. Nor can
-  one that a closed month paid for, even if it's from the next month's first minutes. That refusal tells
-  the switchboard that the call was claimed.
+- A slip that a closed month paid for can't be deleted even if it's from the next month's first minutes.
+  That refusal tells the switchboard that the call was claimed.
 
 ### Pay
 - Callout pay runs from arrival, so travel is paid by the mile only. The minimum is a period at the
@@ -68,8 +67,8 @@ These are the ones that neither SPEC.md nor README.md gives.
   visits joins the one that the chaplain last arrived for.
 - A call that joins a visit, and is attended after the minimum has run out, earns its minutes on site.
   The wait in between earns standby.
-- A supported claim shares a journey with the one before if the chaplain hadn't left. In order of
-  arrival, its `paid_miles` are its miles less those already paid for the journey, and never below 0.
+- A supported claim shares a journey with the one before if the chaplain hadn't left. A journey's claims
+  get their `paid_miles` in order of arrival.
 - A phone call can join a visit, and then has its `visit_id`. Any other has its own claim's id. It never
   starts or lengthens a visit or a journey, even if it began within a minimum and outlasted it. So a
   chaplain who is called in during a conversation, or arrives as it ends, gets the minimum and the miles
@@ -89,30 +88,25 @@ These are the ones that neither SPEC.md nor README.md gives.
   `unsupported_claims`.
 - A report's `pending_swaps` has each pending swap with a shift, or a return shift, that starts before
   the month's end, in order of id.
-- Neither list stops the close. A closed month keeps both as they stood just before it, and each is empty
-  for a month that closed before reports had it.
-- A close is refused until 48 hours after the month's end, by when anyone who arrived in it has left. The
-  refusal says when it can close, in UTC.
-- Months close in order, starting no later than the first with any record. A refusal names the month
-  after the last closed one or, if none is closed, that of the earliest shift, slip or arrival.
+- A closed month keeps both lists as they stood just before its close, and each is empty for a month that
+  closed before reports had it.
+- A close that's too soon is told when the month can close, in UTC.
+- The first month to close is no later than the first with any record. A close that's out of order is told
+  the month after the last closed one or, if none is closed, that of the earliest shift, slip or arrival.
 
 ### Late records and arrears
 - A record from before the correctable months gets `too_late` even if it's a duplicate, or is from before
   the first month that closed.
-- The correctable months are worked out again from today's records, each with the period and terms
-  that it closed with. Open months follow on from them. So a change to a slip or a shift in an open
-  month's first minutes can cause arrears too, as can a journey that an earlier release paid short.
+- Each correctable month is reworked with the period and terms that it closed with. A change to a slip or
+  a shift in an open month's first minutes can cause arrears too, as can a journey that an earlier release
+  paid short.
 - A month that's too old to correct stands as it was last reworked, and its claims keep the slips that they
   had then. So a late slip that one of them would have taken can go to a later claim. The call is still
   paid once.
 - `arrears` have an entry for each correctable month whose reworked pay or paid calls differ from those
   last made final. So a claim that's deleted and sent again unchanged gives an entry of zeros, since its
   id is new.
-- The first open month lists a correctable month's claim that's now unsupported, unless the closed months
-  last listed it in `unsupported_claims` with the same reason, and none has paid it since. So a
-  `not_on_call` claim isn't listed again if only its slip changes, and its new slip is then in no statement.
-- It also lists a closed month's slip that no claim takes, so long as one still could, unless a closed
-  month has listed it as unclaimed. That's any slip from less than 48 hours and 15 minutes before the
-  correctable months, or from within them.
+- A `not_on_call` claim isn't listed again if only its slip changes, and its new slip is then in no
+  statement.
 - In a report, every chaplain's late claims and slips come ahead of the month's own, by chaplain and
   then by time.

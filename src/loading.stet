@@ -47,6 +47,7 @@ pub fn load_records(
   records
 }
 
+// What the user may see of each chaplain's closed months.
 pub fn load_pasts(
   edit tx: Tx,
   user: SignedIn<Text>,

@@ -1,6 +1,6 @@
 // A chaplaincy office's service, which matches callout claims to the duty roster and works out each
-// month's pay. NOTES.md lists the rules that must always hold. database.stet has the tables, and
-// access.stet says who may reach which rows.
+// month's pay. NOTES.md lists the rules that must always hold. AGENTS.md says what each file is
+// for.
 
 import cores
 import keys

@@ -1,5 +1,6 @@
-// A plain model of one chaplain's pay, written from NOTES.md. It marks single minutes, and shares
-// no code with the service. Months are numbered from 0, and the terms change as the first one ends.
+// A plain model of one chaplain's pay, written from README.md and NOTES.md. It marks single
+// minutes, and shares no code with the service. Months are numbered from 0, and the terms change as
+// the first one ends.
 import ./pay { Pay }
 import ./payslips { Arrears, Statement }
 import ./visits { PaidCall }

@@ -9,7 +9,7 @@ import ./payslips { Payslip }
 
 pub const correctable_count = 3
 
-// It has the period and terms that it closed with, whatever the time zone is now.
+// Any closed month, with the period and terms that it closed with, whatever the time zone is now.
 pub data ClosedMonth { month: Month, period: Span, terms: Terms }
 
 // All that one chaplain's open months need of the closed ones. `correctable` is oldest first.

@@ -11,7 +11,7 @@ pub data Payslip {
   // Later claims that lack a slip or a shift which may belong in this month. Its close stops such a
   // shift from being added.
   unsupported_next_month: List<UnsupportedClaim> = [],
-  // Only the month after the last closed one has any.
+  // Only the first open month has any, and it keeps them when it closes.
   corrections: Corrections = Corrections {},
 }
 

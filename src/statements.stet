@@ -43,6 +43,7 @@ pub fn terms_at(history: [DatedTerms], minute: Minute) -> Terms {
 }
 
 // ## Matching a chaplain's records
+// `before` is what the last closed month hands on, if there is one.
 
 // Whether the switchboard logged this call, and no claim in the closed month took it.
 spec fn Records.offers(self, before: Carryover?, slip: Slip) -> Bool {
