@@ -18,7 +18,8 @@ pub fn Carryover.new<E>(
 ) -> Carryover {
   var own = Carryover { ends_at, statement }
   if own.ends_on_site() and before() is some(last) and last.ends_on_site() {
-    own.earlier_calls = last.calls()
+    own.earlier_calls = take last.earlier_calls
+    own.earlier_calls.extend(last.statement.paid_calls)
   }
 
   own
